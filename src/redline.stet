@@ -1,0 +1,79 @@
+// A redline is a document with its tracked changes showing. It's held as one cell for each
+// character, so nothing that reads it can depend on how the text was cut into runs.
+
+// The cells of a run share one copy of their author's name.
+pub type Author = Frozen<Text>
+
+pub type Mark = kept | inserted(Author) | deleted(Author)
+
+pub data Cell { char: Char, mark: Mark }
+
+// The document with every change rejected, or with every change accepted.
+pub type Version = before | after
+
+// The positions from `start` up to, but not including, `end`.
+pub data Span { start: Size, end: Size }
+
+pub fn Cell.is_edit(self) -> Bool { @mark is not :kept }
+
+pub fn Cell.author(self) -> Author? {
+  match @mark {
+    :kept => none
+    :inserted(author) | :deleted(author) => author
+  }
+}
+
+pub fn Cell.is_in(self, version: Version) -> Bool {
+  match @mark {
+    :kept => true
+    :inserted(_) => version == :after
+    :deleted(_) => version == :before
+  }
+}
+
+pub fn reading(cells: [Cell], version: Version) -> List<Char> {
+  var chars = List<Char>()
+  for cell in cells {
+    if cell.is_in(version) { chars.push(cell.char) }
+  }
+
+  chars
+}
+
+pub fn text_of(chars: [Char]) -> Text {
+  var text = ""
+  for char in chars { text.push_char(char) }
+  text
+}
+
+// Returns everyone who edited these cells, in the order of their first edits.
+pub fn authors_of(cells: [Cell]) -> List<Author> {
+  claim every cell in cells {
+    if cell.author() is some(author) { result.has(author) }
+  }
+
+  claim every author in result { cells.any(cell => cell.author() == author) }
+
+  var authors = List<Author>()
+  for cell in cells {
+    if cell.author() is some(author) { authors.push_unique(author) }
+  }
+
+  authors
+}
+
+// Says, for each position in `cells` and for their end, whether both versions may be cut there.
+// `before` and `after` say the same of each version's own characters.
+pub fn shared_cuts(cells: [Cell], before: [Bool], after: [Bool]) -> List<Bool> {
+  claim result.size == cells.size + 1
+
+  var cuts: List<Bool> = [before[0] and after[0]]
+  var in_before = 0, in_after = 0
+  for cell in cells {
+    if cell.is_in(:before) { in_before += 1 }
+    if cell.is_in(:after) { in_after += 1 }
+    cuts.push(before[in_before] and after[in_after])
+  }
+
+  cuts
+}
