@@ -1,0 +1,50 @@
+fn numbers_in(text: Str) -> List<Text> {
+  chars = text.char_list()
+  find_terms(chars).filter(term => term.is_number).map(term => text_of(chars[term.start..term.end]))
+}
+
+test "a number in digits is whole, with its signs and units" {
+  number = each(
+    "$1,500.00",
+    "-5",
+    "−$.50",
+    "3.5%",
+    "5 %",
+    "500 €",
+    "$ 500",
+    "(1,200)",
+    "$(1,200)",
+    "1 000 000",
+    "1\u{202f}000",
+    "1 1/2",
+    "1½",
+    "10–20",
+    "10:30",
+    "2027-01-08",
+    "§ 12(b)(6)",
+    "21st",
+    "65+",
+    "٣٠",
+  )
+  expect numbers_in("It is {number}, we say.") == [number]
+  expect numbers_in("{number}.") == [number]
+}
+
+test "a number in words is whole" {
+  number = each(
+    "twenty-five",
+    "Two Hundred and Fifty Thousand",
+    "one thousand, five hundred",
+    "$1.5 million",
+    "two and a half",
+    "three point five per cent",
+    "thirty (30)",
+    "Five Hundred and 50/100 Dollars ($500.50)",
+    "minus four",
+  )
+  expect numbers_in("It is {number}, we say.") == [number]
+}
+
+test "numbers that only stand near each other stay apart" {
+  expect numbers_in("3{each(" and ", ", ", " or ", "\t", "\n", ". ")}4") == ["3", "4"]
+}
