@@ -1,0 +1,97 @@
+// Widens a sentence's edits to changes of whole words and numbers.
+
+import ./numbers { Term, find_terms }
+import ./redline { Cell, Span, Version, authors_of, reading, shared_cuts }
+import ./words { is_alphanumeric }
+
+// Returns the changes in order, as spans of `cells`.
+pub fn find_changes(cells: [Cell]) -> List<Span> {
+  // No edit is left out, and none is in two changes.
+  claim every at in 0..cells.size {
+    if cells[at].is_edit() { covers(result, at) }
+  }
+
+  claim every at in 1..result.size { result[at - 1].end <= result[at].start }
+  claim every change in result { change.start < change.end <= cells.size }
+
+  widen(cells, shared_cuts(cells, cuts_in(cells, :before), cuts_in(cells, :after)))
+}
+
+pub spec fn covers(spans: [Span], at: Int) -> Bool {
+  any span in spans { span.start <= at < span.end }
+}
+
+fn cuts_in(cells: [Cell], version: Version) -> List<Bool> {
+  chars = reading(cells, version)
+  cuts_between(find_terms(chars), chars.size)
+}
+
+// Says, for each position up to `size`, whether it's outside every term.
+fn cuts_between(terms: [Term], size: Size) -> List<Bool> {
+  var cuts = List.filled(size + 1, true)
+  for term in terms {
+    for at in term.start + 1..term.end { cuts[at] = false }
+  }
+
+  cuts
+}
+
+fn widen(cells: [Cell], cuts: [Bool]) -> List<Span> {
+  require cuts.size == cells.size + 1
+
+  claim every at in 0..cells.size {
+    if cells[at].is_edit() { covers(result, at) }
+  }
+
+  claim every at in 1..result.size { result[at - 1].end <= result[at].start }
+  claim every change in result { is_whole(change, cuts) }
+
+  var changes = List<Span>(), start = 0, last_edited = Span { start: 0, end: 0 }
+  for end in 1..cells.size + 1 {
+    invariant 0 <= start < end and (end <= cells.size or start == cells.size)
+    invariant every at in 0..start {
+      if cells[at].is_edit() { covers(changes, at) }
+    }
+
+    invariant every at in 1..changes.size { changes[at - 1].end <= changes[at].start }
+    invariant every change in changes { is_whole(change, cuts) and change.end <= start }
+
+    if end < cells.size and not cuts[end] { continue }
+
+    piece = Span { start, end }
+    if cells[start..end].any(cell => cell.is_edit()) {
+      if not changes.is_empty() and is_one_phrase(cells, last_edited, piece) {
+        changes[changes.size - 1].end = end
+      } else {
+        changes.push(piece)
+      }
+
+      last_edited = piece
+    }
+
+    start = end
+  }
+
+  changes
+}
+
+// Each end of the change is at a cut, or at an end of the sentence.
+spec fn is_whole(change: Span, cuts: [Bool]) -> Bool {
+  change.start < change.end < cuts.size
+    and (change.start == 0 or cuts[change.start])
+    and (change.end == cuts.size - 1 or cuts[change.end])
+}
+
+// Two edited pieces are one change if one person made both, and either the edits touch or the
+// pieces are words with just a space between them.
+fn is_one_phrase(cells: [Cell], left: Span, right: Span) -> Bool {
+  last = cells[left.end - 1]
+  first = cells[right.start]
+  are_neighbors = match cells[left.end..right.start] {
+    [] => last.is_edit() and first.is_edit()
+    [between] => between.char == ' ' and is_alphanumeric(last.char) and is_alphanumeric(first.char)
+    else => false
+  }
+
+  are_neighbors and authors_of(cells[left.start..right.end]).size == 1
+}
