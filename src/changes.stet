@@ -1,7 +1,7 @@
 // Widens a sentence's edits to changes of whole words and numbers.
 
 import ./numbers { Term, find_terms }
-import ./redline { Cell, Span, Version, authors_of, reading, shared_cuts }
+import ./redline { Cell, Span, Version, authors_of, position_in, reading, shared_cuts }
 import ./words { is_alphanumeric }
 
 // Returns the changes in order, as spans of `cells`.
@@ -14,11 +14,25 @@ pub fn find_changes(cells: [Cell]) -> List<Span> {
   claim every at in 1..result.size { result[at - 1].end <= result[at].start }
   claim every change in result { change.start < change.end <= cells.size }
 
+  // No change begins or ends inside a word or a number, in either version.
+  claim every change in result {
+    every term in find_terms(reading(cells, :before)) { not splits(cells, change, term, :before) }
+  }
+
+  claim every change in result {
+    every term in find_terms(reading(cells, :after)) { not splits(cells, change, term, :after) }
+  }
+
   widen(cells, shared_cuts(cells, cuts_in(cells, :before), cuts_in(cells, :after)))
 }
 
 pub spec fn covers(spans: [Span], at: Int) -> Bool {
   any span in spans { span.start <= at < span.end }
+}
+
+spec fn splits(cells: [Cell], change: Span, term: Term, version: Version) -> Bool {
+  term.start < position_in(cells, change.start, version) < term.end
+    or term.start < position_in(cells, change.end, version) < term.end
 }
 
 fn cuts_in(cells: [Cell], version: Version) -> List<Bool> {
@@ -28,16 +42,30 @@ fn cuts_in(cells: [Cell], version: Version) -> List<Bool> {
 
 // Says, for each position up to `size`, whether it's outside every term.
 fn cuts_between(terms: [Term], size: Size) -> List<Bool> {
+  claim result.size == size + 1
+  claim every term in terms { is_uncut(term, result) }
+
   var cuts = List.filled(size + 1, true)
-  for term in terms {
-    for at in term.start + 1..term.end { cuts[at] = false }
+  for done, term in terms {
+    invariant every earlier in terms[..done] { is_uncut(earlier, cuts) }
+
+    for at in term.start + 1..term.end {
+      invariant every earlier in terms[..done] { is_uncut(earlier, cuts) }
+      invariant every inside in term.start + 1..at { cuts.get(inside) == false }
+
+      cuts[at] = false
+    }
   }
 
   cuts
 }
 
+spec fn is_uncut(term: Term, cuts: [Bool]) -> Bool {
+  every at in term.start + 1..term.end { cuts.get(at) == false }
+}
+
 fn widen(cells: [Cell], cuts: [Bool]) -> List<Span> {
-  require cuts.size == cells.size + 1
+  require cuts.size == cells.size + 1 and cuts[0] and cuts[cells.size]
 
   claim every at in 0..cells.size {
     if cells[at].is_edit() { covers(result, at) }
@@ -56,7 +84,7 @@ fn widen(cells: [Cell], cuts: [Bool]) -> List<Span> {
     invariant every at in 1..changes.size { changes[at - 1].end <= changes[at].start }
     invariant every change in changes { is_whole(change, cuts) and change.end <= start }
 
-    if end < cells.size and not cuts[end] { continue }
+    if not cuts[end] { continue }
 
     piece = Span { start, end }
     if cells[start..end].any(cell => cell.is_edit()) {
@@ -75,11 +103,8 @@ fn widen(cells: [Cell], cuts: [Bool]) -> List<Span> {
   changes
 }
 
-// Each end of the change is at a cut, or at an end of the sentence.
 spec fn is_whole(change: Span, cuts: [Bool]) -> Bool {
-  change.start < change.end < cuts.size
-    and (change.start == 0 or cuts[change.start])
-    and (change.end == cuts.size - 1 or cuts[change.end])
+  change.start < change.end < cuts.size and cuts[change.start] and cuts[change.end]
 }
 
 // Two edited pieces are one change if one person made both, and either the edits touch or the

@@ -32,12 +32,19 @@ pub fn Cell.is_in(self, version: Version) -> Bool {
 }
 
 pub fn reading(cells: [Cell], version: Version) -> List<Char> {
+  claim result.size == position_in(cells, cells.size, version)
+
   var chars = List<Char>()
   for cell in cells {
     if cell.is_in(version) { chars.push(cell.char) }
   }
 
   chars
+}
+
+// Where a position in the redline falls in one version's text.
+pub spec fn position_in(cells: [Cell], at: Int, version: Version) -> Int {
+  cells[..at].count(cell => cell.is_in(version))
 }
 
 pub fn text_of(chars: [Char]) -> Text {
@@ -66,10 +73,22 @@ pub fn authors_of(cells: [Cell]) -> List<Author> {
 // `before` and `after` say the same of each version's own characters.
 pub fn shared_cuts(cells: [Cell], before: [Bool], after: [Bool]) -> List<Bool> {
   claim result.size == cells.size + 1
+  claim every at in 0..result.size {
+    result[at]
+      == (before[position_in(cells, at, :before)] and after[position_in(cells, at, :after)])
+  }
 
   var cuts: List<Bool> = [before[0] and after[0]]
   var in_before = 0, in_after = 0
-  for cell in cells {
+  for done, cell in cells {
+    invariant cuts.size == done + 1
+    invariant in_before == position_in(cells, done, :before)
+    invariant in_after == position_in(cells, done, :after)
+    invariant every at in 0..cuts.size {
+      cuts[at]
+        == (before[position_in(cells, at, :before)] and after[position_in(cells, at, :after)])
+    }
+
     if cell.is_in(:before) { in_before += 1 }
     if cell.is_in(:after) { in_after += 1 }
     cuts.push(before[in_before] and after[in_after])
