@@ -1,0 +1,117 @@
+// Cuts a stream of cells into sentences. A cut has to be between sentences both before and after
+// the changes. When in doubt there's no cut, which only makes an announcement longer.
+
+import unicode
+import ./numbers { is_numeral }
+import ./redline { Cell, reading, shared_cuts, text_of }
+import ./words { is_alphanumeric, is_line_break }
+
+pub type Sentence = List<Cell>
+
+// `before` and `after` are the two readings of `held`, which is the text that may yet go on.
+pub type Splitter { held: List<Cell> = [], before: List<Char> = [], after: List<Char> = [] }
+
+pub fn Splitter.new() -> Splitter { Splitter {} }
+
+// Takes the next cell, and returns any sentences that are now known to be complete.
+pub fn Splitter.push(edit self, cell: Cell) -> List<Sentence> {
+  if not cell.is_edit() and is_line_break(cell.char) {
+    @held.push(cell)
+    return @flush()
+  }
+
+  is_first = not cell.is_edit()
+    and starts_sentence(@before, cell.char)
+    and starts_sentence(@after, cell.char)
+  complete = if is_first { @flush() } else { List<Sentence>() }
+  @held.push(cell)
+  if cell.is_in(:before) { @before.push(cell.char) }
+  if cell.is_in(:after) { @after.push(cell.char) }
+  complete
+}
+
+// Returns all that's held. That's several sentences if whole ones were inserted or deleted.
+pub fn Splitter.flush(edit self) -> List<Sentence> {
+  @before.clear()
+  @after.clear()
+  split(replace(edit @held, []))
+}
+
+fn split(cells: [Cell]) -> List<Sentence> {
+  cuts = shared_cuts(cells, cuts_in(reading(cells, :before)), cuts_in(reading(cells, :after)))
+  var sentences = List<Sentence>(), start = 0
+  for at in 1..cells.size {
+    if cut_before(cells, at) is some(cut)
+        and cuts[cut]
+        and not is_replacement(cells[cut - 1], cells[cut]) {
+      sentences.push(copy cells[start..cut])
+      start = cut
+    }
+  }
+
+  if start < cells.size { sentences.push(copy cells[start..]) }
+  sentences
+}
+
+// Returns where to cut if a sentence starts at `at`, which has to follow some text and a space.
+// A sentence that was inserted or deleted takes the space that was tracked along with it.
+fn cut_before(cells: [Cell], at: Size) -> Size? {
+  first = cells[at]
+  if first.char.is_space() or not cells[at - 1].char.is_space() { return none }
+
+  last = try cells[..at].find_last_where(cell => not cell.char.is_space())
+  var cut = at
+  if first.is_edit() and cells[last].mark != first.mark {
+    while cells[cut - 1].mark == first.mark { cut -= 1 }
+  }
+
+  cut
+}
+
+// Text stays with what it replaces, so that the two can be compared.
+fn is_replacement(left: Cell, right: Cell) -> Bool {
+  left.is_edit() and right.is_edit() and left.is_in(:after) != right.is_in(:after)
+}
+
+// Says, for each position in `chars` and for their end, whether it's between sentences.
+fn cuts_in(chars: [Char]) -> List<Bool> {
+  var cuts = List<Bool>()
+  for at, char in chars {
+    if char.is_space() { continue }
+
+    // The spaces before a character share its answer.
+    cuts.grow_to(at + 1, cuts.is_empty() or starts_sentence(chars[..at], char))
+  }
+
+  cuts.grow_to(chars.size + 1, true)
+  cuts
+}
+
+fn starts_sentence(earlier: [Char], next: Char) -> Bool {
+  if next.is_space() { return false }
+
+  end = (earlier.find_last_where(char => not char.is_space()) else return false) + 1
+  if earlier[end..].any(is_line_break) { return true }
+  if end == earlier.size or unicode.is_lower(next) or is_numeral(next) { return false }
+
+  start = earlier[..end].find_last_where(char => char.is_space()).map(space => space + 1) else 0
+  ends_sentence(earlier[start..end], is_first: start == 0)
+}
+
+const abbreviations = """
+  mr mrs ms messrs dr prof hon esq jr sr st inc corp co ltd bros no nos art sec para cl ch ex sch
+  vs cf al cir ct app supp fed civ crim stat reg rev
+  """
+
+// `word` has its punctuation, as in `paid.")`. A number that comes first is a clause's label.
+fn ends_sentence(word: [Char], is_first: Bool) -> Bool {
+  stop = word.find_last_where(char => char is not '"' | '\'' | '”' | '’' | ')' | ']' | '»')
+    else return false
+  if word[stop] != '.' { return word[stop] is '!' | '?' }
+
+  stem = word[(word[..stop].find_where(is_alphanumeric) else return false)..stop]
+  if stem.any(is_numeral) { return not is_first }
+
+  is_initials = stem.size == 1 or stem.has('.')
+  not is_initials and not abbreviations.words().has(text_of(stem).lower_ascii())
+}
