@@ -15,6 +15,8 @@ pub fn Splitter.new() -> Splitter { Splitter {} }
 
 // Takes the next cell, and returns any sentences that are now known to be complete.
 pub fn Splitter.push(edit self, cell: Cell) -> List<Sentence> {
+  claim joined(result) + @held == old @held + [cell]
+
   if not cell.is_edit() and is_line_break(cell.char) {
     @held.push(cell)
     return @flush()
@@ -32,15 +34,23 @@ pub fn Splitter.push(edit self, cell: Cell) -> List<Sentence> {
 
 // Returns all that's held. That's several sentences if whole ones were inserted or deleted.
 pub fn Splitter.flush(edit self) -> List<Sentence> {
+  claim joined(result) == old @held and @held.is_empty()
+
   @before.clear()
   @after.clear()
   split(replace(edit @held, []))
 }
 
+spec fn joined(sentences: [Sentence]) -> [Cell] { sentences.flat_map(sentence => sentence) }
+
 fn split(cells: [Cell]) -> List<Sentence> {
+  claim joined(result) == cells
+
   cuts = shared_cuts(cells, cuts_in(reading(cells, :before)), cuts_in(reading(cells, :after)))
   var sentences = List<Sentence>(), start = 0
   for at in 1..cells.size {
+    invariant 0 <= start <= cells.size and joined(sentences) == cells[..start]
+
     if cut_before(cells, at) is some(cut)
         and cuts[cut]
         and not is_replacement(cells[cut - 1], cells[cut]) {
