@@ -1,0 +1,63 @@
+// Describes one change: where it is, who made it, and its old and new forms.
+
+import ./pronounce { proofread }
+import ./redline { Author, Cell, Span, authors_of }
+import ./wording { Wording }
+
+pub data Comparison { cells: [Cell], before: Wording, after: Wording }
+
+pub fn Comparison.new(cells: [Cell]) -> Comparison {
+  Comparison { cells, before: Wording.new(cells, :before), after: Wording.new(cells, :after) }
+}
+
+pub fn Comparison.describe(self, change: Span) -> Text {
+  cells = @cells[change.start..change.end]
+  authors = authors_of(cells)
+
+  var text = ""
+  if @after.landmark(change) is some(landmark) { text.add("{landmark}, ") }
+  text.add("{credit(authors)} {@action(change)}.")
+  if authors.size > 1 { text.add(" Within that, {listed(each_part(cells))}.") }
+  text
+}
+
+fn Comparison.action(self, change: Span) -> Text {
+  was = @before.chars_in(change)
+  now = @after.chars_in(change)
+  var old_form = @before.dictate(change), new_form = @after.dictate(change)
+
+  // Ordinary spaces go without saying, unless there's nothing else to say or to tell apart.
+  is_only_spacing = old_form == new_form and was != now
+  if is_only_spacing or old_form.is_empty() {
+    old_form = @before.dictate(change, names_spaces: true)
+  }
+
+  if is_only_spacing or new_form.is_empty() {
+    new_form = @after.dictate(change, names_spaces: true)
+  }
+
+  if was.is_empty() { return "inserted “{new_form}”" }
+  if now.is_empty() { return "deleted “{old_form}”" }
+  if was == now { return "retyped “{new_form}”, leaving it as it was" }
+  "changed “{old_form}” to “{new_form}”"
+}
+
+// Says who did what in a word or a number that several people edited.
+fn each_part(cells: [Cell]) -> List<Text> {
+  cells.chunks_by(cell => cell.mark).filter_map(run => {
+    author = try run[0].author()
+    verb = if run[0].is_in(:after) { "inserted" } else { "deleted" }
+    "{name_of(author)} {verb} “{proofread(run.map(cell => cell.char))}”"
+  })
+}
+
+pub fn credit(authors: [Author]) -> Text { listed(authors.map(name_of)) }
+
+fn name_of(author: Author) -> Text {
+  if author.value.is_blank() { "Someone unnamed" } else { author.value }
+}
+
+fn listed(items: [Text]) -> Text {
+  if items.size <= 2 { return items.join(" and ") }
+  "{items[..items.size - 1].join(", ")} and {items[items.size - 1]}"
+}

@@ -1,0 +1,51 @@
+import ./changes { find_changes }
+import ./markup { cells_of }
+
+fn said(markup: Str) -> Text {
+  cells = cells_of(markup)
+  comparison = Comparison.new(cells)
+  find_changes(cells).map(change => comparison.describe(change)).join(" | ")
+}
+
+test "a change is placed by the words beside it" {
+  expect said("The Buyer shall pay $1[+Ann:5],[-Ann:5][+Ann:0]00.")
+    == "After “Buyer shall pay”, Ann changed “$1,500” to “$15,000”."
+  expect said("[-Ann:Only ]Buyer may end it.") == "Before “Buyer may end”, Ann deleted “Only”."
+  expect said("[-Ann:3][+Ann:6]0") == "Ann changed “30” to “60”."
+}
+
+test "punctuation is named" {
+  expect said("packing[+Ann:,] or") == "After “packing”, Ann inserted “comma”."
+  expect said("pays[-Ann:.][+Ann:; and]")
+    == "After “pays”, Ann changed “full stop” to “semicolon and”."
+}
+
+test "spacing is named, apart from the usual space beside a word" {
+  expect said("shall [+Ann:not ]pay") == "After “shall”, Ann inserted “not”."
+  expect said("shall [+Ann: ]pay") == "After “shall”, Ann inserted “blank space”."
+  expect said("we [+Ann: must][-Ann:may]") == "After “we”, Ann changed “may” to “blank space must”."
+  expect said("Pay.[-Ann: ][+Ann:\n]Go")
+    == "After “Pay”, Ann changed “blank space” to “paragraph break”."
+  expect said("or[-Ann:,][+Ann:, ]") == "After “or”, Ann changed “comma” to “comma blank space”."
+}
+
+test "an edit that changes nothing is still announced" {
+  expect said("[-Ann:3][+Ann:3]0") == "Ann retyped “30”, leaving it as it was."
+}
+
+test "a number that two people edited is said whole, and then who did what" {
+  expect said("$[-Ann:1][+Ann:2]5,[-Bob:0][+Bob:5]00")
+    == "Ann and Bob changed “$15,000” to “$25,500”. Within that, Ann deleted “1”, "
+      + "Ann inserted “2”, Bob deleted “0” and Bob inserted “5”."
+}
+
+test "one person's deletion and another's insertion are told apart" {
+  expect said("[-Ann:shall][+Bob:may]")
+    == "Before “may”, Ann deleted “shall”. | Bob inserted “may”."
+}
+
+test "an edit with no author isn't credited to anyone else" {
+  expect said("[+:un][+Ann:fit]")
+    == "Someone unnamed and Ann inserted “unfit”. "
+      + "Within that, Someone unnamed inserted “un” and Ann inserted “fit”."
+}

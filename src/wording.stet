@@ -1,0 +1,77 @@
+// One version of a sentence, and how to say a part of it. The spans that are passed in are spans of
+// the redline, and hold whole words and numbers.
+
+import ./numbers { Term, find_terms }
+import ./pronounce { named }
+import ./redline { Cell, Span, Version, reading, text_of }
+
+// `positions` says where each position in the redline falls in `chars`.
+pub type Wording { chars: List<Char>, terms: List<Term>, positions: List<Size> }
+
+pub fn Wording.new(cells: [Cell], version: Version) -> Wording {
+  var positions: List<Size> = [0]
+  for at, cell in cells {
+    positions.push(positions[at] + if cell.is_in(version) { 1 } else { 0 })
+  }
+
+  chars = reading(cells, version)
+  Wording { terms: find_terms(chars), chars, positions }
+}
+
+pub fn Wording.chars_in(self, span: Span) -> [Char] {
+  @chars[@positions[span.start]..@positions[span.end]]
+}
+
+pub fn Wording.terms_in(self, span: Span) -> [Term] {
+  @terms[@count_terms_before(span.start)..@count_terms_before(span.end)]
+}
+
+fn Wording.count_terms_before(self, at: Size) -> Size {
+  @terms.partition_point(term => term.start < @positions[at])
+}
+
+// Returns the text from the first of these terms to the last.
+pub fn Wording.phrase(self, terms: [Term]) -> [Char] {
+  if terms.is_empty() { @chars[..0] } else { @chars[terms[0].start..terms[terms.size - 1].end] }
+}
+
+// Says words and numbers as they're written, and names the marks between them.
+pub fn Wording.dictate(self, span: Span, names_spaces: Bool = false) -> Text {
+  var parts = List<Text>(), at = @positions[span.start]
+  for term in @terms_in(span) {
+    parts.push(@marks_between(at, term.start, names_spaces))
+    parts.push(text_of(@chars[term.start..term.end]))
+    at = term.end
+  }
+
+  parts.push(@marks_between(at, @positions[span.end], names_spaces))
+  parts.filter(part => not part.is_empty()).join(" ")
+}
+
+fn Wording.marks_between(self, start: Size, end: Size, names_spaces: Bool) -> Text {
+  var marks = List<Char>()
+  for at in start..end {
+    if names_spaces or not @is_ordinary_space(at) { marks.push(@chars[at]) }
+  }
+
+  named(marks)
+}
+
+fn Wording.is_ordinary_space(self, at: Size) -> Bool {
+  @chars[at] == ' ' and @chars.get(at - 1) != ' ' and @chars.get(at + 1) != ' '
+}
+
+// A landmark has to be short to be any help, so it's a few terms within a few characters.
+const landmark_terms = 3
+const landmark_reach = 60
+
+// Says where a span is by the words beside it, if there are any.
+pub fn Wording.landmark(self, span: Span) -> Text? {
+  earlier = @terms[..@count_terms_before(span.start)].last_items(landmark_terms)
+    .filter(term => @positions[span.start] - term.start <= landmark_reach)
+  if not earlier.is_empty() { return "After “{text_of(@phrase(earlier))}”" }
+
+  later = @terms[@count_terms_before(span.end)..].first_items(landmark_terms)
+    .filter(term => term.end - @positions[span.end] <= landmark_reach)
+  if later.is_empty() { none } else { "Before “{text_of(@phrase(later))}”" }
+}
