@@ -2,6 +2,7 @@
 
 import ./pronounce { proofread }
 import ./redline { Author, Cell, Span, authors_of }
+import ./soundalikes { find_soundalikes }
 import ./wording { Wording }
 
 pub data Comparison { cells: [Cell], before: Wording, after: Wording }
@@ -17,6 +18,10 @@ pub fn Comparison.describe(self, change: Span) -> Text {
   var text = ""
   if @after.landmark(change) is some(landmark) { text.add("{landmark}, ") }
   text.add("{credit(authors)} {@action(change)}.")
+  for alike in find_soundalikes(@before, @after, change) {
+    text.add(" Note that “{alike.was}” is now “{alike.now}”.")
+  }
+
   if authors.size > 1 { text.add(" Within that, {listed(each_part(cells))}.") }
   text
 }

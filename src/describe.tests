@@ -49,3 +49,29 @@ test "an edit with no author isn't credited to anyone else" {
     == "Someone unnamed and Ann inserted “unfit”. "
       + "Within that, Someone unnamed inserted “un” and Ann inserted “fit”."
 }
+
+test "forms that sound the same are told apart" {
+  expect said("[-Ann:b][+Ann:B]uyer")
+    == "Ann changed “buyer” to “Buyer”. Note that “buyer” is now “capitalized Buyer”."
+  expect said("re[-Ann:-]sign")
+    == "Ann changed “re-sign” to “resign”. Note that “re hyphen sign” is now “resign”."
+  expect said("1[-Ann:,][+Ann:.]500")
+    == "Ann changed “1,500” to “1.500”. Note that “1 comma 500” is now “1 full stop 500”."
+}
+
+test "a soundalike is found inside a longer change" {
+  expect said("[-Ann:the buyer pays][+Ann:a Buyer pays]")
+    == "Ann changed “the buyer pays” to “a Buyer pays”. Note that “buyer” is now “capitalized Buyer”."
+  expect said("[-Ann:any one else][+Ann:anyone here]")
+    == "Ann changed “any one else” to “anyone here”. Note that “any blank space one” is now “anyone”."
+}
+
+test "a retyped phrase whose only change is a comma needs no note" {
+  expect said("[-Ann:pack or ship][+Ann:pack, or ship]")
+    == "Ann changed “pack or ship” to “pack comma or ship”."
+}
+
+test "an amount that turns negative says so" {
+  expect said("[-Ann:5][+Ann:(6)]")
+    == "Ann changed “5” to “(6)”. Note that “5” is now “open parenthesis 6 close parenthesis”."
+}

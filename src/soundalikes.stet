@@ -1,0 +1,72 @@
+// Finds the parts of a change that a voice would hide, such as "buyer" becoming "Buyer".
+
+import ./numbers { Term }
+import ./pronounce { proofread, sound_key }
+import ./redline { Span }
+import ./wording { Wording }
+
+// Both forms are as a proofreader would say them.
+pub data Soundalike { was: Text, now: Text }
+
+pub fn find_soundalikes(before: Wording, after: Wording, change: Span) -> List<Soundalike> {
+  // Terms that both forms begin or end with needn't be heard again.
+  var was = before.terms_in(change), now = after.terms_in(change)
+  while not was.is_empty()
+      and before.phrase(was.first_items(1)) == after.phrase(now.first_items(1)) {
+    was = was[1..]
+    now = now[1..]
+  }
+
+  while not was.is_empty() and before.phrase(was.last_items(1)) == after.phrase(now.last_items(1)) {
+    was = was[..was.size - 1]
+    now = now[..now.size - 1]
+  }
+
+  if was.is_empty() or now.is_empty() { return [] }
+
+  old_phrase = before.phrase(was)
+  new_phrase = after.phrase(now)
+
+  // A voice skips the parentheses that turn a gain into a loss.
+  may_change_sign = was.size == 1 and now.size == 1 and old_phrase.has('(') != new_phrase.has('(')
+  if may_change_sign or sound_key(old_phrase) == sound_key(new_phrase) {
+    return [Soundalike { was: proofread(old_phrase), now: proofread(new_phrase) }]
+  }
+
+  match_by_sound(short_phrases(before, was), short_phrases(after, now))
+}
+
+data Phrase { sound: Text, exact: Text, is_pair: Bool }
+
+// Returns each term, and each pair of terms, since "any one" may become "anyone".
+fn short_phrases(wording: Wording, terms: [Term]) -> List<Phrase> {
+  var phrases = List<Phrase>()
+  for start in 0..terms.size {
+    for end in start + 1..=min(start + 2, terms.size) {
+      chars = wording.phrase(terms[start..end])
+      phrases.push(Phrase {
+        sound: sound_key(chars),
+        exact: proofread(chars),
+        is_pair: end - start == 2,
+      })
+    }
+  }
+
+  phrases
+}
+
+// Matches each old phrase that's gone with a new one that sounds like it.
+fn match_by_sound(was: [Phrase], now: [Phrase]) -> List<Soundalike> {
+  by_sound = Map.of(now, phrase => (phrase.sound, phrase))
+  var settled = Set.of(now.map(phrase => phrase.exact)), found = List<Soundalike>()
+  for phrase in was {
+    alike = by_sound.get(phrase.sound) else continue
+
+    // What differs between two pairs is found in their terms, or named between them.
+    if settled.has(phrase.exact) or (phrase.is_pair and alike.is_pair) { continue }
+    settled.add(phrase.exact)
+    found.push(Soundalike { was: phrase.exact, now: alike.exact })
+  }
+
+  found
+}
