@@ -6,7 +6,7 @@ import ./pronounce { named }
 import ./redline { Cell, Span, Version, reading, text_of }
 
 // `positions` says where each position in the redline falls in `chars`.
-pub type Wording { chars: List<Char>, terms: List<Term>, positions: List<Size> }
+pub type Wording { chars: List<Char>, pub readonly terms: List<Term>, positions: List<Size> }
 
 pub fn Wording.new(cells: [Cell], version: Version) -> Wording {
   var positions: List<Size> = [0]
