@@ -26,6 +26,14 @@ pub fn Comparison.describe(self, change: Span) -> Text {
   text
 }
 
+// Says whether a change is only to words, and can be heard when both versions are simply read.
+pub fn Comparison.is_plain(self, change: Span) -> Bool {
+  @before.is_just_words(change)
+    and @after.is_just_words(change)
+    and @before.dictate(change) != @after.dictate(change)
+    and find_soundalikes(@before, @after, change).is_empty()
+}
+
 fn Comparison.action(self, change: Span) -> Text {
   was = @before.chars_in(change)
   now = @after.chars_in(change)

@@ -6,8 +6,9 @@ import ./describe { Comparison, credit }
 import ./redline { Author, Cell, Span, Version, authors_of, reading, text_of }
 import ./words { is_alphanumeric, is_line_break }
 
-// `context` reads the sentence ahead of its changes, and `change` describes one of them.
-pub type Kind = context | change
+// `context` reads the sentence ahead of its changes, and `change` describes one of them. `before`
+// and `after` are the two readings of a sentence that was reworded.
+pub type Kind = context | change | before | after
 
 // One thing to say about the cells in `span`.
 pub data Line { kind: Kind, span: Span, authors: List<Author>, text: Text }
@@ -16,13 +17,18 @@ pub fn announce(cells: [Cell]) -> List<Line> {
   // Every edit is announced, as its author's.
   claim every at in 0..cells.size {
     if cells[at].author() is some(author) {
-      any line in result { tells_of(line, at) and line.authors.has(author) }
+      any line in result { tells_of(line, cells[at], at) and line.authors.has(author) }
     }
   }
 
   // A line credits exactly those who edited what it covers.
   claim every line in result {
     line.authors == authors_of(cells[line.span.start..line.span.end])
+  }
+
+  // Two readings can't say who changed what, so they're only for one person's work.
+  claim every line in result {
+    if line.kind is :before | :after { line.authors.size == 1 }
   }
 
   claim result.is_empty() == not cells.any(cell => cell.is_edit())
@@ -36,6 +42,12 @@ pub fn announce(cells: [Cell]) -> List<Line> {
 
   changes = find_changes(cells)
   comparison = Comparison.new(cells)
+  if is_reworded(comparison, changes) {
+    // Numbers, and whatever can't be heard in the readings, are still described.
+    details = changes.filter(change => not comparison.is_plain(change))
+    return both_readings(cells) + describe_each(cells, comparison, details)
+  }
+
   var lines = List<Line>()
   if needs_context(comparison, changes) {
     text = "{changes.size.with_noun("change", "changes")}. The sentence now reads: {aloud(cells, :after)}"
@@ -45,8 +57,9 @@ pub fn announce(cells: [Cell]) -> List<Line> {
   lines + describe_each(cells, comparison, changes)
 }
 
-spec fn tells_of(line: Line, at: Int) -> Bool {
-  line.kind != :context and line.span.start <= at < line.span.end
+spec fn tells_of(line: Line, cell: Cell, at: Int) -> Bool {
+  its_reading: Kind = if cell.is_in(:after) { :after } else { :before }
+  (line.kind == :change or line.kind == its_reading) and line.span.start <= at < line.span.end
 }
 
 fn line_about(cells: [Cell], span: Span, kind: Kind, take text: Text) -> Line {
@@ -55,6 +68,26 @@ fn line_about(cells: [Cell], span: Span, kind: Kind, take text: Text) -> Line {
 
 fn describe_each(cells: [Cell], comparison: Comparison, changes: [Span]) -> List<Line> {
   changes.map(change => line_about(cells, change, :change, comparison.describe(change)))
+}
+
+// A list of changes is hard to follow once there are this many, this close together.
+const min_rewordings = 3
+const max_terms_per_rewording = 8
+
+fn is_reworded(comparison: Comparison, changes: [Span]) -> Bool {
+  if authors_of(comparison.cells).size != 1 { return false }
+
+  rewordings = changes.count(change => comparison.is_plain(change))
+  terms = max(comparison.before.terms.size, comparison.after.terms.size)
+  rewordings >= min_rewordings and terms <= rewordings * max_terms_per_rewording
+}
+
+fn both_readings(cells: [Cell]) -> List<Line> {
+  whole = Span { start: 0, end: cells.size }
+  before =
+    "{credit(authors_of(cells))} reworded a sentence. It used to read: {aloud(cells, :before)}"
+  after = "It now reads: {aloud(cells, :after)}"
+  [line_about(cells, whole, :before, before), line_about(cells, whole, :after, after)]
 }
 
 // There's no need to read the sentence if its first change has all of its words.

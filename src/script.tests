@@ -30,3 +30,26 @@ test "a word in someone else's new sentence is credited to its own author" {
 test "a change with no words near it is announced" {
   expect said("[+Ann:\n]\n") == ["Ann inserted “paragraph break”."]
 }
+
+const reworded =
+  "[-Ann:Buyer][+Ann:Tenant] [+Ann:also ]must pay [-Ann:all ]rent to the Less[-Ann:ee][+Ann:or]"
+
+test "a heavily reworded sentence is read before and after" {
+  expect said("{reworded}.") == [
+    "Ann reworded a sentence. It used to read: Buyer must pay all rent to the Lessee.",
+    "It now reads: Tenant also must pay rent to the Lessor.",
+  ]
+}
+
+test "numbers and silent changes are still described after the two readings" {
+  expect said("{reworded} now[+Ann:,] plus [-Ann:1][+Ann:2]5% for [-Ann:t][+Ann:T]ax.")[2..] == [
+    "After “the Lessor now”, Ann inserted “comma”.",
+    "After “Lessor now, plus”, Ann changed “15%” to “25%”.",
+    "After “plus 25% for”, Ann changed “tax” to “Tax”. Note that “tax” is now “capitalized Tax”.",
+  ]
+}
+
+test "changes are described if a second person made one, or the sentence is long" {
+  ending = each(" [+Bob:weekly].", " and so on".repeat(6))
+  expect announce(cells_of("{reworded}{ending}")).all(line => line.kind is :context | :change)
+}

@@ -48,6 +48,12 @@ pub fn Wording.dictate(self, span: Span, names_spaces: Bool = false) -> Text {
   parts.filter(part => not part.is_empty()).join(" ")
 }
 
+// Says whether a span has no number, and no mark that would have to be named.
+pub fn Wording.is_just_words(self, span: Span) -> Bool {
+  not @terms_in(span).any(term => term.is_number)
+    and @dictate(span) == text_of(@chars_in(span)).trim()
+}
+
 fn Wording.marks_between(self, start: Size, end: Size, names_spaces: Bool) -> Text {
   var marks = List<Char>()
   for at in start..end {
