@@ -1,0 +1,90 @@
+// Hands utterances to the voice one at a time. The queue only moves on when the voice reports that
+// it reached the end of one, so an utterance that was interrupted is always said again.
+
+import ./script { Kind }
+
+pub data Utterance {
+  // What to say.
+  text: Text,
+  kind: Kind,
+  // Everyone who edited the text that it's about.
+  authors: List<Text>,
+  // Counts from 1, and only counts the sentences that have changes.
+  sentence: Int,
+  // The text that it's about, in bytes from the start of all that was pushed, deletions included.
+  start: Int,
+  end: Int,
+}
+
+// One request to speak. A voice may report the end of speech that was canceled, so each request has
+// its own ticket, even if its utterance was handed out before.
+pub data Cue { ticket: Int, utterance: Utterance }
+
+// How far the voice has got with the utterance at the queue's position.
+pub type Progress = not_begun | speaking | interrupted
+
+pub type Queue {
+  pub readonly utterances: List<Utterance> = [],
+  pub readonly position: Size = 0,
+  pub readonly progress: Progress = :not_begun,
+  pub readonly is_paused: Bool = false,
+  pub readonly last_ticket: Int = 0,
+  heard: ProofOnly<List<Size>> = proof_only([]),
+}
+  claim @position < @utterances.size or (@position == @utterances.size and @progress == :not_begun)
+  claim not (@is_paused and @progress == :speaking)
+
+  // Nothing is behind the position unless the voice has said it to its end.
+  claim every at in 0..@position { @heard.has(at) }
+
+pub fn Queue.new() -> Queue { Queue {} }
+
+pub fn Queue.add(edit self, take utterance: Utterance) {
+  claim @utterances == old @utterances + [utterance]
+  claim identical(self, Queue { ..old self, utterances: @utterances })
+
+  @utterances.push(utterance)
+}
+
+pub fn Queue.is_ready(self) -> Bool {
+  not @is_paused and @progress != :speaking and @position < @utterances.size
+}
+
+pub fn Queue.next(edit self) -> Cue? {
+  claim (result is not none) == (old self).is_ready()
+  claim if result is some(cue) {
+    cue.utterance == @utterances[@position] and cue.ticket == @last_ticket > old @last_ticket
+  }
+
+  claim @position == old @position and @utterances == old @utterances
+
+  if not @is_ready() { return none }
+  @progress = :speaking
+  @last_ticket += 1
+  Cue { ticket: @last_ticket, utterance: @utterances[@position] }
+}
+
+pub fn Queue.done(edit self, ticket: Int) -> Bool {
+  claim result == (old @progress == :speaking and ticket == @last_ticket)
+  claim if result { @position == old @position + 1 } else { identical(self, old self) }
+  claim @utterances == old @utterances
+
+  if @progress != :speaking or ticket != @last_ticket { return false }
+  @heard = proof_only(@heard + [@position])
+  @position += 1
+  @progress = :not_begun
+  true
+}
+
+pub fn Queue.pause(edit self) {
+  claim not @is_ready() and @position == old @position and @utterances == old @utterances
+
+  @is_paused = true
+  if @progress == :speaking { @progress = :interrupted }
+}
+
+pub fn Queue.resume(edit self) {
+  claim not @is_paused and @position == old @position and @utterances == old @utterances
+
+  @is_paused = false
+}
