@@ -88,3 +88,35 @@ pub fn Queue.resume(edit self) {
 
   @is_paused = false
 }
+
+// How far to go back. The current utterance is the one that was begun last.
+pub type Rewind = utterance | previous_utterance | sentence | previous_sentence | everything
+
+// Returns false if nothing has been said yet.
+pub fn Queue.replay(edit self, rewind: Rewind) -> Bool {
+  claim result == (old @position > 0 or old @progress != :not_begun)
+  claim @position <= old @position and @progress != :speaking
+  claim @utterances == old @utterances and @is_paused == old @is_paused
+
+  current = if @progress == :not_begun { @position - 1 } else { @position }
+  if current < 0 { return false }
+
+  // Going back from the first utterance or sentence repeats it.
+  @position = match rewind {
+    :utterance => current
+    :previous_utterance => max(current - 1, 0)
+    :sentence => sentence_start(@utterances, current)
+    :previous_sentence =>
+      sentence_start(@utterances, max(sentence_start(@utterances, current) - 1, 0))
+    :everything => 0
+  }
+
+  @progress = :interrupted
+  true
+}
+
+fn sentence_start(utterances: [Utterance], at: Size) -> Size {
+  var start = at
+  while start > 0 and utterances[start - 1].sentence == utterances[at].sentence { start -= 1 }
+  start
+}

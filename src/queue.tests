@@ -55,3 +55,66 @@ test "a pause between utterances repeats nothing" {
   queue.resume()
   expect queue.listen(1) == "1b"
 }
+
+test "a replay goes back from the last utterance that was begun, and then carries on" {
+  (rewind, expected) = each(
+    (Rewind.utterance, "3a 3b"),
+    (Rewind.previous_utterance, "2b 3a 3b"),
+    (Rewind.sentence, "3a 3b"),
+    (Rewind.previous_sentence, "2a 2b 3a 3b"),
+    (Rewind.everything, "1a 1b 2a 2b 3a 3b"),
+  )
+  var queue = three_sentences()
+  _ = queue.listen(4)
+  cue = queue.begin()
+  if each(true, false) { _ = queue.done(cue.ticket) }
+
+  expect queue.replay(rewind)
+  expect not queue.done(cue.ticket)
+  expect queue.listen() == expected
+}
+
+test "the last sentence can be replayed after the end" {
+  var queue = three_sentences()
+  _ = queue.listen()
+  expect queue.replay(:sentence)
+  expect queue.listen() == "3a 3b"
+}
+
+test "there's nothing to replay before the start, and going back stops there" {
+  var queue = three_sentences()
+  rewind = each(Rewind.all)
+  expect not queue.replay(rewind)
+  _ = queue.begin()
+  expect queue.replay(rewind)
+  expect queue.listen(1) == "1a"
+}
+
+type Step = next | done | stale_done | pause | resume | replay(Rewind)
+
+test "whatever the listener and the voice do, everything is first heard in order" (
+  steps: List<Step>,
+) {
+  var queue = three_sentences(), heard = List<Text>(), canceled = 0
+  var speaking: Cue? = none
+  for step in steps {
+    match step {
+      :next => if queue.next() is some(cue) { speaking = cue }
+      :done => if speaking.take() is some(cue) {
+        expect queue.done(cue.ticket)
+        heard.push_unique(cue.utterance.text)
+      }
+      :stale_done => { expect not queue.done(canceled) }
+      :pause => queue.pause()
+      :resume => queue.resume()
+      :replay(rewind) => _ = queue.replay(rewind)
+    }
+
+    if step is :pause | :replay(_) and speaking.take() is some(cue) { canceled = cue.ticket }
+  }
+
+  queue.pause()
+  queue.resume()
+  for text in queue.listen().words() { heard.push_unique(text) }
+  expect heard.join(" ") == "1a 1b 2a 2b 3a 3b"
+}
