@@ -1,0 +1,63 @@
+fn Narrator.listen(edit self) -> List<Utterance> {
+  var heard = List<Utterance>()
+  while @next() is some(cue) {
+    _ = @done(cue.ticket)
+    heard.push(cue.utterance)
+  }
+
+  heard
+}
+
+test "a number isn't announced until all of it has arrived" {
+  var narrator = Narrator.new()
+  narrator.push(:kept, "", "Pay €1")
+  narrator.push(:inserted, "Ann", "5")
+  narrator.push(:kept, "", ".")
+  expect narrator.status() == :caught_up
+
+  narrator.push(:kept, "", "50. Then")
+  expect narrator.listen().last() == Utterance {
+    text: "After “Pay”, Ann changed “€1.50” to “€15.50”.",
+    kind: :change,
+    authors: ["Ann"],
+    sentence: 1,
+    start: 4,
+    end: 12,
+  }
+}
+
+test "finishing announces the last sentence, and later text starts a new one" {
+  var narrator = Narrator.new()
+  narrator.push(:kept, "", "Fees\n")
+  for amount in ["10", "20"] {
+    narrator.push(:inserted, "Ann", amount)
+    narrator.finish()
+  }
+
+  narrator.finish()
+  expect narrator.listen().map(said => (said.sentence, said.start, said.end))
+    == [(1, 5, 7), (2, 7, 9)]
+}
+
+test "the status follows the voice" {
+  var narrator = Narrator.new()
+  narrator.push(:deleted, "Ann", "No.")
+  narrator.finish()
+  expect narrator.status() == :ready
+  _ = narrator.next()
+  expect narrator.status() == :speaking
+  narrator.pause()
+  expect narrator.replay(:sentence)
+  expect narrator.status() == :paused
+  narrator.resume()
+  expect narrator.listen().size == 1
+  expect narrator.status() == :caught_up
+}
+
+test "a run that isn't UTF-8 is refused" {
+  var narrator = Narrator.new()
+  expect narrator.push(:inserted, "Ann", ['a', 0xff]) fails :text_not_utf8
+  expect narrator.push(:deleted, [0xc3], "a") fails :author_not_utf8
+  narrator.finish()
+  expect narrator.listen().is_empty()
+}
