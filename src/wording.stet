@@ -63,8 +63,11 @@ fn Wording.marks_between(self, start: Size, end: Size, names_spaces: Bool) -> Te
   named(marks)
 }
 
+// A space isn't ordinary if it's doubled, or parts a mark from the word that it belongs to.
 fn Wording.is_ordinary_space(self, at: Size) -> Bool {
-  @chars[at] == ' ' and @chars.get(at - 1) != ' ' and @chars.get(at + 1) != ' '
+  @chars[at] == ' '
+    and @chars.get(at - 1) is not some(' ' | '(' | '[' | '“')
+    and @chars.get(at + 1) is not some(' ' | ')' | ']' | '”' | ',' | ';' | ':')
 }
 
 // A landmark has to be short to be any help, so it's a few terms within a few characters.
