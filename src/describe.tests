@@ -75,3 +75,7 @@ test "an amount that turns negative says so" {
   expect said("[-Ann:5][+Ann:(6)]")
     == "Ann changed “5” to “(6)”. Note that “5” is now “open parenthesis 6 close parenthesis”."
 }
+
+test "a note doesn't suggest that a mark was dropped when it wasn't" {
+  expect said("12[+Ann: ](b)").ends_with("“12 blank space open parenthesis b close parenthesis”.")
+}

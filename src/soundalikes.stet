@@ -24,8 +24,8 @@ pub fn find_soundalikes(before: Wording, after: Wording, change: Span) -> List<S
 
   if was.is_empty() or now.is_empty() { return [] }
 
-  old_phrase = before.phrase(was)
-  new_phrase = after.phrase(now)
+  old_phrase = before.phrase_with_marks(was, change)
+  new_phrase = after.phrase_with_marks(now, change)
 
   // A voice skips the parentheses that turn a gain into a loss.
   may_change_sign = was.size == 1 and now.size == 1 and old_phrase.has('(') != new_phrase.has('(')

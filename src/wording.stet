@@ -1,6 +1,7 @@
 // One version of a sentence, and how to say a part of it. The spans that are passed in are spans of
 // the redline, and hold whole words and numbers.
 
+import unicode
 import ./numbers { Term, find_terms }
 import ./pronounce { named }
 import ./redline { Cell, Span, Version, reading, text_of }
@@ -33,6 +34,17 @@ fn Wording.count_terms_before(self, at: Size) -> Size {
 // Returns the text from the first of these terms to the last.
 pub fn Wording.phrase(self, terms: [Term]) -> [Char] {
   if terms.is_empty() { @chars[..0] } else { @chars[terms[0].start..terms[terms.size - 1].end] }
+}
+
+// The same, with any marks in `span` that touch it. There has to be at least one term.
+pub fn Wording.phrase_with_marks(self, terms: [Term], span: Span) -> [Char] {
+  var start = terms[0].start, end = terms[terms.size - 1].end
+  while start > @positions[span.start] and unicode.is_punctuation_or_symbol(@chars[start - 1]) {
+    start -= 1
+  }
+
+  while end < @positions[span.end] and unicode.is_punctuation_or_symbol(@chars[end]) { end += 1 }
+  @chars[start..end]
 }
 
 // Says words and numbers as they're written, and names the marks between them.
