@@ -11,3 +11,7 @@ compile() {
 
 compile tests
 dist/test/tests
+
+# The keys go on once, pause, press Enter in vain, resume, repeat, and go back to the sentence.
+compile reader
+printf '\np\n\np\nr\ns\n' | dist/test/reader | diff cpp/reader.expected -
