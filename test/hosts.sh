@@ -15,3 +15,6 @@ dist/test/tests
 # The keys go on once, pause, press Enter in vain, resume, repeat, and go back to the sentence.
 compile reader
 printf '\np\n\np\nr\ns\n' | dist/test/reader | diff cpp/reader.expected -
+
+compile large
+timeout 120 dist/test/large

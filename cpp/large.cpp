@@ -1,0 +1,55 @@
+// Pushes a very long contract, and then single sentences that are far longer than any real one.
+// Work that grew with the square of a sentence's length would take many minutes here.
+#include "spoken.hpp"
+
+#include <chrono>
+#include <cstdlib>
+#include <iostream>
+
+using spoken::Narrator;
+
+constexpr int repeats = 100'000;
+
+static void run(const char* name, int expected, void (*push_part)(Narrator&)) {
+  auto start = std::chrono::steady_clock::now();
+  Narrator narrator;
+  for (int i = 0; i < repeats; i++) push_part(narrator);
+  narrator.finish();
+
+  int heard = 0;
+  while (auto cue = narrator.next()) heard += narrator.done(cue->ticket);
+
+  std::chrono::duration<double> taken = std::chrono::steady_clock::now() - start;
+  std::cout << name << ": " << heard << " of " << expected << " in " << taken.count() << " s\n";
+  if (heard != expected) std::exit(1);
+}
+
+int main() {
+  run("many sentences", 2 * repeats, [](Narrator& narrator) {
+    narrator.kept("The Buyer shall pay the Seller, within thirty (30) days of delivery, $1");
+    narrator.inserted("Ann", "5");
+    narrator.kept(",000 in cleared funds. ");
+  });
+  run("many changes", 2 * repeats + 1, [](Narrator& narrator) {
+    narrator.kept(" word");
+    narrator.inserted("Ann", ",");
+    narrator.deleted("Bob", ";");
+  });
+  run("one long insertion", repeats, [](Narrator& narrator) {
+    narrator.inserted("Ann", "Pay now. ");
+  });
+  run("one long replacement", 1, [](Narrator& narrator) {
+    narrator.deleted("Ann", "old");
+    narrator.inserted("Ann", "new");
+    narrator.kept(" ");
+  });
+  run("one long number", 1, [](Narrator& narrator) {
+    narrator.inserted("Ann", "1");
+    narrator.deleted("Bob", "2");
+    narrator.kept("0 ");
+  });
+  run("only spaces", repeats, [](Narrator& narrator) {
+    narrator.inserted("Ann", " ");
+    narrator.kept(" ");
+  });
+}
