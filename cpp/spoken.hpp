@@ -4,7 +4,6 @@
 #include "spoken.h"
 
 #include <cstdint>
-#include <memory>
 #include <mutex>
 #include <optional>
 #include <stdexcept>
@@ -46,11 +45,14 @@ struct Cue {
 };
 
 // Any thread may call any method, since a voice usually reports back on a thread of its own.
+// If the library runs out of memory or meets a bug, that call and all later ones throw
+// std::runtime_error. The reader stays alive, and can say so.
+//
 // The attribute keeps GCC from warning that the type of `handle_` is hidden.
 class [[gnu::visibility("default")]] Narrator {
  public:
-  Narrator() { spoken_Narrator_new(&handle_); }
-  ~Narrator() { spoken_drop_Narrator(&handle_); }
+  Narrator() { call([&] { spoken_Narrator_new(&handle_); }); }
+  ~Narrator() { (void)spoken_TRY(&heap_, spoken_drop_Narrator(&handle_)); }
   Narrator(const Narrator&) = delete;
   Narrator& operator=(const Narrator&) = delete;
 
@@ -65,51 +67,51 @@ class [[gnu::visibility("default")]] Narrator {
     push(spoken_Run_deleted, author, text);
   }
 
-  void finish() {
-    std::lock_guard lock(mutex_);
-    spoken_Narrator_finish(&handle_);
-  }
+  void finish() { call([&] { spoken_Narrator_finish(&handle_); }); }
 
   [[nodiscard]] std::optional<Cue> next() {
-    std::lock_guard lock(mutex_);
-    spoken_CueOrNone found = spoken_Narrator_next(&handle_);
+    spoken_CueOrNone found{};
+    call([&] { found = spoken_Narrator_next(&handle_); });
     if (!found.is_some) return std::nullopt;
 
-    std::unique_ptr<spoken_Cue, void (*)(spoken_Cue*)> owned(&found.value, spoken_drop_Cue);
-    const spoken_Utterance& said = owned->utterance;
-    Cue cue{owned->ticket, copy(said.text), Kind{said.kind}, {}, said.sentence, said.start, said.end};
+    const auto& [ticket, said] = found.value;
+    Cue cue{ticket, copy(said.text), Kind{said.kind}, {}, said.sentence, said.start, said.end};
     for (std::size_t i = 0; i < said.authors.size; i++) {
       cue.authors.push_back(copy(said.authors.data[i]));
     }
+    call([&] { spoken_drop_CueOrNone(&found); });
     return cue;
   }
 
   bool done(std::int64_t ticket) {
-    std::lock_guard lock(mutex_);
-    return spoken_Narrator_done(&handle_, ticket);
+    bool is_accepted = false;
+    call([&] { is_accepted = spoken_Narrator_done(&handle_, ticket); });
+    return is_accepted;
   }
 
-  void pause() {
-    std::lock_guard lock(mutex_);
-    spoken_Narrator_pause(&handle_);
-  }
-
-  void resume() {
-    std::lock_guard lock(mutex_);
-    spoken_Narrator_resume(&handle_);
-  }
+  void pause() { call([&] { spoken_Narrator_pause(&handle_); }); }
+  void resume() { call([&] { spoken_Narrator_resume(&handle_); }); }
 
   bool replay(Rewind rewind = Rewind::utterance) {
-    std::lock_guard lock(mutex_);
-    return spoken_Narrator_replay(&handle_, static_cast<spoken_Rewind>(rewind));
+    bool went_back = false;
+    call([&] { went_back = spoken_Narrator_replay(&handle_, static_cast<spoken_Rewind>(rewind)); });
+    return went_back;
   }
 
   Status status() const {
-    std::lock_guard lock(mutex_);
-    return Status{spoken_Narrator_status(&handle_)};
+    spoken_Status status{};
+    call([&] { status = spoken_Narrator_status(&handle_); });
+    return Status{status};
   }
 
  private:
+  // A call that stops leaves `work` by a long jump, so nothing in it may have a destructor.
+  template <typename Work>
+  void call(Work work) const {
+    std::lock_guard lock(mutex_);
+    if (spoken_TRY(&heap_, work()) != spoken_RETURNED) throw std::runtime_error(spoken_stopped());
+  }
+
   static std::string copy(const spoken_Text& text) { return {text.data, text.data + text.size}; }
 
   static spoken_Bytes bytes(std::string_view text) {
@@ -117,8 +119,8 @@ class [[gnu::visibility("default")]] Narrator {
   }
 
   void push(spoken_Run run, std::string_view author, std::string_view text) {
-    std::lock_guard lock(mutex_);
-    spoken_NothingOrProblem result = spoken_Narrator_push(&handle_, run, bytes(author), bytes(text));
+    spoken_NothingOrProblem result{};
+    call([&] { result = spoken_Narrator_push(&handle_, run, bytes(author), bytes(text)); });
     if (result.kind == spoken_NothingOrProblem_ok) return;
 
     bool is_text = result.failed == spoken_Problem_text_not_utf8;
@@ -126,6 +128,7 @@ class [[gnu::visibility("default")]] Narrator {
   }
 
   mutable std::mutex mutex_;
+  mutable spoken_Heap heap_{};
   spoken_Narrator handle_;
 };
 

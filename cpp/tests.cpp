@@ -77,6 +77,20 @@ static void bad_and_empty_runs_leave_no_trace() {
   EXPECT(narrator.status() == Status::caught_up);
 }
 
+static void a_call_that_stops_loses_only_its_own_narrator() {
+  Narrator broken, other;
+  push_price_change(broken);
+  push_price_change(other);
+  for (auto rewind : {spoken::Rewind{99}, spoken::Rewind::sentence}) {
+    try {
+      broken.replay(rewind);
+      EXPECT(false);
+    } catch (const std::runtime_error&) {
+    }
+  }
+  EXPECT(listen(other).size() == 2);
+}
+
 static void the_document_the_voice_and_the_keys_can_each_have_a_thread() {
   constexpr int sentences = 2000;
   Narrator narrator;
@@ -111,5 +125,6 @@ int main() {
   a_cue_arrives_with_all_its_fields();
   a_canceled_voice_that_reports_back_skips_nothing();
   bad_and_empty_runs_leave_no_trace();
+  a_call_that_stops_loses_only_its_own_narrator();
   the_document_the_voice_and_the_keys_can_each_have_a_thread();
 }
