@@ -79,3 +79,12 @@ test "an amount that turns negative says so" {
 test "a note doesn't suggest that a mark was dropped when it wasn't" {
   expect said("12[+Ann: ](b)").ends_with("“12 blank space open parenthesis b close parenthesis”.")
 }
+
+test "a leading dash or point is noted, even if the digits change too" {
+  expect said("[-Ann:5][+Ann:-6]").ends_with("Note that “5” is now “hyphen 6”.")
+  expect said("[-Ann:.5][+Ann:6]").ends_with("Note that “full stop 5” is now “6”.")
+}
+
+test "a stray accent is named" {
+  expect said("[+Ann:\u{301}]") == "Ann inserted “acute accent”."
+}

@@ -89,6 +89,11 @@ pub fn named(marks: [Char]) -> Text {
     .join(" ")
 }
 
+// Leaves a word to the voice, unless it's a stray accent, which has no sound of its own.
+pub fn audible(word: [Char]) -> Text {
+  if word.any(is_sounded) { text_of(word) } else { named(word) }
+}
+
 // Reads text as a proofreader would, so that every difference in it can be heard.
 pub fn proofread(chars: [Char]) -> Text {
   chars.chunks_by(is_alphanumeric)

@@ -4,6 +4,7 @@ import ./numbers { Term }
 import ./pronounce { proofread, sound_key }
 import ./redline { Span }
 import ./wording { Wording }
+import ./words { is_alphanumeric }
 
 // Both forms are as a proofreader would say them.
 pub data Soundalike { was: Text, now: Text }
@@ -26,14 +27,21 @@ pub fn find_soundalikes(before: Wording, after: Wording, change: Span) -> List<S
 
   old_phrase = before.phrase_with_marks(was, change)
   new_phrase = after.phrase_with_marks(now, change)
-
-  // A voice skips the parentheses that turn a gain into a loss.
-  may_change_sign = was.size == 1 and now.size == 1 and old_phrase.has('(') != new_phrase.has('(')
+  may_change_sign = was.size == 1
+    and now.size == 1
+    and now[0].is_number
+    and silent_sign(old_phrase) != silent_sign(new_phrase)
   if may_change_sign or sound_key(old_phrase) == sound_key(new_phrase) {
     return [Soundalike { was: proofread(old_phrase), now: proofread(new_phrase) }]
   }
 
   match_by_sound(short_phrases(before, was), short_phrases(after, now))
+}
+
+// A voice may skip a leading dash or point, or the parentheses that turn a gain into a loss.
+fn silent_sign(number: [Char]) -> Char? {
+  first = try number.find_where(is_alphanumeric)
+  number[..first].first_where(char => char is '(' | '.' | '-' | '–' | '‑')
 }
 
 data Phrase { sound: Text, exact: Text, is_pair: Bool }

@@ -3,7 +3,7 @@
 
 import unicode
 import ./numbers { Term, find_terms }
-import ./pronounce { named }
+import ./pronounce { audible, named }
 import ./redline { Cell, Span, Version, reading, text_of }
 
 // `positions` says where each position in the redline falls in `chars`.
@@ -52,7 +52,7 @@ pub fn Wording.dictate(self, span: Span, names_spaces: Bool = false) -> Text {
   var parts = List<Text>(), at = @positions[span.start]
   for term in @terms_in(span) {
     parts.push(@marks_between(at, term.start, names_spaces))
-    parts.push(text_of(@chars[term.start..term.end]))
+    parts.push(audible(@chars[term.start..term.end]))
     at = term.end
   }
 
