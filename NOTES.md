@@ -2,7 +2,7 @@
 
 ## Open questions
 - **Are unchanged sentences read?** No. The reader keeps the document, so only a sentence with a change is announced.
-- **What of text that one author inserted and another then deleted?** SPEC.md has three kinds of run, and that text is in neither the old document nor the new one.
+- **What of text that one author inserted and another then deleted?** SPEC.md has three kinds of run, and that text is in neither the old document nor the new one. For now the reader should push it as deleted by the second author, so the first goes unnamed. Naming both would need a fourth kind of run.
 - **Which language?** Announcements, number words and abbreviations are English. Other text is accepted, and a script without spaces is widened to the nearest space.
 
 ## Rules that must always hold
@@ -12,3 +12,18 @@
 4. Edits by different people are never credited to one of them.
 5. When I pause and resume, or ask to hear something again, nothing is skipped.
 6. What I hear doesn't depend on how the reader happened to cut the text into runs.
+
+## Other rules
+- A word has any punctuation inside it, as in "non-exclusive" and "12(b)(6)". Punctuation beside a word is a change of its own.
+- A number has its signs, its currency or percent symbol, and the number words beside it, as in "$1.5 million" and "thirty (30)". The parts of "January 5, 2027" are separate numbers.
+- Neighboring words that one person edited are one change.
+- A sentence is usually read as it now stands, and then each change is described, with up to three nearby words to place it.
+- It's read before and after instead if one person made all of its changes, and at least three of those, and one for every eight words, are plain rewordings. Changes to numbers, punctuation, spacing and capitals are then still described.
+- A sentence that one person inserted or deleted whole is read once, as ordinary text.
+- A word or a number that several people edited is said whole with all of their names, and then who did which part.
+- In a change, punctuation between words is named, and "." is "full stop", since "period" is common in contracts. A mark with no name is given by its Unicode number.
+- Forms that differ only in capitals, accents, spacing or inner punctuation get a note that says how. Homophones such as "principal" and "principle" don't.
+- Text that was deleted and typed again the same is announced as retyped.
+- Authors are the same only if their names are exactly the same. A blank name is "Someone unnamed".
+- A kept line break always ends a sentence, so the reader shouldn't push the breaks of wrapped lines. A full stop doesn't end one after an initial or a known abbreviation, or before a digit or a small letter.
+- A narrator keeps all of its utterances, for replay, until it's destroyed.
