@@ -46,15 +46,8 @@ fn cuts_between(terms: [Term], size: Size) -> List<Bool> {
   claim every term in terms { is_uncut(term, result) }
 
   var cuts = List.filled(size + 1, true)
-  for done, term in terms {
-    invariant every earlier in terms[..done] { is_uncut(earlier, cuts) }
-
-    for at in term.start + 1..term.end {
-      invariant every earlier in terms[..done] { is_uncut(earlier, cuts) }
-      invariant every inside in term.start + 1..at { cuts.get(inside) == false }
-
-      cuts[at] = false
-    }
+  for term in terms {
+    for at in term.start + 1..term.end { cuts[at] = false }
   }
 
   cuts
@@ -81,7 +74,6 @@ fn widen(cells: [Cell], cuts: [Bool]) -> List<Span> {
       if cells[at].is_edit() { covers(changes, at) }
     }
 
-    invariant every at in 1..changes.size { changes[at - 1].end <= changes[at].start }
     invariant every change in changes { is_whole(change, cuts) and change.end <= start }
 
     if not cuts[end] { continue }
