@@ -2,24 +2,10 @@
 // here, with none of the library's own ideas of a word, a number or a sentence.
 
 import random
-import ../spoken { Narrator, Run }
-import ../src/queue { Utterance }
-
-data Piece { run: Run, author: Text, text: Text }
+import ../spoken { Run }
+import ./listener { Piece, narrate }
 
 const authors: List<Text> = ["Ann", "Bob", "Cyd"]
-
-fn narrate(pieces: [Piece]) -> List<Utterance> {
-  var narrator = Narrator.new(), heard = List<Utterance>()
-  for piece in pieces { narrator.push(piece.run, piece.author, piece.text) }
-  narrator.finish()
-  while narrator.next() is some(cue) {
-    _ = narrator.done(cue.ticket)
-    heard.push(cue.utterance)
-  }
-
-  heard
-}
 
 fn kept(text: Str) -> Piece { Piece { run: :kept, author: "", text } }
 

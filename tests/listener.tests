@@ -1,0 +1,33 @@
+// Pushes runs through a Narrator, and collects all that it says.
+
+import ../spoken { Narrator, Run }
+import ../src/queue { Utterance }
+
+pub data Piece { run: Run, author: Text, text: Text }
+
+pub fn narrate(pieces: [Piece]) -> List<Utterance> {
+  var narrator = Narrator.new(), heard = List<Utterance>()
+  for piece in pieces { narrator.push(piece.run, piece.author, piece.text) }
+  narrator.finish()
+  while narrator.next() is some(cue) {
+    _ = narrator.done(cue.ticket)
+    heard.push(cue.utterance)
+  }
+
+  heard
+}
+
+// Takes a redline as in `$[{-Ann:5}{+Bob:6}]`, where square brackets are ordinary text.
+pub fn heard_of(redline: Str) -> List<Text> {
+  var pieces = List<Piece>()
+  for part in redline.split('}') {
+    (kept, tracked) = part.cut('{')
+    pieces.push(Piece { run: :kept, author: "", text: kept })
+
+    (label, text) = (tracked else continue).cut(':')
+    run: Run = if label.starts_with("+") { :inserted } else { :deleted }
+    pieces.push(Piece { run, author: label[1..], text: text else panic("an edit needs a colon") })
+  }
+
+  narrate(pieces).map(said => said.text)
+}
