@@ -1,6 +1,8 @@
 // What's heard when whole sentences are replaced.
 
-import ./listener { heard_of }
+import random
+import ../spoken { Run }
+import ./listener { Piece, heard_of, kept, narrate }
 
 test "a replaced clause is read a sentence at a time" {
   struck = `{-Ann:Seller pays all taxes. This duty survives closing.}`
@@ -46,4 +48,73 @@ test "the clauses may share their last full stop" {
 test "one sentence that replaces one is compared with it" {
   expect heard_of(`{-Ann:We pack or ship. }{+Ann:We pack, or ship. }Title passes.`)
     == ["Ann changed “We pack or ship full stop” to “We pack comma or ship full stop”."]
+}
+
+const sentences: List<Text> = [
+  "Seller pays",
+  "Buyer packs, ships and insures",
+  "The cap is $1.5 million",
+  "Mr. Smith signs by May 5",
+  "“Goods” means steel",
+  "Reserved",
+]
+
+// Returns three to six sentences without their full stops, of which some are old and some new.
+fn replaced_sentences(edit rng: random.Rng) -> List<Piece> {
+  var runs =
+    List.filled(2 + rng.below(2), Run.deleted) + List.filled(1 + rng.below(3), Run.inserted)
+  if rng.below(2) == 0 {
+    runs = runs.map(run => if run == :deleted { Run.inserted } else { Run.deleted })
+  }
+
+  if rng.below(2) == 0 { runs.reverse() }
+
+  runs.map(run => Piece {
+    run,
+    author: if rng.below(3) == 0 { "Bob" } else { "Ann" },
+    text: sentences[rng.below(sentences.size)],
+  })
+}
+
+// What both clauses have at their edge, apart from their sentences.
+type Edge = nothing | leading_gap | trailing_gap | shared_stop
+
+fn punctuated(replaced: [Piece], edge: Edge, gap: Str) -> List<Piece> {
+  var pieces = List<Piece>()
+  for at, piece in replaced {
+    is_last = replaced.get(at + 1)?.run != piece.run
+    text = match edge {
+      :leading_gap => "{gap}{piece.text}."
+      :nothing if is_last => "{piece.text}."
+      :shared_stop if is_last => "{piece.text}"
+      else => "{piece.text}.{gap}"
+    }
+
+    pieces.push(Piece { ..piece, text })
+  }
+
+  if edge == :shared_stop { pieces.push(kept(".")) }
+  pieces
+}
+
+test "each sentence of any replaced clause is heard once, in order, under its own author" {
+  edge = each(Edge.all)
+  gap = each(" ", "  ", "\n", "\r\n")
+  var rng = random.new(1)
+  for _ in 0..60 {
+    replaced = replaced_sentences(edit rng)
+    var pieces = punctuated(replaced, edge, gap)
+    if rng.below(2) == 0 {
+      pieces.insert(0, kept(if edge == :leading_gap { "We agree." } else { "We agree.{gap}" }))
+    }
+
+    if rng.below(2) == 0 {
+      pieces.push(kept(if edge == :trailing_gap { "Title passes." } else { "{gap}Title passes." }))
+    }
+
+    heard = narrate(pieces).map(said => said.text)
+    expect heard.any(text => text.contains("paragraph break")) == gap.contains("\n")
+    expect heard.map(text => "{text.replace("a paragraph break and ", "").trim_suffix(".")}")
+      == replaced.map(piece => "{piece.author} {piece.run.name} a sentence: {piece.text}")
+  }
 }

@@ -5,6 +5,8 @@ import ../src/queue { Utterance }
 
 pub data Piece { run: Run, author: Text, text: Text }
 
+pub fn kept(text: Str) -> Piece { Piece { run: :kept, author: "", text } }
+
 pub fn narrate(pieces: [Piece]) -> List<Utterance> {
   var narrator = Narrator.new(), heard = List<Utterance>()
   for piece in pieces { narrator.push(piece.run, piece.author, piece.text) }
@@ -21,8 +23,8 @@ pub fn narrate(pieces: [Piece]) -> List<Utterance> {
 pub fn heard_of(redline: Str) -> List<Text> {
   var pieces = List<Piece>()
   for part in redline.split('}') {
-    (kept, tracked) = part.cut('{')
-    pieces.push(Piece { run: :kept, author: "", text: kept })
+    (plain, tracked) = part.cut('{')
+    pieces.push(kept(plain))
 
     (label, text) = (tracked else continue).cut(':')
     run: Run = if label.starts_with("+") { :inserted } else { :deleted }

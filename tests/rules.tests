@@ -3,11 +3,9 @@
 
 import random
 import ../spoken { Run }
-import ./listener { Piece, narrate }
+import ./listener { Piece, kept, narrate }
 
 const authors: List<Text> = ["Ann", "Bob", "Cyd"]
-
-fn kept(text: Str) -> Piece { Piece { run: :kept, author: "", text } }
 
 fn by_ann(run: Run, text: Str) -> Piece { Piece { run, author: "Ann", text } }
 
