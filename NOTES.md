@@ -4,6 +4,8 @@
 - **Are unchanged sentences read?** No. The reader keeps the document, so only a sentence with a change is announced.
 - **What of text that one author inserted and another then deleted?** SPEC.md has three kinds of run, and that text is in neither the old document nor the new one. For now the reader should push it as deleted by the second author, so the first goes unnamed. Naming both would need a fourth kind of run.
 - **Which language?** Announcements, number words and abbreviations are English. Other text is accepted, and a script without spaces is widened to the nearest space.
+- **Is a clause whole if its label is kept, or its edge isn't a sure sentence end?** For now, no. A kept "2.1." or "(a)" is part of the first sentence, and "Exhibit A." or "Inc." ends one only at the end of a line. So such a replacement begins or ends within a sentence, and is still compared.
+- **Should a replaced clause be compared if only its punctuation or capitals differ?** For now, no. Both passages are announced and read, and may sound the same.
 
 ## Rules that must always hold
 1. I hear about every change, even one that only touches punctuation, spacing or a capital.
@@ -12,6 +14,7 @@
 4. Edits by different people are never credited to one of them.
 5. When I pause and resume, or ask to hear something again, nothing is skipped.
 6. What I hear doesn't depend on how the reader happened to cut the text into runs.
+7. When a clause of several sentences is replaced whole, I hear each old and each new sentence once, under its own author, and I'm never told that one became another.
 
 ## Other rules
 - A word has any punctuation inside it, as in "non-exclusive" and "12(b)(6)". Punctuation beside a word is a change of its own.
@@ -20,6 +23,8 @@
 - A sentence is usually read as it now stands, and then each change is described, with up to three nearby words to place it.
 - It's read before and after instead if one person made all of its changes, and at least three of those, and one for every eight words, are plain rewordings. Changes to numbers, punctuation, spacing and capitals are then still described.
 - A sentence that one person inserted or deleted whole is read once, as ordinary text.
+- Where whole sentences are deleted and others are inserted right beside them, and either passage has more than one, each is read that way, in the order pushed. The passages may share their last full stop as kept text, which then isn't read. Any other kept text between sentences, even a space, ends a passage.
+- A sentence that replaces one sentence is compared with it, even if several such pairs follow each other. So is a replacement that begins or ends within a sentence.
 - A word or a number that several people edited is said whole with all of their names, and then who did which part.
 - In a change, punctuation between words is named, and "." is "full stop", since "period" is common in contracts. A mark with no name is given by its Unicode number.
 - Forms that differ only in capitals, accents, spacing or inner punctuation get a note that says how. Homophones such as "principal" and "principle" don't.

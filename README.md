@@ -45,6 +45,10 @@ After “$15,000 for packing”, Bob deleted “comma”.
 
 [cpp/spoken.hpp](cpp/spoken.hpp) has the whole interface, and [NOTES.md](NOTES.md) the rules for what's said.
 
+## Limits
+
+- Longer passages are read, and not compared. When whole sentences replace others, and either passage has more than one, the runs can't say which new sentence answers which old one. So each is read as deleted or inserted, and a small difference between them, such as a comma, isn't pointed out.
+
 ## What's proved
 
 - Cutting the stream into sentences loses, repeats and reorders no character.
@@ -57,6 +61,7 @@ After “$15,000 for packing”, Bob deleted “comma”.
 ## What's only tested
 
 - Finding words, numbers and the ends of sentences.
+- That each sentence of a replaced clause is heard once, and paired with none. [tests/clauses.tests](tests/clauses.tests) checks this on generated clauses.
 - The wording: that it has the authors' names and both forms of a number, and that punctuation and capitals can be heard. [tests/rules.tests](tests/rules.tests) checks much of this on generated edits. No real voice has been tried.
 - The code that passes runs to the sentences and their announcements to the queue, and that it makes no difference how the runs were cut.
 - Where a replay goes back to.

@@ -43,6 +43,10 @@ int main() {
     narrator.inserted("Ann", "new");
     narrator.kept(" ");
   });
+  run("many replaced clauses", 3 * repeats, [](Narrator& narrator) {
+    narrator.deleted("Ann", "We pay. We ship. ");
+    narrator.inserted("Bob", "You collect. ");
+  });
   run("one long number", 1, [](Narrator& narrator) {
     narrator.inserted("Ann", "1");
     narrator.deleted("Bob", "2");

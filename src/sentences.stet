@@ -2,8 +2,9 @@
 // the changes. When in doubt there's no cut, which only makes an announcement longer.
 
 import unicode
+import ./clauses { clause_cuts }
 import ./numbers { is_numeral }
-import ./redline { Cell, reading, shared_cuts, text_of }
+import ./redline { Cell, Version, reading, shared_cuts, text_of }
 import ./words { is_alphanumeric, is_line_break }
 
 pub type Sentence = List<Cell>
@@ -46,21 +47,58 @@ spec fn joined(sentences: [Sentence]) -> [Cell] { sentences.flat_map(sentence =>
 fn split(cells: [Cell]) -> List<Sentence> {
   claim joined(result) == cells
 
-  cuts = shared_cuts(cells, cuts_in(reading(cells, :before)), cuts_in(reading(cells, :after)))
+  cuts = find_cuts(cells)
   var sentences = List<Sentence>(), start = 0
   for at in 1..cells.size {
     invariant 0 <= start <= cells.size and joined(sentences) == cells[..start]
 
-    if cut_before(cells, at) is some(cut)
-        and cuts[cut]
-        and not is_replacement(cells[cut - 1], cells[cut]) {
-      sentences.push(copy cells[start..cut])
-      start = cut
+    if cuts[at] {
+      sentences.push(copy cells[start..at])
+      start = at
     }
   }
 
   if start < cells.size { sentences.push(copy cells[start..]) }
   sentences
+}
+
+// Says, for each position in `cells` and for their end, whether to cut there.
+fn find_cuts(cells: [Cell]) -> List<Bool> {
+  before = cuts_in(reading(cells, :before))
+  after = cuts_in(reading(cells, :after))
+  allowed = shared_cuts(cells, before, after)
+
+  var cuts = List.filled(cells.size + 1, false)
+  for at in 1..cells.size {
+    if cut_before(cells, at) is some(cut)
+        and allowed[cut]
+        and not is_replacement(cells[cut - 1], cells[cut]) {
+      cuts[cut] = true
+    }
+  }
+
+  // Most text replaces nothing, and needs no second look.
+  if cells.all(cell => cell.is_in(:before)) or cells.all(cell => cell.is_in(:after)) { return cuts }
+
+  bounds = shared_cuts(
+    cells,
+    with_kept_stops(cells, :before, before),
+    with_kept_stops(cells, :after, after),
+  )
+  for cut in clause_cuts(cells, bounds) { cuts[cut] = true }
+  cuts
+}
+
+// Lets one version's sentences also end just short of a kept full stop, since an old clause and a
+// new one may share their last.
+fn with_kept_stops(cells: [Cell], version: Version, take cuts: List<Bool>) -> List<Bool> {
+  var at = 0
+  for cell in cells {
+    if cell.char == '.' and not cell.is_edit() and cuts[at + 1] { cuts[at] = true }
+    if cell.is_in(version) { at += 1 }
+  }
+
+  cuts
 }
 
 // Returns where to cut if a sentence starts at `at`, which has to follow some text and a space.
@@ -78,7 +116,7 @@ fn cut_before(cells: [Cell], at: Size) -> Size? {
   cut
 }
 
-// Text stays with what it replaces, so that the two can be compared.
+// Text stays with what it replaces, so that the two can be compared, unless it's a whole clause.
 fn is_replacement(left: Cell, right: Cell) -> Bool {
   left.is_edit() and right.is_edit() and left.is_in(:after) != right.is_in(:after)
 }

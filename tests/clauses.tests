@@ -50,6 +50,50 @@ test "one sentence that replaces one is compared with it" {
     == ["Ann changed “We pack or ship full stop” to “We pack comma or ship full stop”."]
 }
 
+test "sentences that are replaced one for one are still compared" {
+  expect heard_of(`{-Ann:We pay}{+Ann:You pay}.{+Ann: You ship.} End.`)
+    == ["Ann changed “We pay” to “You pay”.", "Ann inserted a sentence: You ship."]
+  expect heard_of(`{-Ann:Pay. }{+Ann:Owe. }{-Ann:Ship. }{+Ann:Pack. }End.`)
+    == ["Ann changed “Pay full stop Ship full stop” to “Owe full stop Pack full stop”."]
+  expect heard_of(`{-Ann:Pay.} {-Ann:Ship.}{+Ann:Pack.} End.`)
+    == ["Ann deleted a sentence: Pay.", "Ann changed “Ship full stop” to “Pack full stop”."]
+}
+
+test "a replacement that begins or ends within a sentence is compared" {
+  expect heard_of(`Then {-Ann:we pay. We ship.}{+Ann:you pay. You ship.} End.`) == [
+    "1 change. The sentence now reads: Then you pay.",
+    "After “Then”, Ann changed “we pay full stop We ship full stop” to “you pay full stop”.",
+    "Ann inserted a sentence: You ship.",
+  ]
+  expect heard_of(`{-Ann:We pay. Add 1}{+Ann:You pay. Add 2}.5 more.`) == [
+    "Ann deleted a sentence: We pay.",
+    "1 change. The sentence now reads: You pay. Add 2.5 more.",
+    "Before “more”, Ann changed “Add 1.5” to “You pay full stop Add 2.5”.",
+  ]
+}
+
+test "the new clause may stand in the middle of the old one" {
+  expect heard_of(`{-Ann:We pay. }{+Ann:You pay. }{-Ann:We ship. }End.`) == [
+    "Ann deleted a sentence: We pay.",
+    "Ann inserted a sentence: You pay.",
+    "Ann deleted a sentence: We ship.",
+  ]
+}
+
+test "an edit right after a replaced clause is heard by itself" {
+  (ending, expected) = each(
+    (` {-Ann:Title}{+Ann:Risk}.`, "Ann changed “Title” to “Risk”."),
+    ("\{-Bob:\n}\{+Bob: }End.", "Bob changed “paragraph break” to “blank space”."),
+    (`{-Ann: }`, "Ann deleted “blank space”."),
+  )
+  expect heard_of(`{-Ann:We pay. We ship.}{+Ann:You pay.}` + ending) == [
+    "Ann deleted a sentence: We pay.",
+    "Ann deleted a sentence: We ship.",
+    "Ann inserted a sentence: You pay.",
+    expected,
+  ]
+}
+
 const sentences: List<Text> = [
   "Seller pays",
   "Buyer packs, ships and insures",
