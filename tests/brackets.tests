@@ -1,0 +1,27 @@
+// What's heard when a number has square brackets in it or around it.
+
+import ./listener { heard_of }
+
+test "brackets around a part of a number don't cut it" {
+  expect heard_of(`The cap is $[{-Ann:5}{+Ann:6}] million.`) == [
+    "1 change. The sentence now reads: The cap is $[6] million.",
+    "After “The cap is”, Ann changed “$[5] million” to “$[6] million”.",
+  ]
+}
+
+test "brackets around all of a number stay beside it" {
+  expect heard_of(`Interest is [{-Ann:5}{+Ann:6}]% on [${-Ann:1}{+Ann:2},000].`) == [
+    "2 changes. The sentence now reads: Interest is [6]% on [$2,000].",
+    "After “Interest is”, Ann changed “[5]%” to “[6]%”.",
+    "After “is [6]% on”, Ann changed “$1,000” to “$2,000”.",
+  ]
+}
+
+test "brackets that leave a number are named" {
+  expect heard_of(`The cap is ${-Bob:[}5{-Bob:]} million.`) == [
+    "1 change. The sentence now reads: The cap is $5 million.",
+    "After “The cap is”, Bob changed “$[5] million” to “$5 million”. "
+      + "Note that “dollar sign open bracket 5 close bracket blank space million” "
+      + "is now “dollar sign 5 blank space million”.",
+  ]
+}
