@@ -104,15 +104,87 @@ const numbers: List<Text> = [
   "10:30",
 ]
 
+// Puts a number's pieces in a sentence, and returns what's said of its changes.
+fn told_of(number: [Piece]) -> Text {
+  pieces = [kept("It is ")] + number + [kept(". Done.")]
+  narrate(pieces).filter(said => said.kind == :change).map(said => said.text).join(" ")
+}
+
+fn has_both_forms(told: Str, was: Str, now: Str) -> Bool {
+  told.contains("changed “{was}” to “{now}”")
+    or (told.contains("deleted “{was}”.") and told.contains("inserted “{now}”."))
+}
+
 test "a changed number is said whole in both forms, however it was edited" {
   var rng = random.new(each(0..4))
   for was in numbers {
     for now in numbers.filter(number => number != was) {
-      pieces = [kept("It is ")] + scrappy_edit(was, now, edit rng) + [kept(". Done.")]
-      told = narrate(pieces).filter(said => said.kind == :change).map(said => said.text).join(" ")
-      expect told.contains("changed “{was}” to “{now}”")
-        or (told.contains("deleted “{was}”.") and told.contains("inserted “{now}”."))
+      expect has_both_forms(told_of(scrappy_edit(was, now, edit rng)), was, now)
     }
+  }
+}
+
+data Bracketed { left: Text, inside: Text, right: Text }
+
+fn Bracketed.written(self) -> Text { "{@left}[{@inside}]{@right}" }
+
+// Returns every way to put square brackets around a part of a number.
+fn bracketings(number: Str) -> List<Bracketed> {
+  chars = number.char_list().map(char => "{char}")
+  var ways = List<Bracketed>()
+  for start in 0..chars.size {
+    for end in start + 1..=chars.size {
+      ways.push(Bracketed {
+        left: chars[..start].join(""),
+        inside: chars[start..end].join(""),
+        right: chars[end..].join(""),
+      })
+    }
+  }
+
+  ways.filter(way => way.inside != number)
+}
+
+test "a changed number is said whole, wherever it has square brackets" {
+  var rng = random.new(1)
+  bracketed = numbers.flat_map(number => bracketings(number)).map(way => way.written())
+  others = each(numbers, bracketed)
+  for number in bracketed {
+    other = others[rng.below(others.size)]
+    if other == number { continue }
+
+    for (was, now) in [(number, other), (other, number)] {
+      expect has_both_forms(told_of(scrappy_edit(was, now, edit rng)), was, now)
+    }
+  }
+}
+
+test "brackets that come to any part of a number, or leave it, are named" {
+  run = each(Run.inserted, Run.deleted)
+  for number in numbers {
+    for way in bracketings(number) {
+      told = told_of([
+        kept(way.left),
+        by_ann(run, "["),
+        kept(way.inside),
+        by_ann(run, "]"),
+        kept(way.right),
+      ])
+      (was, now) = if run == :inserted { (number, way.written()) } else { (way.written(), number) }
+      expect has_both_forms(told, was, now)
+      expect told.contains("open bracket") and told.contains("close bracket")
+    }
+  }
+}
+
+test "brackets around all of any number are changes of their own" {
+  run = each(Run.inserted, Run.deleted)
+  for number in numbers {
+    told = narrate([by_ann(run, "["), kept(number), by_ann(run, "]")]).map(said => said.text)
+    expect told[1..] == [
+      "Before “{number}”, Ann {run.name} “open bracket”.",
+      "After “{number}”, Ann {run.name} “close bracket”.",
+    ]
   }
 }
 
