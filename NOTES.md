@@ -10,7 +10,7 @@
 ## Rules that must always hold
 1. I hear about every change, even one that only touches punctuation, spacing or a capital.
 2. I hear a changed word whole, and never just a scrap of it.
-3. I hear a changed number whole, as it was and as it is now.
+3. I hear a changed number whole, as it was and as it is now, with or without square brackets in it.
 4. Edits by different people are never credited to one of them.
 5. When I pause and resume, or ask to hear something again, nothing is skipped.
 6. What I hear doesn't depend on how the reader happened to cut the text into runs.
@@ -19,6 +19,7 @@
 ## Other rules
 - A word has any punctuation inside it, as in "non-exclusive" and "12(b)(6)". Punctuation beside a word is a change of its own.
 - A number has its signs, its currency or percent symbol, and the number words beside it, as in "$1.5 million" and "thirty (30)". The parts of "January 5, 2027" are separate numbers.
+- Square brackets don't cut a number. It has all that it would have without them, and is said as written, with both brackets, as in "$[5] million". A bracket's partner is left out if other text comes between it and the number. Brackets around all of a number, as in "[$5,000]", are punctuation beside it.
 - Neighboring words that one person edited are one change.
 - A sentence is usually read as it now stands, and then each change is described, with up to three nearby words to place it.
 - It's read before and after instead if one person made all of its changes, and at least three of those, and one for every eight words, are plain rewordings. Changes to numbers, punctuation, spacing and capitals are then still described.

@@ -52,6 +52,11 @@ int main() {
     narrator.deleted("Bob", "2");
     narrator.kept("0 ");
   });
+  run("one long bracketed number", 1, [](Narrator& narrator) {
+    narrator.kept("$[");
+    narrator.inserted("Ann", "1");
+    narrator.kept("0] ");
+  });
   run("only spaces", repeats, [](Narrator& narrator) {
     narrator.inserted("Ann", " ");
     narrator.kept(" ");

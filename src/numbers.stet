@@ -24,13 +24,16 @@ const links: List<Text> = ["", "point", "per", "and a", "/", "—"]
 
 fn word_set(list: Str) -> Set<Text> { Set.of(list.words().map(word => "{word}")) }
 
-pub fn find_terms(chars: [Char]) -> List<Term> {
+// Square brackets don't cut a number, so terms are found in the text without them.
+pub fn find_terms(written: [Char]) -> List<Term> {
+  text = Unbracketed.new(written)
+  chars = text.chars
   var terms = List<Term>()
   var last_numeric: Span? = none
   var last_number = 0  // The term that ends with `last_numeric`.
 
   for word in find_words(chars) {
-    if not is_numeric(chars[word.start..word.end]) {
+    if not is_numeric_in(text, word) {
       terms.push(Term { start: word.start, end: word.end, is_number: false })
       continue
     }
@@ -48,10 +51,68 @@ pub fn find_terms(chars: [Char]) -> List<Term> {
     last_numeric = numeric
   }
 
-  terms
+  terms.map(term => {
+    var span = text.as_written(Span { start: term.start, end: term.end })
+    if term.is_number { span = with_matching_brackets(written, span) }
+    Term { ..term, start: span.start, end: span.end }
+  })
+}
+
+// `places` says where each of `chars` stands in `written`.
+type Unbracketed { written: [Char], chars: List<Char>, places: List<Size> }
+
+fn Unbracketed.new(written: [Char]) -> Unbracketed {
+  var places = List<Size>()
+  places.reserve(written.size)
+  for at, char in written {
+    if char is not '[' | ']' { places.push(at) }
+  }
+
+  Unbracketed { written, chars: places.map(at => written[at]), places }
+}
+
+fn Unbracketed.as_written(self, span: Span) -> Span {
+  Span { start: @places[span.start], end: @places[span.end - 1] + 1 }
+}
+
+// Completes a number such as "[5]%" or "$[5]", which begins or ends with a square bracket.
+fn with_matching_brackets(chars: [Char], number: Span) -> Span {
+  var start = number.start, end = number.end, unopened = 0, unclosed = 0
+  for char in chars[number.start..number.end] {
+    match char {
+      '[' => unclosed += 1
+      ']' if unclosed > 0 => unclosed -= 1
+      ']' => unopened += 1
+      else => {}
+    }
+  }
+
+  while unopened > 0
+      and chars[..start].find_last_where(char => not is_gap(char)) is some(at)
+      and chars[at] == '[' {
+    unopened -= 1
+    start = at
+  }
+
+  while unclosed > 0
+      and chars[end..].find_where(char => not is_gap(char)) is some(gaps)
+      and chars[end + gaps] == ']' {
+    unclosed -= 1
+    end += gaps + 1
+  }
+
+  Span { start, end }
 }
 
 pub fn is_numeral(char: Char) -> Bool { unicode.category(char).label.starts_with("N") }
+
+// Brackets may split one number word, as in "[T]en", or part two, as in "[five][six]".
+fn is_numeric_in(text: Unbracketed, word: Span) -> Bool {
+  bare = text.chars[word.start..word.end]
+  span = text.as_written(word)
+  written = text.written[span.start..span.end]
+  is_numeric(bare) or (written.size > bare.size and is_numeric(written))
+}
 
 fn is_numeric(word: [Char]) -> Bool {
   word.any(is_numeral)

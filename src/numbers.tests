@@ -48,3 +48,23 @@ test "a number in words is whole" {
 test "numbers that only stand near each other stay apart" {
   expect numbers_in("3{each(" and ", ", ", " or ", "\t", "\n", ". ")}4") == ["3", "4"]
 }
+
+test "a number has both of the square brackets around any part of it" {
+  number = each(
+    "$[5]",
+    "[$5] million",
+    "$[ 5 ]",
+    "[ 5 ]%",
+    "[[$]5] million",
+    "[thirty] ([30])",
+    "[T]en percent",
+    "[five][six] million",
+  )
+  expect numbers_in("It is {number}, we say.") == [number]
+  expect numbers_in("[{number}]") == [number]
+}
+
+test "a bracket whose partner is outside the number doesn't cut it" {
+  expect numbers_in("[at least $5] million") == ["$5] million"]
+  expect numbers_in("$[5 or so") == ["$[5"]
+}
