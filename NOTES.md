@@ -20,6 +20,7 @@
 - A word has any punctuation inside it, as in "non-exclusive" and "12(b)(6)". Punctuation beside a word is a change of its own.
 - A number has its signs, its currency or percent symbol, and the number words beside it, as in "$1.5 million" and "thirty (30)". The parts of "January 5, 2027" are separate numbers.
 - Square brackets don't cut a number. It has all that it would have without them, and is said as written, with both brackets, as in "$[5] million". A bracket's partner is left out if other text comes between it and the number. Brackets around all of a number, as in "[$5,000]", are punctuation beside it.
+- A number that gains or loses square brackets gets a note that names them, even if its figure changes too.
 - Neighboring words that one person edited are one change.
 - A sentence is usually read as it now stands, and then each change is described, with up to three nearby words to place it.
 - It's read before and after instead if one person made all of its changes, and at least three of those, and one for every eight words, are plain rewordings. Changes to numbers, punctuation, spacing and capitals are then still described.

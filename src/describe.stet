@@ -1,8 +1,8 @@
 // Describes one change: where it is, who made it, and its old and new forms.
 
-import ./pronounce { proofread }
+import ./pronounce { named, proofread }
 import ./redline { Author, Cell, Span, authors_of }
-import ./soundalikes { find_soundalikes }
+import ./soundalikes { find_soundalikes, lone_brackets }
 import ./wording { Wording }
 
 pub data Comparison { cells: [Cell], before: Wording, after: Wording }
@@ -21,6 +21,11 @@ pub fn Comparison.describe(self, change: Span) -> Text {
   for alike in find_soundalikes(@before, @after, change) {
     text.add(" Note that “{alike.was}” is now “{alike.now}”.")
   }
+
+  removed = lone_brackets(@cells, @before, @after, change)
+  added = lone_brackets(@cells, @after, @before, change)
+  if not removed.is_empty() { text.add(" Note that this removes “{named(removed)}”.") }
+  if not added.is_empty() { text.add(" Note that this adds “{named(added)}”.") }
 
   if authors.size > 1 { text.add(" Within that, {listed(each_part(cells))}.") }
   text

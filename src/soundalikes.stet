@@ -2,7 +2,7 @@
 
 import ./numbers { Term }
 import ./pronounce { proofread, sound_key }
-import ./redline { Span }
+import ./redline { Cell, Span, Version }
 import ./wording { Wording }
 import ./words { is_alphanumeric }
 
@@ -77,4 +77,32 @@ fn match_by_sound(was: [Phrase], now: [Phrase]) -> List<Soundalike> {
   }
 
   found
+}
+
+// Returns the square brackets that a change's numbers have in `own` and lack in `other`. If both
+// forms sound the same, their soundalike already names those.
+pub fn lone_brackets(cells: [Cell], own: Wording, other: Wording, change: Span) -> List<Char> {
+  silent = ['[', ']'].filter(bracket => own.has_in_number(change, bracket))
+  if silent.is_empty() or sound_key(own.chars_in(change)) == sound_key(other.chars_in(change)) {
+    return []
+  }
+
+  span = if other.chars_in(change).is_empty() { with_counterpart(cells, change) } else { change }
+  if other.chars_in(span).is_empty() { return [] }
+
+  silent.flat_map(bracket => {
+    extra = own.chars_in(span).count(char => char == bracket)
+      - other.chars_in(span).count(char => char == bracket)
+    List.filled(max(extra, 0), bracket)
+  })
+}
+
+// Widens a deletion to the insertions that touch it, or the reverse. They're separate changes when
+// two people made them.
+fn with_counterpart(cells: [Cell], change: Span) -> Span {
+  version: Version = if cells[change.start].is_in(:after) { :after } else { :before }
+  var start = change.start, end = change.end
+  while cells.get(start - 1) is some(cell) and not cell.is_in(version) { start -= 1 }
+  while cells.get(end) is some(cell) and not cell.is_in(version) { end += 1 }
+  Span { start, end }
 }

@@ -66,6 +66,11 @@ pub fn Wording.is_just_words(self, span: Span) -> Bool {
     and @dictate(span) == text_of(@chars_in(span)).trim()
 }
 
+// Says whether a span has `mark` inside a number, where it isn't named.
+pub fn Wording.has_in_number(self, span: Span, mark: Char) -> Bool {
+  @terms_in(span).any(term => term.is_number and @chars[term.start..term.end].has(mark))
+}
+
 fn Wording.marks_between(self, start: Size, end: Size, names_spaces: Bool) -> Text {
   var marks = List<Char>()
   for at in start..end {

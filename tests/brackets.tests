@@ -25,3 +25,24 @@ test "brackets that leave a number are named" {
       + "is now “dollar sign 5 blank space million”.",
   ]
 }
+
+test "brackets that come or go are named even if the figure changes too" {
+  expect heard_of(`${-Ann:[5]}{+Ann:6} million`) == [
+    "Ann changed “$[5] million” to “$6 million”. Note that this removes “open bracket close bracket”.",
+  ]
+  expect heard_of(`{-Ann:5% net}{+Ann:[6]% gross}`)
+    == ["Ann changed “5% net” to “[6]% gross”. Note that this adds “open bracket close bracket”."]
+}
+
+test "brackets are named if one person deletes a number and another retypes it without them" {
+  expect heard_of(`Pay {-Ann:$[5]}{+Bob:$5}`)[1..] == [
+    "After “Pay”, Ann deleted “$[5]”. Note that this removes “open bracket close bracket”.",
+    "After “Pay”, Bob inserted “$5”.",
+  ]
+}
+
+test "brackets that stay, or that come with a new number, need no note" {
+  expect heard_of(`Pay {-Ann:$[5]}{+Bob:$[6]}`)[1..]
+    == ["After “Pay”, Ann deleted “$[5]”.", "After “Pay”, Bob inserted “$[6]”."]
+  expect heard_of(`Pay{+Ann: $[5] million}`)[1..] == ["After “Pay”, Ann inserted “$[5] million”."]
+}
