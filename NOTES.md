@@ -1,9 +1,6 @@
 # Notes
 
 ## Open questions
-- **Are unchanged sentences read?** No. The reader keeps the document, so only a sentence with a change is announced.
-- **What of text that one author inserted and another then deleted?** SPEC.md has three kinds of run, and that text is in neither the old document nor the new one. For now the reader should push it as deleted by the second author, so the first goes unnamed. Naming both would need a fourth kind of run.
-- **Which language?** Announcements, number words and abbreviations are English. Other text is accepted, and a script without spaces is widened to the nearest space.
 - **Is a clause whole if its label is kept, or its edge isn't a sure sentence end?** For now, no. A kept "2.1." or "(a)" is part of the first sentence, and "Exhibit A." or "Inc." ends one only at the end of a line. So such a replacement begins or ends within a sentence, and is still compared.
 - **Should a replaced clause be compared if only its punctuation or capitals differ?** For now, no. Both passages are announced and read, and may sound the same.
 
@@ -17,6 +14,8 @@
 7. When a clause of several sentences is replaced whole, I hear each old and each new sentence once, under its own author, and I'm never told that one became another.
 
 ## Other rules
+- Only a sentence with a change is announced.
+- Announcements, number words and abbreviations are English. Other text is accepted, and a script without spaces is widened to the nearest space.
 - A word has any punctuation inside it, as in "non-exclusive" and "12(b)(6)". Punctuation beside a word is a change of its own.
 - A number has its signs, its currency or percent symbol, and the number words beside it, as in "$1.5 million" and "thirty (30)". The parts of "January 5, 2027" are separate numbers.
 - Square brackets don't cut a number. It has all that it would have without them, and is said as written, with both brackets, as in "$[5] million". A bracket's partner is left out if other text comes between it and the number. Brackets around all of a number, as in "[$5,000]", are punctuation beside it.

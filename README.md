@@ -48,6 +48,7 @@ After “$15,000 for packing”, Bob deleted “comma”.
 ## Limits
 
 - Longer passages are read, and not compared. When whole sentences replace others, and either passage has more than one, the runs can't say which new sentence answers which old one. So each is read as deleted or inserted, and a small difference between them, such as a comma, isn't pointed out.
+- Text that one author inserted and another then deleted is in neither version, so the reader should leave it out, and it isn't announced. If 30 was changed to 60 and then to 45, push 30 as deleted and 45 as inserted.
 
 ## What's proved
 
@@ -62,7 +63,7 @@ After “$15,000 for packing”, Bob deleted “comma”.
 
 - Finding words, numbers and the ends of sentences.
 - That each sentence of a replaced clause is heard once, and paired with none. [tests/clauses.tests](tests/clauses.tests) checks this on generated clauses.
-- The wording: that it has the authors' names and both forms of a number, and that punctuation and capitals can be heard. [tests/rules.tests](tests/rules.tests) checks much of this on generated edits. No real voice has been tried.
+- The wording: that it has the authors' names and both forms of a number, with or without square brackets, and that punctuation and capitals can be heard. [tests/rules.tests](tests/rules.tests) checks much of this on generated edits. No real voice has been tried.
 - The code that passes runs to the sentences and their announcements to the queue, and that it makes no difference how the runs were cut.
 - Where a replay goes back to.
 - The C++ class, its threads, and a 10 MB document, which takes about two seconds. [test/hosts.sh](test/hosts.sh) runs those.
