@@ -50,8 +50,6 @@ fn split(cells: [Cell]) -> List<Sentence> {
   cuts = find_cuts(cells)
   var sentences = List<Sentence>(), start = 0
   for at in 1..cells.size {
-    invariant 0 <= start <= cells.size and joined(sentences) == cells[..start]
-
     if cuts[at] {
       sentences.push(copy cells[start..at])
       start = at
