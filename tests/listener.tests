@@ -33,3 +33,8 @@ pub fn heard_of(redline: Str) -> List<Text> {
 
   narrate(pieces).map(said => said.text)
 }
+
+// What's left of a text by a voice that skips all punctuation.
+pub fn voiced(text: Str) -> List<u8> {
+  text.lower_ascii().bytes.filter(b => b.is_letter() or b.is_digit())
+}

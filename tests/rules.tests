@@ -3,32 +3,8 @@
 
 import random
 import ../spoken { Run }
-import ./listener { Piece, kept, narrate }
-
-const authors: List<Text> = ["Ann", "Bob", "Cyd"]
-
-fn by_ann(run: Run, text: Str) -> Piece { Piece { run, author: "Ann", text } }
-
-// A jumble of the things that words, numbers and sentences begin and end with.
-fn jumble(seed: Int) -> List<Piece> {
-  scraps =
-    " | | | |. |.|,|;|-|—|(|)|$|%|”|\n|\r\n|\t|1|50|000|two|and|a|pay|The|Mr|é|\u{301}|界".split(
-      '|'
-    ).list()
-  var rng = random.new(seed), pieces = List<Piece>()
-  author_count = 1 + rng.below(authors.size)
-  for _ in 0..rng.below(20) {
-    var text = ""
-    for _ in 0..rng.below(5) { text.add(scraps[rng.below(scraps.size)]) }
-    pieces.push(Piece {
-      run: Run.all[rng.below(3)],
-      author: authors[rng.below(author_count)],
-      text,
-    })
-  }
-
-  pieces
-}
+import ./listener { Piece, kept, narrate, voiced }
+import ./redlines { authors, by_ann, jumble, numbers, scrappy_edit }
 
 test "every edit is announced, with its author's name and no one else's" {
   for seed in 0..1500 {
@@ -59,50 +35,6 @@ test "it makes no difference how the text is cut into runs" {
     expect narrate(scraps) == narrate(pieces)
   }
 }
-
-// Turns one text into another a character at a time, in a random order and by random authors.
-fn scrappy_edit(was: Str, now: Str, edit rng: random.Rng) -> List<Piece> {
-  var from = Deque.of(was.char_list()), to = Deque.of(now.char_list()), pieces = List<Piece>()
-  while not (from.is_empty() and to.is_empty()) {
-    run: Run = if from.first() == to.first() {
-      :kept
-    } else if rng.below(2) == 0 {
-      :deleted
-    } else {
-      :inserted
-    }
-
-    char = (if run == :deleted { from.pop_front() } else { to.pop_front() }) else continue
-    if run == :kept { from.pop_front() }
-    pieces.push(Piece { run, author: authors[rng.below(2)], text: "{char}" })
-  }
-
-  pieces
-}
-
-const numbers: List<Text> = [
-  "5",
-  "-5",
-  ".5",
-  "15",
-  "1.5",
-  "1.5%",
-  "15 %",
-  "$1,500",
-  "$15,000.00",
-  "€1.500",
-  "($1,500)",
-  "1 500 000",
-  "1 1/2",
-  "$5 million",
-  "$5 billion",
-  "12(b)(6)",
-  "five",
-  "twenty-five",
-  "one hundred and five",
-  "thirty (30)",
-  "10:30",
-]
 
 // Puts a number's pieces in a sentence, and returns what's said of its changes.
 fn told_of(number: [Piece]) -> Text {
@@ -186,11 +118,6 @@ test "brackets around all of any number are changes of their own" {
       "After “{number}”, Ann {run.name} “close bracket”.",
     ]
   }
-}
-
-// What's left of a text by a voice that skips all punctuation.
-fn voiced(text: Str) -> List<u8> {
-  text.lower_ascii().bytes.filter(b => b.is_letter() or b.is_digit())
 }
 
 test "any one mark, anywhere in a sentence, can be heard from a voice that skips marks" {
