@@ -2,7 +2,7 @@
 
 import unicode
 import ./redline { Span, text_of }
-import ./words { find_words }
+import ./words { find_words, with_matching_parentheses }
 
 // A word or a whole number, which is the least that's ever spoken.
 pub data Term { start: Size, end: Size, is_number: Bool }
@@ -141,7 +141,8 @@ fn with_symbols(chars: [Char], number: Span) -> Span {
     end += if has_unit_at(chars, end + 1) { 2 } else { 1 }
   }
 
-  Span { start, end }
+  // A symbol may have stood between the word and one of its parentheses, as in "($5)/year".
+  with_matching_parentheses(chars, Span { start, end })
 }
 
 fn is_sign(char: Char) -> Bool {

@@ -14,6 +14,9 @@ test "a number in digits is whole, with its signs and units" {
     "$ 500",
     "(1,200)",
     "$(1,200)",
+    "(5)%",
+    "($1,200)/year",
+    "five(5%)",
     "1 000 000",
     "1\u{202f}000",
     "1 1/2",

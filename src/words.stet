@@ -36,7 +36,7 @@ pub fn find_words(chars: [Char]) -> List<Span> {
 }
 
 // Completes a word such as "12(b)(6)" or "(a)(1)", which begins or ends with a parenthesis.
-fn with_matching_parentheses(chars: [Char], word: Span) -> Span {
+pub fn with_matching_parentheses(chars: [Char], word: Span) -> Span {
   var start = word.start, end = word.end, unclosed = 0
   for char in chars[word.start..word.end] {
     if char == '(' {
