@@ -1,4 +1,6 @@
+import random
 import ./markup { cells_of }
+import ./numbers { find_terms }
 
 // Each sentence has both its inserted and its deleted text.
 fn sentences_in(markup: Str, is_flushed: Bool = true) -> List<Text> {
@@ -49,4 +51,37 @@ test "a sentence stays with the one that it replaces" {
 
 test "a sentence that's inserted inside a number doesn't cut the number" {
   expect sentences_in("Pay 1.[+Ann: Then more. Pay ]5 now.").size == 1
+}
+
+// Sentence ends, and the numbers and words that have a stop or a space inside them.
+const scraps = "We pay. |Go|Go.|Ten|Million|U.S|1|1.|5|.|.|. | | |\n|$|%|(|)|[|]|?"
+
+fn random_redline(edit rng: random.Rng) -> List<Cell> {
+  choices = scraps.split('|').list()
+  var cells = List<Cell>()
+  for _ in 0..2 + rng.below(5) {
+    mark = cells_of("k[+Ann:i][-Ann:d]")[rng.below(3)].mark
+    for _ in 0..1 + rng.below(4) {
+      for char in choices[rng.below(choices.size)].chars { cells.push(Cell { char, mark }) }
+    }
+  }
+
+  cells
+}
+
+test "cutting a redline into sentences leaves every word and number as it was" {
+  var rng = random.new(1)
+  for _ in 0..10_000 {
+    cells = random_redline(edit rng)
+    var splitter = Splitter.new()
+    sentences = cells.flat_map(cell => splitter.push(cell)) + splitter.flush()
+    for version in Version.all {
+      expect sentences.flat_map(sentence => terms_of(sentence, version)) == terms_of(cells, version)
+    }
+  }
+}
+
+fn terms_of(cells: [Cell], version: Version) -> List<Text> {
+  chars = reading(cells, version)
+  find_terms(chars).map(term => text_of(chars[term.start..term.end]))
 }

@@ -72,6 +72,19 @@ fn Draft.add(edit self, filling: Filling, choices: [Text], run: Run) {
   was: Text = if run == :inserted { "" } else { first }
   now: Text = if run == :deleted { "" } else { second }
 
+  // Without a space, two slots would make some other word, and neither would be what it says.
+  if filling != :marks {
+    if run != :inserted
+        and @slots.last_where(slot => slot.was != "")?.filling is some(:word | :number) {
+      @add(:marks, [" "], :deleted)
+    }
+
+    if run != :deleted
+        and @slots.last_where(slot => slot.now != "")?.filling is some(:word | :number) {
+      @add(:marks, [" "], :inserted)
+    }
+  }
+
   pieces: List<Piece> = if was == now {
     [kept(was)]
   } else if is_changed and @rng.below(2) == 0 {

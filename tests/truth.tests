@@ -4,7 +4,7 @@
 import unicode
 import ../spoken { Run }
 import ../src/queue { Utterance }
-import ./drafts { Draft }
+import ./drafts { Draft, Slot }
 import ./listener { Piece, narrate }
 import ./redlines { jumble }
 
@@ -127,7 +127,7 @@ test "the words that place a change are the nearest on that side of it" {
   for pieces in jumbles_and_drafts() {
     size = pieces.sum(piece => piece.text.size)
     for said in narrate(pieces) {
-      lead = said.text.cut_text("”, ").0
+      lead = said.text.cut_text("”, {said.authors[0]}").0
       if lead.strip_prefix("After “") is some(landmark) {
         expect letters(forms_between(pieces, 0, said.start).now).ends_with(letters(landmark))
       } else if lead.strip_prefix("Before “") is some(landmark) {
@@ -146,6 +146,79 @@ test "each part of a word that several people edited is credited to its own auth
       told = parts.replace("” and ", "”, ").split_text("”, ").map(part => "{part.cut_text(" “").0}")
       done = deeds[said.start..said.end].chunks_by(deed => deed).map(run => run[0])
       expect told == done.filter(deed => not deed.ends_with("kept"))
+    }
+  }
+}
+
+// Says whether a cut at this byte offset would leave a part of the slot on each side.
+fn is_cut_by(pieces: [Piece], slot: Slot, cut: Int) -> Bool {
+  if not (slot.start < cut < slot.end) { return false }
+
+  ahead = forms_between(pieces, slot.start, cut)
+  0 < ahead.was.size < slot.was.size or 0 < ahead.now.size < slot.now.size
+}
+
+fn words_and_numbers(draft: Draft) -> List<Slot> {
+  draft.slots.filter(slot => slot.filling != :marks)
+}
+
+test "no announcement begins or ends inside a word or a number" {
+  for seed in 0..1500 {
+    draft = Draft.new(seed)
+    for said in narrate(draft.pieces) {
+      for slot in words_and_numbers(draft) {
+        expect not is_cut_by(draft.pieces, slot, said.start)
+        expect not is_cut_by(draft.pieces, slot, said.end)
+      }
+    }
+  }
+}
+
+test "among other changes, a changed word is said whole, and a changed number is described" {
+  var words_only_read = 0, numbers_also_read = 0, numbers_in_phrases = 0
+  for seed in 0..1500 {
+    draft = Draft.new(seed)
+    heard = narrate(draft.pieces)
+    for slot in words_and_numbers(draft).filter(slot => slot.was != slot.now) {
+      about_it = heard.filter(said => said.start < slot.end and slot.start < said.end)
+      quoted = about_it.filter(said => said.kind == :change).map(quoted_forms)
+      readings = about_it.filter(said => said.kind is :before | :after)
+
+      if slot.filling == :word and readings is [before, after] {
+        expect before.text.contains(slot.was) and after.text.contains(slot.now)
+        if quoted.is_empty() { words_only_read += 1 }
+        continue
+      }
+
+      expect quoted.any(forms => forms.was.contains(slot.was))
+      expect quoted.any(forms => forms.now.contains(slot.now))
+      if slot.filling == :number {
+        if not readings.is_empty() { numbers_also_read += 1 }
+        if quoted.any(forms => forms.now.size > slot.now.size) { numbers_in_phrases += 1 }
+      }
+    }
+  }
+
+  // The drafts have to reach each way of being announced.
+  expect words_only_read > 100 and numbers_also_read > 100 and numbers_in_phrases > 100
+}
+
+// Says whether a letter or a digit comes before the first space or em dash.
+fn begins_within_word(chars: [Char]) -> Bool {
+  chars.split_where(char => char.is_space() or char == '—')[0].any(is_in_word)
+}
+
+test "no announcement begins or ends inside a word, however odd the text" {
+  for seed in 0..1500 {
+    pieces = jumble(seed)
+    size = pieces.sum(piece => piece.text.size)
+    for cut in narrate(pieces).flat_map(said => [said.start, said.end]) {
+      ahead = forms_between(pieces, 0, cut)
+      behind = forms_between(pieces, cut, size)
+      for (left, right) in [(ahead.was, behind.was), (ahead.now, behind.now)] {
+        expect not (begins_within_word(left.char_list().reversed())
+          and begins_within_word(right.char_list()))
+      }
     }
   }
 }
