@@ -14,6 +14,8 @@ pub type Version = before | after
 // The positions from `start` up to, but not including, `end`.
 pub data Span { start: Size, end: Size }
 
+pub fn Span.size(self) -> Int { @end - @start }
+
 pub fn Cell.is_edit(self) -> Bool { @mark is not :kept }
 
 pub fn Cell.author(self) -> Author? {

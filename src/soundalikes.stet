@@ -1,6 +1,6 @@
 // Finds the parts of a change that a voice would hide, such as "buyer" becoming "Buyer".
 
-import ./numbers { Term }
+import ./pairing { Pair, paired_numbers, respelled_phrases }
 import ./pronounce { proofread, sound_key }
 import ./redline { Cell, Span, Version }
 import ./wording { Wording }
@@ -10,20 +10,58 @@ import ./words { is_alphanumeric }
 pub data Soundalike { was: Text, now: Text }
 
 pub fn find_soundalikes(before: Wording, after: Wording, change: Span) -> List<Soundalike> {
-  // Terms that both forms begin or end with needn't be heard again.
-  var was = before.terms_in(change), now = after.terms_in(change)
-  while not was.is_empty()
-      and before.phrase(was.first_items(1)) == after.phrase(now.first_items(1)) {
-    was = was[1..]
-    now = now[1..]
+  all = Pair { was: before.term_range(change), now: after.term_range(change) }
+  if all.was.size() == 0 or all.now.size() == 0 { return [] }
+
+  core = without_shared_ends(before, after, all)
+  main = as_one_soundalike(before, after, change, core)
+  var found = List<Soundalike>()
+  if main is some(alike) { found.push(alike) }
+
+  // Most changes are of one term. One that's only of spaces is dictated with their names.
+  if all.was.size() == 1 and all.now.size() == 1 { return found }
+  if core.was.size() == 0 and before.dictate(change) == after.dictate(change) { return found }
+
+  for pair in silent_pairs(before, after, change).sorted_by(pair => pair.now.start) {
+    if main is not none and core.now.start <= pair.now.start and pair.now.end <= core.now.end {
+      continue
+    }
+
+    found.push(Soundalike.new(before.phrase_at(pair.was), after.phrase_at(pair.now)))
   }
 
-  while not was.is_empty() and before.phrase(was.last_items(1)) == after.phrase(now.last_items(1)) {
-    was = was[..was.size - 1]
-    now = now[..now.size - 1]
+  Set.of(found).keys()
+}
+
+fn Soundalike.new(was: [Char], now: [Char]) -> Soundalike {
+  Soundalike { was: proofread(was), now: proofread(now) }
+}
+
+// Terms that both forms begin or end with needn't be heard again.
+fn without_shared_ends(before: Wording, after: Wording, all: Pair) -> Pair {
+  var was = all.was, now = all.now
+  while was.size() > 0
+      and now.size() > 0
+      and before.phrase([before.terms[was.start]]) == after.phrase([after.terms[now.start]]) {
+    was.start += 1
+    now.start += 1
   }
 
-  if was.is_empty() or now.is_empty() { return [] }
+  while was.size() > 0
+      and now.size() > 0
+      and before.phrase([before.terms[was.end - 1]]) == after.phrase([after.terms[now.end - 1]]) {
+    was.end -= 1
+    now.end -= 1
+  }
+
+  Pair { was, now }
+}
+
+// Returns one note for all of the terms that changed, if one will do.
+fn as_one_soundalike(before: Wording, after: Wording, change: Span, core: Pair) -> Soundalike? {
+  was = before.terms[core.was.start..core.was.end]
+  now = after.terms[core.now.start..core.now.end]
+  if was.is_empty() or now.is_empty() { return none }
 
   old_phrase = before.phrase_with_marks(was, change)
   new_phrase = after.phrase_with_marks(now, change)
@@ -31,52 +69,21 @@ pub fn find_soundalikes(before: Wording, after: Wording, change: Span) -> List<S
     and now.size == 1
     and now[0].is_number
     and silent_sign(old_phrase) != silent_sign(new_phrase)
-  if may_change_sign or sound_key(old_phrase) == sound_key(new_phrase) {
-    return [Soundalike { was: proofread(old_phrase), now: proofread(new_phrase) }]
-  }
+  if not may_change_sign and sound_key(old_phrase) != sound_key(new_phrase) { return none }
+  Soundalike.new(old_phrase, new_phrase)
+}
 
-  match_by_sound(short_phrases(before, was), short_phrases(after, now))
+fn silent_pairs(before: Wording, after: Wording, span: Span) -> List<Pair> {
+  new_signs = paired_numbers(before, after, span).filter(
+    pair => silent_sign(before.phrase_at(pair.was)) != silent_sign(after.phrase_at(pair.now))
+  )
+  respelled_phrases(before, after, span) + new_signs
 }
 
 // A voice may skip a leading dash or point, or the parentheses that turn a gain into a loss.
 fn silent_sign(number: [Char]) -> Char? {
   first = try number.find_where(is_alphanumeric)
   number[..first].first_where(char => char is '(' | '.' | '-' | '–' | '‑')
-}
-
-data Phrase { sound: Text, exact: Text, is_pair: Bool }
-
-// Returns each term, and each pair of terms, since "any one" may become "anyone".
-fn short_phrases(wording: Wording, terms: [Term]) -> List<Phrase> {
-  var phrases = List<Phrase>()
-  for start in 0..terms.size {
-    for end in start + 1..=min(start + 2, terms.size) {
-      chars = wording.phrase(terms[start..end])
-      phrases.push(Phrase {
-        sound: sound_key(chars),
-        exact: proofread(chars),
-        is_pair: end - start == 2,
-      })
-    }
-  }
-
-  phrases
-}
-
-// Matches each old phrase that's gone with a new one that sounds like it.
-fn match_by_sound(was: [Phrase], now: [Phrase]) -> List<Soundalike> {
-  by_sound = Map.of(now, phrase => (phrase.sound, phrase))
-  var settled = Set.of(now.map(phrase => phrase.exact)), found = List<Soundalike>()
-  for phrase in was {
-    alike = by_sound.get(phrase.sound) else continue
-
-    // What differs between two pairs is found in their terms, or named between them.
-    if settled.has(phrase.exact) or (phrase.is_pair and alike.is_pair) { continue }
-    settled.add(phrase.exact)
-    found.push(Soundalike { was: phrase.exact, now: alike.exact })
-  }
-
-  found
 }
 
 // Returns the square brackets that a change's numbers have in `own` and lack in `other`. If both

@@ -27,6 +27,11 @@ pub fn Wording.terms_in(self, span: Span) -> [Term] {
   @terms[@count_terms_before(span.start)..@count_terms_before(span.end)]
 }
 
+// The same, as a range of `terms`.
+pub fn Wording.term_range(self, span: Span) -> Span {
+  Span { start: @count_terms_before(span.start), end: @count_terms_before(span.end) }
+}
+
 fn Wording.count_terms_before(self, at: Size) -> Size {
   @terms.partition_point(term => term.start < @positions[at])
 }
@@ -45,6 +50,19 @@ pub fn Wording.phrase_with_marks(self, terms: [Term], span: Span) -> [Char] {
 
   while end < @positions[span.end] and unicode.is_punctuation_or_symbol(@chars[end]) { end += 1 }
   @chars[start..end]
+}
+
+pub fn Wording.phrase_at(self, term_range: Span) -> [Char] {
+  @phrase(@terms[term_range.start..term_range.end])
+}
+
+// Returns what stands between a term and the one before it.
+pub fn Wording.gap_before(self, term: Size) -> [Char] {
+  @chars[@terms[term - 1].end..@terms[term].start]
+}
+
+pub fn Wording.dictate_gap_before(self, term: Size) -> Text {
+  @marks_between(@terms[term - 1].end, @terms[term].start, names_spaces: false)
 }
 
 // Says words and numbers as they're written, and names the marks between them.

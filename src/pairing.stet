@@ -1,0 +1,137 @@
+// Works out which new words and numbers answer which old ones, in text that was typed again.
+
+import ./pronounce { sound_key }
+import ./redline { Span, text_of }
+import ./wording { Wording }
+
+// An old phrase and a new one, each as a range of its own version's terms.
+pub data Pair { was: Span, now: Span }
+
+// Enough for "take it or leave it" to become "take-it-or-leave-it". Without a limit, the work would
+// grow with the square of a change's length.
+const max_phrase_terms = 5
+
+// Returns the shortest phrases in `span` that sound as they did, and are written differently.
+pub fn respelled_phrases(before: Wording, after: Wording, span: Span) -> List<Pair> {
+  was = Sounds.new(before, span)
+  now = Sounds.new(after, span)
+  if was.key == now.key {
+    return differences(was, now, Pair { was: was.terms, now: now.terms })
+  }
+
+  // A word that's used twice is told apart by the longer phrases that it's in.
+  new_phrases = now.phrases_by_key()
+  var found = Set<Pair>()
+  for key, old_phrases in was.phrases_by_key() {
+    alike = new_phrases.get(key) else continue
+    for pair in pair_up(before, after, old_phrases, alike) {
+      found.extend(differences(was, now, pair))
+    }
+  }
+
+  found.keys()
+}
+
+// Returns each old number in `span` with the new one that takes its place.
+pub fn paired_numbers(before: Wording, after: Wording, span: Span) -> List<Pair> {
+  pair_up(before, after, numbers_in(before, span), numbers_in(after, span))
+}
+
+fn numbers_in(wording: Wording, span: Span) -> List<Span> {
+  terms = wording.term_range(span)
+  var numbers = List<Span>()
+  for at in terms.start..terms.end {
+    if wording.terms[at].is_number { numbers.push(Span { start: at, end: at + 1 }) }
+  }
+
+  numbers
+}
+
+// Pairs phrases in order. If some came or went, those that are in both versions are first set
+// aside.
+fn pair_up(before: Wording, after: Wording, was: [Span], now: [Span]) -> List<Pair> {
+  if was.size == now.size { return in_order(was, now) }
+  in_order(left_over(before, was, after, now), left_over(after, now, before, was))
+}
+
+fn in_order(was: [Span], now: [Span]) -> List<Pair> {
+  List.filled_by(min(was.size, now.size), at => Pair { was: was[at], now: now[at] })
+}
+
+// Returns the phrases that remain when each of `others` has canceled one that's written the same.
+fn left_over(own: Wording, phrases: [Span], other: Wording, others: [Span]) -> List<Span> {
+  var unused = Map<Text, Int>(), left = List<Span>()
+  for phrase in others { unused.increment(text_of(other.phrase_at(phrase))) }
+  for phrase in phrases {
+    if edit unused.get(text_of(own.phrase_at(phrase))) is some(count) and count > 0 {
+      count -= 1
+    } else {
+      left.push(phrase)
+    }
+  }
+
+  left
+}
+
+// How a range of terms sounds. `offsets` says where each begins in `key`, and where the last ends.
+type Sounds { wording: read Wording, terms: Span, key: Text, offsets: List<Size> }
+
+fn Sounds.new(wording: Wording, span: Span) -> Sounds {
+  var key = "", offsets: List<Size> = [0]
+  for term in wording.terms_in(span) {
+    key.add(sound_key(wording.phrase([term])))
+    offsets.push(key.size)
+  }
+
+  Sounds { wording, terms: wording.term_range(span), key, offsets }
+}
+
+fn Sounds.key_of(self, phrase: Span) -> Str {
+  @key[@offsets[phrase.start - @terms.start]..@offsets[phrase.end - @terms.start]]
+}
+
+fn Sounds.phrases_by_key(self) -> Map<Text, List<Span>> {
+  var phrases = Map<Text, List<Span>>()
+  for start in @terms.start..@terms.end {
+    for end in start + 1..=min(start + max_phrase_terms, @terms.end) {
+      phrase = Span { start, end }
+      phrases.get_or_insert(@key_of(phrase), []).push(phrase)
+    }
+  }
+
+  phrases
+}
+
+// Cuts two phrases that sound the same wherever both have a break between terms, and returns the
+// parts that differ. What stands in such a break is named when the change is dictated.
+fn differences(was: Sounds, now: Sounds, whole: Pair) -> List<Pair> {
+  var found = List<Pair>(), part = first_terms(whole.was.start, whole.now.start)
+  while part.was.end <= whole.was.end and part.now.end <= whole.now.end {
+    lead = was.key_of(part.was).size - now.key_of(part.now).size
+    if lead < 0 {
+      part.was.end += 1
+    } else if lead > 0 {
+      part.now.end += 1
+    } else if part.was.end < whole.was.end
+        and part.now.end < whole.now.end
+        and is_silently_respaced(was.wording, now.wording, part) {
+      part.was.end += 1
+      part.now.end += 1
+    } else {
+      if was.wording.phrase_at(part.was) != now.wording.phrase_at(part.now) { found.push(part) }
+      part = first_terms(part.was.end, part.now.end)
+    }
+  }
+
+  found
+}
+
+fn first_terms(was: Size, now: Size) -> Pair {
+  Pair { was: Span { start: was, end: was + 1 }, now: Span { start: now, end: now + 1 } }
+}
+
+// Says whether the breaks after a pair differ only in spaces that go unsaid, as " — " and "—" do.
+fn is_silently_respaced(before: Wording, after: Wording, pair: Pair) -> Bool {
+  before.gap_before(pair.was.end) != after.gap_before(pair.now.end)
+    and before.dictate_gap_before(pair.was.end) == after.dictate_gap_before(pair.now.end)
+}

@@ -1,0 +1,135 @@
+// Checks that a change which a voice would hide can be heard, whatever else changed beside it.
+
+import ./listener { Piece, heard_of, kept, narrate, voiced }
+
+data Edit { was: Text, now: Text }
+
+// `clue` is what the listener has to hear, whichever way the change goes.
+table Silent      | one: Str               | other: Str             | clue: Str {
+  capital         | "buyer"                | "Buyer"                | "capitalized Buyer"
+  all_caps        | "Goods"                | "GOODS"                | "all caps GOODS"
+  inner_capital   | "Macrae"               | "MacRae"               | "capital R"
+  foreign_capital | "état"                 | "État"                 | "capital E acute accent"
+  accent          | "expose"               | "exposé"               | "s e acute accent"
+  apostrophe      | "sellers"              | "seller’s"             | "seller apostrophe s"
+  hyphen          | "resign"               | "re-sign"              | "re hyphen sign"
+  space           | "anyone"               | "any one"              | "any blank space one"
+  three_words     | "attorney in fact"     | "attorney-in-fact"     | "in hyphen fact"
+  five_words      | "take it or leave it"  | "take-it-or-leave-it"  | "leave hyphen it"
+  moved_hyphen    | "small-business owner" | "small business-owner" | "business hyphen owner"
+  spaced_dash     | "rent—due"             | "rent — due"           | "blank space em dash"
+  comma           | "pack or ship"         | "pack, or ship"        | "comma"
+  decimal_point   | "1,500"                | "1.500"                | "1 full stop 500"
+  sign            | "7"                    | "-7"                   | "hyphen 7"
+  sign_and_figure | "5"                    | "-6"                   | "hyphen 6"
+  loss            | "$8"                   | "($9)"                 | "open parenthesis dollar sign 9"
+}
+
+fn Silent.as_edit(self, is_reversed: Bool) -> Edit {
+  if is_reversed { Edit { was: @other, now: @one } } else { Edit { was: @one, now: @other } }
+}
+
+// How much text is struck and typed again for each edit.
+type Tracking = letters | words | everything
+
+fn replacement(was: [Char], now: [Char], inserter: Str) -> List<Piece> {
+  [
+    Piece { run: :deleted, author: "Ann", text: joined(was) },
+    Piece { run: :inserted, author: inserter, text: joined(now) },
+  ]
+}
+
+fn joined(chars: [Char]) -> Text { chars.map(char => "{char}").join("") }
+
+fn tracked(edits: [Edit], tracking: Tracking, inserter: Str) -> List<Piece> {
+  if tracking == :everything {
+    was = edits.map(change => change.was).join(" ")
+    now = edits.map(change => change.now).join(" ")
+    return replacement(was.char_list(), now.char_list(), inserter)
+  }
+
+  var pieces = List<Piece>()
+  for change in edits {
+    was = change.was.char_list()
+    now = change.now.char_list()
+    front = if tracking == :letters { was.common_prefix(now).size } else { 0 }
+    back = if tracking == :letters { was[front..].common_suffix(now[front..]).size } else { 0 }
+    if not pieces.is_empty() { pieces.push(kept(" ")) }
+    pieces.push(kept(joined(was[..front])))
+    pieces.append(replacement(was[front..was.size - back], now[front..now.size - back], inserter))
+    pieces.push(kept(joined(was.last_items(back))))
+  }
+
+  pieces
+}
+
+fn all_said(pieces: [Piece]) -> Text { narrate(pieces).map(said => said.text).join(" ") }
+
+fn can_hear(said: Str, clue: Str) -> Bool { voiced(said).contains(voiced(clue)) }
+
+const rewording = Edit { was: "shall", now: "may" }
+const repricing = Edit { was: "net 30 days", now: "net 45 days" }
+
+// Enough separate rewordings to have a sentence read before and after.
+const scattered = Edit { was: "his;", now: "her;" }
+
+const neighbors: List<List<Edit>> = [
+  [],
+  [rewording],
+  [repricing],
+  [scattered, scattered, scattered],
+]
+
+test "a silent change can be heard beside other edits" {
+  silent = each(Silent.all)
+  tracking = each(Tracking.all)
+  change = silent.as_edit(each(false, true))
+  for ahead in neighbors {
+    for behind in neighbors {
+      expect can_hear(all_said(tracked(ahead + [change] + behind, tracking, "Ann")), silent.clue)
+    }
+  }
+}
+
+test "each of two silent changes can be heard" {
+  first = each(Silent.all)
+  tracking = each(Tracking.all)
+  for second in Silent.all {
+    for between in [rewording, Edit { was: "for", now: "for" }] {
+      said =
+        all_said(tracked([first.as_edit(false), between, second.as_edit(true)], tracking, "Ann"))
+      expect can_hear(said, first.clue) and can_hear(said, second.clue)
+    }
+  }
+}
+
+test "there's no note about text that was typed again as it was" {
+  first = each(Silent.all)
+  for second in Silent.all {
+    edits = [
+      Edit { was: first.one, now: first.one },
+      rewording,
+      Edit { was: second.other, now: second.other },
+    ]
+    expect not all_said(tracked([rewording] + edits + [rewording], :everything, "Ann"))
+      .contains("Note")
+  }
+}
+
+test "a new capital is noted though the old spelling is still used nearby" {
+  redline = each(
+    `{-Ann:All services include services X}{+Ann:The Services include services Y}`,
+    `{-Ann:the services}{+Ann:the Services and related services}`,
+    `{-Ann:no services but Services}{+Ann:all Services or services}`,
+  )
+  expect heard_of(redline).join(" ").contains("Note that “services” is now “capitalized Services”.")
+}
+
+test "a word that only came or went isn't taken for another's new spelling" {
+  redline = each(
+    `{-Ann:Buyer pays the fee}{+Ann:The Buyer pays the cost}`,
+    `{-Ann:The Buyer pays the fee}{+Ann:The Buyer pays a fee}`,
+    `{-Ann:The Buyer pays the fee}{+Ann:Buyer pays the cost}`,
+  )
+  expect not heard_of(redline).join(" ").contains("Note")
+}
