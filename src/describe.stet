@@ -1,14 +1,18 @@
 // Describes one change: where it is, who made it, and its old and new forms.
 
+import ./pairing { Pair }
 import ./pronounce { named, proofread }
 import ./redline { Author, Cell, Span, authors_of }
-import ./soundalikes { find_soundalikes, lone_brackets }
+import ./soundalikes { find_soundalikes, find_tracked_pairs, lone_brackets }
 import ./wording { Wording }
 
-pub data Comparison { cells: [Cell], before: Wording, after: Wording }
+pub data Comparison { cells: [Cell], before: Wording, after: Wording, tracked_pairs: List<Pair> }
 
-pub fn Comparison.new(cells: [Cell]) -> Comparison {
-  Comparison { cells, before: Wording.new(cells, :before), after: Wording.new(cells, :after) }
+pub fn Comparison.new(cells: [Cell], changes: [Span]) -> Comparison {
+  before = Wording.new(cells, :before)
+  after = Wording.new(cells, :after)
+  tracked_pairs = find_tracked_pairs(cells, before, after, changes)
+  Comparison { cells, before, after, tracked_pairs }
 }
 
 pub fn Comparison.describe(self, change: Span) -> Text {
@@ -18,7 +22,7 @@ pub fn Comparison.describe(self, change: Span) -> Text {
   var text = ""
   if @after.landmark(change) is some(landmark) { text.add("{landmark}, ") }
   text.add("{credit(authors)} {@action(change)}.")
-  for alike in find_soundalikes(@before, @after, change) {
+  for alike in find_soundalikes(@before, @after, change, @tracked_pairs) {
     text.add(" Note that “{alike.was}” is now “{alike.now}”.")
   }
 
@@ -36,7 +40,7 @@ pub fn Comparison.is_plain(self, change: Span) -> Bool {
   @before.is_just_words(change)
     and @after.is_just_words(change)
     and @before.dictate(change) != @after.dictate(change)
-    and find_soundalikes(@before, @after, change).is_empty()
+    and find_soundalikes(@before, @after, change, @tracked_pairs).is_empty()
 }
 
 fn Comparison.action(self, change: Span) -> Text {

@@ -3,8 +3,9 @@ import ./markup { cells_of }
 
 fn said(markup: Str) -> Text {
   cells = cells_of(markup)
-  comparison = Comparison.new(cells)
-  find_changes(cells).map(change => comparison.describe(change)).join(" | ")
+  changes = find_changes(cells)
+  comparison = Comparison.new(cells, changes)
+  changes.map(change => comparison.describe(change)).join(" | ")
 }
 
 test "a change is placed by the words beside it" {
@@ -27,6 +28,12 @@ test "spacing is named, apart from the usual space beside a word" {
   expect said("Pay.[-Ann: ][+Ann:\n]Go")
     == "After “Pay”, Ann changed “blank space” to “paragraph break”."
   expect said("or[-Ann:,][+Ann:, ]") == "After “or”, Ann changed “comma” to “comma blank space”."
+}
+
+test "a stray space is named even if the word beside it changed too" {
+  expect said("pay[+Ann:s ]{each(".", "?", "!", ",", "—now")}")
+    .ends_with("changed “pay” to “pays blank space”.")
+  expect said("[+Ann:add ].5") == "Before “.5”, Ann inserted “add”."
 }
 
 test "an edit that changes nothing is still announced" {

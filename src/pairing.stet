@@ -130,7 +130,7 @@ fn first_terms(was: Size, now: Size) -> Pair {
   Pair { was: Span { start: was, end: was + 1 }, now: Span { start: now, end: now + 1 } }
 }
 
-// Says whether the breaks after a pair differ only in spaces that go unsaid, as " — " and "—" do.
+// Says whether the breaks after a pair differ only in spaces that go unsaid, as " / " and "/ " do.
 fn is_silently_respaced(before: Wording, after: Wording, pair: Pair) -> Bool {
   before.gap_before(pair.was.end) != after.gap_before(pair.now.end)
     and before.dictate_gap_before(pair.was.end) == after.dictate_gap_before(pair.now.end)

@@ -41,7 +41,7 @@ pub fn announce(cells: [Cell]) -> List<Line> {
   }
 
   changes = find_changes(cells)
-  comparison = Comparison.new(cells)
+  comparison = Comparison.new(cells, changes)
   if is_reworded(comparison, changes) {
     // Numbers, and whatever can't be heard in the readings, are still described.
     details = changes.filter(change => not comparison.is_plain(change))

@@ -9,32 +9,107 @@ import ./words { is_alphanumeric }
 // Both forms are as a proofreader would say them.
 pub data Soundalike { was: Text, now: Text }
 
-pub fn find_soundalikes(before: Wording, after: Wording, change: Span) -> List<Soundalike> {
-  all = Pair { was: before.term_range(change), now: after.term_range(change) }
-  if all.was.size() == 0 or all.now.size() == 0 { return [] }
-
-  core = without_shared_ends(before, after, all)
-  main = as_one_soundalike(before, after, change, core)
-  var found = List<Soundalike>()
-  if main is some(alike) { found.push(alike) }
-
-  // Most changes are of one term. One that's only of spaces is dictated with their names.
-  if all.was.size() == 1 and all.now.size() == 1 { return found }
-  if core.was.size() == 0 and before.dictate(change) == after.dictate(change) { return found }
-
-  for pair in silent_pairs(before, after, change).sorted_by(pair => pair.now.start) {
-    if main is not none and core.now.start <= pair.now.start and pair.now.end <= core.now.end {
-      continue
-    }
-
-    found.push(Soundalike.new(before.phrase_at(pair.was), after.phrase_at(pair.now)))
-  }
-
-  Set.of(found).keys()
-}
-
 fn Soundalike.new(was: [Char], now: [Char]) -> Soundalike {
   Soundalike { was: proofread(was), now: proofread(now) }
+}
+
+// `tracked` is what `find_tracked_pairs` found in the sentence.
+pub fn find_soundalikes(
+  before: Wording,
+  after: Wording,
+  change: Span,
+  tracked: [Pair],
+) -> List<Soundalike> {
+  all = Pair { was: before.term_range(change), now: after.term_range(change) }
+  core = without_shared_ends(before, after, all)
+
+  // A change of nothing but spaces is dictated with their names.
+  if core.was.size() == 0
+      and core.now.size() == 0
+      and before.dictate(change) == after.dictate(change) {
+    return []
+  }
+
+  first = tracked.partition_point(pair => pair.now.start < all.now.start)
+  end = tracked.partition_point(pair => pair.now.start < all.now.end)
+  var pairs = copy tracked[first..end], found = Set<Soundalike>()
+  if all.was.size() > 1 or all.now.size() > 1 { pairs.append(silent_pairs(before, after, change)) }
+
+  if as_one_soundalike(before, after, change, core) is some(alike) {
+    found.add(alike)
+    pairs.retain(pair => pair.now.start < core.now.start or core.now.end < pair.now.end)
+  }
+
+  for pair in pairs.sorted_by(pair => pair.now.start) {
+    found.add(Soundalike.new(before.phrase_at(pair.was), after.phrase_at(pair.now)))
+  }
+
+  found.keys()
+}
+
+// The tracking says which text took which one's place, where a change alone can't: it may join
+// several replacements, or be only one person's half of one. Returns their silent pairs in order.
+pub fn find_tracked_pairs(
+  cells: [Cell],
+  before: Wording,
+  after: Wording,
+  changes: [Span],
+) -> List<Pair> {
+  pieces = changes.flat_map(change => edited_pieces(cells, before, after, change))
+  find_replacements(cells, pieces)
+    .filter(span => not is_one_change(changes, span))
+    .flat_map(span => silent_pairs(before, after, span))
+    .filter(pair => not has_only_lone_brackets(before, after, pair))
+    .sorted_by(pair => pair.now.start)
+}
+
+fn is_one_change(changes: [Span], span: Span) -> Bool {
+  changes.get(changes.partition_point(change => change.start < span.start)) == span
+}
+
+// Returns each stretch of edits that touch, and within it each term that was edited in place, and
+// the retyped text between such terms.
+fn find_replacements(cells: [Cell], pieces: [Span]) -> List<Span> {
+  stretches = join_touching(pieces, _ => true)
+  parts = join_touching(pieces, piece => cells[piece.start..piece.end].all(cell => cell.is_edit()))
+  Set.of(stretches + parts).keys()
+}
+
+fn join_touching(pieces: [Span], may_join: fn(Span) -> Bool) -> List<Span> {
+  var joined = List<Span>()
+  for at, piece in pieces {
+    if pieces.get(at - 1) is some(last)
+        and last.end == piece.start
+        and may_join(last)
+        and may_join(piece) {
+      joined[joined.size - 1].end = piece.end
+    } else {
+      joined.push(piece)
+    }
+  }
+
+  joined
+}
+
+// Cuts a change wherever that leaves its terms whole, and returns the pieces that have an edit.
+fn edited_pieces(cells: [Cell], before: Wording, after: Wording, change: Span) -> List<Span> {
+  var pieces = List<Span>(), start = change.start
+  for end in change.start + 1..=change.end {
+    if before.is_inside_term(end) or after.is_inside_term(end) { continue }
+    if cells[start..end].any(cell => cell.is_edit()) { pieces.push(Span { start, end }) }
+    start = end
+  }
+
+  pieces
+}
+
+// A number that only gained or lost square brackets gets its note from `lone_brackets`.
+fn has_only_lone_brackets(before: Wording, after: Wording, pair: Pair) -> Bool {
+  was = before.phrase_at(pair.was)
+  now = after.phrase_at(pair.now)
+  after.terms[pair.now.start].is_number
+    and was.size != now.size
+    and was.filter(char => char is not '[' | ']') == now.filter(char => char is not '[' | ']')
 }
 
 // Terms that both forms begin or end with needn't be heard again.
@@ -74,6 +149,8 @@ fn as_one_soundalike(before: Wording, after: Wording, change: Span, core: Pair) 
 }
 
 fn silent_pairs(before: Wording, after: Wording, span: Span) -> List<Pair> {
+  if before.terms_in(span).is_empty() or after.terms_in(span).is_empty() { return [] }
+
   new_signs = paired_numbers(before, after, span).filter(
     pair => silent_sign(before.phrase_at(pair.was)) != silent_sign(after.phrase_at(pair.now))
   )

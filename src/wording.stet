@@ -32,6 +32,10 @@ pub fn Wording.term_range(self, span: Span) -> Span {
   Span { start: @count_terms_before(span.start), end: @count_terms_before(span.end) }
 }
 
+pub fn Wording.is_inside_term(self, at: Size) -> Bool {
+  @terms[..@count_terms_before(at)].last() is some(term) and @positions[at] < term.end
+}
+
 fn Wording.count_terms_before(self, at: Size) -> Size {
   @terms.partition_point(term => term.start < @positions[at])
 }
@@ -101,8 +105,9 @@ fn Wording.marks_between(self, start: Size, end: Size, names_spaces: Bool) -> Te
 // A space isn't ordinary if it's doubled, or parts a mark from the word that it belongs to.
 fn Wording.is_ordinary_space(self, at: Size) -> Bool {
   @chars[at] == ' '
-    and @chars.get(at - 1) is not some(' ' | '(' | '[' | '“')
-    and @chars.get(at + 1) is not some(' ' | ')' | ']' | '”' | ',' | ';' | ':')
+    and @chars.get(at - 1) is not some(' ' | '(' | '[' | '“' | '—')
+    and @chars.get(at + 1) is not some(' ' | ')' | ']' | '”' | '—' | ',' | ';' | ':' | '?' | '!')
+    and (@chars.get(at + 1) != '.' or @chars.get(at + 2) is some('0'..='9'))
 }
 
 // A landmark has to be short to be any help, so it's a few terms within a few characters.

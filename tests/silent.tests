@@ -18,6 +18,7 @@ table Silent      | one: Str               | other: Str             | clue: Str 
   five_words      | "take it or leave it"  | "take-it-or-leave-it"  | "leave hyphen it"
   moved_hyphen    | "small-business owner" | "small business-owner" | "business hyphen owner"
   spaced_dash     | "rent—due"             | "rent — due"           | "blank space em dash"
+  spaced_slash    | "buy / sell"           | "buy/ sell"            | "blank space"
   comma           | "pack or ship"         | "pack, or ship"        | "comma"
   decimal_point   | "1,500"                | "1.500"                | "1 full stop 500"
   sign            | "7"                    | "-7"                   | "hyphen 7"
@@ -80,30 +81,53 @@ const neighbors: List<List<Edit>> = [
   [scattered, scattered, scattered],
 ]
 
-test "a silent change can be heard beside other edits" {
+test "a silent change can be heard beside other edits, even if two people made it" {
+  inserter = each("Ann", "Bob")
   silent = each(Silent.all)
   tracking = each(Tracking.all)
   change = silent.as_edit(each(false, true))
   for ahead in neighbors {
     for behind in neighbors {
-      expect can_hear(all_said(tracked(ahead + [change] + behind, tracking, "Ann")), silent.clue)
+      expect can_hear(all_said(tracked(ahead + [change] + behind, tracking, inserter)), silent.clue)
     }
   }
 }
 
 test "each of two silent changes can be heard" {
+  inserter = each("Ann", "Bob")
   first = each(Silent.all)
   tracking = each(Tracking.all)
   for second in Silent.all {
     for between in [rewording, Edit { was: "for", now: "for" }] {
       said =
-        all_said(tracked([first.as_edit(false), between, second.as_edit(true)], tracking, "Ann"))
+        all_said(tracked([first.as_edit(false), between, second.as_edit(true)], tracking, inserter))
       expect can_hear(said, first.clue) and can_hear(said, second.clue)
     }
   }
 }
 
+test "a silent change can be heard beside an edit that adds or removes either of its forms" {
+  silent = each(Silent.all)
+  tracking = each(Tracking.letters, Tracking.words)
+  change = silent.as_edit(each(false, true))
+  for form in [silent.one, silent.other] {
+    phrase: Text = "or {form} if"
+    for other in [Edit { was: "", now: phrase }, Edit { was: phrase, now: "" }] {
+      expect can_hear(all_said(tracked([change, other], tracking, "Ann")), silent.clue)
+      expect can_hear(all_said(tracked([other, change], tracking, "Ann")), silent.clue)
+    }
+  }
+}
+
+test "if one person deletes a word and another retypes it, the note comes with the new form" {
+  expect heard_of(`Pay the {-Ann:buyer}{+Bob:Buyer}.`)[1..] == [
+    "After “Pay the”, Ann deleted “buyer”.",
+    "After “Pay the”, Bob inserted “Buyer”. Note that “buyer” is now “capitalized Buyer”.",
+  ]
+}
+
 test "there's no note about text that was typed again as it was" {
+  inserter = each("Ann", "Bob")
   first = each(Silent.all)
   for second in Silent.all {
     edits = [
@@ -111,7 +135,7 @@ test "there's no note about text that was typed again as it was" {
       rewording,
       Edit { was: second.other, now: second.other },
     ]
-    expect not all_said(tracked([rewording] + edits + [rewording], :everything, "Ann"))
+    expect not all_said(tracked([rewording] + edits + [rewording], :everything, inserter))
       .contains("Note")
   }
 }
