@@ -3,7 +3,7 @@
 import ./pairing { Pair }
 import ./pronounce { named, proofread }
 import ./redline { Author, Cell, Span, authors_of }
-import ./soundalikes { find_soundalikes, find_tracked_pairs, lone_brackets }
+import ./soundalikes { Soundalike, find_soundalikes, find_tracked_pairs, lone_brackets }
 import ./wording { Wording }
 
 pub data Comparison { cells: [Cell], before: Wording, after: Wording, tracked_pairs: List<Pair> }
@@ -22,9 +22,7 @@ pub fn Comparison.describe(self, change: Span) -> Text {
   var text = ""
   if @after.landmark(change) is some(landmark) { text.add("{landmark}, ") }
   text.add("{credit(authors)} {@action(change)}.")
-  for alike in find_soundalikes(@before, @after, change, @tracked_pairs) {
-    text.add(" Note that “{alike.was}” is now “{alike.now}”.")
-  }
+  for alike in @soundalikes(change) { text.add(" Note that “{alike.was}” is now “{alike.now}”.") }
 
   removed = lone_brackets(@cells, @before, @after, change)
   added = lone_brackets(@cells, @after, @before, change)
@@ -40,7 +38,11 @@ pub fn Comparison.is_plain(self, change: Span) -> Bool {
   @before.is_just_words(change)
     and @after.is_just_words(change)
     and @before.dictate(change) != @after.dictate(change)
-    and find_soundalikes(@before, @after, change, @tracked_pairs).is_empty()
+    and @soundalikes(change).is_empty()
+}
+
+fn Comparison.soundalikes(self, change: Span) -> List<Soundalike> {
+  find_soundalikes(@cells, @before, @after, change, @tracked_pairs)
 }
 
 fn Comparison.action(self, change: Span) -> Text {

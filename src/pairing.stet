@@ -13,6 +13,8 @@ const max_phrase_terms = 5
 
 // Returns the shortest phrases in `span` that sound as they did, and are written differently.
 pub fn respelled_phrases(before: Wording, after: Wording, span: Span) -> List<Pair> {
+  if before.terms_in(span).is_empty() or after.terms_in(span).is_empty() { return [] }
+
   was = Sounds.new(before, span)
   now = Sounds.new(after, span)
   if was.key == now.key {

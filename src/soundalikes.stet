@@ -15,6 +15,7 @@ fn Soundalike.new(was: [Char], now: [Char]) -> Soundalike {
 
 // `tracked` is what `find_tracked_pairs` found in the sentence.
 pub fn find_soundalikes(
+  cells: [Cell],
   before: Wording,
   after: Wording,
   change: Span,
@@ -34,6 +35,11 @@ pub fn find_soundalikes(
   end = tracked.partition_point(pair => pair.now.start < all.now.end)
   var pairs = copy tracked[first..end], found = Set<Soundalike>()
   if all.was.size() > 1 or all.now.size() > 1 { pairs.append(silent_pairs(before, after, change)) }
+  if not pairs.is_empty() {
+    span = if before.chars_in(change).is_empty() { with_counterpart(cells, change) } else { change }
+    net_gain = brackets_gained(before.chars_in(span), after.chars_in(span))
+    pairs.retain(pair => not has_only_lone_brackets(before, after, pair, net_gain))
+  }
 
   if as_one_soundalike(before, after, change, core) is some(alike) {
     found.add(alike)
@@ -59,7 +65,6 @@ pub fn find_tracked_pairs(
   find_replacements(cells, pieces)
     .filter(span => not is_one_change(changes, span))
     .flat_map(span => silent_pairs(before, after, span))
-    .filter(pair => not has_only_lone_brackets(before, after, pair))
     .sorted_by(pair => pair.now.start)
 }
 
@@ -103,13 +108,18 @@ fn edited_pieces(cells: [Cell], before: Wording, after: Wording, change: Span) -
   pieces
 }
 
-// A number that only gained or lost square brackets gets its note from `lone_brackets`.
-fn has_only_lone_brackets(before: Wording, after: Wording, pair: Pair) -> Bool {
+// Says whether the note from `lone_brackets` has all that's silent about a number. It doesn't if
+// other brackets in the change cancel out this number's.
+fn has_only_lone_brackets(before: Wording, after: Wording, pair: Pair, net_gain: Int) -> Bool {
   was = before.phrase_at(pair.was)
   now = after.phrase_at(pair.now)
-  after.terms[pair.now.start].is_number
-    and was.size != now.size
-    and was.filter(char => char is not '[' | ']') == now.filter(char => char is not '[' | ']')
+  are_numbers = before.terms[pair.was.start].is_number and after.terms[pair.now.start].is_number
+  if not are_numbers or brackets_gained(was, now).sign() * net_gain <= 0 { return false }
+
+  old_bare = was.filter(char => not is_bracket(char))
+  new_bare = now.filter(char => not is_bracket(char))
+  old_bare == new_bare
+    or (silent_sign(was) == silent_sign(now) and sound_key(was) != sound_key(now))
 }
 
 // Terms that both forms begin or end with needn't be heard again.
@@ -148,13 +158,22 @@ fn as_one_soundalike(before: Wording, after: Wording, change: Span, core: Pair) 
   Soundalike.new(old_phrase, new_phrase)
 }
 
+// Returns the phrases that only a proofreader could tell apart, and the numbers whose sign or
+// square brackets changed.
 fn silent_pairs(before: Wording, after: Wording, span: Span) -> List<Pair> {
-  if before.terms_in(span).is_empty() or after.terms_in(span).is_empty() { return [] }
+  numbers = paired_numbers(before, after, span).filter(pair => {
+    was = before.phrase_at(pair.was)
+    now = after.phrase_at(pair.now)
+    silent_sign(was) != silent_sign(now) or brackets_gained(was, now) != 0
+  })
 
-  new_signs = paired_numbers(before, after, span).filter(
-    pair => silent_sign(before.phrase_at(pair.was)) != silent_sign(after.phrase_at(pair.now))
-  )
-  respelled_phrases(before, after, span) + new_signs
+  respelled_phrases(before, after, span) + numbers
+}
+
+fn is_bracket(char: Char) -> Bool { char is '[' | ']' }
+
+fn brackets_gained(was: [Char], now: [Char]) -> Int {
+  now.count(is_bracket) - was.count(is_bracket)
 }
 
 // A voice may skip a leading dash or point, or the parentheses that turn a gain into a loss.

@@ -46,3 +46,11 @@ test "brackets that stay, or that come with a new number, need no note" {
     == ["After “Pay”, Ann deleted “$[5]”.", "After “Pay”, Bob inserted “$[6]”."]
   expect heard_of(`Pay{+Ann: $[5] million}`)[1..] == ["After “Pay”, Ann inserted “$[5] million”."]
 }
+
+test "brackets that one number loses and another gains don't cancel out" {
+  expect heard_of(`{-Ann:$[5] to $6}{+Ann:$7 to $[8]}`) == [
+    "Ann changed “$[5] to $6” to “$7 to $[8]”. "
+      + "Note that “dollar sign open bracket 5 close bracket” is now “dollar sign 7”. "
+      + "Note that “dollar sign 6” is now “dollar sign open bracket 8 close bracket”.",
+  ]
+}
