@@ -3,6 +3,7 @@
 ## Open questions
 - **Is a clause whole if its label is kept, or its edge isn't a sure sentence end?** For now, no. A kept "2.1." or "(a)" is part of the first sentence, and "Exhibit A." or "Inc." ends one only at the end of a line. So such a replacement begins or ends within a sentence, and is still compared.
 - **Should a replaced clause be compared if only its punctuation or capitals differ?** For now, no. Both passages are announced and read, and may sound the same.
+- **Should a word be spelled out if it also sounds different?** For now, no. "service" to "Services" is announced as a change, but its new capital isn't named. Nor are the capitals and inner marks of a word that's only inserted or deleted, or the sign of such a number, which are left to the voice.
 
 ## Rules that must always hold
 1. I hear about every change, even one that only touches punctuation, spacing or a capital.
@@ -28,7 +29,9 @@
 - A sentence that replaces one sentence is compared with it, even if several such pairs follow each other. So is a replacement that begins or ends within a sentence.
 - A word or a number that several people edited is said whole with all of their names, and then who did which part.
 - In a change, punctuation between words is named, and "." is "full stop", since "period" is common in contracts. A mark with no name is given by its Unicode number.
-- Forms that differ only in capitals, accents, spacing or inner punctuation get a note that says how. Homophones such as "principal" and "principle" don't.
+- A space in a change goes unsaid unless it's all that changed, is doubled, is beside an em dash, or parts a word from its bracket, curly double quote, comma or other stop.
+- Forms that differ only in capitals, accents, spacing or inner punctuation get a note that says how, and so does a number whose sign changes. That holds beside other edits, and when one person deleted the old form and another inserted the new one against it. Homophones such as "principal" and "principle" get no note.
+- In text that was struck and typed again, old and new phrases of up to five words are matched by their sound, and numbers by their order. If a word is there more often in one version, and its neighbors changed too, the copies that are spelled alike count as unchanged.
 - Text that was deleted and typed again the same is announced as retyped.
 - Authors are the same only if their names are exactly the same. A blank name is "Someone unnamed".
 - A kept line break always ends a sentence, so the reader shouldn't push the breaks of wrapped lines. A full stop doesn't end one after an initial or a known abbreviation, or before a digit or a small letter.

@@ -10,10 +10,9 @@ pub fn by_ann(run: Run, text: Str) -> Piece { Piece { run, author: "Ann", text }
 
 // A jumble of the things that words, numbers and sentences begin and end with.
 pub fn jumble(seed: Int) -> List<Piece> {
-  scraps =
-    " | | | |. |.|,|;|-|—|(|)|$|%|”|\n|\r\n|\t|1|50|000|two|and|a|pay|The|Mr|é|\u{301}|界".split(
-      '|'
-    ).list()
+  scraps = " | | | |. |.|,|;|-|—|(|)|[|]|$|%|”|\n|\r\n|\t|1|50|000|two|and|a|pay|The|the|Mr|é|\u{301}|界".split(
+    '|'
+  ).list()
   var rng = random.new(seed), pieces = List<Piece>()
   author_count = 1 + rng.below(authors.size)
   for _ in 0..rng.below(20) {

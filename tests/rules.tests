@@ -120,21 +120,67 @@ test "brackets around all of any number are changes of their own" {
   }
 }
 
+const marks: List<(Text, Text)> = [
+  (",", "comma"),
+  (".", "full stop"),
+  ("-", "hyphen"),
+  ("’", "apostrophe"),
+  (" ", "blank space"),
+  ("(", "open parenthesis"),
+  ("$", "dollar sign"),
+  ("\n", "paragraph break"),
+]
+
 test "any one mark, anywhere in a sentence, can be heard from a voice that skips marks" {
-  (mark, name) = each(
-    (",", "comma"),
-    (".", "full stop"),
-    ("-", "hyphen"),
-    ("’", "apostrophe"),
-    (" ", "blank space"),
-    ("(", "open parenthesis"),
-    ("$", "dollar sign"),
-    ("\n", "paragraph break"),
-  )
+  (mark, name) = each(marks)
   run = each(Run.inserted, Run.deleted)
   text = "The Buyer pays $1,500 (or two hundred) under 12(b). It is due."
   for at in 0..=text.size {
     told = narrate([kept(text[..at]), by_ann(run, mark), kept(text[at..])])
     expect told.any(said => voiced(said.text).contains(voiced(name)))
+  }
+}
+
+test "several marks and a capital, anywhere among other edits, can all be heard" {
+  // Each word or number gets one edit, since one that now sounds different isn't spelled out.
+  words = "the|buyer|pays|$1,500|(or|two hundred)|under|12(b)|when|it|is|due".split('|').list()
+  for seed in 0..3000 {
+    var rng = random.new(seed), chosen = copy marks, roles = List.filled_by(words.size, at => at)
+    rng.shuffle(edit chosen)
+    rng.shuffle(edit roles)
+
+    // That mark would join a number beside it, and be its second edit.
+    has_dollar_sign = chosen[..3].any(((mark, _)) => mark == "$")
+
+    // Three words get a mark, one gets a capital, and up to six are replaced.
+    var pieces = List<Piece>(), clues = List<Text>()
+    for at, word in words {
+      run: Run = if rng.below(2) == 0 { :inserted } else { :deleted }
+      if roles[at] < 3 {
+        (mark, name) = chosen[roles[at]]
+        cut = rng.below(word.size + 1)
+        pieces.extend([kept(word[..cut]), by_ann(run, mark), kept(word[cut..])])
+        clues.push(name)
+      } else if roles[at] == 3 and word[0].is_letter() {
+        opposite: Run = if run == :inserted { :deleted } else { :inserted }
+        pieces.extend([
+          by_ann(run, word[..1]),
+          by_ann(opposite, word[..1].upper_ascii()),
+          kept(word[1..]),
+        ])
+        clues.push("capitalized {word.cut(' ').0}")
+      } else if roles[at] < 4 + seed % 7
+          and not (has_dollar_sign and word is "$1,500" | "two hundred)" | "12(b)") {
+        pieces.extend([by_ann(:deleted, word), by_ann(:inserted, "else")])
+      } else {
+        pieces.push(kept(word))
+      }
+
+      pieces.push(kept(" "))
+    }
+
+    for edit piece in pieces { piece.author = authors[rng.below(1 + seed % 2)] }
+    told = narrate(pieces).map(said => said.text).join(" ")
+    for clue in clues { expect voiced(told).contains(voiced(clue)) }
   }
 }

@@ -55,6 +55,8 @@ const mark_names: List<(Text, Text)> = [
   ("—", "em dash"),
   ("(", "open parenthesis"),
   (")", "close parenthesis"),
+  ("[", "open bracket"),
+  ("]", "close bracket"),
   ("$", "dollar sign"),
   ("%", "percent sign"),
   ("”", "close quote"),
