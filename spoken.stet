@@ -1,6 +1,6 @@
 // Turns a stream of tracked edits into announcements that a listener can follow.
 
-import ./src/queue { Cue, Queue, Rewind, Utterance }
+import ./src/queue { Cue, Queue, Rewind, Utterance, is_rewound }
 import ./src/redline { Cell, Mark }
 import ./src/script { announce }
 import ./src/sentences { Sentence, Splitter }
@@ -68,24 +68,82 @@ fn Narrator.enqueue(edit self, sentence: Sentence) {
 }
 
 // Returns what the voice should say now, or none unless the status is `ready`.
-export fn Narrator.next(edit self) -> Cue? { @queue.next() }
+export fn Narrator.next(edit self) -> Cue? {
+  claim (result is not none) == ((old self).status() == :ready)
+  claim if result is some(cue) {
+    cue.utterance == @queue.utterances[@queue.position]
+      and cue.ticket == @queue.last_ticket > old @queue.last_ticket
+      and @status() == :speaking
+  } else {
+    identical(self, old self)
+  }
+
+  claim @queue.position == old @queue.position and @has_same_script(old self)
+
+  @queue.next()
+}
 
 // Reports that the voice said a cue to its end. Returns false, and does nothing, if that cue was
 // already done, or was canceled by a pause or a replay.
-export fn Narrator.done(edit self, ticket: Int) -> Bool { @queue.done(ticket) }
+export fn Narrator.done(edit self, ticket: Int) -> Bool {
+  claim result == ((old self).status() == :speaking and ticket == old @queue.last_ticket)
+  claim if result {
+    @queue.position == old @queue.position + 1 and @status() is :ready | :caught_up
+  } else {
+    identical(self, old self)
+  }
+
+  claim @has_same_script(old self)
+
+  @queue.done(ticket)
+}
 
 // Cancels the cue that's being said, and holds the rest. The caller has to stop its own voice.
-export fn Narrator.pause(edit self) { @queue.pause() }
+export fn Narrator.pause(edit self) {
+  claim @status() == :paused
+  claim @queue.position == old @queue.position and @has_same_script(old self)
+
+  @queue.pause()
+}
 
 // Carries on, from the start of any utterance that was interrupted.
-export fn Narrator.resume(edit self) { @queue.resume() }
+export fn Narrator.resume(edit self) {
+  claim if (old self).status() == :paused {
+    @status() is :ready | :caught_up
+  } else {
+    identical(self, old self)
+  }
+
+  claim @queue.position == old @queue.position and @has_same_script(old self)
+
+  @queue.resume()
+}
 
 // Cancels the cue that's being said, and goes back. It doesn't end a pause. Returns false if
 // nothing has been said yet.
-export fn Narrator.replay(edit self, rewind: Rewind) -> Bool { @queue.replay(rewind) }
+export fn Narrator.replay(edit self, rewind: Rewind) -> Bool {
+  claim result == ((old @queue).last_begun() >= 0)
+  claim if result {
+    is_rewound(@queue.utterances, rewind, (old @queue).last_begun(), @queue.position)
+      and @status() == if (old self).status() == :paused { :paused } else { :ready }
+  } else {
+    identical(self, old self)
+  }
+
+  claim @queue.position <= old @queue.position and @has_same_script(old self)
+
+  @queue.replay(rewind)
+}
 
 export fn Narrator.status(self) -> Status {
+  claim if result == :caught_up { @queue.position == @queue.utterances.size }
+
   if @queue.is_paused { return :paused }
   if @queue.progress == :speaking { return :speaking }
   if @queue.is_ready() { :ready } else { :caught_up }
+}
+
+// Says whether two narrators differ only in how far the voice has got.
+spec fn Narrator.has_same_script(self, other: Narrator) -> Bool {
+  @queue.utterances == other.queue.utterances and identical(@splitter, other.splitter)
 }

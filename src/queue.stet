@@ -92,13 +92,41 @@ pub fn Queue.resume(edit self) {
 // How far to go back. The current utterance is the one that was begun last.
 pub type Rewind = utterance | previous_utterance | sentence | previous_sentence | everything
 
+// This is -1 until something has been said.
+pub fn Queue.last_begun(self) -> Int {
+  if @progress == :not_begun { @position - 1 } else { @position }
+}
+
+pub spec fn is_rewound(utterances: [Utterance], rewind: Rewind, from: Int, to: Int) -> Bool {
+  match rewind {
+    :utterance => to == from
+    :previous_utterance => to == max(from - 1, 0)
+    :sentence => is_sentence_start(utterances, from, to)
+    :previous_sentence => any start in 0..=from {
+      is_sentence_start(utterances, from, start)
+        and is_sentence_start(utterances, max(start - 1, 0), to)
+    }
+    :everything => to == 0
+  }
+}
+
+// Says whether `start` is the first utterance about the same sentence as the one at `at`.
+spec fn is_sentence_start(utterances: [Utterance], at: Int, start: Int) -> Bool {
+  0 <= start <= at < utterances.size
+    and every other in start..at { utterances[other].sentence == utterances[at].sentence }
+    and (start == 0 or utterances[start - 1].sentence != utterances[at].sentence)
+}
+
 // Returns false if nothing has been said yet.
 pub fn Queue.replay(edit self, rewind: Rewind) -> Bool {
   claim result == (old @position > 0 or old @progress != :not_begun)
   claim @position <= old @position and @progress != :speaking
   claim @utterances == old @utterances and @is_paused == old @is_paused
+  claim if result {
+    is_rewound(@utterances, rewind, (old self).last_begun(), @position)
+  }
 
-  current = if @progress == :not_begun { @position - 1 } else { @position }
+  current = @last_begun()
   if current < 0 { return false }
 
   // Going back from the first utterance or sentence repeats it.
@@ -116,6 +144,10 @@ pub fn Queue.replay(edit self, rewind: Rewind) -> Bool {
 }
 
 fn sentence_start(utterances: [Utterance], at: Size) -> Size {
+  require at < utterances.size
+
+  claim is_sentence_start(utterances, at, result)
+
   var start = at
   while start > 0 and utterances[start - 1].sentence == utterances[at].sentence { start -= 1 }
   start
