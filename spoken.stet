@@ -1,9 +1,11 @@
 // Turns a stream of tracked edits into announcements that a listener can follow.
 
+part proofs/spoken
+
 import ./src/queue { Cue, Queue, Rewind, Utterance, is_rewound }
 import ./src/redline { Cell, Mark }
-import ./src/script { announce }
-import ./src/sentences { Sentence, Splitter }
+import ./src/script { Line, announce, can_tell_of, is_announced }
+import ./src/sentences { Sentence, Splitter, joined }
 
 pub type Run = kept | inserted | deleted
 pub type Problem = text_not_utf8 | author_not_utf8
@@ -17,23 +19,72 @@ pub type Narrator {
   queue: Queue,
   sentences_announced: Int = 0,
   next_sentence_offset: Int = 0,
+  // The text of the sentences that have ended.
+  ended: ProofOnly<List<Cell>> = proof_only([]),
+}
+  // Every edit in a sentence that has ended is in the queue, at its own place and as its author's.
+  claim tells_of_all(@queue.utterances, @ended, 0)
+  claim @next_sentence_offset == byte_size(@ended)
+  claim every said in @queue.utterances { said.sentence <= @sentences_announced }
+
+// `offset` is where `cells` begin in the document.
+spec fn tells_of_all(utterances: [Utterance], cells: [Cell], offset: Int) -> Bool {
+  every at in 0..cells.size {
+    is_told(utterances, cells[at], offset + byte_size(cells[..at]))
+  }
 }
 
-export fn Narrator.new() -> Narrator { Narrator { splitter: Splitter.new(), queue: Queue.new() } }
+spec fn is_told(utterances: [Utterance], cell: Cell, offset: Int) -> Bool {
+  author = cell.author() else return true
+  any said in utterances {
+    can_tell_of(said.kind, cell)
+      and said.start <= offset < said.end
+      and said.authors.has(author.value)
+  }
+}
+
+// Every character that has been pushed, with its mark.
+spec fn Narrator.document(self) -> [Cell] { @ended + @splitter.held }
+
+export fn Narrator.new() -> Narrator {
+  claim result.document().is_empty() and result.status() == :caught_up
+
+  Narrator { splitter: Splitter.new(), queue: Queue.new() }
+}
 
 // Takes the document's next run, which may end after any character. A kept run's author is ignored.
 // It takes bytes so that a damaged document is refused, and doesn't stop the reader's process.
 export fn Narrator.push(edit self, run: Run, author: [u8], text: [u8]) fails Problem {
+  claim fails == (text.utf8() is none or (run != :kept and author.utf8() is none))
   claim if fails { identical(self, old self) }
+  claim if succeeds and text.utf8() is some(written) {
+    @document() == (old self).document() + marked(written.char_list(), mark_of(run, author))
+  }
+
+  claim @queue.is_extension_of(old @queue)
 
   mark = mark_of(run, author)
   decoded = text.utf8() else fail :text_not_utf8
   for char in decoded.chars {
-    for sentence in @splitter.push(Cell { char, mark }) { @enqueue(sentence) }
+    invariant @document() + marked(_rest.char_list(), mark)
+      == (old self).document() + marked(decoded.char_list(), mark)
+    invariant @queue.is_extension_of(old @queue)
+
+    @enqueue_all(@splitter.push(Cell { char, mark }))
   }
 }
 
+spec fn marked(chars: [Char], mark: Mark) -> [Cell] { chars.map(char => Cell { char, mark }) }
+
 fn mark_of(run: Run, author: [u8]) -> Mark {
+  claim if succeeds {
+    match result {
+      :kept => run == :kept
+      :inserted(name) => run == :inserted and name.value.bytes == author
+      :deleted(name) => run == :deleted and name.value.bytes == author
+    }
+  }
+
   if run == :kept { return :kept }
 
   name: Text = author.utf8() else fail Problem.author_not_utf8
@@ -43,28 +94,89 @@ fn mark_of(run: Run, author: [u8]) -> Mark {
 // Ends the last sentence, so that it's announced. Call it at the end of the document, or of a part
 // such as a table's cell. Text that's pushed afterward starts a new sentence.
 export fn Narrator.finish(edit self) {
-  for sentence in @splitter.flush() { @enqueue(sentence) }
+  claim @ended == @document() and @document() == (old self).document()
+  claim @queue.is_extension_of(old @queue)
+
+  @enqueue_all(@splitter.flush())
+}
+
+fn Narrator.enqueue_all(edit self, sentences: [Sentence]) {
+  claim @ended == old @ended + joined(sentences) and identical(@splitter, old @splitter)
+  claim @queue.is_extension_of(old @queue)
+
+  for at, sentence in sentences {
+    invariant @ended == old @ended + joined(sentences[..at]) and identical(@splitter, old @splitter)
+    invariant @queue.is_extension_of(old @queue)
+
+    @enqueue(sentence)
+  }
 }
 
 fn Narrator.enqueue(edit self, sentence: Sentence) {
-  var offsets: List<Int> = [@next_sentence_offset]
-  for cell in sentence {
-    @next_sentence_offset += cell.char.utf8_size()
-    offsets.push(@next_sentence_offset)
+  // Every line is queued, with its words, its authors and its place in the document.
+  spec first = old @queue.utterances.size
+
+  claim @queue.utterances.size == first + announce(sentence).size
+  claim every at, line in announce(sentence) {
+    says(@queue.utterances[first + at], line, sentence, old @next_sentence_offset)
   }
+
+  // They share a number that no other sentence has, which is how a replay finds their start.
+  claim every said in @queue.utterances[first..] { said.sentence == old @sentences_announced + 1 }
+
+  claim @ended == old @ended + sentence and identical(@splitter, old @splitter)
+  claim @queue.is_extension_of(old @queue)
+
+  offsets = byte_offsets(sentence, @next_sentence_offset)
+  @next_sentence_offset = offsets[sentence.size]
 
   lines = announce(sentence)
   if not lines.is_empty() { @sentences_announced += 1 }
-  for line in lines {
-    @queue.add(Utterance {
-      text: line.text,
-      kind: line.kind,
-      authors: line.authors.map(author => author.value),
-      sentence: @sentences_announced,
-      start: offsets[line.span.start],
-      end: offsets[line.span.end],
-    })
+  utterances = lines.map(line => Utterance {
+    text: line.text,
+    kind: line.kind,
+    authors: line.authors.map(author => author.value),
+    sentence: @sentences_announced,
+    start: offsets[line.span.start],
+    end: offsets[line.span.end],
+  })
+
+  spec added = utterances
+  proof said_lines_tell_of_all(added, lines, sentence, old @next_sentence_offset)
+  proof told_in_two_parts(old @queue.utterances, @ended, added, sentence)
+  for at, utterance in take utterances {
+    invariant @queue.utterances == old @queue.utterances + added[..at]
+    invariant @queue.is_extension_of(old @queue)
+
+    @queue.add(utterance)
   }
+
+  @ended = proof_only(@ended + sentence)
+}
+
+spec fn says(utterance: Utterance, line: Line, sentence: [Cell], offset: Int) -> Bool {
+  utterance.text == line.text
+    and utterance.kind == line.kind
+    and utterance.authors == line.authors.map(author => author.value)
+    and utterance.start == offset + byte_size(sentence[..line.span.start])
+    and utterance.end == offset + byte_size(sentence[..line.span.end])
+}
+
+spec fn byte_size(cells: [Cell]) -> Int { cells.sum(cell => cell.char.utf8_size()) }
+
+fn byte_offsets(cells: [Cell], first: Int) -> List<Int> {
+  claim result.size == cells.size + 1
+  claim every at, offset in result { offset == first + byte_size(cells[..at]) }
+
+  var offsets: List<Int> = [first]
+  for done, cell in cells {
+    invariant offsets.size == done + 1
+    invariant every at, offset in offsets { offset == first + byte_size(cells[..at]) }
+
+    offsets.push(offsets[done] + cell.char.utf8_size())
+  }
+
+  offsets
 }
 
 // Returns what the voice should say now, or none unless the status is `ready`.
@@ -145,5 +257,7 @@ export fn Narrator.status(self) -> Status {
 
 // Says whether two narrators differ only in how far the voice has got.
 spec fn Narrator.has_same_script(self, other: Narrator) -> Bool {
-  @queue.utterances == other.queue.utterances and identical(@splitter, other.splitter)
+  @queue.utterances == other.queue.utterances
+    and @ended == other.ended
+    and identical(@splitter, other.splitter)
 }

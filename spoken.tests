@@ -61,3 +61,53 @@ test "a run that isn't UTF-8 is refused" {
   narrator.finish()
   expect narrator.listen().is_empty()
 }
+
+type Step = push | next | done | stale_done | pause | resume | replay(Rewind)
+
+const contract: List<(Run, Text)> = [
+  (:kept, "Pay $1"),
+  (:inserted, "5"),
+  (:kept, ". Then"),
+  (:deleted, ","),
+  (:kept, " ship. "),
+  (:inserted, "Pack it. Insure it."),
+  (:kept, "\n"),
+  (:deleted, "End"),
+]
+
+test "listening while the text arrives, with any pauses and replays, skips nothing" (
+  steps: List<Step>,
+) {
+  var undisturbed = Narrator.new()
+  for (run, text) in contract { undisturbed.push(run, "Ann", text) }
+  undisturbed.finish()
+
+  var narrator = Narrator.new()
+  var unpushed = Deque.of(contract)
+  var heard = List<Utterance>()
+  var canceled = 0
+  var speaking: Cue? = none
+  for step in steps.repeat(4) {
+    match step {
+      :push => if unpushed.pop_front() is some((run, text)) { narrator.push(run, "Ann", text) }
+      :next => if narrator.next() is some(cue) { speaking = cue }
+      :done => if speaking.take() is some(cue) {
+        expect narrator.done(cue.ticket)
+        heard.push_unique(cue.utterance)
+      }
+      :stale_done => { expect not narrator.done(canceled) }
+      :pause => narrator.pause()
+      :resume => narrator.resume()
+      :replay(rewind) => _ = narrator.replay(rewind)
+    }
+
+    if step is :pause | :replay(_) and speaking.take() is some(cue) { canceled = cue.ticket }
+  }
+
+  for (run, text) in unpushed { narrator.push(run, "Ann", text) }
+  narrator.finish()
+  narrator.pause()
+  narrator.resume()
+  for said in narrator.listen() { heard.push_unique(said) }
+  expect heard == undisturbed.listen()
+}

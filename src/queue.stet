@@ -46,6 +46,15 @@ pub fn Queue.add(edit self, take utterance: Utterance) {
   @utterances.push(utterance)
 }
 
+// Says whether nothing has happened since `earlier`, except that utterances were added.
+pub spec fn Queue.is_extension_of(self, earlier: Queue) -> Bool {
+  earlier.utterances.is_prefix_of(@utterances)
+    and @position == earlier.position
+    and @progress == earlier.progress
+    and @is_paused == earlier.is_paused
+    and @last_ticket == earlier.last_ticket
+}
+
 pub fn Queue.is_ready(self) -> Bool {
   not @is_paused and @progress != :speaking and @position < @utterances.size
 }

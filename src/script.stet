@@ -15,11 +15,8 @@ pub data Line { kind: Kind, span: Span, authors: List<Author>, text: Text }
 
 pub fn announce(cells: [Cell]) -> List<Line> {
   // Every edit is announced, as its author's.
-  claim every at in 0..cells.size {
-    if cells[at].author() is some(author) {
-      any line in result { tells_of(line, cells[at], at) and line.authors.has(author) }
-    }
-  }
+  claim every at in 0..cells.size { is_announced(result, cells[at], at) }
+  claim every line in result { line.span.start < line.span.end <= cells.size }
 
   // A line credits exactly those who edited what it covers.
   claim every line in result {
@@ -57,9 +54,18 @@ pub fn announce(cells: [Cell]) -> List<Line> {
   lines + describe_each(cells, comparison, changes)
 }
 
-spec fn tells_of(line: Line, cell: Cell, at: Int) -> Bool {
-  its_reading: Kind = if cell.is_in(:after) { :after } else { :before }
-  (line.kind == :change or line.kind == its_reading) and line.span.start <= at < line.span.end
+pub spec fn is_announced(lines: [Line], cell: Cell, at: Int) -> Bool {
+  author = cell.author() else return true
+  any line in lines {
+    can_tell_of(line.kind, cell)
+      and line.span.start <= at < line.span.end
+      and line.authors.has(author)
+  }
+}
+
+// An edit is heard in a description, or in the reading of the version that has it.
+pub spec fn can_tell_of(kind: Kind, cell: Cell) -> Bool {
+  kind == :change or kind == if cell.is_in(:after) { Kind.after } else { Kind.before }
 }
 
 fn line_about(cells: [Cell], span: Span, kind: Kind, take text: Text) -> Line {

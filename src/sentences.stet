@@ -10,7 +10,11 @@ import ./words { is_alphanumeric, is_line_break }
 pub type Sentence = List<Cell>
 
 // `before` and `after` are the two readings of `held`, which is the text that may yet go on.
-pub type Splitter { held: List<Cell> = [], before: List<Char> = [], after: List<Char> = [] }
+pub type Splitter {
+  pub readonly held: List<Cell> = [],
+  before: List<Char> = [],
+  after: List<Char> = [],
+}
 
 pub fn Splitter.new() -> Splitter { Splitter {} }
 
@@ -42,7 +46,7 @@ pub fn Splitter.flush(edit self) -> List<Sentence> {
   split(replace(edit @held, []))
 }
 
-spec fn joined(sentences: [Sentence]) -> [Cell] { sentences.flat_map(sentence => sentence) }
+pub spec fn joined(sentences: [Sentence]) -> [Cell] { sentences.flat_map(sentence => sentence) }
 
 fn split(cells: [Cell]) -> List<Sentence> {
   claim joined(result) == cells
