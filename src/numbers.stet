@@ -1,8 +1,10 @@
 // Widens words to whole numbers, such as "-$1.5 million" or "two hundred and fifty (250)".
 
+part proofs/numbers
+
 import unicode
 import ./redline { Span, text_of }
-import ./words { find_words, with_matching_parentheses }
+import ./words { are_one_word, find_words, with_matching_parentheses }
 
 // A word or a whole number, which is the least that's ever spoken.
 pub data Term { start: Size, end: Size, is_number: Bool }
@@ -26,45 +28,106 @@ fn word_set(list: Str) -> Set<Text> { Set.of(list.words().map(word => "{word}"))
 
 // Square brackets don't cut a number, so terms are found in the text without them.
 pub fn find_terms(written: [Char]) -> List<Term> {
+  claim are_words_whole(result, written)
+
   text = Unbracketed.new(written)
-  chars = text.chars
+  terms = text.terms()
+  widened = terms.map(term => text.term_as_written(term))
+  proof words_stay_whole(text, terms, widened)
+  widened
+}
+
+// Says whether each word lies within one term, which is a number if the word has a digit.
+pub spec fn are_words_whole(terms: [Term], chars: [Char]) -> Bool {
+  every last in 0..chars.size {
+    every first in 0..=last {
+      if are_one_word(chars, first, last) {
+        has_term(terms, first, last + 1, is_numeral(chars[first]))
+      }
+    }
+  }
+}
+
+pub spec fn has_term(terms: [Term], start: Int, end: Int, is_number: Bool) -> Bool {
+  any term in terms {
+    term.start <= start and end <= term.end and (term.is_number or not is_number)
+  }
+}
+
+fn Unbracketed.terms(self) -> List<Term> {
+  claim are_words_whole(result, @chars)
+
+  words = find_words(@chars)
   var terms = List<Term>()
   var last_numeric: Span? = none
-  var last_number = 0  // The term that ends with `last_numeric`.
+  var last_number = 0      // The term that ends with `last_numeric`.
+  spec var first_word = 0  // The word that it begins with.
 
-  for word in find_words(chars) {
-    if not is_numeric_in(text, word) {
+  for done, word in words {
+    invariant every other in words[..done] {
+      has_term(terms, other.start, other.end, has_digit(@chars, other))
+    }
+
+    invariant if last_numeric is not none {
+      0 <= last_number < terms.size
+        and 0 <= first_word < done
+        and terms[last_number].is_number
+        and terms[last_number].start <= words[first_word].start
+        and every other in words[..first_word] {
+          has_term(terms[..last_number], other.start, other.end, has_digit(@chars, other))
+        }
+    }
+
+    if not is_numeric_in(self, word) {
       terms.push(Term { start: word.start, end: word.end, is_number: false })
       continue
     }
 
-    numeric = with_symbols(chars, word)
-    if last_numeric is some(left) and are_linked(chars, left, numeric) {
+    numeric = with_symbols(@chars, word)
+    if last_numeric is some(left) and are_linked(@chars, left, numeric) {
       // The number takes in any linking words, such as "and".
       terms.truncate(last_number + 1)
       terms[last_number].end = numeric.end
     } else {
       last_number = terms.size
+      spec first_word = done
       terms.push(Term { start: numeric.start, end: numeric.end, is_number: true })
     }
 
     last_numeric = numeric
   }
 
-  terms.map(term => {
-    var span = text.as_written(Span { start: term.start, end: term.end })
-    if term.is_number { span = with_matching_brackets(written, span) }
-    Term { ..term, start: span.start, end: span.end }
-  })
+  terms
+}
+
+spec fn has_digit(chars: [Char], word: Span) -> Bool {
+  any at in word.start..word.end { chars.get(at) is some(char) and is_numeral(char) }
 }
 
 // `places` says where each of `chars` stands in `written`.
 type Unbracketed { written: [Char], chars: List<Char>, places: List<Size> }
+  claim @chars.size == @places.size
+  claim every at, place in @places { place < @written.size and @chars[at] == @written[place] }
+  claim are_places_up_to(@places, @written, @written.size)
+
+spec fn are_places_up_to(places: [Size], written: [Char], end: Int) -> Bool {
+  every at in 0..end {
+    written.get(at) is some('[' | ']') or any place in places { place == at }
+  }
+    and every later in 0..places.size {
+      every earlier in 0..later { places[earlier] < places[later] }
+    }
+}
 
 fn Unbracketed.new(written: [Char]) -> Unbracketed {
+  claim result.written == written
+
   var places = List<Size>()
   places.reserve(written.size)
   for at, char in written {
+    invariant every place in places { place < at }
+    invariant are_places_up_to(places, written, at)
+
     if char is not '[' | ']' { places.push(at) }
   }
 
@@ -75,8 +138,26 @@ fn Unbracketed.as_written(self, span: Span) -> Span {
   Span { start: @places[span.start], end: @places[span.end - 1] + 1 }
 }
 
+fn Unbracketed.term_as_written(self, term: Term) -> Term {
+  claim @is_written_within(term, result)
+
+  var span = @as_written(Span { start: term.start, end: term.end })
+  if term.is_number { span = with_matching_brackets(@written, span) }
+  Term { ..term, start: span.start, end: span.end }
+}
+
+spec fn Unbracketed.is_written_within(self, term: Term, wider: Term) -> Bool {
+  @places.get(term.start) is some(first)
+    and @places.get(term.end - 1) is some(last)
+    and wider.start <= first
+    and last < wider.end
+    and wider.is_number == term.is_number
+}
+
 // Completes a number such as "[5]%" or "$[5]", which begins or ends with a square bracket.
 fn with_matching_brackets(chars: [Char], number: Span) -> Span {
+  claim result.start <= number.start and number.end <= result.end
+
   var start = number.start, end = number.end, unopened = 0, unclosed = 0
   for char in chars[number.start..number.end] {
     match char {
@@ -125,6 +206,8 @@ fn lowered(chars: [Char]) -> Text { text_of(chars).lower_ascii() }
 
 // Adds a number's signs and units, and the parentheses that an accountant writes for a minus.
 fn with_symbols(chars: [Char], number: Span) -> Span {
+  claim result.start <= number.start and number.end <= result.end
+
   var start = number.start, end = number.end
   while chars.get(start - 1) is some(char)
       and (is_sign(char) or is_unit(char) or (is_gap(char) and has_unit_at(chars, start - 2))) {
