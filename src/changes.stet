@@ -2,7 +2,7 @@
 
 import ./numbers { Term, find_terms }
 import ./redline { Cell, Span, Version, authors_of, position_in, reading, shared_cuts }
-import ./words { is_alphanumeric }
+import ./words { is_alphanumeric, is_inside_word }
 
 // Returns the changes in order, as spans of `cells`.
 pub fn find_changes(cells: [Cell]) -> List<Span> {
@@ -23,6 +23,10 @@ pub fn find_changes(cells: [Cell]) -> List<Span> {
     every term in find_terms(reading(cells, :after)) { not splits(cells, change, term, :after) }
   }
 
+  // The same, for what a word is, and not for what was found.
+  claim every change in result { keeps_words(cells, change, reading(cells, :before), :before) }
+  claim every change in result { keeps_words(cells, change, reading(cells, :after), :after) }
+
   widen(cells, shared_cuts(cells, cuts_in(cells, :before), cuts_in(cells, :after)))
 }
 
@@ -30,12 +34,20 @@ pub spec fn covers(spans: [Span], at: Int) -> Bool {
   any span in spans { span.start <= at < span.end }
 }
 
-spec fn splits(cells: [Cell], change: Span, term: Term, version: Version) -> Bool {
+pub spec fn splits(cells: [Cell], change: Span, term: Term, version: Version) -> Bool {
   term.start < position_in(cells, change.start, version) < term.end
     or term.start < position_in(cells, change.end, version) < term.end
 }
 
+// `chars` is that version's reading of the cells.
+pub spec fn keeps_words(cells: [Cell], span: Span, chars: [Char], version: Version) -> Bool {
+  not is_inside_word(chars, position_in(cells, span.start, version))
+    and not is_inside_word(chars, position_in(cells, span.end, version))
+}
+
 fn cuts_in(cells: [Cell], version: Version) -> List<Bool> {
+  claim every at, is_cut in result { not (is_cut and is_inside_word(reading(cells, version), at)) }
+
   chars = reading(cells, version)
   cuts_between(find_terms(chars), chars.size)
 }

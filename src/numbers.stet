@@ -29,6 +29,7 @@ fn word_set(list: Str) -> Set<Text> { Set.of(list.words().map(word => "{word}"))
 // Square brackets don't cut a number, so terms are found in the text without them.
 pub fn find_terms(written: [Char]) -> List<Term> {
   claim are_words_whole(result, written)
+  claim every term in result { term.end <= written.size }
 
   text = Unbracketed.new(written)
   terms = text.terms()
@@ -139,7 +140,7 @@ fn Unbracketed.as_written(self, span: Span) -> Span {
 }
 
 fn Unbracketed.term_as_written(self, term: Term) -> Term {
-  claim @is_written_within(term, result)
+  claim @is_written_within(term, result) and result.end <= @written.size
 
   var span = @as_written(Span { start: term.start, end: term.end })
   if term.is_number { span = with_matching_brackets(@written, span) }
@@ -156,7 +157,7 @@ spec fn Unbracketed.is_written_within(self, term: Term, wider: Term) -> Bool {
 
 // Completes a number such as "[5]%" or "$[5]", which begins or ends with a square bracket.
 fn with_matching_brackets(chars: [Char], number: Span) -> Span {
-  claim result.start <= number.start and number.end <= result.end
+  claim result.start <= number.start and number.end <= result.end <= chars.size
 
   var start = number.start, end = number.end, unopened = 0, unclosed = 0
   for char in chars[number.start..number.end] {

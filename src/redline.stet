@@ -35,6 +35,7 @@ pub fn Cell.is_in(self, version: Version) -> Bool {
 
 pub fn reading(cells: [Cell], version: Version) -> List<Char> {
   claim result.size == position_in(cells, cells.size, version)
+  claim result == cells.filter(cell => cell.is_in(version)).map(cell => cell.char)
 
   var chars = List<Char>()
   for cell in cells {

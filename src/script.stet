@@ -1,8 +1,9 @@
 // Decides what to say about a sentence.
 
 import unicode
-import ./changes { find_changes }
+import ./changes { covers, find_changes, keeps_words, splits }
 import ./describe { Comparison, credit }
+import ./numbers { find_terms }
 import ./redline { Author, Cell, Span, Version, authors_of, reading, text_of }
 import ./words { is_alphanumeric, is_line_break }
 
@@ -28,6 +29,25 @@ pub fn announce(cells: [Cell]) -> List<Line> {
     if line.kind is :before | :after { line.authors.size == 1 }
   }
 
+  // No line begins or ends inside a word, or inside a number that was found, in either version.
+  claim every line in result {
+    keeps_words(cells, line.span, reading(cells, :before), :before)
+  }
+
+  claim every line in result {
+    keeps_words(cells, line.span, reading(cells, :after), :after)
+  }
+
+  claim every line in result {
+    every term in find_terms(reading(cells, :before)) {
+      not splits(cells, line.span, term, :before)
+    }
+  }
+
+  claim every line in result {
+    every term in find_terms(reading(cells, :after)) { not splits(cells, line.span, term, :after) }
+  }
+
   claim result.is_empty() == not cells.any(cell => cell.is_edit())
 
   if not cells.any(cell => cell.is_edit()) { return [] }
@@ -42,7 +62,9 @@ pub fn announce(cells: [Cell]) -> List<Line> {
   if is_reworded(comparison, changes) {
     // Numbers, and whatever can't be heard in the readings, are still described.
     details = changes.filter(change => not comparison.is_plain(change))
-    return both_readings(cells) + describe_each(cells, comparison, details)
+    readings = both_readings(cells) + describe_each(cells, comparison, details)
+    prove every line in readings { line.span == whole or changes.has(line.span) }
+    return readings
   }
 
   var lines = List<Line>()
@@ -51,7 +73,9 @@ pub fn announce(cells: [Cell]) -> List<Line> {
     lines.push(line_about(cells, whole, :context, text))
   }
 
-  lines + describe_each(cells, comparison, changes)
+  descriptions = describe_each(cells, comparison, changes)
+  prove every at in 0..cells.size { is_announced(descriptions, cells[at], at) }
+  lines + descriptions
 }
 
 pub spec fn is_announced(lines: [Line], cell: Cell, at: Int) -> Bool {
@@ -73,6 +97,15 @@ fn line_about(cells: [Cell], span: Span, kind: Kind, take text: Text) -> Line {
 }
 
 fn describe_each(cells: [Cell], comparison: Comparison, changes: [Span]) -> List<Line> {
+  claim every at in 0..cells.size {
+    if covers(changes, at) { is_announced(result, cells[at], at) }
+  }
+
+  claim every line in result { line.kind == :change and changes.has(line.span) }
+  claim every line in result {
+    line.authors == authors_of(cells[line.span.start..line.span.end])
+  }
+
   changes.map(change => line_about(cells, change, :change, comparison.describe(change)))
 }
 

@@ -22,6 +22,12 @@ pub spec fn are_one_word(chars: [Char], first: Int, last: Int) -> Bool {
     and is_unbroken(chars, first, last)
 }
 
+pub spec fn is_inside_word(chars: [Char], at: Int) -> Bool {
+  any first in 0..at {
+    any last in at..chars.size { are_one_word(chars, first, last) }
+  }
+}
+
 pub spec fn is_unbroken(chars: [Char], start: Int, end: Int) -> Bool {
   every at in start..end {
     chars.get(at) is some(char) and not char.is_space() and char is not '—' | '…'
