@@ -2,6 +2,7 @@
 
 import ./pairing { Pair }
 import ./pronounce { named, proofread }
+import ./proofs/texts { contains_inner, contains_middle, join_contains_each }
 import ./redline { Author, Cell, Span, authors_of }
 import ./soundalikes { Soundalike, find_soundalikes, find_tracked_pairs, lone_brackets }
 import ./wording { Wording }
@@ -16,12 +17,33 @@ pub fn Comparison.new(cells: [Cell], changes: [Span]) -> Comparison {
 }
 
 pub fn Comparison.describe(self, change: Span) -> Text {
-  cells = @cells[change.start..change.end]
-  authors = authors_of(cells)
+  // It says who made the change, and each word and number of both forms. Text that was retyped as
+  // it was is only said once.
+  claim every author in authors_of(@cells[change.start..change.end]) {
+    result.contains(name_of(author))
+  }
 
+  claim every term in @after.terms_in(change) { result.contains(@after.said(term)) }
+  claim every term in @before.terms_in(change) {
+    result.contains(@before.said(term)) or @before.chars_in(change) == @after.chars_in(change)
+  }
+
+  authors = authors_of(@cells[change.start..change.end])
+  place: Text = if @after.landmark(change) is some(landmark) { "{landmark}, " } else { "" }
+  names = credit(authors)
+  action = @action(change)
+  notes = @notes(change, authors)
+  text: Text = "{place}{names} {action}.{notes}"
+
+  prove text.contains(names) by { contains_middle(place, names, " " + action + "." + notes) }
+  prove text.contains(action) by { contains_middle(place + names + " ", action, "." + notes) }
+  proof contains_inner(text, names)
+  proof contains_inner(text, action)
+  text
+}
+
+fn Comparison.notes(self, change: Span, authors: [Author]) -> Text {
   var text = ""
-  if @after.landmark(change) is some(landmark) { text.add("{landmark}, ") }
-  text.add("{credit(authors)} {@action(change)}.")
   for alike in @soundalikes(change) { text.add(" Note that “{alike.was}” is now “{alike.now}”.") }
 
   removed = lone_brackets(@cells, @before, @after, change)
@@ -29,7 +51,10 @@ pub fn Comparison.describe(self, change: Span) -> Text {
   if not removed.is_empty() { text.add(" Note that this removes “{named(removed)}”.") }
   if not added.is_empty() { text.add(" Note that this adds “{named(added)}”.") }
 
-  if authors.size > 1 { text.add(" Within that, {listed(each_part(cells))}.") }
+  if authors.size > 1 {
+    text.add(" Within that, {listed(each_part(@cells[change.start..change.end]))}.")
+  }
+
   text
 }
 
@@ -46,6 +71,11 @@ fn Comparison.soundalikes(self, change: Span) -> List<Soundalike> {
 }
 
 fn Comparison.action(self, change: Span) -> Text {
+  claim every term in @after.terms_in(change) { result.contains(@after.said(term)) }
+  claim every term in @before.terms_in(change) {
+    result.contains(@before.said(term)) or @before.chars_in(change) == @after.chars_in(change)
+  }
+
   was = @before.chars_in(change)
   now = @after.chars_in(change)
   var old_form = @before.dictate(change), new_form = @after.dictate(change)
@@ -60,6 +90,23 @@ fn Comparison.action(self, change: Span) -> Text {
     new_form = @after.dictate(change, names_spaces: true)
   }
 
+  text = with_verb(was, now, old_form, new_form)
+  prove if was.is_empty() { @before.terms_in(change).is_empty() }
+  prove if now.is_empty() { @after.terms_in(change).is_empty() }
+  proof contains_inner(text, old_form)
+  proof contains_inner(text, new_form)
+  text
+}
+
+fn with_verb(was: [Char], now: [Char], old_form: Str, new_form: Str) -> Text {
+  claim now.is_empty() or result.contains(new_form)
+  claim was.is_empty() or was == now or result.contains(old_form)
+
+  proof contains_middle("inserted “", new_form, "”")
+  proof contains_middle("deleted “", old_form, "”")
+  proof contains_middle("retyped “", new_form, "”, leaving it as it was")
+  proof contains_middle("changed “", old_form, "” to “" + new_form + "”")
+  proof contains_middle("changed “" + old_form + "” to “", new_form, "”")
   if was.is_empty() { return "inserted “{new_form}”" }
   if now.is_empty() { return "deleted “{old_form}”" }
   if was == now { return "retyped “{new_form}”, leaving it as it was" }
@@ -75,13 +122,27 @@ fn each_part(cells: [Cell]) -> List<Text> {
   })
 }
 
-pub fn credit(authors: [Author]) -> Text { listed(authors.map(name_of)) }
+pub fn credit(authors: [Author]) -> Text {
+  claim every author in authors { result.contains(name_of(author)) }
+
+  listed(authors.map(name_of))
+}
 
 fn name_of(author: Author) -> Text {
   if author.value.is_blank() { "Someone unnamed" } else { author.value }
 }
 
 fn listed(items: [Text]) -> Text {
+  claim every item in items { result.contains(item) }
+
+  proof join_contains_each(items, " and ")
   if items.size <= 2 { return items.join(" and ") }
-  "{items[..items.size - 1].join(", ")} and {items[items.size - 1]}"
+
+  most = items[..items.size - 1].join(", ")
+  last = items[items.size - 1]
+  proof join_contains_each(items[..items.size - 1], ", ")
+  proof contains_middle("", most, " and " + last)
+  proof contains_middle(most + " and ", last, "")
+  proof contains_inner(most + " and " + last, most)
+  "{most} and {last}"
 }

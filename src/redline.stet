@@ -51,6 +51,8 @@ pub spec fn position_in(cells: [Cell], at: Int, version: Version) -> Int {
 }
 
 pub fn text_of(chars: [Char]) -> Text {
+  claim result.char_list() == chars
+
   var text = ""
   for char in chars { text.push_char(char) }
   text

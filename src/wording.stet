@@ -4,6 +4,7 @@
 import unicode
 import ./numbers { Term, find_terms }
 import ./pronounce { audible, named }
+import ./proofs/texts { join_contains_each }
 import ./redline { Cell, Span, Version, reading, text_of }
 
 // `positions` says where each position in the redline falls in `chars`.
@@ -71,16 +72,25 @@ pub fn Wording.dictate_gap_before(self, term: Size) -> Text {
 
 // Says words and numbers as they're written, and names the marks between them.
 pub fn Wording.dictate(self, span: Span, names_spaces: Bool = false) -> Text {
+  claim every term in @terms_in(span) { result.contains(@said(term)) }
+
   var parts = List<Text>(), at = @positions[span.start]
-  for term in @terms_in(span) {
+  terms = @terms_in(span)
+  for done, term in terms {
+    invariant every earlier in terms[..done] { parts.has(@said(earlier)) }
+
     parts.push(@marks_between(at, term.start, names_spaces))
-    parts.push(audible(@chars[term.start..term.end]))
+    parts.push(@said(term))
     at = term.end
   }
 
   parts.push(@marks_between(at, @positions[span.end], names_spaces))
-  parts.filter(part => not part.is_empty()).join(" ")
+  parts.retain(part => not part.is_empty())
+  proof join_contains_each(parts, " ")
+  parts.join(" ")
 }
+
+pub fn Wording.said(self, term: Term) -> Text { audible(@chars[term.start..term.end]) }
 
 // Says whether a span has no number, and no mark that would have to be named.
 pub fn Wording.is_just_words(self, span: Span) -> Bool {
