@@ -60,6 +60,12 @@ fn Comparison.notes(self, change: Span, authors: [Author]) -> Text {
 
 // Says whether a change is only to words, and can be heard when both versions are simply read.
 pub fn Comparison.is_plain(self, change: Span) -> Bool {
+  claim if result {
+    every term in @before.terms_in(change) + @after.terms_in(change) { not term.is_number }
+  }
+
+  claim if result { @soundalikes(change).is_empty() }
+
   @before.is_just_words(change)
     and @after.is_just_words(change)
     and @before.dictate(change) != @after.dictate(change)

@@ -48,6 +48,26 @@ pub fn announce(cells: [Cell]) -> List<Line> {
     every term in find_terms(reading(cells, :after)) { not splits(cells, line.span, term, :after) }
   }
 
+  // A line's words are its version of the sentence, or else the description of its own change.
+  spec compared = Comparison.new(cells, find_changes(cells))
+
+  claim every line in result {
+    match (line.kind, only_version(cells)) {
+      (:context | :after, _) => line.text.ends_with(aloud(cells, :after))
+      (:before, _) => line.text.ends_with(aloud(cells, :before))
+      (:change, some(version)) => line.text.ends_with(aloud(cells, version))
+      (:change, none) => line.text == compared.describe(line.span)
+    }
+  }
+
+  // Only a plain rewording is ever left to the two readings.
+  claim every change in find_changes(cells) {
+    result.is_empty()
+      or only_version(cells) is not none
+      or compared.is_plain(change)
+      or any line in result { line.kind == :change and line.span == change }
+  }
+
   claim result.is_empty() == not cells.any(cell => cell.is_edit())
 
   if not cells.any(cell => cell.is_edit()) { return [] }
@@ -102,6 +122,11 @@ fn describe_each(cells: [Cell], comparison: Comparison, changes: [Span]) -> List
   }
 
   claim every line in result { line.kind == :change and changes.has(line.span) }
+  claim every change in changes {
+    any line in result { line.span == change }
+  }
+
+  claim every line in result { line.text == comparison.describe(line.span) }
   claim every line in result {
     line.authors == authors_of(cells[line.span.start..line.span.end])
   }
@@ -136,6 +161,10 @@ fn needs_context(comparison: Comparison, changes: [Span]) -> Bool {
 
 // If one person inserted or deleted the whole sentence, returns the version that has it.
 fn only_version(cells: [Cell]) -> Version? {
+  claim if result is some(version) {
+    every cell in cells { cell.is_in(version) }
+  }
+
   if authors_of(cells).size != 1 { return none }
 
   first = try cells.first_where(cell => is_alphanumeric(cell.char))
@@ -145,6 +174,8 @@ fn only_version(cells: [Cell]) -> Version? {
 }
 
 fn whole_sentence(cells: [Cell], version: Version) -> Text {
+  claim result.ends_with(aloud(cells, version))
+
   verb = if version == :after { "inserted" } else { "deleted" }
   has_break = cells.any(cell => cell.is_edit() and is_line_break(cell.char))
   what = if has_break { "a paragraph break and a sentence" } else { "a sentence" }
