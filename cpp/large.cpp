@@ -43,6 +43,14 @@ int main() {
     narrator.inserted("Ann", "new");
     narrator.kept(" ");
   });
+  run("one long respelling", 1, [](Narrator& narrator) {
+    narrator.deleted("Ann", "the buyer 5 or ");
+    narrator.inserted("Ann", "a Buyer -6 or ");
+  });
+  run("many shared respellings", 2 * repeats + 1, [](Narrator& narrator) {
+    narrator.deleted("Ann", "buyer ");
+    narrator.inserted("Bob", "Buyer ");
+  });
   run("many replaced clauses", 3 * repeats, [](Narrator& narrator) {
     narrator.deleted("Ann", "We pay. We ship. ");
     narrator.inserted("Bob", "You collect. ");

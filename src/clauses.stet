@@ -6,16 +6,23 @@ import ./redline { Cell, Span }
 // Returns the positions that set each sentence of a replaced clause apart. `bounds` says, for each
 // position in `cells` and for their end, whether it's between sentences in both versions.
 pub fn clause_cuts(cells: [Cell], bounds: [Bool]) -> List<Size> {
+  claim every cut in result { is_bound(cells, bounds, cut) }
+
   var cuts = List<Size>()
   passages = find_passages(cells, bounds)
   for neighbors in passages.split_where(
     passage => not is_whole(cells[passage.start..passage.end])
   ) {
+    invariant every cut in cuts { is_bound(cells, bounds, cut) }
+
+    prove every passage in neighbors { passages.has(passage) }
     starts = neighbors.map(passage => sentence_starts(cells, bounds, passage))
     if not is_replaced_clause(starts.flat_map(found => found.map(at => cells[at]))) { continue }
 
     // A passage's first sentence takes any space that was tracked ahead of it.
     for at, passage in neighbors {
+      invariant every cut in cuts { is_bound(cells, bounds, cut) }
+
       if starts[at].is_empty() { continue }
       cuts.push(passage.start)
       cuts.extend(starts[at][1..])
@@ -26,8 +33,16 @@ pub fn clause_cuts(cells: [Cell], bounds: [Bool]) -> List<Size> {
   cuts
 }
 
+pub spec fn is_bound(cells: [Cell], bounds: [Bool], at: Int) -> Bool {
+  at == 0 or at == cells.size or bounds.get(at) == true
+}
+
 // A passage goes on until the mark changes between two sentences.
 fn find_passages(cells: [Cell], bounds: [Bool]) -> List<Span> {
+  claim every passage in result {
+    is_bound(cells, bounds, passage.start) and is_bound(cells, bounds, passage.end)
+  }
+
   var passages = List<Span>(), start = 0
   for end in 1..=cells.size {
     if end == cells.size or (bounds[end] and cells[end - 1].mark != cells[end].mark) {
@@ -48,6 +63,8 @@ fn is_whole(passage: [Cell]) -> Bool {
 }
 
 fn sentence_starts(cells: [Cell], bounds: [Bool], passage: Span) -> List<Size> {
+  claim every start in result { is_bound(cells, bounds, start) }
+
   var starts = List<Size>()
   for at in passage.start..passage.end {
     if bounds[at] and not cells[at].char.is_space() { starts.push(at) }

@@ -35,7 +35,7 @@ pub fn Cell.is_in(self, version: Version) -> Bool {
 
 pub fn reading(cells: [Cell], version: Version) -> List<Char> {
   claim result.size == position_in(cells, cells.size, version)
-  claim result == cells.filter(cell => cell.is_in(version)).map(cell => cell.char)
+  claim result == version_text(cells, version)
 
   var chars = List<Char>()
   for cell in cells {
@@ -45,9 +45,27 @@ pub fn reading(cells: [Cell], version: Version) -> List<Char> {
   chars
 }
 
+pub spec fn version_text(cells: [Cell], version: Version) -> [Char] {
+  cells.filter(cell => cell.is_in(version)).map(cell => cell.char)
+}
+
 // Where a position in the redline falls in one version's text.
 pub spec fn position_in(cells: [Cell], at: Int, version: Version) -> Int {
   cells[..at].count(cell => cell.is_in(version))
+}
+
+pub proof fn char_at_position(cells: [Cell], at: Int, version: Version) {
+  require 0 <= at < cells.size
+
+  claim if cells[at].is_in(version) {
+    version_text(cells, version).get(position_in(cells, at, version)) == cells[at].char
+  }
+
+  prove cells == cells[..at] + [cells[at]] + cells[at + 1..]
+  prove version_text(cells, version)
+    == version_text(cells[..at], version)
+      + version_text([cells[at]], version)
+      + version_text(cells[at + 1..], version)
 }
 
 pub fn text_of(chars: [Char]) -> Text {

@@ -4,8 +4,10 @@
 import unicode
 import ./clauses { clause_cuts }
 import ./numbers { is_numeral }
-import ./redline { Cell, Version, reading, shared_cuts, text_of }
-import ./words { is_alphanumeric, is_line_break }
+import ./redline {
+  Cell, Version, char_at_position, position_in, reading, shared_cuts, text_of, version_text,
+}
+import ./words { is_alphanumeric, is_inside_word, is_line_break }
 
 pub type Sentence = List<Cell>
 
@@ -15,6 +17,7 @@ pub type Splitter {
   before: List<Char> = [],
   after: List<Char> = [],
 }
+  claim @before == version_text(@held, :before) and @after == version_text(@held, :after)
 
 pub fn Splitter.new() -> Splitter { Splitter {} }
 
@@ -22,8 +25,13 @@ pub fn Splitter.new() -> Splitter { Splitter {} }
 pub fn Splitter.push(edit self, cell: Cell) -> List<Sentence> {
   claim joined(result) + @held == old @held + [cell]
 
+  // What's given out ends with a space in both versions, so no later cell can add to its last word.
+  claim are_cut_cleanly(result, joined(result))
+  claim result.is_empty()
+    or (ends_with_space(joined(result), :before) and ends_with_space(joined(result), :after))
+
   if not cell.is_edit() and is_line_break(cell.char) {
-    @held.push(cell)
+    @hold(cell)
     return @flush()
   }
 
@@ -31,15 +39,24 @@ pub fn Splitter.push(edit self, cell: Cell) -> List<Sentence> {
     and starts_sentence(@before, cell.char)
     and starts_sentence(@after, cell.char)
   complete = if is_first { @flush() } else { List<Sentence>() }
+  @hold(cell)
+  complete
+}
+
+spec fn ends_with_space(cells: [Cell], version: Version) -> Bool {
+  version_text(cells, version).last() is some(char) and char.is_space()
+}
+
+fn Splitter.hold(edit self, cell: Cell) {
   @held.push(cell)
   if cell.is_in(:before) { @before.push(cell.char) }
   if cell.is_in(:after) { @after.push(cell.char) }
-  complete
 }
 
 // Returns all that's held. That's several sentences if whole ones were inserted or deleted.
 pub fn Splitter.flush(edit self) -> List<Sentence> {
   claim joined(result) == old @held and @held.is_empty()
+  claim are_cut_cleanly(result, old @held)
 
   @before.clear()
   @after.clear()
@@ -48,12 +65,40 @@ pub fn Splitter.flush(edit self) -> List<Sentence> {
 
 pub spec fn joined(sentences: [Sentence]) -> [Cell] { sentences.flat_map(sentence => sentence) }
 
+// Says whether each of the sentences, which make up the start of `cells`, ends with a clean cut.
+spec fn are_cut_cleanly(sentences: [Sentence], cells: [Cell]) -> Bool {
+  every count in 1..=sentences.size { is_clean_cut(cells, joined(sentences[..count]).size) }
+}
+
+spec fn is_clean_cut(cells: [Cell], at: Int) -> Bool {
+  0 <= at <= cells.size
+    and is_at_gap(version_text(cells, :before), position_in(cells, at, :before))
+    and is_at_gap(version_text(cells, :after), position_in(cells, at, :after))
+}
+
+// A gap is a space or an end of the text. One full stop may stand between a cut and its gap.
+spec fn is_at_gap(chars: [Char], at: Int) -> Bool {
+  touches_gap(chars, at) or (chars.get(at) == '.' and touches_gap(chars, at + 1))
+}
+
+spec fn touches_gap(chars: [Char], at: Int) -> Bool {
+  at <= 0 or at >= chars.size or chars[at - 1].is_space() or chars[at].is_space()
+}
+
+pub proof fn no_gap_is_inside_a_word(chars: [Char], at: Int) {
+  claim not (is_at_gap(chars, at) and is_inside_word(chars, at))
+}
+
 fn split(cells: [Cell]) -> List<Sentence> {
   claim joined(result) == cells
+  claim are_cut_cleanly(result, cells)
 
   cuts = find_cuts(cells)
   var sentences = List<Sentence>(), start = 0
   for at in 1..cells.size {
+    invariant 0 <= start <= at and start <= cells.size and joined(sentences) == cells[..start]
+    invariant are_cut_cleanly(sentences, cells)
+
     if cuts[at] {
       sentences.push(copy cells[start..at])
       start = at
@@ -66,12 +111,21 @@ fn split(cells: [Cell]) -> List<Sentence> {
 
 // Says, for each position in `cells` and for their end, whether to cut there.
 fn find_cuts(cells: [Cell]) -> List<Bool> {
+  claim every at, is_cut in result {
+    if is_cut { is_clean_cut(cells, at) }
+  }
+
   before = cuts_in(reading(cells, :before))
   after = cuts_in(reading(cells, :after))
   allowed = shared_cuts(cells, before, after)
 
   var cuts = List.filled(cells.size + 1, false)
   for at in 1..cells.size {
+    invariant cuts.size == cells.size + 1
+    invariant every other, is_cut in cuts {
+      if is_cut { is_clean_cut(cells, other) }
+    }
+
     if cut_before(cells, at) is some(cut)
         and allowed[cut]
         and not is_replacement(cells[cut - 1], cells[cut]) {
@@ -87,15 +141,44 @@ fn find_cuts(cells: [Cell]) -> List<Bool> {
     with_kept_stops(cells, :before, before),
     with_kept_stops(cells, :after, after),
   )
-  for cut in clause_cuts(cells, bounds) { cuts[cut] = true }
+  prove every at, is_cut in bounds {
+    if is_cut { is_clean_cut(cells, at) }
+  }
+
+  for cut in clause_cuts(cells, bounds) {
+    invariant every other, is_cut in cuts {
+      if is_cut { is_clean_cut(cells, other) }
+    }
+
+    cuts[cut] = true
+  }
+
   cuts
 }
 
 // Lets one version's sentences also end just short of a kept full stop, since an old clause and a
 // new one may share their last.
 fn with_kept_stops(cells: [Cell], version: Version, take cuts: List<Bool>) -> List<Bool> {
+  spec chars = version_text(cells, version)
+
+  claim result.size == old cuts.size
+  claim every other, is_cut in result {
+    if is_cut {
+      old cuts[other] or (chars.get(other) == '.' and (old cuts).get(other + 1) == true)
+    }
+  }
+
   var at = 0
-  for cell in cells {
+  for done, cell in cells {
+    invariant at == position_in(cells, done, version) and cuts.size == old cuts.size
+    invariant every other, is_cut in cuts {
+      if is_cut {
+        old cuts[other]
+          or (other <= at and chars.get(other) == '.' and (old cuts).get(other + 1) == true)
+      }
+    }
+
+    proof char_at_position(cells, done, version)
     if cell.char == '.' and not cell.is_edit() and cuts[at + 1] { cuts[at] = true }
     if cell.is_in(version) { at += 1 }
   }
@@ -125,8 +208,17 @@ fn is_replacement(left: Cell, right: Cell) -> Bool {
 
 // Says, for each position in `chars` and for their end, whether it's between sentences.
 fn cuts_in(chars: [Char]) -> List<Bool> {
+  claim every at, is_cut in result {
+    if is_cut { touches_gap(chars, at) }
+  }
+
   var cuts = List<Bool>()
   for at, char in chars {
+    invariant cuts.size <= at and every other in cuts.size..at { chars[other].is_space() }
+    invariant every other, is_cut in cuts {
+      if is_cut { touches_gap(chars, other) }
+    }
+
     if char.is_space() { continue }
 
     // The spaces before a character share its answer.
@@ -138,6 +230,8 @@ fn cuts_in(chars: [Char]) -> List<Bool> {
 }
 
 fn starts_sentence(earlier: [Char], next: Char) -> Bool {
+  claim if result { earlier.last() is some(char) and char.is_space() }
+
   if next.is_space() { return false }
 
   end = (earlier.find_last_where(char => not char.is_space()) else return false) + 1
