@@ -63,13 +63,13 @@ pub fn find_tracked_pairs(
 ) -> List<Pair> {
   pieces = changes.flat_map(change => edited_pieces(cells, before, after, change))
   find_replacements(cells, pieces)
-    .filter(span => not is_one_change(changes, span))
+    .filter(span => not has_span(changes, span))
     .flat_map(span => silent_pairs(before, after, span))
     .sorted_by(pair => pair.now.start)
 }
 
-fn is_one_change(changes: [Span], span: Span) -> Bool {
-  changes.get(changes.partition_point(change => change.start < span.start)) == span
+fn has_span(sorted: [Span], span: Span) -> Bool {
+  sorted.get(sorted.partition_point(other => other.start < span.start)) == span
 }
 
 // Returns each stretch of edits that touch, and within it each term that was edited in place, and
@@ -77,7 +77,7 @@ fn is_one_change(changes: [Span], span: Span) -> Bool {
 fn find_replacements(cells: [Cell], pieces: [Span]) -> List<Span> {
   stretches = join_touching(pieces, _ => true)
   parts = join_touching(pieces, piece => cells[piece.start..piece.end].all(cell => cell.is_edit()))
-  Set.of(stretches + parts).keys()
+  parts.filter(part => not has_span(stretches, part)) + stretches
 }
 
 fn join_touching(pieces: [Span], may_join: fn(Span) -> Bool) -> List<Span> {
