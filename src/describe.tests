@@ -31,8 +31,9 @@ test "spacing is named, apart from the usual space beside a word" {
 }
 
 test "a stray space is named even if the word beside it changed too" {
-  expect said("pay[+Ann:s ]{each(".", "?", "!", ",", "—now")}")
+  expect said("pay[+Ann:s ]{each(".", "?", "!", ",", ";", ":", "”", "—now")}")
     .ends_with("changed “pay” to “pays blank space”.")
+  expect said("{each("(", "“", "now—")}[+Ann: re]pay").ends_with("to “blank space repay”.")
   expect said("[+Ann:add ].5") == "Before “.5”, Ann inserted “add”."
 }
 
@@ -89,6 +90,8 @@ test "a note doesn't suggest that a mark was dropped when it wasn't" {
 
 test "a leading dash or point is noted, even if the digits change too" {
   expect said("[-Ann:5][+Ann:-6]").ends_with("Note that “5” is now “hyphen 6”.")
+  expect said("[-Ann:5][+Ann:–6]").ends_with("is now “en dash 6”.")
+  expect said("[-Ann:5][+Ann:\u{2011}6]").ends_with("is now “no-break hyphen 6”.")
   expect said("[-Ann:.5][+Ann:6]").ends_with("Note that “full stop 5” is now “6”.")
 }
 

@@ -22,6 +22,8 @@ test "a number in digits is whole, with its signs and units" {
     "1 1/2",
     "1½",
     "10–20",
+    "10—20",
+    "1 / 2",
     "10:30",
     "2027-01-08",
     "§ 12(b)(6)",
@@ -31,6 +33,15 @@ test "a number in digits is whole, with its signs and units" {
   )
   expect numbers_in("It is {number}, we say.") == [number]
   expect numbers_in("{number}.") == [number]
+}
+
+test "every kind of sign and unit belongs to its number" {
+  for sign in "-−–‑+±.#<>≤≥~".chars { expect numbers_in("of {sign}5 or") == ["{sign}5"] }
+  for unit in "%‰°§¶$€£¥₹".chars {
+    for number in ["{unit}5", "{unit} 5", "5{unit}", "5 {unit}"] {
+      expect numbers_in("of {number} or") == [number]
+    }
+  }
 }
 
 test "a number in words is whole" {

@@ -22,6 +22,12 @@ test "a sentence is given out once the next begins, or its line ends" {
   expect sentences_in("Pay $1\n", is_flushed: false) == ["Pay $1\n"]
 }
 
+test "every kind of line break ends a sentence" {
+  for char in "\n\r\u{b}\u{c}\u{85}\u{2028}\u{2029}".chars {
+    expect sentences_in("a{char}b") == ["a{char}", "b"]
+  }
+}
+
 test "abbreviations, citations and clause numbers don't end a sentence" {
   text = each(
     "Mr. J. Smith of Acme Corp. (Seller) agrees.",

@@ -10,6 +10,7 @@ table Silent       | one: Str               | other: Str             | clue: Str
   all_caps         | "Goods"                | "GOODS"                | "all caps GOODS"
   inner_capital    | "Macrae"               | "MacRae"               | "capital R"
   foreign_capital  | "état"                 | "État"                 | "capital E acute accent"
+  sharp_s          | "Straße"               | "STRASSE"              | "all caps STRASSE"
   accent           | "expose"               | "exposé"               | "s e acute accent"
   apostrophe       | "sellers"              | "seller’s"             | "seller apostrophe s"
   hyphen           | "resign"               | "re-sign"              | "re hyphen sign"
@@ -121,6 +122,12 @@ test "a silent change can be heard beside an edit that adds or removes either of
   }
 }
 
+test "a word that was edited in place gets its note, after one that two people retyped" {
+  said = heard_of(`{-Ann:buyer}{+Bob:Buyer} gets {+Ann:goods or }{-Ann:g}{+Ann:G}oods`).join(" ")
+  expect can_hear(said, "capitalized Buyer") and can_hear(said, "capitalized Goods")
+  expect said.ends_with("Note that “goods” is now “capitalized Goods”.") and said.count("Note") == 2
+}
+
 test "if one person deletes a word and another retypes it, the note comes with the new form" {
   expect heard_of(`Pay the {-Ann:buyer}{+Bob:Buyer}.`)[1..] == [
     "After “Pay the”, Ann deleted “buyer”.",
@@ -147,6 +154,7 @@ test "a new capital is noted though the old spelling is still used nearby" {
     `{-Ann:All services include services X}{+Ann:The Services include services Y}`,
     `{-Ann:the services}{+Ann:the Services and related services}`,
     `{-Ann:no services but Services}{+Ann:all Services or services}`,
+    `{-Ann:services and Services}{+Ann:Services, more Services or Services}`,
   )
   expect heard_of(redline).join(" ").contains("Note that “services” is now “capitalized Services”.")
 }
