@@ -48,24 +48,44 @@ After “$15,000 for packing”, Bob deleted “comma”.
 ## Limits
 
 - Longer passages are read, and not compared. When whole sentences replace others, and either passage has more than one, the runs can't say which new sentence answers which old one. So each is read as deleted or inserted, and a small difference between them, such as a comma, isn't pointed out.
+- A word is only spelled out if it sounds as it did. "service" to "Services" is announced, but its new capital isn't named.
 - Text that one author inserted and another then deleted is in neither version, so the reader should leave it out, and it isn't announced. If 30 was changed to 60 and then to 45, push 30 as deleted and 45 as inserted.
 
 ## What's proved
 
-- Cutting the stream into sentences loses, repeats and reorders no character.
-- Every edit in a sentence lies within an announcement that lists its author. An announcement lists exactly the people who edited the text that it covers.
-- A sentence is read before and after only if one person made all of its changes.
-- No change begins or ends inside a word or a number that was found, in either version.
-- The queue never moves past an utterance until the voice reports that it's done. One that's paused comes again on resuming, whatever the voice reports in between. A replay never moves forward.
-- A run that's refused changes nothing.
+From a push to the queue:
+
+- A run is refused only if it isn't UTF-8, and then it changes nothing. No character of any other run is lost, repeated, reordered or given to another author.
+- Once its sentence has ended, or `finish` has been called, every edit lies within a queued announcement that lists its author. Every announcement is queued unchanged and in order.
+- An announcement lists exactly the people who edited the text that it covers. A sentence is read before and after only if one person made all of its changes.
+
+Whole words and numbers:
+
+- No announcement, and no cut between sentences, begins or ends inside a word, in either version. Here a word runs from one letter or digit to another with no space, em dash or ellipsis between them, so "1,500.00" is one. `finish` cuts the text wherever you call it.
+- A word with a digit counts as a number. No announcement begins or ends inside a number that was found in its sentence. That a number also takes in its signs, units and neighboring words is only tested.
+
+The words that are said:
+
+- A reading has all of that version of the sentence, apart from spaces at its ends.
+- A change that was found to have a number, or to need a note about how it's written, gets its own description, unless its whole sentence was inserted or deleted.
+- A description has its authors' names, and each word and number that was looked up for the old and new forms. That lookup, and which form is called old and which new, are only tested.
+
+Pausing and replaying, for the narrator that C++ calls:
+
+- It never moves past an utterance until the voice reports that it's done, and is only `caught_up` when none is left.
+- One that's paused comes again on resuming, whatever the voice reports in between.
+- A replay goes back to the place that was asked for, and never forward.
+- Pushing more text doesn't move the listener's place, and nothing removes an utterance.
+
+The proofs are about calls that return, and take the classing of characters as letters, digits and spaces as given. They stop at the C interface.
 
 ## What's only tested
 
-- Finding words, numbers and the ends of sentences.
+- That quoted forms are true of the two versions, that each part of a shared word is credited to its own author, and that numbers are whole among other changes and at cuts between sentences. [tests/truth.tests](tests/truth.tests) checks these on generated contracts.
+- That capitals, accents, punctuation, spacing, signs and square brackets can be heard, alone or beside other edits. See [tests/silent.tests](tests/silent.tests) and [tests/rules.tests](tests/rules.tests). No real voice has been tried.
+- Where sentences end, and that a reading of a reworded, inserted or deleted one says its author's name.
 - That each sentence of a replaced clause is heard once, and paired with none. [tests/clauses.tests](tests/clauses.tests) checks this on generated clauses.
-- The wording: that it has the authors' names and both forms of a number, with or without square brackets, and that punctuation and capitals can be heard. [tests/rules.tests](tests/rules.tests) checks much of this on generated edits. No real voice has been tried.
-- The code that passes runs to the sentences and their announcements to the queue, and that it makes no difference how the runs were cut.
-- Where a replay goes back to.
+- That it makes no difference how the runs were cut.
 - The C++ class, its threads, and a 10 MB document, which takes about two seconds. [test/hosts.sh](test/hosts.sh) runs those.
 
 Indexes and sums are checked at run time. If such a check fails, the C++ class throws and that narrator is lost, but the reader carries on.
