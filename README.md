@@ -62,7 +62,7 @@ From a push to the queue:
 Whole words and numbers:
 
 - No announcement, and no cut between sentences, begins or ends inside a word, in either version. Here a word runs from one letter or digit to another with no space, em dash or ellipsis between them, so "1,500.00" is one. `finish` cuts the text wherever you call it.
-- A word with a digit counts as a number. No announcement begins or ends inside a number that was found in its sentence. That a number also takes in its signs, units and neighboring words is only tested.
+- Every digit is taken to be part of a number. No announcement begins or ends inside a number that was found in its sentence. That a number also takes in its signs, units and neighboring words is only tested.
 
 The words that are said:
 

@@ -68,7 +68,6 @@ export fn Narrator.push(edit self, run: Run, author: [u8], text: [u8]) fails Pro
   for char in decoded.chars {
     invariant @document() + marked(_rest.char_list(), mark)
       == (old self).document() + marked(decoded.char_list(), mark)
-    invariant @queue.is_extension_of(old @queue)
 
     @enqueue_all(@splitter.push(Cell { char, mark }))
   }
@@ -104,12 +103,7 @@ fn Narrator.enqueue_all(edit self, sentences: [Sentence]) {
   claim @ended == old @ended + joined(sentences) and identical(@splitter, old @splitter)
   claim @queue.is_extension_of(old @queue)
 
-  for at, sentence in sentences {
-    invariant @ended == old @ended + joined(sentences[..at]) and identical(@splitter, old @splitter)
-    invariant @queue.is_extension_of(old @queue)
-
-    @enqueue(sentence)
-  }
+  for sentence in sentences { @enqueue(sentence) }
 }
 
 fn Narrator.enqueue(edit self, sentence: Sentence) {
@@ -141,15 +135,9 @@ fn Narrator.enqueue(edit self, sentence: Sentence) {
     end: offsets[line.span.end],
   })
 
-  spec added = utterances
-  proof said_lines_tell_of_all(added, lines, sentence, old @next_sentence_offset)
-  proof told_in_two_parts(old @queue.utterances, @ended, added, sentence)
-  for at, utterance in take utterances {
-    invariant @queue.utterances == old @queue.utterances + added[..at]
-    invariant @queue.is_extension_of(old @queue)
-
-    @queue.add(utterance)
-  }
+  proof said_lines_tell_of_all(utterances, lines, sentence, old @next_sentence_offset)
+  proof told_in_two_parts(old @queue.utterances, @ended, utterances, sentence)
+  for utterance in take utterances { @queue.add(utterance) }
 
   @ended = proof_only(@ended + sentence)
 }
@@ -169,12 +157,7 @@ fn byte_offsets(cells: [Cell], first: Int) -> List<Int> {
   claim every at, offset in result { offset == first + byte_size(cells[..at]) }
 
   var offsets: List<Int> = [first]
-  for done, cell in cells {
-    invariant offsets.size == done + 1
-    invariant every at, offset in offsets { offset == first + byte_size(cells[..at]) }
-
-    offsets.push(offsets[done] + cell.char.utf8_size())
-  }
+  for done, cell in cells { offsets.push(offsets[done] + cell.char.utf8_size()) }
 
   offsets
 }

@@ -15,14 +15,11 @@ pub fn clause_cuts(cells: [Cell], bounds: [Bool]) -> List<Size> {
   ) {
     invariant every cut in cuts { is_bound(cells, bounds, cut) }
 
-    prove every passage in neighbors { passages.has(passage) }
     starts = neighbors.map(passage => sentence_starts(cells, bounds, passage))
     if not is_replaced_clause(starts.flat_map(found => found.map(at => cells[at]))) { continue }
 
     // A passage's first sentence takes any space that was tracked ahead of it.
     for at, passage in neighbors {
-      invariant every cut in cuts { is_bound(cells, bounds, cut) }
-
       if starts[at].is_empty() { continue }
       cuts.push(passage.start)
       cuts.extend(starts[at][1..])

@@ -2,7 +2,7 @@
 
 import ./pairing { Pair }
 import ./pronounce { named, proofread }
-import ./proofs/texts { contains_inner, contains_middle, join_contains_each }
+import ./proofs/texts { contains_middle, join_contains_each }
 import ./redline { Author, Cell, Span, authors_of }
 import ./soundalikes { Soundalike, find_soundalikes, find_tracked_pairs, lone_brackets }
 import ./wording { Wording }
@@ -33,13 +33,7 @@ pub fn Comparison.describe(self, change: Span) -> Text {
   names = credit(authors)
   action = @action(change)
   notes = @notes(change, authors)
-  text: Text = "{place}{names} {action}.{notes}"
-
-  prove text.contains(names) by { contains_middle(place, names, " " + action + "." + notes) }
-  prove text.contains(action) by { contains_middle(place + names + " ", action, "." + notes) }
-  proof contains_inner(text, names)
-  proof contains_inner(text, action)
-  text
+  "{place}{names} {action}.{notes}"
 }
 
 fn Comparison.notes(self, change: Span, authors: [Author]) -> Text {
@@ -99,8 +93,6 @@ fn Comparison.action(self, change: Span) -> Text {
   text = with_verb(was, now, old_form, new_form)
   prove if was.is_empty() { @before.terms_in(change).is_empty() }
   prove if now.is_empty() { @after.terms_in(change).is_empty() }
-  proof contains_inner(text, old_form)
-  proof contains_inner(text, new_form)
   text
 }
 
@@ -108,11 +100,6 @@ fn with_verb(was: [Char], now: [Char], old_form: Str, new_form: Str) -> Text {
   claim now.is_empty() or result.contains(new_form)
   claim was.is_empty() or was == now or result.contains(old_form)
 
-  proof contains_middle("inserted “", new_form, "”")
-  proof contains_middle("deleted “", old_form, "”")
-  proof contains_middle("retyped “", new_form, "”, leaving it as it was")
-  proof contains_middle("changed “", old_form, "” to “" + new_form + "”")
-  proof contains_middle("changed “" + old_form + "” to “", new_form, "”")
   if was.is_empty() { return "inserted “{new_form}”" }
   if now.is_empty() { return "deleted “{old_form}”" }
   if was == now { return "retyped “{new_form}”, leaving it as it was" }
@@ -147,8 +134,6 @@ fn listed(items: [Text]) -> Text {
   most = items[..items.size - 1].join(", ")
   last = items[items.size - 1]
   proof join_contains_each(items[..items.size - 1], ", ")
-  proof contains_middle("", most, " and " + last)
   proof contains_middle(most + " and ", last, "")
-  proof contains_inner(most + " and " + last, most)
   "{most} and {last}"
 }

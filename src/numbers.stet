@@ -126,9 +126,6 @@ fn Unbracketed.new(written: [Char]) -> Unbracketed {
   var places = List<Size>()
   places.reserve(written.size)
   for at, char in written {
-    invariant every place in places { place < at }
-    invariant are_places_up_to(places, written, at)
-
     if char is not '[' | ']' { places.push(at) }
   }
 

@@ -141,17 +141,8 @@ fn find_cuts(cells: [Cell]) -> List<Bool> {
     with_kept_stops(cells, :before, before),
     with_kept_stops(cells, :after, after),
   )
-  prove every at, is_cut in bounds {
-    if is_cut { is_clean_cut(cells, at) }
-  }
 
-  for cut in clause_cuts(cells, bounds) {
-    invariant every other, is_cut in cuts {
-      if is_cut { is_clean_cut(cells, other) }
-    }
-
-    cuts[cut] = true
-  }
+  for cut in clause_cuts(cells, bounds) { cuts[cut] = true }
 
   cuts
 }
@@ -215,9 +206,6 @@ fn cuts_in(chars: [Char]) -> List<Bool> {
   var cuts = List<Bool>()
   for at, char in chars {
     invariant cuts.size <= at and every other in cuts.size..at { chars[other].is_space() }
-    invariant every other, is_cut in cuts {
-      if is_cut { touches_gap(chars, other) }
-    }
 
     if char.is_space() { continue }
 
