@@ -12,6 +12,9 @@ compile() {
 compile tests
 dist/test/tests
 
+compile failures
+dist/test/failures
+
 # The keys go on once, pause, press Enter in vain, resume, repeat, and go back to the sentence.
 compile reader
 printf '\np\n\np\nr\ns\n' | dist/test/reader | diff cpp/reader.expected -
