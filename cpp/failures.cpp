@@ -57,19 +57,52 @@ void* operator new(std::size_t size) {
 [[gnu::noinline]] void operator delete(void* block) noexcept { std::free(block); }
 [[gnu::noinline]] void operator delete(void* block, std::size_t) noexcept { std::free(block); }
 
+// Makes the call again and again, with the failure at each of its allocations in turn. It may
+// return or throw, but afterward the narrator has to say that it's lost.
+static void fail_at_every_point(void (*call)(Narrator&)) {
+  for (int point = 0;; point++) {
+    Narrator narrator;
+    narrator.deleted("Ann Lee, for the Seller", "Time is of the essence.");
+    narrator.finish();
+
+    victim = &narrator;
+    failure = {};
+    allocations_until_failure = point;
+    try {
+      call(narrator);
+    } catch (const std::exception&) {
+    }
+    allocations_until_failure = -1;
+    if (!failure.valid()) return;
+
+    failure.wait();
+    try {
+      narrator.status();
+      std::abort();
+    } catch (const std::runtime_error&) {
+    }
+  }
+}
+
 int main() {
   static const spoken_Allocator allocator{allocate, allocate, resize, release};
   spoken_use_allocator(&allocator);
 
-  Narrator narrator;
-  narrator.inserted("Ann", "Time is of the essence.");
-  narrator.finish();
-
-  victim = &narrator;
-  allocations_until_failure = 0;
-  try {
-    (void)narrator.next();
-  } catch (const std::runtime_error&) {
-  }
-  failure.wait();
+  fail_at_every_point([](Narrator& narrator) {
+    auto cue = narrator.next();
+    if (!cue || cue->text.find("Time is of the essence") == std::string::npos) std::abort();
+    if (cue->authors.size() != 1 || cue->authors[0] != "Ann Lee, for the Seller") std::abort();
+  });
+  fail_at_every_point([](Narrator& narrator) {
+    narrator.kept("The Buyer shall pay ");
+    narrator.deleted("Ann Lee, for the Seller", "within thirty days");
+    narrator.inserted("Bob Ruiz, for the Buyer", "within ninety days");
+    narrator.finish();
+    while (auto cue = narrator.next()) narrator.done(cue->ticket);
+    narrator.pause();
+    narrator.replay();
+    narrator.resume();
+  });
+  fail_at_every_point([](Narrator& narrator) { narrator.kept("caf\xe9"); });
+  fail_at_every_point([](Narrator& narrator) { narrator.replay(spoken::Rewind{99}); });
 }
