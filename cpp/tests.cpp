@@ -91,6 +91,22 @@ static void a_call_that_stops_loses_only_its_own_narrator() {
   EXPECT(listen(other).size() == 2);
 }
 
+static void a_lost_narrator_says_so_on_another_thread() {
+  Narrator narrator;
+  try {
+    narrator.replay(spoken::Rewind{99});
+  } catch (const std::runtime_error&) {
+  }
+  std::thread([&] {
+    try {
+      narrator.pause();
+      EXPECT(false);
+    } catch (const std::runtime_error& error) {
+      EXPECT(std::string(error.what()) == "this narrator was lost in an earlier call");
+    }
+  }).join();
+}
+
 static void the_document_the_voice_and_the_keys_can_each_have_a_thread() {
   constexpr int sentences = 2000;
   Narrator narrator;
@@ -126,5 +142,6 @@ int main() {
   a_canceled_voice_that_reports_back_skips_nothing();
   bad_and_empty_runs_leave_no_trace();
   a_call_that_stops_loses_only_its_own_narrator();
+  a_lost_narrator_says_so_on_another_thread();
   the_document_the_voice_and_the_keys_can_each_have_a_thread();
 }
