@@ -70,6 +70,8 @@ class [[gnu::visibility("default")]] Narrator {
   void finish() { call([&] { spoken_Narrator_finish(&handle_); }); }
 
   [[nodiscard]] std::optional<Cue> next() {
+    // Hold the lock while the cue is copied, since a call that stops on another thread frees it.
+    std::lock_guard lock(mutex_);
     spoken_CueOrNone found{};
     call([&] { found = spoken_Narrator_next(&handle_); });
     if (!found.is_some) return std::nullopt;
@@ -109,7 +111,13 @@ class [[gnu::visibility("default")]] Narrator {
   template <typename Work>
   void call(Work work) const {
     std::lock_guard lock(mutex_);
-    if (spoken_TRY(&heap_, work()) != spoken_RETURNED) throw std::runtime_error(spoken_stopped());
+    auto outcome = spoken_TRY(&heap_, work());
+
+    // Only the thread whose call stopped knows why it did.
+    if (outcome == spoken_HEAP_LOST) {
+      throw std::runtime_error("this narrator was lost in an earlier call");
+    }
+    if (outcome != spoken_RETURNED) throw std::runtime_error(spoken_stopped());
   }
 
   static std::string copy(const spoken_Text& text) { return {text.data, text.data + text.size}; }
@@ -127,7 +135,7 @@ class [[gnu::visibility("default")]] Narrator {
     throw std::invalid_argument(is_text ? "the text isn't UTF-8" : "the author isn't UTF-8");
   }
 
-  mutable std::mutex mutex_;
+  mutable std::recursive_mutex mutex_;
   mutable spoken_Heap heap_{};
   spoken_Narrator handle_;
 };
