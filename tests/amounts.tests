@@ -1,6 +1,8 @@
 // Checks that a number is heard whole in each of the ways that contracts write one.
 
-import ./listener { heard_of }
+import random
+import ./listener { has_both_forms, heard_of, told_of }
+import ./redlines { scrappy_edit }
 
 test "an amount in parentheses keeps its signs and units" {
   expect heard_of(`({-Ann:$5}{+Ann:$6} million)`)
@@ -11,4 +13,33 @@ test "an amount in parentheses keeps its signs and units" {
 
 test "a space doesn't part a number from its sign" {
   expect heard_of(`< {-Ann:5}{+Ann:6}%`) == ["Ann changed “< 5%” to “< 6%”."]
+}
+
+// Returns every way to take one choice for each part. A part's choices have "|" between them.
+fn combinations(parts: [Str]) -> List<Text> {
+  var texts: List<Text> = [""]
+  for part in parts {
+    texts = texts.flat_map(text => part.split('|').map(choice => "{text}{choice}"))
+  }
+
+  texts
+}
+
+fn is_said_whole(number: Str) -> Bool {
+  var rng = random.new(number.size)
+  has_both_forms(told_of(scrappy_edit(number, "7", edit rng)), number, "7")
+    and has_both_forms(told_of(scrappy_edit("7", number, edit rng)), "7", number)
+}
+
+test "a number is said whole with any mix of signs, units, spaces and parentheses" {
+  signs = "|-|−|\u{2010}|\u{2012}|− |< |≥ |± |≈"
+  figures = "5|.5|1,500|5 million|1 1/2|two hundred and five"
+  parts: List<Str> = each(
+    [signs, "|$|$ |$  ", figures],
+    [signs, figures, "%| %|  €|+"],
+    [signs, "|$|$ ", "(", figures, ")"],
+    [signs, "(", "|-|$", figures, ")"],
+    ["(", figures, ")%|) %|%)| €)"],
+  )
+  expect combinations(parts).filter(number => not is_said_whole(number)) == []
 }

@@ -38,3 +38,14 @@ pub fn heard_of(redline: Str) -> List<Text> {
 pub fn voiced(text: Str) -> List<u8> {
   text.lower_ascii().bytes.filter(b => b.is_letter() or b.is_digit())
 }
+
+// Puts a number's pieces in a sentence, and returns what's said of its changes.
+pub fn told_of(number: [Piece]) -> Text {
+  pieces = [kept("It is ")] + number + [kept(". Done.")]
+  narrate(pieces).filter(said => said.kind == :change).map(said => said.text).join(" ")
+}
+
+pub fn has_both_forms(told: Str, was: Str, now: Str) -> Bool {
+  told.contains("changed “{was}” to “{now}”")
+    or (told.contains("deleted “{was}”.") and told.contains("inserted “{now}”."))
+}

@@ -3,7 +3,7 @@
 
 import random
 import ../spoken { Run }
-import ./listener { Piece, kept, narrate, voiced }
+import ./listener { Piece, has_both_forms, kept, narrate, told_of, voiced }
 import ./redlines { authors, by_ann, jumble, numbers, scrappy_edit }
 
 test "every edit is announced, with its author's name and no one else's" {
@@ -34,17 +34,6 @@ test "it makes no difference how the text is cut into runs" {
       .map(char => Piece { ..piece, text: "{char}" }))
     expect narrate(scraps) == narrate(pieces)
   }
-}
-
-// Puts a number's pieces in a sentence, and returns what's said of its changes.
-fn told_of(number: [Piece]) -> Text {
-  pieces = [kept("It is ")] + number + [kept(". Done.")]
-  narrate(pieces).filter(said => said.kind == :change).map(said => said.text).join(" ")
-}
-
-fn has_both_forms(told: Str, was: Str, now: Str) -> Bool {
-  told.contains("changed “{was}” to “{now}”")
-    or (told.contains("deleted “{was}”.") and told.contains("inserted “{now}”."))
 }
 
 test "a changed number is said whole in both forms, however it was edited" {
