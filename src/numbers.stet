@@ -98,7 +98,39 @@ fn Unbracketed.terms(self) -> List<Term> {
     last_numeric = numeric
   }
 
-  terms
+  with_outer_symbols(@chars, terms)
+}
+
+// Adds the symbols that stand around all of a number's words, as in "-($5 million)".
+fn with_outer_symbols(chars: [Char], terms: [Term]) -> List<Term> {
+  claim every term in terms { has_term(result, term.start, term.end, term.is_number) }
+
+  var widened = List<Term>()
+  for done, term in terms {
+    invariant every other in terms[..done] {
+      has_term(widened, other.start, other.end, other.is_number)
+    }
+
+    if not term.is_number {
+      widened.push(term)
+      continue
+    }
+
+    number = with_symbols(chars, Span { start: term.start, end: term.end })
+    if widened.last() is some(last)
+        and last.is_number
+        and are_linked(chars, Span { start: last.start, end: last.end }, number) {
+      widened[widened.size - 1] = Term {
+        ..last,
+        start: min(last.start, number.start),
+        end: max(last.end, number.end),
+      }
+    } else {
+      widened.push(Term { start: number.start, end: number.end, is_number: true })
+    }
+  }
+
+  widened
 }
 
 spec fn has_digit(chars: [Char], word: Span) -> Bool {
@@ -206,35 +238,49 @@ fn lowered(chars: [Char]) -> Text { text_of(chars).lower_ascii() }
 fn with_symbols(chars: [Char], number: Span) -> Span {
   claim result.start <= number.start and number.end <= result.end
 
-  var start = number.start, end = number.end
-  while chars.get(start - 1) is some(char)
-      and (is_sign(char) or is_unit(char) or (is_gap(char) and has_unit_at(chars, start - 2))) {
-    start -= 1
-  }
-
-  while chars.get(end) is some(char)
-      and (char == '+' or is_unit(char) or (is_gap(char) and has_unit_at(chars, end + 1))) {
-    end += 1
-  }
-
-  if chars.get(start - 1) == '(' and chars.get(end) == ')' {
-    start -= if has_unit_at(chars, start - 2) { 2 } else { 1 }
-    end += if has_unit_at(chars, end + 1) { 2 } else { 1 }
+  var span = with_signs_and_units(chars, number)
+  if chars.get(span.start - 1) == '(' and chars.get(span.end) == ')' {
+    span = with_signs_and_units(chars, Span { start: span.start - 1, end: span.end + 1 })
   }
 
   // A symbol may have stood between the word and one of its parentheses, as in "($5)/year".
-  with_matching_parentheses(chars, Span { start, end })
+  with_matching_parentheses(chars, span)
+}
+
+fn with_signs_and_units(chars: [Char], number: Span) -> Span {
+  claim result.start <= number.start and number.end <= result.end
+
+  var start = number.start, end = number.end
+  while chars[..start].find_last_where(char => not is_gap(char)) is some(at)
+      and (is_unit(chars[at])
+        or (is_sign(chars[at]) and (at == start - 1 or is_lone_sign(chars, at)))) {
+    start = at
+  }
+
+  while chars[end..].find_where(char => not is_gap(char)) is some(gaps)
+      and (is_unit(chars[end + gaps]) or chars[end] == '+') {
+    end += gaps + 1
+  }
+
+  Span { start, end }
 }
 
 fn is_sign(char: Char) -> Bool {
-  char is '-' | '−' | '–' | '‑' | '+' | '±' | '.' | '#' | '<' | '>' | '≤' | '≥' | '~'
+  may_be_punctuation(char) or char is '−' | '+' | '±' | '#' | '<' | '>' | '≤' | '≥' | '~' | '≈'
+}
+
+fn may_be_punctuation(char: Char) -> Bool { char is '.' | '-' | '\u{2010}'..='–' }
+
+// Says whether a sign is still one with a space after it. A dash, a full stop and the end of
+// "<name>" aren't.
+fn is_lone_sign(chars: [Char], at: Size) -> Bool {
+  not may_be_punctuation(chars[at])
+    and (at == 0 or chars[at - 1] == '(' or chars[at - 1].is_space())
 }
 
 fn is_unit(char: Char) -> Bool {
   char is '%' | '‰' | '°' | '§' | '¶' or unicode.category(char) == :currency_symbol
 }
-
-fn has_unit_at(chars: [Char], at: Int) -> Bool { chars.get(at) is some(char) and is_unit(char) }
 
 // A tab or a line break isn't a gap, since it separates one number from the next.
 fn is_gap(char: Char) -> Bool { unicode.category(char) == :space_separator }
@@ -252,7 +298,13 @@ fn are_linked(chars: [Char], left: Span, right: Span) -> Bool {
   match link {
     // "Hundred and five" is one number, and "3 and 4" are two.
     "and" => not (first.any(is_numeral) and second.any(is_numeral))
-    "," => scales.has(lowered(first))
+    "," => scales.has(last_letters(first))
     else => links.has(link)
   }
+}
+
+fn last_letters(word: [Char]) -> Text {
+  lowered(
+    word[(word.find_last_where(char => not unicode.is_letter(char)).map(at => at + 1) else 0)..]
+  )
 }

@@ -44,6 +44,10 @@ test "every kind of sign and unit belongs to its number" {
   }
 }
 
+test "punctuation that a space parts from a number isn't its sign" {
+  expect numbers_in("{each("Term - ", "Term – ", "It ends. ", "<name> ", "C++ ")}5 years") == ["5"]
+}
+
 test "a number in words is whole" {
   number = each(
     "twenty-five",
