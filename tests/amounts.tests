@@ -43,3 +43,14 @@ test "a number is said whole with any mix of signs, units, spaces and parenthese
   )
   expect combinations(parts).filter(number => not is_said_whole(number)) == []
 }
+
+test "an amount keeps its currency code and its short scale" {
+  expect heard_of(`{-Ann:USD}{+Ann:EUR} 500`) == ["Ann changed “USD 500” to “EUR 500”."]
+  expect heard_of(`$5 {-Ann:m}{+Ann:b}n`) == ["Ann changed “$5 mn” to “$5 bn”."]
+  expect heard_of(`HK$ {-Ann:5}{+Ann:6}`) == ["Ann changed “HK$ 5” to “HK$ 6”."]
+}
+
+test "a fraction keeps what it's a fraction of" {
+  expect heard_of(`one-half of {-Ann:one}{+Ann:two} percent`)
+    == ["Ann changed “one-half of one percent” to “one-half of two percent”."]
+}
