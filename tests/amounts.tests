@@ -54,3 +54,17 @@ test "a fraction keeps what it's a fraction of" {
   expect heard_of(`one-half of {-Ann:one}{+Ann:two} percent`)
     == ["Ann changed “one-half of one percent” to “one-half of two percent”."]
 }
+
+test "a number is said whole with any of the words that say how much it is" {
+  figures = "5|1.5|five"
+  scales = "| million| millions| lakhs| bn| mn| MM| M| K"
+  fractions = "half|one-half|two thirds|three sixteenths|1/2|½|one and an eighth"
+  parts: List<Str> = each(
+    ["$|USD |EUR |GBP |JPY |CHF |INR |US$ |HK$ |R$ ", figures, scales],
+    [figures, scales, " USD| CAD| yen| yuan| francs| rupees| pounds sterling"],
+    [fractions, " of one| of 1| of a| a", " percent| per centum| million"],
+    ["|one |zero ", "point five", "| percent"],
+    ["one thousand|one-thousand|ten million", ", | and | ", "five hundred"],
+  )
+  expect combinations(parts).filter(number => not is_said_whole(number)) == []
+}
