@@ -9,20 +9,37 @@ import ./words { are_one_word, find_words, with_matching_parentheses }
 // A word or a whole number, which is the least that's ever spoken.
 pub data Term { start: Size, end: Size, is_number: Bool }
 
-const scales = word_set("hundred thousand million billion trillion lakh crore")
+const scales = word_set("""
+  hundred thousand million billion trillion lakh crore mn mln bn bln
+  hundreds thousands millions billions trillions lakhs crores
+  """)
 
-const number_words = scales.union(word_set("""
-  zero one two three four five six seven eight nine ten eleven twelve thirteen fourteen fifteen
-  sixteen seventeen eighteen nineteen twenty thirty forty fifty sixty seventy eighty ninety dozen
-  first second third fourth fifth sixth seventh eighth ninth tenth eleventh twelfth thirteenth
+// These are only scales right after a number, as in "$5 M".
+const scale_letters = word_set("k m mm b")
+
+const fractions = word_set("""
+  half third quarter fourth fifth sixth seventh eighth ninth tenth eleventh twelfth thirteenth
   fourteenth fifteenth sixteenth seventeenth eighteenth nineteenth twentieth thirtieth fortieth
   fiftieth sixtieth seventieth eightieth ninetieth hundredth thousandth millionth
-  half halves thirds quarter quarters fourths fifths sixths sevenths eighths ninths tenths
-  hundredths thousandths minus negative percent cent cents dollar dollars euro euros pound pounds
+  halves thirds quarters fourths fifths sixths sevenths eighths ninths tenths elevenths twelfths
+  thirteenths fourteenths fifteenths sixteenths seventeenths eighteenths nineteenths twentieths
+  thirtieths fortieths fiftieths sixtieths seventieths eightieths ninetieths hundredths thousandths
+  millionths
+  """)
+
+const currencies = word_set("""
+  cent cents dollar dollars euro euros pound pounds sterling pence yen yuan franc francs rupee rupees
+  peso pesos usd eur gbp jpy cny rmb chf cad aud nzd hkd sgd inr krw mxn brl zar sek nok dkk pln aed
+  """)
+
+const number_words = scales.union(fractions).union(currencies).union(word_set("""
+  zero one two three four five six seven eight nine ten eleven twelve thirteen fourteen fifteen
+  sixteen seventeen eighteen nineteen twenty thirty forty fifty sixty seventy eighty ninety dozen
+  first second point minus negative percent centum
   """))
 
 // What may stand between two parts of one number, apart from spaces.
-const links: List<Text> = ["", "point", "per", "and a", "/", "—"]
+const links: List<Text> = ["", "per", "and a", "and an", "/", "—"]
 
 fn word_set(list: Str) -> Set<Text> { Set.of(list.words().map(word => "{word}")) }
 
@@ -79,7 +96,7 @@ fn Unbracketed.terms(self) -> List<Term> {
         }
     }
 
-    if not is_numeric_in(self, word) {
+    if not is_numeric_in(self, word) and not is_affix(@chars, word, last_numeric) {
       terms.push(Term { start: word.start, end: word.end, is_number: false })
       continue
     }
@@ -225,6 +242,18 @@ fn is_numeric_in(text: Unbracketed, word: Span) -> Bool {
   is_numeric(bare) or (written.size > bare.size and is_numeric(written))
 }
 
+// Finds the "HK" of "HK$ 5", and the "M" of "5 M".
+fn is_affix(chars: [Char], word: Span, last_numeric: Span?) -> Bool {
+  if chars.get(word.end) is some(next) and unicode.category(next) == :currency_symbol {
+    return true
+  }
+
+  last_numeric is some(left)
+    and word.start == left.end + 1
+    and is_gap(chars[left.end])
+    and scale_letters.has(lowered(chars[word.start..word.end]))
+}
+
 fn is_numeric(word: [Char]) -> Bool {
   word.any(is_numeral)
     or word
@@ -299,8 +328,14 @@ fn are_linked(chars: [Char], left: Span, right: Span) -> Bool {
     // "Hundred and five" is one number, and "3 and 4" are two.
     "and" => not (first.any(is_numeral) and second.any(is_numeral))
     "," => scales.has(last_letters(first))
+    "of" | "a" | "of a" | "a per" | "of a per" => is_fraction(first)
     else => links.has(link)
   }
+}
+
+fn is_fraction(word: [Char]) -> Bool {
+  fractions.has(last_letters(word))
+    or word.any(char => char is '/' | '\u{2044}' | '¼'..='¾' | '⅐'..='⅞')
 }
 
 fn last_letters(word: [Char]) -> Text {

@@ -64,7 +64,8 @@ test "a number in words is whole" {
 }
 
 test "numbers that only stand near each other stay apart" {
-  expect numbers_in("3{each(" and ", ", ", " or ", "\t", "\n", ". ")}4") == ["3", "4"]
+  expect numbers_in("3{each(" and ", ", ", " or ", " of ", " a ", "\t", "\n", ". ")}4")
+    == ["3", "4"]
 }
 
 test "a number has both of the square brackets around any part of it" {

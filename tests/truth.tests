@@ -2,7 +2,6 @@
 // the words that reach the voice, and uses none of the library's code to do so.
 
 import unicode
-import ../spoken { Run }
 import ../src/queue { Utterance }
 import ./drafts { Draft, Slot }
 import ./listener { Piece, narrate }
