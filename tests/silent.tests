@@ -167,3 +167,13 @@ test "a word that only came or went isn't taken for another's new spelling" {
   )
   expect not heard_of(redline).join(" ").contains("Note")
 }
+
+test "a new sign is noted, even if the figure changes too" {
+  (redline, clue) = each(
+    (`{-Ann:5}{+Ann:−6}`, "minus sign 6"),
+    (`{-Ann:-5%}{+Ann:-.6%}`, "hyphen full stop 6"),
+    (`five percent ({-Ann:5}{+Ann:.6}%)`, "full stop 6"),
+    (`{-Ann:≤5}{+Ann:≥6}`, "greater-than-or-equal sign 6"),
+  )
+  expect can_hear(heard_of(redline).join(" "), clue)
+}
