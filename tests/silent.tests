@@ -177,3 +177,17 @@ test "a new sign is noted, even if the figure changes too" {
   )
   expect can_hear(heard_of(redline).join(" "), clue)
 }
+
+test "no two signs sound alike on a changed number, whatever sign it had" {
+  signs = "|-|−|–|\u{2010}|\u{2011}|\u{2012}|+|±|.|#|<|>|≤|≥|~|≈|-.|<-|<.".split('|').list()
+  (ahead, behind) =
+    each(("", ""), ("$", " million"), ("(", ")"), ("≥ ", ""), ("ten percent (", "%)"))
+  inserter = each("Ann", "Bob")
+  for old_sign in signs {
+    was = "{ahead}{old_sign}5{behind}"
+    forms = signs.map(sign => "{ahead}{sign}6{behind}") + ["{ahead}6+{behind}"]
+    heard = forms.map(now => voiced(all_said(tracked([Edit { was, now }], :words, inserter))))
+    expect Set.of(heard).size == forms.size
+    expect not heard.any(said => said.contains("character"))
+  }
+}
