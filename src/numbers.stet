@@ -294,7 +294,7 @@ fn with_signs_and_units(chars: [Char], number: Span) -> Span {
   Span { start, end }
 }
 
-fn is_sign(char: Char) -> Bool {
+pub fn is_sign(char: Char) -> Bool {
   may_be_punctuation(char) or char is '−' | '+' | '±' | '#' | '<' | '>' | '≤' | '≥' | '~' | '≈'
 }
 

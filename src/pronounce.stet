@@ -21,7 +21,9 @@ table known_name(char: Char) -> Str? {
   '…'                        => "ellipsis"
   '-'                        => "hyphen"
   '\u{ad}'                   => "soft hyphen"
+  '\u{2010}'                 => "typographic hyphen"
   '\u{2011}'                 => "no-break hyphen"
+  '\u{2012}'                 => "figure dash"
   '–'                        => "en dash"
   '—'                        => "em dash"
   '\''                       => "straight apostrophe"
@@ -55,12 +57,17 @@ table known_name(char: Char) -> Str? {
   '£'                        => "pound sign"
   '¥'                        => "yen sign"
   '%'                        => "percent sign"
+  '‰'                        => "per mille sign"
   '°'                        => "degree sign"
   '+'                        => "plus sign"
   '−'                        => "minus sign"
+  '±'                        => "plus-or-minus sign"
   '='                        => "equals sign"
   '<'                        => "less-than sign"
   '>'                        => "greater-than sign"
+  '≤'                        => "less-than-or-equal sign"
+  '≥'                        => "greater-than-or-equal sign"
+  '≈'                        => "almost-equal sign"
   '\u{300}'                  => "grave accent"
   '\u{301}'                  => "acute accent"
   '^' or '\u{302}'           => "circumflex"

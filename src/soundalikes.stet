@@ -1,5 +1,7 @@
 // Finds the parts of a change that a voice would hide, such as "buyer" becoming "Buyer".
 
+import unicode
+import ./numbers { is_numeral, is_sign }
 import ./pairing { Pair, paired_numbers, respelled_phrases }
 import ./pronounce { proofread, sound_key }
 import ./redline { Cell, Span, Version }
@@ -119,7 +121,7 @@ fn has_only_lone_brackets(before: Wording, after: Wording, pair: Pair, net_gain:
   old_bare = was.filter(char => not is_bracket(char))
   new_bare = now.filter(char => not is_bracket(char))
   old_bare == new_bare
-    or (silent_sign(was) == silent_sign(now) and sound_key(was) != sound_key(now))
+    or (silent_signs(was) == silent_signs(now) and sound_key(was) != sound_key(now))
 }
 
 // Terms that both forms begin or end with needn't be heard again.
@@ -153,7 +155,7 @@ fn as_one_soundalike(before: Wording, after: Wording, change: Span, core: Pair) 
   may_change_sign = was.size == 1
     and now.size == 1
     and now[0].is_number
-    and silent_sign(old_phrase) != silent_sign(new_phrase)
+    and silent_signs(old_phrase) != silent_signs(new_phrase)
   if not may_change_sign and sound_key(old_phrase) != sound_key(new_phrase) { return none }
   Soundalike.new(old_phrase, new_phrase)
 }
@@ -164,7 +166,7 @@ fn silent_pairs(before: Wording, after: Wording, span: Span) -> List<Pair> {
   numbers = paired_numbers(before, after, span).filter(pair => {
     was = before.phrase_at(pair.was)
     now = after.phrase_at(pair.now)
-    silent_sign(was) != silent_sign(now) or brackets_gained(was, now) != 0
+    silent_signs(was) != silent_signs(now) or brackets_gained(was, now) != 0
   })
 
   respelled_phrases(before, after, span) + numbers
@@ -176,10 +178,22 @@ fn brackets_gained(was: [Char], now: [Char]) -> Int {
   now.count(is_bracket) - was.count(is_bracket)
 }
 
-// A voice may skip a leading dash or point, or the parentheses that turn a gain into a loss.
-fn silent_sign(number: [Char]) -> Char? {
-  first = try number.find_where(is_alphanumeric)
-  number[..first].first_where(char => char is '(' | '.' | '-' | '–' | '‑')
+// A plus may also follow its figure, as in "65+".
+data Signs { leading: List<Char> = [], pluses: Int = 0 }
+
+// A voice may skip a sign, or the parenthesis that turns a gain into a loss. The one in "USD (5)"
+// does that, and the one in "five (5)" doesn't. A point or a dash that follows a digit isn't a
+// sign.
+fn silent_signs(written: [Char]) -> Signs {
+  number = written.filter(char => not is_bracket(char))
+  last = number.find_last_where(is_alphanumeric) else return Signs {}
+  first = number.find_where(char => is_numeral(char) or unicode.is_lower(char)) else last
+  var leading = number[..first].filter(char => char == '(')
+  for at, char in number[..last] {
+    if is_sign(char) and (at == 0 or not is_alphanumeric(number[at - 1])) { leading.push(char) }
+  }
+
+  Signs { leading, pluses: number.count(char => char == '+') }
 }
 
 // Returns the square brackets that a change's numbers have in `own` and lack in `other`. If both
