@@ -191,3 +191,13 @@ test "no two signs sound alike on a changed number, whatever sign it had" {
     expect not heard.any(said => said.contains("character"))
   }
 }
+
+test "a new capital or mark is noted, even if the word's ending changes too" {
+  (redline, clue) = each(
+    (`{-Ann:s}{+Ann:S}ervice{+Ann:s}`, "capitalized Services"),
+    (`{-Ann:party}{+Ann:Parties}`, "capitalized Parties"),
+    (`re{+Ann:-}sign{-Ann:s}{+Ann:ed}`, "re hyphen signed"),
+    (`1{-Ann:,}{+Ann:.}50{-Ann:0}{+Ann:5}`, "1 full stop 505"),
+  )
+  expect can_hear(heard_of(redline).join(" "), clue)
+}
