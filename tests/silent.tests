@@ -1,6 +1,7 @@
 // Checks that a change which a voice would hide can be heard, whatever else changed beside it.
 
 import ./listener { Piece, heard_of, kept, narrate, voiced }
+import ./redlines { by_ann }
 
 data Edit { was: Text, now: Text }
 
@@ -200,4 +201,69 @@ test "a new capital or mark is noted, even if the word's ending changes too" {
     (`1{-Ann:,}{+Ann:.}50{-Ann:0}{+Ann:5}`, "1 full stop 505"),
   )
   expect can_hear(heard_of(redline).join(" "), clue)
+}
+
+test "a silent edit can be heard whatever else is done to its word" {
+  (one, other) =
+    each(("c", "C"), ("e", "é"), ("", "-"), ("", "’"), (",", "."), ("", " "), ("", "\u{200b}"))
+  (was, now) = each((one, other), (other, one))
+  word = each("lease", "12345")
+  for silent_at in 0..=word.size {
+    for sounded_at in 0..=word.size {
+      if sounded_at == silent_at { continue }
+
+      for others in neighbors {
+        // The two redlines only differ in whether the silent edit was made.
+        var edited = tracked(others, :words, "Ann") + [kept("; ")], unedited = copy edited
+        for at in 0..=word.size {
+          if at == silent_at {
+            edited.append(replacement(was.char_list(), now.char_list(), "Ann"))
+            unedited.push(kept(was))
+          }
+
+          rest = [
+            by_ann(:inserted, if at == sounded_at { word[..1] } else { "" }),
+            kept(word[at..].first_bytes(1)),
+          ]
+          edited.extend(rest)
+          unedited.extend(rest)
+        }
+
+        expect voiced(all_said(edited).replace("é", "e"))
+          != voiced(all_said(unedited).replace("é", "e"))
+      }
+    }
+  }
+}
+
+test "a word that's retyped in the singular, plural or possessive has its new capital noted" {
+  forms = each(
+    "service services service’s",
+    "party parties party's",
+    "fee fees",
+    "loss losses",
+    "tax taxes",
+    "attorney attorneys",
+    "sub-lessee sub-lessees",
+  )
+    .words()
+    .list()
+  inserter = each("Ann", "Bob")
+  tracking = each(Tracking.all)
+  for small in forms {
+    for form in forms {
+      capital = form[..1].upper_ascii() + form[1..]
+      for change in [Edit { was: small, now: capital }, Edit { was: capital, now: small }] {
+        for others in neighbors {
+          expect can_hear(
+            all_said(tracked(others + [change], tracking, inserter)),
+            "capitalized {form[..3]}",
+          )
+        }
+      }
+    }
+  }
+
+  expect not all_said(tracked([Edit { was: forms[0], now: forms[1] }], tracking, inserter))
+    .contains("Note")
 }
