@@ -34,6 +34,53 @@ pub fn respelled_phrases(before: Wording, after: Wording, span: Span) -> List<Pa
   found.keys()
 }
 
+// Returns the words in `span` that gained or lost an "s", and are otherwise written differently
+// too, as when "party" becomes "Parties".
+pub fn respelled_plurals(before: Wording, after: Wording, span: Span) -> List<Pair> {
+  if before.terms_in(span).is_empty() or after.terms_in(span).is_empty() { return [] }
+
+  new_words = words_by_singular(after, span)
+  var pairs = List<Pair>()
+  for key, old_words in words_by_singular(before, span) {
+    if new_words.get(key) is some(alike) { pairs.append(pair_up(before, after, old_words, alike)) }
+  }
+
+  pairs.filter(pair => {
+    was = before.phrase_at(pair.was)
+    now = after.phrase_at(pair.now)
+    without_ending(was) != without_ending(now) and sound_key(was) != sound_key(now)
+  })
+}
+
+fn words_by_singular(wording: Wording, span: Span) -> Map<Text, List<Span>> {
+  terms = wording.term_range(span)
+  var words = Map<Text, List<Span>>()
+  for at in terms.start..terms.end {
+    if wording.terms[at].is_number { continue }
+
+    word = Span { start: at, end: at + 1 }
+    words.get_or_insert(singular_key(wording.phrase_at(word)), []).push(word)
+  }
+
+  words
+}
+
+// A word has the same key as its plural and its possessive. "As" and "its" are too short for those.
+fn singular_key(word: [Char]) -> Text {
+  key = sound_key(word)
+  if key.size <= 3 or key.ends_with("ss") { return key }
+  if key.strip_suffix("ies") is some(stem) { return "{stem}y" }
+
+  bare = key.trim_suffix("s")
+  if bare.last_bytes(2) is "se" | "xe" | "he" { bare.trim_suffix("e") } else { bare }
+}
+
+// Drops all that a plural or a possessive may have changed, but never the first letter.
+fn without_ending(word: [Char]) -> [Char] {
+  last = word.find_last_where(char => char.lower_ascii() is not 's' | 'e' | 'i' | 'y' | '\'' | '’')
+  word[..(last else 0) + 1]
+}
+
 // Returns each old number in `span` with the new one that takes its place.
 pub fn paired_numbers(before: Wording, after: Wording, span: Span) -> List<Pair> {
   pair_up(before, after, numbers_in(before, span), numbers_in(after, span))

@@ -2,9 +2,9 @@
 
 import unicode
 import ./numbers { is_numeral, is_sign }
-import ./pairing { Pair, paired_numbers, respelled_phrases }
+import ./pairing { Pair, paired_numbers, respelled_phrases, respelled_plurals }
 import ./pronounce { proofread, sound_key }
-import ./redline { Cell, Span, Version }
+import ./redline { Cell, Span, Version, reading }
 import ./wording { Wording }
 import ./words { is_alphanumeric }
 
@@ -36,7 +36,12 @@ pub fn find_soundalikes(
   first = tracked.partition_point(pair => pair.now.start < all.now.start)
   end = tracked.partition_point(pair => pair.now.start < all.now.end)
   var pairs = copy tracked[first..end], found = Set<Soundalike>()
-  if all.was.size() > 1 or all.now.size() > 1 { pairs.append(silent_pairs(before, after, change)) }
+  if all.was.size() > 1 or all.now.size() > 1 {
+    pairs.append(silent_pairs(before, after, change))
+  } else {
+    pairs.append(respelled_plurals(before, after, change))
+  }
+
   if not pairs.is_empty() {
     span = if before.chars_in(change).is_empty() { with_counterpart(cells, change) } else { change }
     net_gain = brackets_gained(before.chars_in(span), after.chars_in(span))
@@ -64,10 +69,30 @@ pub fn find_tracked_pairs(
   changes: [Span],
 ) -> List<Pair> {
   pieces = changes.flat_map(change => edited_pieces(cells, before, after, change))
-  find_replacements(cells, pieces)
+  replaced = find_replacements(cells, pieces)
     .filter(span => not has_span(changes, span))
     .flat_map(span => silent_pairs(before, after, span))
-    .sorted_by(pair => pair.now.start)
+  masked = pieces.filter_map(piece => masked_pair(cells, before, after, piece))
+  (replaced + masked).sorted_by(pair => pair.now.start)
+}
+
+// Finds a word or a number with one edit that can be heard and another that can't.
+fn masked_pair(cells: [Cell], before: Wording, after: Wording, piece: Span) -> Pair? {
+  pair = Pair { was: before.term_range(piece), now: after.term_range(piece) }
+  if pair.was.size() == 0 or pair.now.size() == 0 { return none }
+
+  whole = cells[piece.start..piece.end]
+  if whole.chunks_by(cell => cell.is_edit()).any(is_silent) and not is_silent(whole) {
+    pair
+  } else {
+    none
+  }
+}
+
+fn is_silent(cells: [Cell]) -> Bool {
+  was = reading(cells, :before)
+  now = reading(cells, :after)
+  was != now and sound_key(was) == sound_key(now)
 }
 
 fn has_span(sorted: [Span], span: Span) -> Bool {
@@ -169,7 +194,7 @@ fn silent_pairs(before: Wording, after: Wording, span: Span) -> List<Pair> {
     silent_signs(was) != silent_signs(now) or brackets_gained(was, now) != 0
   })
 
-  respelled_phrases(before, after, span) + numbers
+  respelled_phrases(before, after, span) + respelled_plurals(before, after, span) + numbers
 }
 
 fn is_bracket(char: Char) -> Bool { char is '[' | ']' }

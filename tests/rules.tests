@@ -131,7 +131,7 @@ test "any one mark, anywhere in a sentence, can be heard from a voice that skips
 }
 
 test "several marks and a capital, anywhere among other edits, can all be heard" {
-  // Each word or number gets one edit, since one that now sounds different isn't spelled out.
+  // Each word or number gets one edit, and silent.tests tries two in one word.
   words = "the|buyer|pays|$1,500|(or|two hundred)|under|12(b)|when|it|is|due".split('|').list()
   for seed in 0..3000 {
     var rng = random.new(seed), chosen = copy marks, roles = List.filled_by(words.size, at => at)
