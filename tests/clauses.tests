@@ -162,3 +162,20 @@ test "each sentence of any replaced clause is heard once, in order, under its ow
       == replaced.map(piece => "{piece.author} {piece.run.name} a sentence: {piece.text}")
   }
 }
+
+test "a clause is still replaced whole if its label is kept" {
+  expect heard_of(`2.1. {-Ann:Seller pays. Seller ships.}{+Ann:Buyer pays. Buyer ships.}`) == [
+    "Ann deleted a sentence: Seller pays.",
+    "Ann deleted a sentence: Seller ships.",
+    "Ann inserted a sentence: Buyer pays.",
+    "Ann inserted a sentence: Buyer ships.",
+  ]
+}
+
+test "a replaced clause may end with an exhibit's letter" {
+  expect heard_of(`{-Ann:Seller pays. See Exhibit A.}{+Ann:Buyer pays.} Title passes.`) == [
+    "Ann deleted a sentence: Seller pays.",
+    "Ann deleted a sentence: See Exhibit A.",
+    "Ann inserted a sentence: Buyer pays.",
+  ]
+}
