@@ -179,3 +179,51 @@ test "a replaced clause may end with an exhibit's letter" {
     "Ann inserted a sentence: Buyer pays.",
   ]
 }
+
+fn is_read_in_order(pieces: [Piece], replaced: [Piece]) -> Bool {
+  narrate(pieces).map(said => "{said.text.trim_suffix(".")}")
+    == replaced.map(piece => "{piece.author} {piece.run.name} a sentence: {piece.text}")
+}
+
+test "a replaced clause is read the same whatever label or sentence is kept beside it" {
+  edge = each(Edge.all)
+  leads = "2.1.|2.1|7.|(a)|(iv)|b)|A.|IV.|3(b)|•|-|Section 2.1|§ 4.|We agree. (b)|Terms\n(c)|See Exhibit A.|We are Acme Inc.|It closes at 5 p.m."
+  var rng = random.new(2)
+  for lead in leads.split('|') {
+    for gap in [" ", "\t"] {
+      for sequel in ["Title passes.", "30 days apply."] {
+        replaced = replaced_sentences(edit rng)
+        ahead = kept(if edge == :leading_gap { lead } else { "{lead}{gap}" })
+        behind = kept(if edge == :trailing_gap { sequel } else { " {sequel}" })
+        expect is_read_in_order([ahead] + punctuated(replaced, edge, " ") + [behind], replaced)
+      }
+    }
+  }
+}
+
+test "a replaced clause is read the same however either passage ends" {
+  edge = each(Edge.all)
+  endings = "We pay|See Exhibit A|See Schedule B|We are Acme Ltd|We are Acme L.L.C|It closes at 5 p.m".split(
+    '|'
+  ).list()
+  var rng = random.new(3)
+  for _ in 0..100 {
+    var replaced = replaced_sentences(edit rng)
+    for at in 0..replaced.size {
+      if replaced.get(at + 1)?.run != replaced[at].run {
+        replaced[at].text = endings[rng.below(endings.size)]
+      }
+    }
+
+    behind = kept(if edge == :trailing_gap { "Title passes." } else { " Title passes." })
+    expect is_read_in_order(punctuated(replaced, edge, " ") + [behind], replaced)
+  }
+}
+
+test "the start of a name or a number isn't taken for a label or a sentence" {
+  lead = each("Mr.", "Ask John Q.", "See Roe v.", "The U.S.", "30", "Pay 2.1", "Under (a)")
+  expect heard_of(lead + ` {-Ann:Lee pays. We ship.}{+Ann:Day pays.}`)
+    .any(text => text.contains("changed"))
+  expect heard_of(`1.5 {-Ann:Million is due. We ship.}{+Ann:Billion is due.}`)
+    .any(text => text.contains("changed “1.5 Million"))
+}
