@@ -45,7 +45,8 @@ pub spec fn keeps_words(cells: [Cell], span: Span, chars: [Char], version: Versi
     and not is_inside_word(chars, position_in(cells, span.end, version))
 }
 
-fn cuts_in(cells: [Cell], version: Version) -> List<Bool> {
+// Says, for each position in one version's text, whether it's outside every word and number.
+pub fn cuts_in(cells: [Cell], version: Version) -> List<Bool> {
   claim every at, is_cut in result { not (is_cut and is_inside_word(reading(cells, version), at)) }
 
   chars = reading(cells, version)

@@ -41,7 +41,7 @@ const number_words = scales.union(fractions).union(currencies).union(word_set(""
 // What may stand between two parts of one number, apart from spaces.
 const links: List<Text> = ["", "per", "and a", "and an", "/", "—"]
 
-fn word_set(list: Str) -> Set<Text> { Set.of(list.words().map(word => "{word}")) }
+pub fn word_set(list: Str) -> Set<Text> { Set.of(list.words().map(word => "{word}")) }
 
 // Square brackets don't cut a number, so terms are found in the text without them.
 pub fn find_terms(written: [Char]) -> List<Term> {
@@ -261,7 +261,7 @@ fn is_numeric(word: [Char]) -> Bool {
       .any(part => number_words.has(lowered(part)))
 }
 
-fn lowered(chars: [Char]) -> Text { text_of(chars).lower_ascii() }
+pub fn lowered(chars: [Char]) -> Text { text_of(chars).lower_ascii() }
 
 // Adds a number's signs and units, and the parentheses that an accountant writes for a minus.
 fn with_symbols(chars: [Char], number: Span) -> Span {

@@ -2,7 +2,9 @@
 // the changes. When in doubt there's no cut, which only makes an announcement longer.
 
 import unicode
+import ./changes
 import ./clauses { clause_cuts }
+import ./edges { is_clause_edge }
 import ./numbers { is_numeral }
 import ./redline {
   Cell, Version, char_at_position, position_in, reading, shared_cuts, text_of, version_text,
@@ -138,13 +140,54 @@ fn find_cuts(cells: [Cell]) -> List<Bool> {
 
   bounds = shared_cuts(
     cells,
-    with_kept_stops(cells, :before, before),
-    with_kept_stops(cells, :after, after),
+    with_kept_stops(cells, :before, with_clause_edges(cells, :before, before)),
+    with_kept_stops(cells, :after, with_clause_edges(cells, :after, after)),
   )
 
   for cut in clause_cuts(cells, bounds) { cuts[cut] = true }
 
   cuts
+}
+
+// Lets one version's sentences also end at the edge of a tracked clause, unless a number runs
+// across it, as in "1.5 Million".
+fn with_clause_edges(cells: [Cell], version: Version, take cuts: List<Bool>) -> List<Bool> {
+  claim result.size == old cuts.size
+  claim every other, is_cut in result {
+    if is_cut {
+      old cuts[other] or touches_gap(version_text(cells, version), other)
+    }
+  }
+
+  chars = reading(cells, version)
+  gaps = clause_gaps(cells.filter(cell => cell.is_in(version)), chars)
+  if gaps.is_empty() { return cuts }
+
+  is_between_terms = changes.cuts_in(cells, version)
+  for at in gaps {
+    if is_between_terms[at] { cuts[at] = true }
+  }
+
+  cuts
+}
+
+// Returns each position in the spaces at a clause's edge. `chars` is the text of `cells`.
+fn clause_gaps(cells: [Cell], chars: [Char]) -> List<Size> {
+  claim every gap in result { touches_gap(chars, gap) }
+
+  var gaps = List<Size>(), start = 0
+  for at, char in chars {
+    invariant 0 <= start <= at and every other in start..at { chars[other].is_space() }
+
+    if char.is_space() { continue }
+    if start < at and is_clause_edge(cells, chars, at) {
+      for gap in start..=at { gaps.push(gap) }
+    }
+
+    start = at + 1
+  }
+
+  gaps
 }
 
 // Lets one version's sentences also end just short of a kept full stop, since an old clause and a
@@ -236,7 +279,7 @@ const abbreviations = """
   """
 
 // `word` has its punctuation, as in `paid.")`. A number that comes first is a clause's label.
-fn ends_sentence(word: [Char], is_first: Bool) -> Bool {
+pub fn ends_sentence(word: [Char], is_first: Bool) -> Bool {
   stop = word.find_last_where(char => char is not '"' | '\'' | '”' | '’' | ')' | ']' | '»')
     else return false
   if word[stop] != '.' { return word[stop] is '!' | '?' }
