@@ -267,3 +267,10 @@ test "a word that's retyped in the singular, plural or possessive has its new ca
   expect not all_said(tracked([Edit { was: forms[0], now: forms[1] }], tracking, inserter))
     .contains("Note")
 }
+
+test "a page break or a tab that comes with a sentence is named" {
+  expect heard_of("\{+Ann:Fees are due.\u{c}}Terms")
+    == ["Ann inserted a page break and a sentence: Fees are due."]
+  expect heard_of("\{-Ann:Fees are due.\n\n\t}Terms")
+    == ["Ann deleted 2 paragraph breaks, a tab character and a sentence: Fees are due."]
+}
