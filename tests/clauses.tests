@@ -141,6 +141,10 @@ fn punctuated(replaced: [Piece], edge: Edge, gap: Str) -> List<Piece> {
   pieces
 }
 
+// A passage's first sentence may have a break on each side.
+const one_break = "a paragraph break and "
+const two_breaks = "2 paragraph breaks and "
+
 test "each sentence of any replaced clause is heard once, in order, under its own author" {
   edge = each(Edge.all)
   gap = each(" ", "  ", "\n", "\r\n")
@@ -157,9 +161,11 @@ test "each sentence of any replaced clause is heard once, in order, under its ow
     }
 
     heard = narrate(pieces).map(said => said.text)
-    expect heard.any(text => text.contains("paragraph break")) == gap.contains("\n")
-    expect heard.map(text => "{text.replace("a paragraph break and ", "").trim_suffix(".")}")
-      == replaced.map(piece => "{piece.author} {piece.run.name} a sentence: {piece.text}")
+    expect heard.sum(text => text.count(one_break) + 2 * text.count(two_breaks))
+      == pieces.sum(piece => if piece.run == :kept { 0 } else { piece.text.count("\n") })
+    expect heard.map(
+      text => "{text.replace(one_break, "").replace(two_breaks, "").trim_suffix(".")}"
+    ) == replaced.map(piece => "{piece.author} {piece.run.name} a sentence: {piece.text}")
   }
 }
 

@@ -1,5 +1,6 @@
 // Checks that a change which a voice would hide can be heard, whatever else changed beside it.
 
+import ../spoken { Run }
 import ./listener { Piece, heard_of, kept, narrate, voiced }
 import ./redlines { by_ann }
 
@@ -273,4 +274,25 @@ test "a page break or a tab that comes with a sentence is named" {
     == ["Ann inserted a page break and a sentence: Fees are due."]
   expect heard_of("\{-Ann:Fees are due.\n\n\t}Terms")
     == ["Ann deleted 2 paragraph breaks, a tab character and a sentence: Fees are due."]
+}
+
+test "a sentence that comes or goes sounds different with each set of breaks and tabs" {
+  run = each(Run.inserted, Run.deleted)
+  is_leading = each(false, true)
+  var gaps: List<Text> = [" "]
+  for mark in [each("\n", "\r\n", "\u{85}"), "\u{b}", "\u{c}", "\t"] {
+    gaps = gaps.flat_map(gap => List.filled_by(3, count => gap + mark.repeat(count)))
+  }
+
+  heard = gaps.map(
+    gap => all_said(
+      if is_leading {
+        [kept("We agree."), by_ann(run, "{gap}Fees are due.")]
+      } else {
+        [by_ann(run, "Fees are due.{gap}"), kept("We agree.")]
+      }
+    )
+  )
+  expect heard.all(said => said.ends_with(" a sentence: Fees are due.") and not said.contains("U+"))
+  expect Set.of(heard.map(said => voiced(said))).size == gaps.size
 }
