@@ -125,7 +125,7 @@ fn name_of(author: Author) -> Text {
   if author.value.is_blank() { "Someone unnamed" } else { author.value }
 }
 
-fn listed(items: [Text]) -> Text {
+pub fn listed(items: [Text]) -> Text {
   claim every item in items { result.contains(item) }
 
   proof join_contains_each(items, " and ")

@@ -10,6 +10,7 @@ table known_name(char: Char) -> Str? {
   '\u{a0}'                   => "no-break space"
   '\t'                       => "tab character"
   '\n' or '\r' or '\u{2029}' => "paragraph break"
+  '\u{85}'                   => "paragraph break"
   '\u{b}' or '\u{2028}'      => "line break"
   '\u{c}'                    => "page break"
   '.'                        => "full stop"
@@ -89,11 +90,21 @@ fn is_sounded(char: Char) -> Bool {
 
 // Names each mark. One that's repeated is counted, as the blanks in a form would be tiring.
 pub fn named(marks: [Char]) -> Text {
-  runs = text_of(marks).replace("\r\n", "\n").char_list()
-  runs
+  with_single_breaks(marks)
     .chunks_by(char => char)
     .map(run => if run.size == 1 { name_of(run[0]) } else { "{name_of(run[0])} {run.size} times" })
     .join(" ")
+}
+
+// Says how many there are of each mark, as in "a page break" or "2 tab characters".
+pub fn counted(marks: [Char]) -> List<Text> {
+  var counts = Map<Text, Int>()
+  for mark in with_single_breaks(marks) { counts.increment(name_of(mark)) }
+  counts.map((name, count) => if count == 1 { "a {name}" } else { "{count} {name}s" })
+}
+
+fn with_single_breaks(marks: [Char]) -> List<Char> {
+  text_of(marks).replace("\r\n", "\n").char_list()
 }
 
 // Leaves a word to the voice, unless it's a stray accent, which has no sound of its own.

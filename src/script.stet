@@ -2,8 +2,9 @@
 
 import unicode
 import ./changes { covers, find_changes, keeps_words, splits }
-import ./describe { Comparison, credit }
+import ./describe { Comparison, credit, listed }
 import ./numbers { find_terms }
+import ./pronounce { counted }
 import ./redline { Author, Cell, Span, Version, authors_of, reading, text_of }
 import ./words { is_alphanumeric, is_line_break }
 
@@ -177,8 +178,8 @@ fn whole_sentence(cells: [Cell], version: Version) -> Text {
   claim result.ends_with(aloud(cells, version))
 
   verb = if version == :after { "inserted" } else { "deleted" }
-  has_break = cells.any(cell => cell.is_edit() and is_line_break(cell.char))
-  what = if has_break { "a paragraph break and a sentence" } else { "a sentence" }
+  layout = cells.filter(cell => cell.is_edit() and (is_line_break(cell.char) or cell.char == '\t'))
+  what = listed(counted(layout.map(cell => cell.char)) + ["a sentence"])
   "{credit(authors_of(cells))} {verb} {what}: {aloud(cells, version)}"
 }
 
