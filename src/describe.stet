@@ -121,7 +121,7 @@ pub fn credit(authors: [Author]) -> Text {
   listed(authors.map(name_of))
 }
 
-fn name_of(author: Author) -> Text {
+pub fn name_of(author: Author) -> Text {
   if author.value.is_blank() { "Someone unnamed" } else { author.value }
 }
 

@@ -2,7 +2,7 @@
 
 import unicode
 import ./changes { covers, find_changes, keeps_words, splits }
-import ./describe { Comparison, credit, listed }
+import ./describe { Comparison, credit, listed, name_of }
 import ./numbers { find_terms }
 import ./pronounce { counted }
 import ./redline { Author, Cell, Span, Version, authors_of, reading, text_of }
@@ -28,6 +28,21 @@ pub fn announce(cells: [Cell]) -> List<Line> {
   // Two readings can't say who changed what, so they're only for one person's work.
   claim every line in result {
     if line.kind is :before | :after { line.authors.size == 1 }
+  }
+
+  // One reading alone would tell of nothing, so both come first, and each covers the whole
+  // sentence.
+  claim every line in result {
+    if line.kind is :before | :after {
+      line.span == Span { start: 0, end: cells.size }
+        and result.get(0)?.kind == Kind.before
+        and result.get(1)?.kind == Kind.after
+    }
+  }
+
+  // The authors are said aloud, and not just listed.
+  claim every line in result {
+    if line.kind is :change | :before { says_names(line.text, line.authors) }
   }
 
   // No line begins or ends inside a word, or inside a number that was found, in either version.
@@ -113,6 +128,10 @@ pub spec fn can_tell_of(kind: Kind, cell: Cell) -> Bool {
   kind == :change or kind == if cell.is_in(:after) { Kind.after } else { Kind.before }
 }
 
+spec fn says_names(text: Str, authors: [Author]) -> Bool {
+  every author in authors { text.contains(name_of(author)) }
+}
+
 fn line_about(cells: [Cell], span: Span, kind: Kind, take text: Text) -> Line {
   Line { kind, span, authors: authors_of(cells[span.start..span.end]), text }
 }
@@ -176,6 +195,7 @@ fn only_version(cells: [Cell]) -> Version? {
 
 fn whole_sentence(cells: [Cell], version: Version) -> Text {
   claim result.ends_with(aloud(cells, version))
+  claim says_names(result, authors_of(cells))
 
   verb = if version == :after { "inserted" } else { "deleted" }
   layout = cells.filter(cell => cell.is_edit() and (is_line_break(cell.char) or cell.char == '\t'))
