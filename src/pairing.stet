@@ -56,8 +56,6 @@ fn words_by_singular(wording: Wording, span: Span) -> Map<Text, List<Span>> {
   terms = wording.term_range(span)
   var words = Map<Text, List<Span>>()
   for at in terms.start..terms.end {
-    if wording.terms[at].is_number { continue }
-
     word = Span { start: at, end: at + 1 }
     words.get_or_insert(singular_key(wording.phrase_at(word)), []).push(word)
   }

@@ -242,6 +242,7 @@ test "a word that's retyped in the singular, plural or possessive has its new ca
     "service services service’s",
     "party parties party's",
     "fee fees",
+    "quarter quarters",
     "loss losses",
     "tax taxes",
     "attorney attorneys",
