@@ -17,8 +17,9 @@ pub fn is_clause_edge(cells: [Cell], chars: [Char], at: Size) -> Bool {
   around = cells[max(earlier.size - 2, 0)..=at]
   if around.all(cell => cell.is_edit() == cells[at].is_edit()) { return false }
 
-  may_end_sentence(earlier)
-    or (cells[at].is_edit() and not cells[earlier.size - 1].is_edit() and ends_with_label(earlier))
+  // A parenthesis carries a sentence on, as in "Acme Inc. (Seller)".
+  (chars[at] != '(' and may_end_sentence(earlier))
+    or (cells[at].is_edit() and ends_with_label(earlier))
 }
 
 const closing_abbreviations =

@@ -233,3 +233,17 @@ test "the start of a name or a number isn't taken for a label or a sentence" {
   expect heard_of(`1.5 {-Ann:Million is due. We ship.}{+Ann:Billion is due.}`)
     .any(text => text.contains("changed “1.5 Million"))
 }
+
+test "a parenthesis after a company's name doesn't begin a clause" {
+  expect heard_of(`Acme Inc. {-Ann:(Seller) pays. It ships.}{+Ann:(Buyer) pays.}`)
+    .any(text => text.contains("changed"))
+}
+
+test "a replaced clause's label may be renumbered" {
+  expect heard_of(`2.{-Bob:1}{+Bob:2} {-Ann:We pay. We ship.}{+Ann:You pay.}`) == [
+    "Bob changed “2.1” to “2.2”.",
+    "Ann deleted a sentence: We pay.",
+    "Ann deleted a sentence: We ship.",
+    "Ann inserted a sentence: You pay.",
+  ]
+}
