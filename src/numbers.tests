@@ -1,3 +1,5 @@
+import random
+
 fn numbers_in(text: Str) -> List<Text> {
   chars = text.char_list()
   find_terms(chars).filter(term => term.is_number).map(term => text_of(chars[term.start..term.end]))
@@ -86,4 +88,14 @@ test "a number has both of the square brackets around any part of it" {
 test "a bracket whose partner is outside the number doesn't cut it" {
   expect numbers_in("[at least $5] million") == ["$5] million"]
   expect numbers_in("$[5 or so") == ["$[5"]
+}
+
+// No claim says so, but `Wording` searches the terms and slices the text between them.
+test "terms are in order and never overlap, whatever symbols stand between them" {
+  scraps = " | | |(|(|)|)|[|]|$|%|-|+|<|.|—|5|5|M|half|of|and|million|pay|US".split('|').list()
+  var rng = random.new(1)
+  for _ in 0..30_000 {
+    text = List.filled_by(rng.below(16), _ => scraps[rng.below(scraps.size)]).join("")
+    expect find_terms(text.char_list()).flat_map(term => [term.start, term.end]).is_sorted()
+  }
 }
