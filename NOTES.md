@@ -1,9 +1,10 @@
 # Notes
 
 ## Open questions
-- **Is a clause whole if its label is kept, or its edge isn't a sure sentence end?** For now, no. A kept "2.1." or "(a)" is part of the first sentence, and "Exhibit A." or "Inc." ends one only at the end of a line. So such a replacement begins or ends within a sentence, and is still compared.
-- **Should a replaced clause be compared if only its punctuation or capitals differ?** For now, no. Both passages are announced and read, and may sound the same.
-- **Should a word be spelled out if it also sounds different?** For now, no. "service" to "Services" is announced as a change, but its new capital isn't named. Nor are the capitals and inner marks of a word that's only inserted or deleted, or the sign of such a number, which are left to the voice.
+- **Should a replaced clause be compared if only its punctuation or capitals differ?** For now, no. Both passages are announced and read, and may sound the same. The same goes for one sentence that's deleted and another that's inserted after a kept space or line break.
+- **Is a clause whole if it follows "Taxes:" or "the U.S.", or if its label runs into a number, as in "(1) One party"?** For now, no, since a sentence or a number may be going on. So it's compared, and one passage is said to have become the other.
+- **Should a word be spelled out if a different word replaces it?** For now, no, since that would add a note to most new names and defined terms. "lessor" retyped as "Lessee" is announced, but its capital isn't named. Nor is the point when "1,500" is retyped as "1.600".
+- **Should the marks in text that's only inserted or deleted be named?** For now, a word's capitals and inner marks, a number's sign, and a whole sentence's punctuation are left to the voice. So a new "(500)" in a table may sound like "500". A note on each would also come with every "(1)".
 
 ## Rules that must always hold
 1. I hear about every change, even one that only touches punctuation, spacing or a capital.
@@ -18,19 +19,22 @@
 - Only a sentence with a change is announced.
 - Announcements, number words and abbreviations are English. Other text is accepted, and a script without spaces is widened to the nearest space.
 - A word has any punctuation inside it, as in "non-exclusive" and "12(b)(6)". Punctuation beside a word is a change of its own.
-- A number has its signs, its currency or percent symbol, and the number words beside it, as in "$1.5 million" and "thirty (30)". The parts of "January 5, 2027" are separate numbers.
+- A number has its signs, its currency or percent symbol, any parentheses around it, and the number words beside it, as in "($1.5 million)" and "thirty (30)". Those words include common currencies and their codes, short scales and fractions, as in "USD 5 bn" and "half of one percent". Other units, such as days and basis points, are words of their own. The parts of "January 5, 2027" are separate numbers.
+- A sign may have a space after it, as in "< 5", unless it's a dash or a point.
 - Square brackets don't cut a number. It has all that it would have without them, and is said as written, with both brackets, as in "$[5] million". A bracket's partner is left out if other text comes between it and the number. Brackets around all of a number, as in "[$5,000]", are punctuation beside it.
 - A number that gains or loses square brackets gets a note that names them, even if its figure changes too.
 - Neighboring words that one person edited are one change.
 - A sentence is usually read as it now stands, and then each change is described, with up to three nearby words to place it.
 - It's read before and after instead if one person made all of its changes, and at least three of those, and one for every eight words, are plain rewordings. Changes to numbers, punctuation, spacing and capitals are then still described.
-- A sentence that one person inserted or deleted whole is read once, as ordinary text.
+- A sentence that one person inserted or deleted whole is read once, as ordinary text. The breaks and tabs that came or went with it are named and counted.
 - Where whole sentences are deleted and others are inserted right beside them, and either passage has more than one, each is read that way, in the order pushed. The passages may share their last full stop as kept text, which then isn't read. Any other kept text between sentences, even a space, ends a passage.
+- Such a passage may begin after a bullet or a label, such as "2.1", "(a)" or "A.". An initial that starts a sentence is taken for a label. The passage's edge may also be a full stop that wouldn't otherwise end a sentence: one before a digit, or that of "Exhibit A.", "Inc." or "p.m.".
 - A sentence that replaces one sentence is compared with it, even if several such pairs follow each other. So is a replacement that begins or ends within a sentence.
 - A word or a number that several people edited is said whole with all of their names, and then who did which part.
 - In a change, punctuation between words is named, and "." is "full stop", since "period" is common in contracts. A mark with no name is given by its Unicode number.
 - A space in a change goes unsaid unless it's all that changed, is doubled, is beside an em dash, or parts a word from its bracket, curly double quote, comma or other stop.
 - Forms that differ only in capitals, accents, spacing or inner punctuation get a note that says how, and so does a number whose sign changes. That holds beside other edits, and when one person deleted the old form and another inserted the new one against it. Homophones such as "principal" and "principle" get no note.
+- A word or a number that also sounds different gets that note if the silent edit was tracked by itself, or if the word only became its singular, plural or possessive, as in "party" to "Parties".
 - In text that was struck and typed again, old and new phrases of up to five words are matched by their sound, and numbers by their order. If a word is there more often in one version, and its neighbors changed too, the copies that are spelled alike count as unchanged.
 - Text that was deleted and typed again the same is announced as retyped.
 - Authors are the same only if their names are exactly the same. A blank name is "Someone unnamed".

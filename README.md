@@ -48,7 +48,7 @@ After “$15,000 for packing”, Bob deleted “comma”.
 ## Limits
 
 - Longer passages are read, and not compared. When whole sentences replace others, and either passage has more than one, the runs can't say which new sentence answers which old one. So each is read as deleted or inserted, and a small difference between them, such as a comma, isn't pointed out.
-- A word is only spelled out if it sounds as it did. "service" to "Services" is announced, but its new capital isn't named.
+- A word isn't spelled out if it's retyped as a different word, or is only inserted or deleted. "lessor" to "Lessee" is announced, but its new capital isn't named. Nor is the sign of a number that's only inserted or deleted.
 - Text that one author inserted and another then deleted is in neither version, so the reader should leave it out, and it isn't announced. If 30 was changed to 60 and then to 45, push 30 as deleted and 45 as inserted.
 
 ## What's proved
@@ -57,7 +57,7 @@ From a push to the queue:
 
 - A run is refused only if it isn't UTF-8, and then it changes nothing. No character of any other run is lost, repeated, reordered or given to another author.
 - Once its sentence has ended, or `finish` has been called, every edit lies within a queued announcement that lists its author. Every announcement is queued unchanged and in order.
-- An announcement lists exactly the people who edited the text that it covers. A sentence is read before and after only if one person made all of its changes.
+- An announcement lists exactly the people who edited the text that it covers. A sentence is read before and after only if one person made all of its changes, and never gets just one of those readings.
 
 Whole words and numbers:
 
@@ -68,7 +68,8 @@ The words that are said:
 
 - A reading has all of that version of the sentence, apart from spaces at its ends.
 - A change that was found to have a number, or to need a note about how it's written, gets its own description, unless its whole sentence was inserted or deleted.
-- A description has its authors' names, and each word and number that was looked up for the old and new forms. That lookup, and which form is called old and which new, are only tested.
+- Each description, each inserted or deleted sentence, and the first reading of a reworded one, has its authors' names.
+- A description has each word and number that was looked up for the old and new forms. That lookup, and which form is called old and which new, are only tested.
 
 Pausing and replaying, for the narrator that C++ calls:
 
@@ -83,9 +84,10 @@ The proofs are about calls that return, and take the classing of characters as l
 
 - That quoted forms are true of the two versions, that each part of a shared word is credited to its own author, and that numbers are whole among other changes and at cuts between sentences. [tests/truth.tests](tests/truth.tests) checks these on generated contracts.
 - That capitals, accents, punctuation, spacing, signs and square brackets can be heard, alone or beside other edits. See [tests/silent.tests](tests/silent.tests) and [tests/rules.tests](tests/rules.tests). No real voice has been tried.
-- Where sentences end, and that a reading of a reworded, inserted or deleted one says its author's name.
+- That a number has all of its signs, units and words. [tests/amounts.tests](tests/amounts.tests) tries them in combination.
+- Where sentences end, and that no one else's name is said.
 - That each sentence of a replaced clause is heard once, and paired with none. [tests/clauses.tests](tests/clauses.tests) checks this on generated clauses.
 - That it makes no difference how the runs were cut.
-- The C++ class, its threads, and a 10 MB document, which takes about two seconds. [test/hosts.sh](test/hosts.sh) runs those.
+- The C++ class, its threads, a failure on one of them, and a 10 MB document, which takes a few seconds. [test/hosts.sh](test/hosts.sh) runs those.
 
 Indexes and sums are checked at run time. If such a check fails, the C++ class throws and that narrator is lost, but the reader carries on.
