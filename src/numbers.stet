@@ -123,11 +123,7 @@ fn with_outer_symbols(chars: [Char], terms: [Term]) -> List<Term> {
   claim every term in terms { has_term(result, term.start, term.end, term.is_number) }
 
   var widened = List<Term>()
-  for done, term in terms {
-    invariant every other in terms[..done] {
-      has_term(widened, other.start, other.end, other.is_number)
-    }
-
+  for term in terms {
     if not term.is_number {
       widened.push(term)
       continue
