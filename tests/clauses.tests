@@ -247,3 +247,14 @@ test "a replaced clause's label may be renumbered" {
     "Ann inserted a sentence: You pay.",
   ]
 }
+
+test "a replaced clause may follow a heading and a colon" {
+  struck = `{-Ann:Seller pays. This duty survives.}`
+  added = `{+Ann:Buyer pays. This duty ends.}`
+  expect heard_of("2.1 Taxes: {struck}{added}") == [
+    "Ann deleted a sentence: Seller pays.",
+    "Ann deleted a sentence: This duty survives.",
+    "Ann inserted a sentence: Buyer pays.",
+    "Ann inserted a sentence: This duty ends.",
+  ]
+}
