@@ -258,3 +258,48 @@ test "a replaced clause may follow a heading and a colon" {
     "Ann inserted a sentence: This duty ends.",
   ]
 }
+
+const headings: List<Text> = [
+  "Taxes:",
+  "2.1 Taxes:",
+  "(a) TAXES AND FEES:",
+  "Section 2:",
+  "“Goods”:",
+  "Acme Inc.:",
+  "Taxes :",
+  "We agree. The terms are as follows:",
+  "Terms\nNote: Taxes:",
+]
+
+test "a replaced clause is read the same after any heading, colon and gap" {
+  edge = each(Edge.all)
+  gap = each(" ", "\t", "  ", " \t", "\u{a0}")
+  var rng = random.new(4)
+  for heading in headings {
+    for sequel in ["", "Title passes.", "30 days apply."] {
+      replaced = replaced_sentences(edit rng)
+      var pieces = punctuated(replaced, edge, " ")
+      pieces.insert(0, kept(if edge == :leading_gap { heading } else { "{heading}{gap}" }))
+      pieces.push(kept(if edge == :trailing_gap { sequel } else { " {sequel}" }))
+      expect is_read_in_order(pieces, replaced)
+    }
+  }
+}
+
+test "one sentence that replaces one after a colon is compared, within its heading's sentence" {
+  expect heard_of(`2.1 Taxes: {-Ann:Seller pays.}{+Ann:Buyer pays.} Title passes.`) == [
+    "1 change. The sentence now reads: 2.1 Taxes: Buyer pays.",
+    "After “2.1 Taxes”, Ann changed “Seller pays full stop” to “Buyer pays full stop”.",
+  ]
+}
+
+test "a colon begins no clause before a small letter, without a gap, or if it's tracked" {
+  redline = each(
+    `Taxes: {-Ann:we pay. We ship.}{+Ann:you pay.}`,
+    `Taxes: {-Ann:we pay. We ship.}{+Ann:You pay.}`,
+    `Taxes: {-Ann:We pay. We ship.}{+Ann:you pay.}`,
+    `Taxes:{-Ann:We pay. We ship.}{+Ann:You pay.}`,
+    `Taxes{-Bob::}{+Bob::} {-Ann:We pay. We ship.}{+Ann:You pay.}`,
+  )
+  expect heard_of(redline).any(text => text.contains("We ship full stop” to “"))
+}
