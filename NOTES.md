@@ -2,8 +2,6 @@
 
 ## Open questions
 - **Should a replaced clause be compared if only its punctuation or capitals differ?** For now, no. Both passages are announced and read, and may sound the same. The same goes for one sentence that's deleted and another that's inserted after a kept space or line break.
-- **Is a clause whole if it follows "Taxes:" or "the U.S.", or if its label runs into a number, as in "(1) One party"?** For now, no, since a sentence or a number may be going on. So it's compared, and one passage is said to have become the other.
-- **Should a word be spelled out if a different word replaces it?** For now, no, since that would add a note to most new names and defined terms. "lessor" retyped as "Lessee" is announced, but its capital isn't named. Nor is the point when "1,500" is retyped as "1.600".
 - **Should the marks in text that's only inserted or deleted be named?** For now, a word's capitals and inner marks, a number's sign, and a whole sentence's punctuation are left to the voice. So a new "(500)" in a table may sound like "500". A note on each would also come with every "(1)".
 
 ## Rules that must always hold
@@ -28,7 +26,7 @@
 - It's read before and after instead if one person made all of its changes, and at least three of those, and one for every eight words, are plain rewordings. Changes to numbers, punctuation, spacing and capitals are then still described.
 - A sentence that one person inserted or deleted whole is read once, as ordinary text. The breaks and tabs that came or went with it are named and counted.
 - Where whole sentences are deleted and others are inserted right beside them, and either passage has more than one, each is read that way, in the order pushed. The passages may share their last full stop as kept text, which then isn't read. Any other kept text between sentences, even a space, ends a passage.
-- Such a passage may begin after a bullet or a label, such as "2.1", "(a)" or "A.". An initial that starts a sentence is taken for a label. The passage's edge may also be a full stop that wouldn't otherwise end a sentence: one before a digit, or that of "Exhibit A.", "Inc." or "p.m.".
+- Such a passage may begin after a bullet or a label, such as "2.1", "(a)" or "A.", or after a kept colon and a space or a tab, unless it begins with a small letter. An initial that starts a sentence is taken for a label. The passage's edge may also be a full stop that wouldn't otherwise end a sentence: one before a digit, or that of "Exhibit A.", "Inc." or "p.m.".
 - A sentence that replaces one sentence is compared with it, even if several such pairs follow each other. So is a replacement that begins or ends within a sentence.
 - A word or a number that several people edited is said whole with all of their names, and then who did which part.
 - In a change, punctuation between words is named, and "." is "full stop", since "period" is common in contracts. A mark with no name is given by its Unicode number.

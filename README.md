@@ -48,7 +48,8 @@ After “$15,000 for packing”, Bob deleted “comma”.
 ## Limits
 
 - Longer passages are read, and not compared. When whole sentences replace others, and either passage has more than one, the runs can't say which new sentence answers which old one. So each is read as deleted or inserted, and a small difference between them, such as a comma, isn't pointed out.
-- A word isn't spelled out if it's retyped as a different word, or is only inserted or deleted. "lessor" to "Lessee" is announced, but its new capital isn't named. Nor is the sign of a number that's only inserted or deleted.
+- A replacement after "the U.S.", or whose label runs into a number, as in "(1) One party", is compared, since the text can't settle where it begins. So one passage is said to have become the other.
+- A word or a number isn't spelled out if it's retyped as one that sounds different, and a word isn't if it's only inserted or deleted. "lessor" to "Lessee" is announced, but its new capital isn't named, and nor is the point when "1,500" is retyped as "1.600". Nor is the sign of a number that's only inserted or deleted.
 - Text that one author inserted and another then deleted is in neither version, so the reader should leave it out, and it isn't announced. If 30 was changed to 60 and then to 45, push 30 as deleted and 45 as inserted.
 
 ## What's proved

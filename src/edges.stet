@@ -1,5 +1,5 @@
-// Finds the edges of a tracked clause where the text alone leaves room for doubt, as after "2.1" or
-// "Exhibit A.". That the tracking begins or ends there is what settles it.
+// Finds the edges of a tracked clause where the text alone leaves room for doubt, as after "2.1",
+// "Taxes:" or "Exhibit A.". That the tracking begins or ends there is what settles it.
 
 import unicode
 import ./numbers { is_numeral, lowered, word_set }
@@ -17,9 +17,11 @@ pub fn is_clause_edge(cells: [Cell], chars: [Char], at: Size) -> Bool {
   around = cells[max(earlier.size - 2, 0)..=at]
   if around.all(cell => cell.is_edit() == cells[at].is_edit()) { return false }
 
+  follows_kept_colon = cells[earlier.size - 1] == Cell { char: ':', mark: :kept }
+
   // A parenthesis carries a sentence on, as in "Acme Inc. (Seller)".
   (chars[at] != '(' and may_end_sentence(earlier))
-    or (cells[at].is_edit() and ends_with_label(earlier))
+    or (cells[at].is_edit() and (follows_kept_colon or ends_with_label(earlier)))
 }
 
 const closing_abbreviations =
