@@ -2,7 +2,6 @@
 
 ## Open questions
 - **Should a replaced clause be compared if only its punctuation or capitals differ?** For now, no. Both passages are announced and read, and may sound the same. The same goes for one sentence that's deleted and another that's inserted after a kept space or line break.
-- **Should the marks in text that's only inserted or deleted be named?** For now, a word's capitals and inner marks, a number's sign, and a whole sentence's punctuation are left to the voice. So a new "(500)" in a table may sound like "500". A note on each would also come with every "(1)".
 
 ## Rules that must always hold
 1. I hear about every change, even one that only touches punctuation, spacing or a capital.
@@ -12,6 +11,7 @@
 5. When I pause and resume, or ask to hear something again, nothing is skipped.
 6. What I hear doesn't depend on how the reader happened to cut the text into runs.
 7. When a clause of several sentences is replaced whole, I hear each old and each new sentence once, under its own author, and I'm never told that one became another.
+8. I hear the sign of a number that's inserted or deleted, even from a voice that skips marks.
 
 ## Other rules
 - Only a sentence with a change is announced.
@@ -21,6 +21,9 @@
 - A sign may have a space after it, as in "< 5", unless it's a dash or a point.
 - Square brackets don't cut a number. It has all that it would have without them, and is said as written, with both brackets, as in "$[5] million". A bracket's partner is left out if other text comes between it and the number. Brackets around all of a number, as in "[$5,000]", are punctuation beside it.
 - A number that gains or loses square brackets gets a note that names them, even if its figure changes too.
+- A number that has only an old or only a new form is spelled out in a note if it has a sign, in a change or in a whole sentence. Its signs are those that would be noted if it had been changed from a bare figure, so "(500)" has them and "thirty (30)" doesn't.
+- A label gets no such note. That's a number made only of parentheses that each hold letters or up to two digits, as in "(1)", "(a)(2)" and "(1) (2)". One that replaces a single word is still noted as that word's new form.
+- A number has both forms if it was edited in place, or is matched with another in retyped text, even if two people did that. Signs that it keeps get no note.
 - Neighboring words that one person edited are one change.
 - A sentence is usually read as it now stands, and then each change is described, with up to three nearby words to place it.
 - It's read before and after instead if one person made all of its changes, and at least three of those, and one for every eight words, are plain rewordings. Changes to numbers, punctuation, spacing and capitals are then still described.

@@ -49,7 +49,8 @@ After “$15,000 for packing”, Bob deleted “comma”.
 
 - Longer passages are read, and not compared. When whole sentences replace others, and either passage has more than one, the runs can't say which new sentence answers which old one. So each is read as deleted or inserted, and a small difference between them, such as a comma, isn't pointed out.
 - A replacement after "the U.S.", or whose label runs into a number, as in "(1) One party", is compared, since the text can't settle where it begins. So one passage is said to have become the other.
-- A word or a number isn't spelled out if it's retyped as one that sounds different, and a word isn't if it's only inserted or deleted. "lessor" to "Lessee" is announced, but its new capital isn't named, and nor is the point when "1,500" is retyped as "1.600". Nor is the sign of a number that's only inserted or deleted.
+- A word or a number isn't spelled out if it's retyped as one that sounds different, and a word isn't if it's only inserted or deleted. "lessor" to "Lessee" is announced, but its new capital isn't named, and nor is the point when "1,500" is retyped as "1.600".
+- A loss written "(50)" is taken for a label, so its parentheses aren't named when it's inserted or deleted. That goes for one or two digits alone, and not for "($50)" or "(500)".
 - Text that one author inserted and another then deleted is in neither version, so the reader should leave it out, and it isn't announced. If 30 was changed to 60 and then to 45, push 30 as deleted and 45 as inserted.
 
 ## What's proved
@@ -85,6 +86,7 @@ The proofs are about calls that return, and take the classing of characters as l
 
 - That quoted forms are true of the two versions, that each part of a shared word is credited to its own author, and that numbers are whole among other changes and at cuts between sentences. [tests/truth.tests](tests/truth.tests) checks these on generated contracts.
 - That capitals, accents, punctuation, spacing, signs and square brackets can be heard, alone or beside other edits. See [tests/silent.tests](tests/silent.tests) and [tests/rules.tests](tests/rules.tests). No real voice has been tried.
+- That the signs of a number that's only inserted or deleted can be heard. [tests/signs.tests](tests/signs.tests) tries each sign in each kind of change.
 - That a number has all of its signs, units and words. [tests/amounts.tests](tests/amounts.tests) tries them in combination.
 - Where sentences end, and that no one else's name is said.
 - That each sentence of a replaced clause is heard once, and paired with none. [tests/clauses.tests](tests/clauses.tests) checks this on generated clauses.

@@ -4,16 +4,24 @@ import ./pairing { Pair }
 import ./pronounce { named, proofread }
 import ./proofs/texts { contains_middle, join_contains_each }
 import ./redline { Author, Cell, Span, authors_of }
+import ./signs { LoneNumbers, change_sign_notes, find_lone_numbers }
 import ./soundalikes { Soundalike, find_soundalikes, find_tracked_pairs, lone_brackets }
 import ./wording { Wording }
 
-pub data Comparison { cells: [Cell], before: Wording, after: Wording, tracked_pairs: List<Pair> }
+pub data Comparison {
+  cells: [Cell],
+  before: Wording,
+  after: Wording,
+  tracked_pairs: List<Pair>,
+  lone_numbers: LoneNumbers,
+}
 
 pub fn Comparison.new(cells: [Cell], changes: [Span]) -> Comparison {
   before = Wording.new(cells, :before)
   after = Wording.new(cells, :after)
   tracked_pairs = find_tracked_pairs(cells, before, after, changes)
-  Comparison { cells, before, after, tracked_pairs }
+  lone_numbers = find_lone_numbers(cells, before, after, changes)
+  Comparison { cells, before, after, tracked_pairs, lone_numbers }
 }
 
 pub fn Comparison.describe(self, change: Span) -> Text {
@@ -39,6 +47,9 @@ pub fn Comparison.describe(self, change: Span) -> Text {
 fn Comparison.notes(self, change: Span, authors: [Author]) -> Text {
   var text = ""
   for alike in @soundalikes(change) { text.add(" Note that “{alike.was}” is now “{alike.now}”.") }
+
+  text.add(change_sign_notes(@before, change, @lone_numbers.was))
+  text.add(change_sign_notes(@after, change, @lone_numbers.now))
 
   removed = lone_brackets(@cells, @before, @after, change)
   added = lone_brackets(@cells, @after, @before, change)

@@ -81,17 +81,15 @@ fn without_ending(word: [Char]) -> [Char] {
 
 // Returns each old number in `span` with the new one that takes its place.
 pub fn paired_numbers(before: Wording, after: Wording, span: Span) -> List<Pair> {
-  pair_up(before, after, numbers_in(before, span), numbers_in(after, span))
+  pair_up(before, after, before.numbers_in(span), after.numbers_in(span))
 }
 
-fn numbers_in(wording: Wording, span: Span) -> List<Span> {
-  terms = wording.term_range(span)
-  var numbers = List<Span>()
-  for at in terms.start..terms.end {
-    if wording.terms[at].is_number { numbers.push(Span { start: at, end: at + 1 }) }
-  }
-
-  numbers
+// Returns the numbers in `span` that `own` has, and that none in `other` answers.
+pub fn unpaired_numbers(own: Wording, other: Wording, span: Span) -> List<Span> {
+  numbers = own.numbers_in(span)
+  others = other.numbers_in(span)
+  if numbers.size <= others.size { return [] }
+  copy left_over(own, numbers, other, others).last_items(numbers.size - others.size)
 }
 
 // Pairs phrases in order. If some came or went, those that are in both versions are first set

@@ -6,6 +6,7 @@ import ./describe { Comparison, credit, listed, name_of }
 import ./numbers { find_terms }
 import ./pronounce { counted }
 import ./redline { Author, Cell, Span, Version, authors_of, reading, text_of }
+import ./signs { sentence_sign_notes }
 import ./words { is_alphanumeric, is_line_break }
 
 // `context` reads the sentence ahead of its changes, and `change` describes one of them. `before`
@@ -71,7 +72,7 @@ pub fn announce(cells: [Cell]) -> List<Line> {
     match (line.kind, only_version(cells)) {
       (:context | :after, _) => line.text.ends_with(aloud(cells, :after))
       (:before, _) => line.text.ends_with(aloud(cells, :before))
-      (:change, some(version)) => line.text.ends_with(aloud(cells, version))
+      (:change, some(version)) => line.text.ends_with(aloud_with_signs(cells, version))
       (:change, none) => line.text == compared.describe(line.span)
     }
   }
@@ -194,13 +195,19 @@ fn only_version(cells: [Cell]) -> Version? {
 }
 
 fn whole_sentence(cells: [Cell], version: Version) -> Text {
-  claim result.ends_with(aloud(cells, version))
+  claim result.ends_with(aloud_with_signs(cells, version))
   claim says_names(result, authors_of(cells))
 
   verb = if version == :after { "inserted" } else { "deleted" }
   layout = cells.filter(cell => cell.is_edit() and (is_line_break(cell.char) or cell.char == '\t'))
   what = listed(counted(layout.map(cell => cell.char)) + ["a sentence"])
-  "{credit(authors_of(cells))} {verb} {what}: {aloud(cells, version)}"
+  "{credit(authors_of(cells))} {verb} {what}: {aloud_with_signs(cells, version)}"
+}
+
+fn aloud_with_signs(cells: [Cell], version: Version) -> Text {
+  claim result.starts_with(aloud(cells, version))
+
+  aloud(cells, version) + sentence_sign_notes(reading(cells, version))
 }
 
 fn aloud(cells: [Cell], version: Version) -> Text { unicode.trim(text_of(reading(cells, version))) }

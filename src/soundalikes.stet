@@ -103,8 +103,21 @@ fn has_span(sorted: [Span], span: Span) -> Bool {
 // the retyped text between such terms.
 fn find_replacements(cells: [Cell], pieces: [Span]) -> List<Span> {
   stretches = join_touching(pieces, _ => true)
-  parts = join_touching(pieces, piece => cells[piece.start..piece.end].all(cell => cell.is_edit()))
-  parts.filter(part => not has_span(stretches, part)) + stretches
+  join_retyped(cells, pieces).filter(part => not has_span(stretches, part)) + stretches
+}
+
+// Returns just the terms that were edited in place, and the retyped text between them.
+pub fn find_replaced_parts(
+  cells: [Cell],
+  before: Wording,
+  after: Wording,
+  changes: [Span],
+) -> List<Span> {
+  join_retyped(cells, changes.flat_map(change => edited_pieces(cells, before, after, change)))
+}
+
+fn join_retyped(cells: [Cell], pieces: [Span]) -> List<Span> {
+  join_touching(pieces, piece => cells[piece.start..piece.end].all(cell => cell.is_edit()))
 }
 
 fn join_touching(pieces: [Span], may_join: fn(Span) -> Bool) -> List<Span> {
@@ -185,6 +198,13 @@ fn as_one_soundalike(before: Wording, after: Wording, change: Span, core: Pair) 
   Soundalike.new(old_phrase, new_phrase)
 }
 
+// Returns the terms that such a note spells out, as when "nil" becomes "-5".
+pub fn terms_noted_as_one(before: Wording, after: Wording, change: Span) -> Pair? {
+  all = Pair { was: before.term_range(change), now: after.term_range(change) }
+  core = without_shared_ends(before, after, all)
+  as_one_soundalike(before, after, change, core).map(_ => core)
+}
+
 // Returns the phrases that only a proofreader could tell apart, and the numbers whose sign or
 // square brackets changed.
 fn silent_pairs(before: Wording, after: Wording, span: Span) -> List<Pair> {
@@ -197,7 +217,7 @@ fn silent_pairs(before: Wording, after: Wording, span: Span) -> List<Pair> {
   respelled_phrases(before, after, span) + respelled_plurals(before, after, span) + numbers
 }
 
-fn is_bracket(char: Char) -> Bool { char is '[' | ']' }
+pub fn is_bracket(char: Char) -> Bool { char is '[' | ']' }
 
 fn brackets_gained(was: [Char], now: [Char]) -> Int {
   now.count(is_bracket) - was.count(is_bracket)
@@ -220,6 +240,8 @@ fn silent_signs(written: [Char]) -> Signs {
 
   Signs { leading, pluses: number.count(char => char == '+') }
 }
+
+pub fn has_silent_signs(number: [Char]) -> Bool { silent_signs(number) != Signs {} }
 
 // Returns the square brackets that a change's numbers have in `own` and lack in `other`. If both
 // forms sound the same, their soundalike already names those.

@@ -33,6 +33,17 @@ pub fn Wording.term_range(self, span: Span) -> Span {
   Span { start: @count_terms_before(span.start), end: @count_terms_before(span.end) }
 }
 
+// Returns each number as a range of `terms`.
+pub fn Wording.numbers_in(self, span: Span) -> List<Span> {
+  terms = @term_range(span)
+  var numbers = List<Span>()
+  for at in terms.start..terms.end {
+    if @terms[at].is_number { numbers.push(Span { start: at, end: at + 1 }) }
+  }
+
+  numbers
+}
+
 pub fn Wording.is_inside_term(self, at: Size) -> Bool {
   @terms[..@count_terms_before(at)].last() is some(term) and @positions[at] < term.end
 }

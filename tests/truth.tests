@@ -25,12 +25,13 @@ fn forms_between(pieces: [Piece], start: Int, end: Int) -> Forms {
 
 // Returns the old and new forms that an announcement of a change gives.
 fn quoted_forms(said: Utterance) -> Forms {
-  if said.text.cut_text(" a sentence: ") is (lead, some(sentence)) {
+  without_notes = said.text.cut_text(" Note that ").0
+  if without_notes.cut_text(" a sentence: ") is (lead, some(sentence)) {
     if lead.contains(" deleted") { return Forms { was: sentence, now: "" } }
     return Forms { was: "", now: sentence }
   }
 
-  action = said.text.cut_text(" Note that ").0.cut_text(" Within that, ").0.trim_suffix("”.")
+  action = without_notes.cut_text(" Within that, ").0.trim_suffix("”.")
   if action.cut_text(" inserted “").1 is some(now) { return Forms { was: "", now } }
   if action.cut_text(" deleted “").1 is some(was) { return Forms { was, now: "" } }
   if action.cut_text(" retyped “").1 is some(rest) {
