@@ -98,6 +98,36 @@ test "a silent change can be heard beside other edits, even if two people made i
   }
 }
 
+// "OLD" and "NEW" stand for two sentences, without their full stops.
+const pastings: List<Text> = [
+  `{-Ann:OLD. Title passes.}{+Ann:NEW. Title passes.}`,
+  `{-Ann:Title passes. OLD}{+Bob:Title passes. NEW}.`,
+  `{+Bob:NEW. Risk passes}{-Ann:Title passes. OLD}. End.`,
+  `2.1 Taxes: {-Ann:OLD.}{+Ann:Title passes. NEW.}`,
+  `{-Ann:OLD.} {+Ann:NEW.}`,
+  "\{+Bob:NEW.}\n\n\{-Ann:OLD.}",
+  `{-Ann:OLD.}{+Ann:NEW.}`,
+  `{-Ann:OLD.}{+Bob:NEW.}`,
+]
+
+test "a silent change can be heard however its sentence was pasted over" {
+  pasting = each(pastings)
+  first = each(Silent.all)
+  one = first.as_edit(each(false, true))
+  for second in Silent.all {
+    // These change a figure, so their sentences have different words.
+    if [first, second].any(silent => silent is :sign_and_figure | :bracketed_figure | :loss) {
+      continue
+    }
+
+    other = second.as_edit(false)
+    was = "See {one.was} for {other.was}"
+    now = "See {one.now} for {other.now}"
+    said = heard_of(pasting.replace("OLD", was).replace("NEW", now)).join(" ")
+    expect can_hear(said, first.clue) and can_hear(said, second.clue)
+  }
+}
+
 test "each of two silent changes can be heard" {
   inserter = each("Ann", "Bob")
   first = each(Silent.all)
