@@ -1,7 +1,7 @@
 # Notes
 
 ## Open questions
-- **Should a replaced clause be compared if only its punctuation or capitals differ?** For now, no. Both passages are announced and read, and may sound the same. The same goes for one sentence that's deleted and another that's inserted after a kept space or line break.
+None.
 
 ## Rules that must always hold
 1. I hear about every change, even one that only touches punctuation, spacing or a capital.
@@ -12,6 +12,7 @@
 6. What I hear doesn't depend on how the reader happened to cut the text into runs.
 7. When a clause of several sentences is replaced whole, I hear each old and each new sentence once, under its own author, and I'm never told that one became another.
 8. I hear the sign of a number that's inserted or deleted, even from a voice that skips marks.
+9. When text is pasted over and only its punctuation, capitals, accents or spacing differ, I'm told what differs.
 
 ## Other rules
 - Only a sentence with a change is announced.
@@ -21,7 +22,7 @@
 - A sign may have a space after it, as in "< 5", unless it's a dash or a point.
 - Square brackets don't cut a number. It has all that it would have without them, and is said as written, with both brackets, as in "$[5] million". A bracket's partner is left out if other text comes between it and the number. Brackets around all of a number, as in "[$5,000]", are punctuation beside it.
 - A number that gains or loses square brackets gets a note that names them, even if its figure changes too.
-- A number that has only an old or only a new form is spelled out in a note if it has a sign, in a change or in a whole sentence. Its signs are those that would be noted if it had been changed from a bare figure, so "(500)" has them and "thirty (30)" doesn't.
+- A number that has only an old or only a new form is spelled out in a note if it has a sign, in a change or in a whole sentence. Its signs are those that would be noted if it had been changed from a bare figure, so "(500)" has them and "thirty (30)" doesn't. "THIRTY (30)" does, since it looks like "USD (30)".
 - A label gets no such note. That's a number made only of parentheses that each hold letters or up to two digits, as in "(1)", "(a)(2)" and "(1) (2)". One that replaces a single word is still noted as that word's new form.
 - A number has both forms if it was edited in place, or is matched with another in retyped text, even if two people did that. Signs that it keeps get no note.
 - Neighboring words that one person edited are one change.
@@ -30,6 +31,9 @@
 - A sentence that one person inserted or deleted whole is read once, as ordinary text. The breaks and tabs that came or went with it are named and counted.
 - Where whole sentences are deleted and others are inserted right beside them, and either passage has more than one, each is read that way, in the order pushed. The passages may share their last full stop as kept text, which then isn't read. Any other kept text between sentences, even a space, ends a passage.
 - Such a passage may begin after a bullet or a label, such as "2.1", "(a)" or "A.", or after a kept colon and a space or a tab, unless it begins with a small letter. An initial that starts a sentence is taken for a label. The passage's edge may also be a full stop that wouldn't otherwise end a sentence: one before a digit, or that of "Exhibit A.", "Inc." or "p.m.".
+- Among sentences that are read whole, with no kept word or number between them, a deleted one and an inserted one may differ only in punctuation, capitals, accents or spacing. The later one then ends with a note, after any on its signs. That holds whichever comes first, with one author or two, and across a call of `finish`.
+- That note gives the deleted and the inserted form of each difference, with the whole word or number that it's in, or those beside it. It names nobody, and doesn't say that one sentence became the other.
+- In that comparison, spaces and breaks at a sentence's ends don't count, nor does how an accent is encoded, and a shared last full stop belongs to both passages. If several earlier sentences match, there's no note when one is written exactly the same, and otherwise the first is used.
 - A sentence that replaces one sentence is compared with it, even if several such pairs follow each other. So is a replacement that begins or ends within a sentence.
 - A word or a number that several people edited is said whole with all of their names, and then who did which part.
 - In a change, punctuation between words is named, and "." is "full stop", since "period" is common in contracts. A mark with no name is given by its Unicode number.

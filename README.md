@@ -47,8 +47,8 @@ After “$15,000 for packing”, Bob deleted “comma”.
 
 ## Limits
 
-- Longer passages are read, and not compared. When whole sentences replace others, and either passage has more than one, the runs can't say which new sentence answers which old one. So each is read as deleted or inserted, and a small difference between them, such as a comma, isn't pointed out.
-- A replacement after "the U.S.", or whose label runs into a number, as in "(1) One party", is compared, since the text can't settle where it begins. So one passage is said to have become the other.
+- Whole sentences with different words are only read. When whole sentences replace others, and either passage has more than one, the runs can't say which new sentence answers which old one. So each is read as deleted or inserted. A note tells two apart if they differ only in punctuation, capitals, accents or spacing, and have no kept word between them. If a word differs too, the comma or the capital isn't pointed out. That includes sentences that were joined or split, as when a full stop becomes a semicolon: you hear where each ends, but the mark isn't named.
+- A replacement after "the U.S.", or whose label runs into a number, as in "(1) One party", is compared, since the text can't settle where it begins. So one passage is said to have become the other. The same goes for a label that follows a colon, as in "Taxes: (a)".
 - A word or a number isn't spelled out if it's retyped as one that sounds different, and a word isn't if it's only inserted or deleted. "lessor" to "Lessee" is announced, but its new capital isn't named, and nor is the point when "1,500" is retyped as "1.600".
 - A loss written "(50)" is taken for a label, so its parentheses aren't named when it's inserted or deleted. That goes for one or two digits alone, and not for "($50)" or "(500)".
 - Text that one author inserted and another then deleted is in neither version, so the reader should leave it out, and it isn't announced. If 30 was changed to 60 and then to 45, push 30 as deleted and 45 as inserted.
@@ -90,6 +90,7 @@ The proofs are about calls that return, and take the classing of characters as l
 - That a number has all of its signs, units and words. [tests/amounts.tests](tests/amounts.tests) tries them in combination.
 - Where sentences end, and that no one else's name is said.
 - That each sentence of a replaced clause is heard once, and paired with none. [tests/clauses.tests](tests/clauses.tests) checks this on generated clauses.
+- That a pasted sentence is told apart from one that sounds the same. [tests/pasted.tests](tests/pasted.tests) tries a dozen marks at every place in one, and [tests/silent.tests](tests/silent.tests) each way of pasting.
 - That it makes no difference how the runs were cut.
 - The C++ class, its threads, a failure on one of them, and a 10 MB document, which takes a few seconds. [test/hosts.sh](test/hosts.sh) runs those.
 

@@ -2,6 +2,7 @@
 
 part proofs/spoken
 
+import ./src/pasted { Passages }
 import ./src/queue { Cue, Queue, Rewind, Utterance, is_rewound }
 import ./src/redline { Cell, Mark }
 import ./src/script { Line, announce, can_tell_of, is_announced }
@@ -16,6 +17,7 @@ pub type Status = ready | speaking | paused | caught_up
 // The announcements for one document.
 pub type Narrator {
   splitter: Splitter,
+  passages: Passages,
   queue: Queue,
   sentences_announced: Int = 0,
   next_sentence_offset: Int = 0,
@@ -49,7 +51,7 @@ spec fn Narrator.document(self) -> [Cell] { @ended + @splitter.held }
 export fn Narrator.new() -> Narrator {
   claim result.document().is_empty() and result.status() == :caught_up
 
-  Narrator { splitter: Splitter.new(), queue: Queue.new() }
+  Narrator { splitter: Splitter.new(), passages: Passages.new(), queue: Queue.new() }
 }
 
 // Takes the document's next run, which may end after any character. A kept run's author is ignored.
@@ -103,15 +105,18 @@ fn Narrator.enqueue_all(edit self, sentences: [Sentence]) {
   claim @ended == old @ended + joined(sentences) and identical(@splitter, old @splitter)
   claim @queue.is_extension_of(old @queue)
 
-  for sentence in sentences { @enqueue(sentence) }
+  for at, sentence in sentences {
+    notes = @passages.add(sentence, sentences[at + 1..])
+    @enqueue(sentence, notes)
+  }
 }
 
-fn Narrator.enqueue(edit self, sentence: Sentence) {
+fn Narrator.enqueue(edit self, sentence: Sentence, notes: Str) {
   // Every line is queued, with its words, its authors and its place in the document.
   spec first = old @queue.utterances.size
 
-  claim @queue.utterances.size == first + announce(sentence).size
-  claim every at, line in announce(sentence) {
+  claim @queue.utterances.size == first + announce(sentence, notes).size
+  claim every at, line in announce(sentence, notes) {
     says(@queue.utterances[first + at], line, sentence, old @next_sentence_offset)
   }
 
@@ -124,7 +129,7 @@ fn Narrator.enqueue(edit self, sentence: Sentence) {
   offsets = byte_offsets(sentence, @next_sentence_offset)
   @next_sentence_offset = offsets[sentence.size]
 
-  lines = announce(sentence)
+  lines = announce(sentence, notes)
   if not lines.is_empty() { @sentences_announced += 1 }
   utterances = lines.map(line => Utterance {
     text: line.text,
@@ -243,4 +248,5 @@ spec fn Narrator.has_same_script(self, other: Narrator) -> Bool {
   @queue.utterances == other.queue.utterances
     and @ended == other.ended
     and identical(@splitter, other.splitter)
+    and identical(@passages, other.passages)
 }

@@ -55,6 +55,16 @@ int main() {
     narrator.deleted("Ann", "We pay. We ship. ");
     narrator.inserted("Bob", "You collect. ");
   });
+  run("many pasted sentences", 2 * repeats, [](Narrator& narrator) {
+    narrator.deleted("Ann", "We pay -5 or ship.");
+    narrator.kept("\n");
+    narrator.inserted("Bob", "We pay -5, or Ship.");
+    narrator.kept("\n");
+  });
+  run("many new signs", 1, [](Narrator& narrator) {
+    narrator.deleted("Ann", "-5 or ");
+    narrator.inserted("Ann", "-6 or (700) or ");
+  });
   run("one long number", 1, [](Narrator& narrator) {
     narrator.inserted("Ann", "1");
     narrator.deleted("Bob", "2");

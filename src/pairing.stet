@@ -147,9 +147,46 @@ fn Sounds.phrases_by_key(self) -> Map<Text, List<Span>> {
   phrases
 }
 
-// Cuts two phrases that sound the same wherever both have a break between terms, and returns the
-// parts that differ. What stands in such a break is named when the change is dictated.
+// Cuts all the terms of two texts that sound the same into phrases that answer each other.
+// Neighbors that are both written differently stay together, as when a sentence turns to capitals.
+pub fn aligned_phrases(before: Wording, after: Wording) -> List<Pair> {
+  was = Sounds.new(before, before.whole())
+  now = Sounds.new(after, after.whole())
+  all = Pair { was: was.terms, now: now.terms }
+
+  var phrases = List<Pair>(), follows_respelling = false
+  for part in aligned_parts(was, now, all) {
+    differs = is_respelled(before, after, part)
+    phrases.push(
+      if differs and follows_respelling and phrases.pop() is some(last) {
+        last.up_to(part)
+      } else {
+        part
+      }
+    )
+    follows_respelling = differs
+  }
+
+  // A stray accent has no sound, so it may be left over at the end.
+  last = phrases.pop() else all
+  phrases + [last.up_to(all)]
+}
+
+fn Pair.up_to(self, last: Pair) -> Pair {
+  Pair { was: Span { ..@was, end: last.was.end }, now: Span { ..@now, end: last.now.end } }
+}
+
+fn is_respelled(before: Wording, after: Wording, pair: Pair) -> Bool {
+  before.phrase_at(pair.was) != after.phrase_at(pair.now)
+}
+
+// What stands between the parts is left out, since it's named when the change is dictated.
 fn differences(was: Sounds, now: Sounds, whole: Pair) -> List<Pair> {
+  aligned_parts(was, now, whole).filter(part => is_respelled(was.wording, now.wording, part))
+}
+
+// Cuts two phrases that sound the same wherever both have a break between terms.
+fn aligned_parts(was: Sounds, now: Sounds, whole: Pair) -> List<Pair> {
   var found = List<Pair>(), part = first_terms(whole.was.start, whole.now.start)
   while part.was.end <= whole.was.end and part.now.end <= whole.now.end {
     lead = was.key_of(part.was).size - now.key_of(part.now).size
@@ -163,7 +200,7 @@ fn differences(was: Sounds, now: Sounds, whole: Pair) -> List<Pair> {
       part.was.end += 1
       part.now.end += 1
     } else {
-      if was.wording.phrase_at(part.was) != now.wording.phrase_at(part.now) { found.push(part) }
+      found.push(part)
       part = first_terms(part.was.end, part.now.end)
     }
   }

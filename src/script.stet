@@ -16,7 +16,8 @@ pub type Kind = context | change | before | after
 // One thing to say about the cells in `span`.
 pub data Line { kind: Kind, span: Span, authors: List<Author>, text: Text }
 
-pub fn announce(cells: [Cell]) -> List<Line> {
+// `notes` is said after a sentence that's read whole, to tell it from one that sounds the same.
+pub fn announce(cells: [Cell], notes: Str = "") -> List<Line> {
   // Every edit is announced, as its author's.
   claim every at in 0..cells.size { is_announced(result, cells[at], at) }
   claim every line in result { line.span.start < line.span.end <= cells.size }
@@ -72,7 +73,7 @@ pub fn announce(cells: [Cell]) -> List<Line> {
     match (line.kind, only_version(cells)) {
       (:context | :after, _) => line.text.ends_with(aloud(cells, :after))
       (:before, _) => line.text.ends_with(aloud(cells, :before))
-      (:change, some(version)) => line.text.ends_with(aloud_with_signs(cells, version))
+      (:change, some(version)) => line.text.ends_with(aloud_with_signs(cells, version) + notes)
       (:change, none) => line.text == compared.describe(line.span)
     }
   }
@@ -91,7 +92,7 @@ pub fn announce(cells: [Cell]) -> List<Line> {
 
   whole = Span { start: 0, end: cells.size }
   if only_version(cells) is some(version) {
-    return [line_about(cells, whole, :change, whole_sentence(cells, version))]
+    return [line_about(cells, whole, :change, whole_sentence(cells, version) + notes)]
   }
 
   changes = find_changes(cells)
@@ -181,7 +182,7 @@ fn needs_context(comparison: Comparison, changes: [Span]) -> Bool {
 }
 
 // If one person inserted or deleted the whole sentence, returns the version that has it.
-fn only_version(cells: [Cell]) -> Version? {
+pub fn only_version(cells: [Cell]) -> Version? {
   claim if result is some(version) {
     every cell in cells { cell.is_in(version) }
   }

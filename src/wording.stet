@@ -20,6 +20,8 @@ pub fn Wording.new(cells: [Cell], version: Version) -> Wording {
   Wording { terms: find_terms(chars), chars, positions }
 }
 
+pub fn Wording.whole(self) -> Span { Span { start: 0, end: @positions.size - 1 } }
+
 pub fn Wording.chars_in(self, span: Span) -> [Char] {
   @chars[@positions[span.start]..@positions[span.end]]
 }
@@ -75,6 +77,11 @@ pub fn Wording.phrase_at(self, term_range: Span) -> [Char] {
 // Returns what stands between a term and the one before it.
 pub fn Wording.gap_before(self, term: Size) -> [Char] {
   @chars[@terms[term - 1].end..@terms[term].start]
+}
+
+// Returns what stands before the first term, and after the last. There has to be at least one.
+pub fn Wording.outer_marks(self) -> ([Char], [Char]) {
+  (@chars[..@terms[0].start], @chars[@terms[@terms.size - 1].end..])
 }
 
 pub fn Wording.dictate_gap_before(self, term: Size) -> Text {

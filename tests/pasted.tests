@@ -92,7 +92,7 @@ test "any mark, at any place in a pasted sentence, is named in the form that has
 
 test "each difference is noted in order, with its whole word or the words beside it" {
   expect last_notes(
-    `{-Ann:Non-exclusive fees are $5 million or more.} {+Ann:“Nonexclusive Fees are $5 million, or more!}`
+    `{-Ann:Non-exclusive use fees are $5 million or more.} {+Ann:“Nonexclusive use Fees are $5 million, or more!}`
   )
     == [
       note("Non-exclusive", "open quote Nonexclusive"),
@@ -101,6 +101,11 @@ test "each difference is noted in order, with its whole word or the words beside
       note("$5 million or", "$5 million comma or"),
       note("more full stop", "more exclamation mark"),
     ].join(" Note that ")
+}
+
+test "neighboring words that all differ share one note" {
+  expect last_notes(`{-Ann:It is sold as is.} {+Ann:It is sold AS IS.}`)
+    == note("as blank space is", "all caps AS blank space all caps IS")
 }
 
 const comma_note = note("pack or", "pack comma or")
