@@ -102,6 +102,10 @@ pub fn announce(cells: [Cell], notes: Str = "") -> List<Line> {
     details = changes.filter(change => not comparison.is_plain(change))
     readings = both_readings(cells) + describe_each(cells, comparison, details)
     prove every line in readings { line.span == whole or changes.has(line.span) }
+    prove every change in details {
+      any line in readings { line.kind == :change and line.span == change }
+    }
+
     return readings
   }
 
