@@ -1,7 +1,8 @@
 # Notes
 
 ## Open questions
-None.
+- What's the place of a changed sentence that's only spaces or breaks? Nothing is left of it once its ends don't count. For now it's the first character, so an empty paragraph that Ann added and Bob struck is one history.
+- An edit with no round may leave a label that today's rules take for a sentence's end, as in `Title.{+Cyd:\n2.} The buyer`. If the document's first numbered edit then comes in the sentence that follows, should the two be one history? Today's cue is ready before that's known. For now it isn't held back, so they're two. Once any numbered edit has been pushed, such sentences are one history.
 
 ## Rules that must always hold
 1. I hear about every change, even one that only touches punctuation, spacing or a capital.
@@ -13,8 +14,17 @@ None.
 7. When a clause of several sentences is replaced whole, I hear each old and each new sentence once, under its own author, and I'm never told that one became another.
 8. I hear the sign of a number that's inserted or deleted, even from a voice that skips marks.
 9. When text is pasted over and only its punctuation, capitals, accents or spacing differ, I'm told what differs.
+10. Every old or new form that I hear stood, whole, in the draft that its round received or left. I never hear a word or a number pieced together from different drafts.
+11. I hear every round's changes, under that round and their own authors, even those that a later round undid.
 
 ## Other rules
+- An edit may have a round, from 1 to 99, and text may be inserted in one round and deleted in a later one. Edits with no round make up a round 0. A run with a bad round, or with a text or a name that isn't UTF-8, is refused even if it's empty, and the refusal says which.
+- Each round is a redline of its own, in which earlier rounds are accepted and later ones haven't happened. The rules for what's said apply to each such redline.
+- Changed sentences of different rounds make one history if their places overlap, directly or by a chain, not counting spaces and breaks at their ends. A history has one sentence number.
+- Histories come in the document's order. Within one the newest round comes first, and a round's own sentences stay in order.
+- In a history's newest round each sentence begins "Round 2. ", or as it is with no round. In the others it begins "Earlier, in round 1. " or "Earlier. ", "The sentence now reads" is left out, "It now reads" is "It then read", and a note's "is now" is "became".
+- A cue has its round, and that round's authors alone. Its place counts all that was pushed, and runs from the first to the last character that it covers in its round's redline.
+- A history is ready once its sentences have ended in every round. After the first numbered edit, that includes the rounds that have no edit yet.
 - Only a sentence with a change is announced.
 - Announcements, number words and abbreviations are English. Other text is accepted, and a script without spaces is widened to the nearest space.
 - A word has any punctuation inside it, as in "non-exclusive" and "12(b)(6)". Punctuation beside a word is a change of its own.
