@@ -8,20 +8,24 @@ import ./signs { LoneNumbers, change_sign_notes, find_lone_numbers }
 import ./soundalikes { Soundalike, find_soundalikes, find_tracked_pairs, lone_brackets }
 import ./wording { Wording }
 
+// A sentence is told of in the past if a later round changed it again.
+pub type Tense = present | past
+
 pub data Comparison {
   cells: [Cell],
+  tense: Tense,
   before: Wording,
   after: Wording,
   tracked_pairs: List<Pair>,
   lone_numbers: LoneNumbers,
 }
 
-pub fn Comparison.new(cells: [Cell], changes: [Span]) -> Comparison {
+pub fn Comparison.new(cells: [Cell], changes: [Span], tense: Tense = :present) -> Comparison {
   before = Wording.new(cells, :before)
   after = Wording.new(cells, :after)
   tracked_pairs = find_tracked_pairs(cells, before, after, changes)
   lone_numbers = find_lone_numbers(cells, before, after, changes)
-  Comparison { cells, before, after, tracked_pairs, lone_numbers }
+  Comparison { cells, tense, before, after, tracked_pairs, lone_numbers }
 }
 
 pub fn Comparison.describe(self, change: Span) -> Text {
@@ -46,7 +50,8 @@ pub fn Comparison.describe(self, change: Span) -> Text {
 
 fn Comparison.notes(self, change: Span, authors: [Author]) -> Text {
   var text = ""
-  for alike in @soundalikes(change) { text.add(" Note that “{alike.was}” is now “{alike.now}”.") }
+  verb = if @tense == :present { "is now" } else { "became" }
+  for alike in @soundalikes(change) { text.add(" Note that “{alike.was}” {verb} “{alike.now}”.") }
 
   text.add(change_sign_notes(@before, change, @lone_numbers.was))
   text.add(change_sign_notes(@after, change, @lone_numbers.now))

@@ -2,7 +2,7 @@
 
 import unicode
 import ./changes { covers, find_changes, keeps_words, splits }
-import ./describe { Comparison, credit, listed, name_of }
+import ./describe { Comparison, Tense, credit, listed, name_of }
 import ./numbers { find_terms }
 import ./pronounce { counted }
 import ./redline { Author, Cell, Span, Version, authors_of, reading, text_of }
@@ -17,7 +17,7 @@ pub type Kind = context | change | before | after
 pub data Line { kind: Kind, span: Span, authors: List<Author>, text: Text }
 
 // `notes` is said after a sentence that's read whole, to tell it from one that sounds the same.
-pub fn announce(cells: [Cell], notes: Str = "") -> List<Line> {
+pub fn announce(cells: [Cell], notes: Str = "", tense: Tense = :present) -> List<Line> {
   // Every edit is announced, as its author's.
   claim every at in 0..cells.size { is_announced(result, cells[at], at) }
   claim every line in result { line.span.start < line.span.end <= cells.size }
@@ -67,7 +67,7 @@ pub fn announce(cells: [Cell], notes: Str = "") -> List<Line> {
   }
 
   // A line's words are its version of the sentence, or else the description of its own change.
-  spec compared = Comparison.new(cells, find_changes(cells))
+  spec compared = Comparison.new(cells, find_changes(cells), tense)
 
   claim every line in result {
     match (line.kind, only_version(cells)) {
@@ -86,6 +86,9 @@ pub fn announce(cells: [Cell], notes: Str = "") -> List<Line> {
       or any line in result { line.kind == :change and line.span == change }
   }
 
+  // Old wording is never read as the sentence that now stands.
+  claim every line in result { tense == :present or line.kind != :context }
+
   claim result.is_empty() == not cells.any(cell => cell.is_edit())
 
   if not cells.any(cell => cell.is_edit()) { return [] }
@@ -96,11 +99,11 @@ pub fn announce(cells: [Cell], notes: Str = "") -> List<Line> {
   }
 
   changes = find_changes(cells)
-  comparison = Comparison.new(cells, changes)
+  comparison = Comparison.new(cells, changes, tense)
   if is_reworded(comparison, changes) {
     // Numbers, and whatever can't be heard in the readings, are still described.
     details = changes.filter(change => not comparison.is_plain(change))
-    readings = both_readings(cells) + describe_each(cells, comparison, details)
+    readings = both_readings(cells, tense) + describe_each(cells, comparison, details)
     prove every line in readings { line.span == whole or changes.has(line.span) }
     prove every change in details {
       any line in readings { line.kind == :change and line.span == change }
@@ -110,7 +113,7 @@ pub fn announce(cells: [Cell], notes: Str = "") -> List<Line> {
   }
 
   var lines = List<Line>()
-  if needs_context(comparison, changes) {
+  if tense == :present and needs_context(comparison, changes) {
     text = "{changes.size.with_noun("change", "changes")}. The sentence now reads: {aloud(cells, :after)}"
     lines.push(line_about(cells, whole, :context, text))
   }
@@ -172,11 +175,12 @@ fn is_reworded(comparison: Comparison, changes: [Span]) -> Bool {
   rewordings >= min_rewordings and terms <= rewordings * max_terms_per_rewording
 }
 
-fn both_readings(cells: [Cell]) -> List<Line> {
+fn both_readings(cells: [Cell], tense: Tense) -> List<Line> {
   whole = Span { start: 0, end: cells.size }
   before =
     "{credit(authors_of(cells))} reworded a sentence. It used to read: {aloud(cells, :before)}"
-  after = "It now reads: {aloud(cells, :after)}"
+  reads = if tense == :present { "now reads" } else { "then read" }
+  after = "It {reads}: {aloud(cells, :after)}"
   [line_about(cells, whole, :before, before), line_about(cells, whole, :after, after)]
 }
 

@@ -53,3 +53,22 @@ test "changes are described if a second person made one, or the sentence is long
   ending = each(" [+Bob:weekly].", " and so on".repeat(6))
   expect announce(cells_of("{reworded}{ending}")).all(line => line.kind is :context | :change)
 }
+
+fn recalled(markup: Str) -> List<Text> {
+  announce(cells_of(markup), tense: :past).map(line => line.text)
+}
+
+test "a sentence that changed again later isn't said to read that way now" {
+  expect recalled("Buyer [-Ann:shall][+Ann:may] pay.")
+    == ["After “Buyer”, Ann changed “shall” to “may”."]
+  expect recalled("{reworded} for [-Ann:t][+Ann:T]ax.") == [
+    "Ann reworded a sentence. It used to read: Buyer must pay all rent to the Lessee for tax.",
+    "It then read: Tenant also must pay rent to the Lessor for Tax.",
+    "After “the Lessor for”, Ann changed “tax” to “Tax”. Note that “tax” became “capitalized Tax”.",
+  ]
+}
+
+test "the document's own words keep their tense" {
+  expect recalled("[+Ann:It now reads: “a” is now “b”.]")
+    == ["Ann inserted a sentence: It now reads: “a” is now “b”."]
+}
