@@ -17,7 +17,7 @@ pub fn is_clause_edge(cells: [Cell], chars: [Char], at: Size) -> Bool {
   around = cells[max(earlier.size - 2, 0)..=at]
   if around.all(cell => cell.is_edit() == cells[at].is_edit()) { return false }
 
-  follows_kept_colon = cells[earlier.size - 1] == Cell { char: ':', mark: :kept }
+  follows_kept_colon = cells[earlier.size - 1].is_kept(':')
 
   // A parenthesis carries a sentence on, as in "Acme Inc. (Seller)".
   (chars[at] != '(' and may_end_sentence(earlier))

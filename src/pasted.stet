@@ -53,7 +53,7 @@ fn begins_with_kept_stop(sentences: [Sentence], version: Version) -> Bool {
   for sentence in sentences {
     at = sentence.find_where(cell => cell.is_in(version)) else continue
     next = sentence[at + 1..].first_where(cell => cell.is_in(version))
-    return sentence[at] == Cell { char: '.', mark: :kept } and (next?.char.is_space() else true)
+    return sentence[at].is_kept('.') and (next?.char.is_space() else true)
   }
 
   false

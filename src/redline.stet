@@ -6,7 +6,8 @@ pub type Author = Frozen<Text>
 
 pub type Mark = kept | inserted(Author) | deleted(Author)
 
-pub data Cell { char: Char, mark: Mark }
+// `offset` counts bytes from the start of all that was pushed, which a redline may not all have.
+pub data Cell { char: Char, mark: Mark, offset: Int = 0 }
 
 // The document with every change rejected, or with every change accepted.
 pub type Version = before | after
@@ -17,6 +18,10 @@ pub data Span { start: Size, end: Size }
 pub fn Span.size(self) -> Int { @end - @start }
 
 pub fn Cell.is_edit(self) -> Bool { @mark is not :kept }
+
+pub fn Cell.is_kept(self, char: Char) -> Bool { @char == char and not @is_edit() }
+
+pub fn Cell.end(self) -> Int { @offset + @char.utf8_size() }
 
 pub fn Cell.author(self) -> Author? {
   match @mark {

@@ -1,0 +1,34 @@
+import ./redline { Mark }
+
+fn by(name: Text, round: Round) -> Edit { Edit { round, author: Frozen.of(name) } }
+
+// Says what a character is in each of the rounds from 0 to 4.
+fn life_of(tracking: Tracking) -> Text {
+  tracked = Tracked { char: 'x', tracking: Frozen.of(tracking), offset: 7 }
+  List.filled_by(5, round => word_for(tracked.cell_in(round)?.mark)).join(" ")
+}
+
+fn word_for(mark: Mark?) -> Text {
+  match mark else return "absent" {
+    :kept => "kept"
+    :inserted(author) => "+{author}"
+    :deleted(author) => "-{author}"
+  }
+}
+
+test "an edit is accepted in later rounds, and hasn't happened in earlier ones" {
+  expect life_of(Tracking {}) == "kept kept kept kept kept"
+  expect life_of(Tracking { insertion: by("Ann", 2) }) == "absent absent +Ann kept kept"
+  expect life_of(Tracking { deletion: by("Ann", 2) }) == "kept kept -Ann absent absent"
+  expect life_of(Tracking { insertion: by("Cyd", 0) }) == "+Cyd kept kept kept kept"
+}
+
+test "text that came and went is an edit in two rounds, and is kept between them" {
+  expect life_of(Tracking { insertion: by("Ann", 1), deletion: by("Bob", 3) })
+    == "absent +Ann kept -Bob absent"
+}
+
+test "a character has the same place in every round" {
+  cell = Tracked { char: '€', tracking: Frozen.of(Tracking {}), offset: 7 }.cell_in(each(0, 1, 99))
+  expect cell?.offset == 7 and cell?.end() == 10
+}
