@@ -1,6 +1,7 @@
 // Lets a test write a redline as text, as in "pay [-Ann:30][+Bob:45] days".
 
 import ./redline { Cell, Mark }
+import ./tracking { Edit, Tracking }
 
 pub fn cells_of(markup: Str) -> List<Cell> {
   var cells = List<Cell>()
@@ -15,4 +16,30 @@ pub fn cells_of(markup: Str) -> List<Cell> {
   }
 
   cells
+}
+
+// Reads a negotiation, as in `pay {-Ann 1:30}{+Ann 1 -Bob 2:60}{+Bob 2:45} {+Cyd:days}`.
+pub fn runs_of(markup: Str) -> List<(Tracking, Text)> {
+  var runs = List<(Tracking, Text)>()
+  for part in markup.split('}') {
+    (kept, tracked) = part.cut('{')
+    runs.push((Tracking {}, kept))
+
+    (label, text) = (tracked else continue).cut(':')
+    (inserter, deleter) = label.cut('-')
+    tracking = Tracking {
+      insertion: inserter.strip_prefix("+").map(edit_of),
+      deletion: deleter.map(edit_of),
+    }
+
+    runs.push((tracking, text else panic("an edit needs a colon")))
+  }
+
+  runs
+}
+
+fn edit_of(label: Str) -> Edit {
+  (name, number) = label.trim().cut(' ')
+  round = (number else "0").to_int() else panic("a round is a number")
+  Edit { round, author: Frozen.of("{name}") }
 }

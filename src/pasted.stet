@@ -18,6 +18,8 @@ type Passage { texts: Set<Text> = Set(), first_by_sound: Map<Text, Text> = Map()
 
 pub fn Passages.new() -> Passages { Passages {} }
 
+pub fn Passages.is_empty(self) -> Bool { @deleted.texts.is_empty() and @inserted.texts.is_empty() }
+
 // Takes the document's next sentence, and returns the notes that have to end it, if any. `later`
 // has those that came with it, which is where a shared full stop is.
 pub fn Passages.add(edit self, sentence: [Cell], later: [Sentence]) -> Text {

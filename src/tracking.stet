@@ -16,6 +16,8 @@ fn is_in_order(insertion: Edit?, deletion: Edit?) -> Bool {
   (insertion else return true).round < (deletion else return true).round
 }
 
+pub fn Tracking.is_kept(self) -> Bool { @insertion is none and @deletion is none }
+
 // One character of the document, which shares its tracking with the rest of its run. `offset`
 // counts bytes from the start of all that was pushed.
 pub data Tracked { char: Char, tracking: Frozen<Tracking>, offset: Int }
