@@ -2,11 +2,14 @@
 
 part proofs/spoken
 
-import ./src/pasted { Passages }
+import ./src/describe { Tense }
+import ./src/follower { Revision }
+import ./src/histories { Histories, History }
 import ./src/queue { Cue, Queue, Rewind, Utterance, is_rewound }
-import ./src/redline { Cell, Mark }
-import ./src/script { Line, announce, can_tell_of, is_announced }
-import ./src/sentences { Sentence, Splitter, joined }
+import ./src/redline { Cell }
+import ./src/rounds { Rounds, is_run_added }
+import ./src/script { Line, announce, can_tell_of, is_announced, opening }
+import ./src/tracking { Edit, Round, Tracked, Tracking }
 
 pub type Run = kept | inserted | deleted
 pub type Problem = text_not_utf8 | author_not_utf8
@@ -16,42 +19,42 @@ pub type Status = ready | speaking | paused | caught_up
 
 // The announcements for one document.
 pub type Narrator {
-  splitter: Splitter,
-  passages: Passages,
+  rounds: Rounds,
+  histories: Histories,
   queue: Queue,
   sentences_announced: Int = 0,
-  next_sentence_offset: Int = 0,
-  // The text of the sentences that have ended.
-  ended: ProofOnly<List<Cell>> = proof_only([]),
 }
-  // Every edit in a sentence that has ended is in the queue, at its own place and as its author's.
-  claim tells_of_all(@queue.utterances, @ended, 0)
-  claim @next_sentence_offset == byte_size(@ended)
+  // Every edit is in the queue, at its own place, in its round and as its author's, unless its
+  // sentence or its history has yet to end.
+  claim every tracked in @rounds.document {
+    every round: Round {
+      if tracked.cell_in(round) is some(cell) {
+        is_told(@queue.utterances, round, cell)
+          or @rounds.holds(round, cell)
+          or @histories.holds(round, cell)
+      }
+    }
+  }
+
   claim every said in @queue.utterances { said.sentence <= @sentences_announced }
 
-// `offset` is where `cells` begin in the document.
-spec fn tells_of_all(utterances: [Utterance], cells: [Cell], offset: Int) -> Bool {
-  every at in 0..cells.size {
-    is_told(utterances, cells[at], offset + byte_size(cells[..at]))
-  }
-}
-
-spec fn is_told(utterances: [Utterance], cell: Cell, offset: Int) -> Bool {
+spec fn is_told(utterances: [Utterance], round: Round, cell: Cell) -> Bool {
   author = cell.author() else return true
   any said in utterances {
-    can_tell_of(said.kind, cell)
-      and said.start <= offset < said.end
+    said.round == round
+      and can_tell_of(said.kind, cell)
+      and said.start <= cell.offset < said.end
       and said.authors.has(author.value)
   }
 }
 
-// Every character that has been pushed, with its mark.
-spec fn Narrator.document(self) -> [Cell] { @ended + @splitter.held }
+// Every character that has been pushed, with its tracking.
+spec fn Narrator.document(self) -> [Tracked] { @rounds.document }
 
 export fn Narrator.new() -> Narrator {
   claim result.document().is_empty() and result.status() == :caught_up
 
-  Narrator { splitter: Splitter.new(), passages: Passages.new(), queue: Queue.new() }
+  Narrator { rounds: Rounds.new(), histories: Histories.new(), queue: Queue.new() }
 }
 
 // Takes the document's next run, which may end after any character. A kept run's author is ignored.
@@ -59,112 +62,129 @@ export fn Narrator.new() -> Narrator {
 export fn Narrator.push(edit self, run: Run, author: [u8], text: [u8]) fails Problem {
   claim fails == (text.utf8() is none or (run != :kept and author.utf8() is none))
   claim if fails { identical(self, old self) }
-  claim if succeeds and text.utf8() is some(written) {
-    @document() == (old self).document() + marked(written.char_list(), mark_of(run, author))
-  }
-
+  claim if succeeds { @has_added(old self, tracking_of(run, 0, author), text) }
   claim @queue.is_extension_of(old @queue)
 
-  mark = mark_of(run, author)
-  decoded = text.utf8() else fail :text_not_utf8
-  for char in decoded.chars {
-    invariant @document() + marked(_rest.char_list(), mark)
-      == (old self).document() + marked(decoded.char_list(), mark)
-
-    @enqueue_all(@splitter.push(Cell { char, mark }))
-  }
+  @add_run(tracking_of(run, 0, author), text)
 }
 
-spec fn marked(chars: [Char], mark: Mark) -> [Cell] { chars.map(char => Cell { char, mark }) }
-
-fn mark_of(run: Run, author: [u8]) -> Mark {
+fn tracking_of(run: Run, round: Round, author: [u8]) -> Tracking {
   claim if succeeds {
-    match result {
-      :kept => run == :kept
-      :inserted(name) => run == :inserted and name.value.bytes == author
-      :deleted(name) => run == :deleted and name.value.bytes == author
+    match run {
+      :kept => result.insertion is none and result.deletion is none
+      :inserted => is_edit_by(result.insertion, round, author) and result.deletion is none
+      :deleted => result.insertion is none and is_edit_by(result.deletion, round, author)
     }
   }
 
-  if run == :kept { return :kept }
+  if run == :kept { return Tracking {} }
 
-  name: Text = author.utf8() else fail Problem.author_not_utf8
-  if run == :inserted { :inserted(Frozen.of(name)) } else { :deleted(Frozen.of(name)) }
+  made = edit_by(round, author) else fail Problem.author_not_utf8
+  if run == :inserted { Tracking { insertion: made } } else { Tracking { deletion: made } }
+}
+
+fn edit_by(round: Round, author: [u8]) -> Edit? {
+  name: Text = try author.utf8()
+  Edit { round, author: Frozen.of(name) }
+}
+
+spec fn is_edit_by(found: Edit?, round: Int, author: [u8]) -> Bool {
+  found is some(made) and made.round == round and made.author.value.bytes == author
+}
+
+fn Narrator.add_run(edit self, take tracking: Tracking, text: [u8]) {
+  claim fails == (text.utf8() is none)
+  claim if fails { identical(self, old self) } else { @has_added(old self, old tracking, text) }
+  claim @queue.is_extension_of(old @queue)
+
+  decoded = text.utf8() else fail Problem.text_not_utf8
+  revisions = @rounds.push(Frozen.of(tracking), decoded)
+  complete = @histories.add(revisions, @rounds.settled())
+  enqueue_all(edit @queue, edit @sentences_announced, complete)
+}
+
+spec fn Narrator.has_added(self, earlier: Narrator, tracking: Tracking, text: [u8]) -> Bool {
+  text.utf8() is some(written)
+    and is_run_added(earlier.document(), @document(), tracking, written.char_list())
 }
 
 // Ends the last sentence, so that it's announced. Call it at the end of the document, or of a part
 // such as a table's cell. Text that's pushed afterward starts a new sentence.
 export fn Narrator.finish(edit self) {
-  claim @ended == @document() and @document() == (old self).document()
+  claim every tracked in @document() {
+    every round: Round {
+      if tracked.cell_in(round) is some(cell) { is_told(@queue.utterances, round, cell) }
+    }
+  }
+
+  claim @document() == (old self).document()
   claim @queue.is_extension_of(old @queue)
 
-  @enqueue_all(@splitter.flush())
+  revisions = @rounds.flush()
+  complete = @histories.add(revisions, @rounds.settled())
+  enqueue_all(edit @queue, edit @sentences_announced, complete)
 }
 
-fn Narrator.enqueue_all(edit self, sentences: [Sentence]) {
-  claim @ended == old @ended + joined(sentences) and identical(@splitter, old @splitter)
-  claim @queue.is_extension_of(old @queue)
+// `announced` counts the histories in the queue.
+fn enqueue_all(edit queue: Queue, edit announced: Int, histories: [History]) {
+  claim queue.is_extension_of(old queue)
 
-  for at, sentence in sentences {
-    notes = @passages.add(sentence, sentences[at + 1..])
-    @enqueue(sentence, notes)
+  for history in histories {
+    announced += 1
+    enqueue_history(edit queue, history, announced)
   }
 }
 
-fn Narrator.enqueue(edit self, sentence: Sentence, notes: Str) {
-  // Every line is queued, with its words, its authors and its place in the document.
-  spec first = old @queue.utterances.size
+fn enqueue_history(edit queue: Queue, history: History, sentence: Int) {
+  // Its utterances share a number that no other history has, which is how a replay finds their
+  // start.
+  proved require every said in queue.utterances { said.sentence < sentence }
 
-  claim @queue.utterances.size == first + announce(sentence, notes).size
-  claim every at, line in announce(sentence, notes) {
-    says(@queue.utterances[first + at], line, sentence, old @next_sentence_offset)
+  claim every said in queue.utterances[old queue.utterances.size..] { said.sentence == sentence }
+  claim queue.is_extension_of(old queue)
+
+  for revision in history {
+    tense: Tense = if revision.round == history[0].round { :present } else { :past }
+    enqueue(edit queue, revision, tense, sentence)
   }
-
-  // They share a number that no other sentence has, which is how a replay finds their start.
-  claim every said in @queue.utterances[first..] { said.sentence == old @sentences_announced + 1 }
-
-  claim @ended == old @ended + sentence and identical(@splitter, old @splitter)
-  claim @queue.is_extension_of(old @queue)
-
-  offsets = byte_offsets(sentence, @next_sentence_offset)
-  @next_sentence_offset = offsets[sentence.size]
-
-  lines = announce(sentence, notes)
-  if not lines.is_empty() { @sentences_announced += 1 }
-  utterances = lines.map(line => Utterance {
-    text: line.text,
-    kind: line.kind,
-    authors: line.authors.map(author => author.value),
-    sentence: @sentences_announced,
-    start: offsets[line.span.start],
-    end: offsets[line.span.end],
-  })
-
-  proof said_lines_tell_of_all(utterances, lines, sentence, old @next_sentence_offset)
-  proof told_in_two_parts(old @queue.utterances, @ended, utterances, sentence)
-  for utterance in take utterances { @queue.add(utterance) }
-
-  @ended = proof_only(@ended + sentence)
 }
 
-spec fn says(utterance: Utterance, line: Line, sentence: [Cell], offset: Int) -> Bool {
-  utterance.text == line.text
-    and utterance.kind == line.kind
+fn enqueue(edit queue: Queue, revision: Revision, tense: Tense, sentence: Int) {
+  // Every line is queued, with its words, its authors, its round and its place in the document.
+  spec first = old queue.utterances.size
+
+  claim queue.utterances.size == first + announce(revision.cells, revision.notes, tense).size
+  claim every at, line in announce(revision.cells, revision.notes, tense) {
+    is_about(queue.utterances[first + at], line, revision)
+      and queue.utterances[first + at].text
+        == if at == 0 { opening(revision.round, tense) + line.text } else { line.text }
+  }
+
+  claim every said in queue.utterances[first..] { said.sentence == sentence }
+  claim queue.is_extension_of(old queue)
+
+  lines = announce(revision.cells, revision.notes, tense)
+  for at, line in lines {
+    queue.add(Utterance {
+      text: if at == 0 { opening(revision.round, tense) + line.text } else { line.text },
+      kind: line.kind,
+      authors: line.authors.map(author => author.value),
+      sentence,
+      start: revision.cells[line.span.start].offset,
+      end: revision.cells[line.span.end - 1].end(),
+      round: revision.round,
+    })
+  }
+
+  proof said_lines_tell_of_all(queue.utterances[first..], lines, revision)
+}
+
+spec fn is_about(utterance: Utterance, line: Line, revision: Revision) -> Bool {
+  utterance.kind == line.kind
     and utterance.authors == line.authors.map(author => author.value)
-    and utterance.start == offset + byte_size(sentence[..line.span.start])
-    and utterance.end == offset + byte_size(sentence[..line.span.end])
-}
-
-spec fn byte_size(cells: [Cell]) -> Int { cells.sum(cell => cell.char.utf8_size()) }
-
-fn byte_offsets(cells: [Cell], first: Int) -> List<Int> {
-  claim result.size == cells.size + 1
-  claim every at, offset in result { offset == first + byte_size(cells[..at]) }
-
-  var offsets: List<Int> = [first]
-  for done, cell in cells { offsets.push(offsets[done] + cell.char.utf8_size()) }
-
-  offsets
+    and utterance.round == revision.round
+    and utterance.start == revision.cells[line.span.start].offset
+    and utterance.end == revision.cells[line.span.end - 1].end()
 }
 
 // Returns what the voice should say now, or none unless the status is `ready`.
@@ -246,7 +266,6 @@ export fn Narrator.status(self) -> Status {
 // Says whether two narrators differ only in how far the voice has got.
 spec fn Narrator.has_same_script(self, other: Narrator) -> Bool {
   @queue.utterances == other.queue.utterances
-    and @ended == other.ended
-    and identical(@splitter, other.splitter)
-    and identical(@passages, other.passages)
+    and identical(@rounds, other.rounds)
+    and identical(@histories, other.histories)
 }

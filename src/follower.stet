@@ -1,11 +1,16 @@
 // Follows one round's redline through the document, and finds the sentences that it changed.
 
 import ./pasted { Passages }
+import ./redline { Cell }
 import ./sentences { Sentence, Splitter }
 import ./tracking { Round, Tracked }
 
 // A sentence that a round changed. `notes` tells it from another that sounds the same.
 pub data Revision { round: Round, cells: Sentence, notes: Text }
+
+pub spec fn Revision.has(self, round: Round, cell: Cell) -> Bool {
+  @round == round and @cells.has(cell)
+}
 
 pub type Follower {
   pub readonly round: Round,

@@ -2,6 +2,8 @@
 // in its own time, so they don't arrive in the document's order.
 
 import ./follower { Revision }
+import ./redline { Cell }
+import ./tracking { Round }
 
 // Its newest round comes first, and each round's own sentences are in order.
 pub type History = List<Revision>
@@ -24,6 +26,12 @@ pub type Histories {
   // The history that may yet go on, in the document's order, and how far it reaches.
   open: List<Revision> = [],
   open_end: Int = 0,
+}
+
+// Says whether a cell is in a history that has yet to end.
+pub spec fn Histories.holds(self, round: Round, cell: Cell) -> Bool {
+  (any placed in @waiting.items() { placed.revision.has(round, cell) })
+    or any revision in @open { revision.has(round, cell) }
 }
 
 pub fn Histories.new() -> Histories { Histories {} }

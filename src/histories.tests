@@ -1,5 +1,4 @@
-import ./redline { Cell, text_of }
-import ./tracking { Round }
+import ./redline { text_of }
 
 fn revision(round: Round, start: Int, text: Str) -> Revision {
   cells =

@@ -7,13 +7,15 @@ pub data Utterance {
   // What to say.
   text: Text,
   kind: Kind,
-  // Everyone who edited the text that it's about.
+  // Everyone who edited the text that it's about, in its round.
   authors: List<Text>,
-  // Counts from 1, and only counts the sentences that have changes.
+  // Counts from 1, and only counts the sentences that have changes. A history counts as one.
   sentence: Int,
   // The text that it's about, in bytes from the start of all that was pushed, deletions included.
   start: Int,
   end: Int,
+  // The round of the edits that it's about, or 0 if they have none.
+  round: Int = 0,
 }
 
 // One request to speak. A voice may report the end of speech that was canceled, so each request has

@@ -2,6 +2,7 @@
 // its edits, so text costs nothing for the rounds that leave it alone.
 
 import ./follower { Follower, Revision }
+import ./redline { Cell }
 import ./tracking { Round, Tracked, Tracking }
 
 pub type Rounds {
@@ -11,12 +12,31 @@ pub type Rounds {
   recent: List<Tracked> = [],
   // How many bytes have been pushed.
   size: Int = 0,
+  // Every character that has been pushed.
+  pub readonly document: ProofOnly<List<Tracked>> = proof_only([]),
+}
+  claim @size == byte_size(@document)
+  claim every at, tracked in @document { tracked.offset == byte_size(@document[..at]) }
+
+spec fn byte_size(text: [Tracked]) -> Int { text.sum(tracked => tracked.char.utf8_size()) }
+
+// Says whether a cell is in a sentence that its round has yet to end.
+pub spec fn Rounds.holds(self, round: Round, cell: Cell) -> Bool {
+  any follower in @followers { follower.round == round and follower.splitter.held.has(cell) }
+}
+
+pub spec fn is_run_added(was: [Tracked], now: [Tracked], tracking: Tracking, run: [Char]) -> Bool {
+  was.is_prefix_of(now)
+    and now[was.size..].map(tracked => tracked.char) == run
+    and every tracked in now[was.size..] { tracked.tracking.value == tracking }
 }
 
 pub fn Rounds.new() -> Rounds { Rounds { followers: [Follower.new(0)] } }
 
 // Takes the next run, and returns any revisions that are now known to be complete.
 pub fn Rounds.push(edit self, tracking: Frozen<Tracking>, text: Str) -> List<Revision> {
+  claim is_run_added(old @document, @document, tracking.value, text.char_list())
+
   var revisions = List<Revision>()
   if text.is_empty() { return revisions }
 
@@ -58,6 +78,7 @@ fn Rounds.add(edit self, take tracked: Tracked, edit revisions: List<Revision>) 
   }
 
   @size += tracked.char.utf8_size()
+  @document = proof_only(@document + [tracked])
   @recent.push(tracked)
 }
 

@@ -7,6 +7,7 @@ import ./numbers { find_terms }
 import ./pronounce { counted }
 import ./redline { Author, Cell, Span, Version, authors_of, reading, text_of }
 import ./signs { sentence_sign_notes }
+import ./tracking { Round }
 import ./words { is_alphanumeric, is_line_break }
 
 // `context` reads the sentence ahead of its changes, and `change` describes one of them. `before`
@@ -121,6 +122,16 @@ pub fn announce(cells: [Cell], notes: Str = "", tense: Tense = :present) -> List
   descriptions = describe_each(cells, comparison, changes)
   prove every at in 0..cells.size { is_announced(descriptions, cells[at], at) }
   lines + descriptions
+}
+
+// Returns the words that come ahead of a sentence's first line.
+pub fn opening(round: Round, tense: Tense) -> Text {
+  match (tense, round) {
+    (:present, 0) => ""
+    (:present, _) => "Round {round}. "
+    (:past, 0) => "Earlier. "
+    (:past, _) => "Earlier, in round {round}. "
+  }
 }
 
 pub spec fn is_announced(lines: [Line], cell: Cell, at: Int) -> Bool {
