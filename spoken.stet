@@ -12,7 +12,15 @@ import ./src/script { Line, announce, can_tell_of, is_announced, opening }
 import ./src/tracking { Edit, Round, Tracked, Tracking }
 
 pub type Run = kept | inserted | deleted
-pub type Problem = text_not_utf8 | author_not_utf8
+
+// Why a run was refused. Text that was inserted and then deleted has an inserter and a deleter.
+pub type Problem =
+  | text_not_utf8
+  | author_not_utf8
+  | inserter_not_utf8
+  | deleter_not_utf8
+  | round_out_of_range
+  | deletion_not_later
 
 // `caught_up` means that all that's been queued was heard. There's more to come until `finish`.
 pub type Status = ready | speaking | paused | caught_up
@@ -68,6 +76,58 @@ export fn Narrator.push(edit self, run: Run, author: [u8], text: [u8]) fails Pro
   @add_run(tracking_of(run, 0, author), text)
 }
 
+// The same, for an insertion or a deletion that was made in a round from 1 to 99.
+export fn Narrator.push_in_round(edit self, run: Run, round: Int, author: [u8], text: [u8])
+    fails Problem {
+  claim succeeds
+    == (1 <= round <= 99
+      and text.utf8() is not none
+      and (run == :kept or author.utf8() is not none))
+  claim if fails { identical(self, old self) }
+  claim if succeeds { @has_added(old self, tracking_of(run, round, author), text) }
+  claim @queue.is_extension_of(old @queue)
+
+  @add_run(tracking_of(run, numbered(round), author), text)
+}
+
+// The same, for text that was inserted in one round and deleted in a later one.
+export fn Narrator.push_inserted_then_deleted(
+  edit self,
+  inserted_in: Int,
+  inserter: [u8],
+  deleted_in: Int,
+  deleter: [u8],
+  text: [u8],
+) fails Problem {
+  claim succeeds
+    == (1 <= inserted_in < deleted_in <= 99
+      and inserter.utf8() is not none
+      and deleter.utf8() is not none
+      and text.utf8() is not none)
+  claim if fails { identical(self, old self) }
+  claim if succeeds {
+    @has_added(
+      old self,
+      Tracking {
+        insertion: edit_by(inserted_in, inserter),
+        deletion: edit_by(deleted_in, deleter),
+      },
+      text,
+    )
+  }
+
+  claim @queue.is_extension_of(old @queue)
+
+  insertion = edit_by(numbered(inserted_in), inserter) else fail :inserter_not_utf8
+  deletion = edit_by(numbered(deleted_in), deleter) else fail :deleter_not_utf8
+  if deletion.round <= insertion.round { fail :deletion_not_later }
+  @add_run(Tracking { insertion, deletion }, text)
+}
+
+fn numbered(round: Int) -> Round {
+  if 1 <= round <= 99 { round } else { fail Problem.round_out_of_range }
+}
+
 fn tracking_of(run: Run, round: Round, author: [u8]) -> Tracking {
   claim if succeeds {
     match run {
@@ -84,6 +144,8 @@ fn tracking_of(run: Run, round: Round, author: [u8]) -> Tracking {
 }
 
 fn edit_by(round: Round, author: [u8]) -> Edit? {
+  claim if author.utf8() is none { result is none } else { is_edit_by(result, round, author) }
+
   name: Text = try author.utf8()
   Edit { round, author: Frozen.of(name) }
 }

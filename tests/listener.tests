@@ -2,21 +2,47 @@
 
 import ../spoken { Narrator, Run }
 import ../src/queue { Utterance }
+import ../src/tracking { Edit, Tracking }
 
 pub data Piece { run: Run, author: Text, text: Text }
 
 pub fn kept(text: Str) -> Piece { Piece { run: :kept, author: "", text } }
 
 pub fn narrate(pieces: [Piece]) -> List<Utterance> {
-  var narrator = Narrator.new(), heard = List<Utterance>()
+  var narrator = Narrator.new()
   for piece in pieces { narrator.push(piece.run, piece.author, piece.text) }
   narrator.finish()
+  listen(edit narrator)
+}
+
+pub fn listen(edit narrator: Narrator) -> List<Utterance> {
+  var heard = List<Utterance>()
   while narrator.next() is some(cue) {
     _ = narrator.done(cue.ticket)
     heard.push(cue.utterance)
   }
 
   heard
+}
+
+// Pushes a run by whichever call a reader would use for it.
+pub fn push_run(edit narrator: Narrator, tracking: Tracking, text: Str) {
+  match (tracking.insertion, tracking.deletion) {
+    (none, none) => narrator.push(:kept, "", text)
+    (some(insertion), none) => push_edit(edit narrator, :inserted, insertion, text)
+    (none, some(deletion)) => push_edit(edit narrator, :deleted, deletion, text)
+    (some(first), some(last)) => narrator.push_inserted_then_deleted(
+      first.round, first.author.value, last.round, last.author.value, text,
+    )
+  }
+}
+
+fn push_edit(edit narrator: Narrator, run: Run, made: Edit, text: Str) {
+  if made.round == 0 {
+    narrator.push(run, made.author.value, text)
+  } else {
+    narrator.push_in_round(run, made.round, made.author.value, text)
+  }
 }
 
 // Takes a redline as in `$[{-Ann:5}{+Bob:6}]`, where square brackets are ordinary text.
