@@ -79,4 +79,23 @@ int main() {
     narrator.inserted("Ann", " ");
     narrator.kept(" ");
   });
+  run("many histories, in 99 rounds", 3 * repeats, [](Narrator& narrator) {
+    static int round = 0;
+    round = round % 98 + 1;
+    narrator.kept("The Buyer shall pay the Seller, within thirty (30) days of delivery, $1");
+    narrator.inserted_then_deleted(round, "Ann", round + 1, "Bob", "5");
+    narrator.kept(",000 in cleared funds. ");
+  });
+  run("one long chain of overlaps", 3 * repeats, [](Narrator& narrator) {
+    narrator.kept("we pay,");
+    narrator.inserted_in(1, "Ann", "\n");
+    narrator.kept(" you ship,");
+    narrator.deleted_in(2, "Bob", "\n");
+    narrator.kept(" ");
+  });
+  run("one long insertion, changed throughout", 3 * repeats, [](Narrator& narrator) {
+    narrator.inserted_in(1, "Ann", "Pay ");
+    narrator.inserted_in(2, "Bob", "us ");
+    narrator.inserted_in(1, "Ann", "now. ");
+  });
 }

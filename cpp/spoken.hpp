@@ -40,8 +40,9 @@ struct Cue {
   std::string text;
   Kind kind;
   std::vector<std::string> authors;
-  std::int64_t sentence;    // Counts the sentences that have changes, from 1.
+  std::int64_t sentence;    // Counts the sentences that have changes, from 1. A history is one.
   std::int64_t start, end;  // Byte offsets in all that was pushed, deletions included.
+  std::int64_t round;       // The round of its edits, or 0 if they have none.
 };
 
 // Any thread may call any method, since a voice usually reports back on a thread of its own.
@@ -67,6 +68,25 @@ class [[gnu::visibility("default")]] Narrator {
     push(spoken_Run_deleted, author, text);
   }
 
+  // These three are for a negotiation. They also refuse a round that isn't from 1 to 99, and a
+  // deletion that isn't later than its insertion.
+  void inserted_in(std::int64_t round, std::string_view author, std::string_view text) {
+    push_in(round, spoken_Run_inserted, author, text);
+  }
+
+  void deleted_in(std::int64_t round, std::string_view author, std::string_view text) {
+    push_in(round, spoken_Run_deleted, author, text);
+  }
+
+  void inserted_then_deleted(std::int64_t insertion_round, std::string_view inserter,
+                             std::int64_t deletion_round, std::string_view deleter,
+                             std::string_view text) {
+    push_or_throw([&] {
+      return spoken_Narrator_push_inserted_then_deleted(
+          &handle_, insertion_round, bytes(inserter), deletion_round, bytes(deleter), bytes(text));
+    });
+  }
+
   void finish() { call([&] { spoken_Narrator_finish(&handle_); }); }
 
   [[nodiscard]] std::optional<Cue> next() {
@@ -77,7 +97,8 @@ class [[gnu::visibility("default")]] Narrator {
     if (!found.is_some) return std::nullopt;
 
     const auto& [ticket, said] = found.value;
-    Cue cue{ticket, copy(said.text), Kind{said.kind}, {}, said.sentence, said.start, said.end};
+    Cue cue{ticket, copy(said.text), Kind{said.kind}, {}, said.sentence, said.start, said.end,
+            said.round};
     for (std::size_t i = 0; i < said.authors.size; i++) {
       cue.authors.push_back(copy(said.authors.data[i]));
     }
@@ -127,12 +148,33 @@ class [[gnu::visibility("default")]] Narrator {
   }
 
   void push(spoken_Run run, std::string_view author, std::string_view text) {
-    spoken_NothingOrProblem result{};
-    call([&] { result = spoken_Narrator_push(&handle_, run, bytes(author), bytes(text)); });
-    if (result.kind == spoken_NothingOrProblem_ok) return;
+    push_or_throw([&] { return spoken_Narrator_push(&handle_, run, bytes(author), bytes(text)); });
+  }
 
-    bool is_text = result.failed == spoken_Problem_text_not_utf8;
-    throw std::invalid_argument(is_text ? "the text isn't UTF-8" : "the author isn't UTF-8");
+  void push_in(std::int64_t round, spoken_Run run, std::string_view author, std::string_view text) {
+    push_or_throw([&] {
+      return spoken_Narrator_push_in_round(&handle_, run, round, bytes(author), bytes(text));
+    });
+  }
+
+  template <typename Push>
+  void push_or_throw(Push push_run) {
+    spoken_NothingOrProblem result{};
+    call([&] { result = push_run(); });
+    if (result.kind == spoken_NothingOrProblem_ok) return;
+    throw std::invalid_argument(reason_for(result.failed));
+  }
+
+  static const char* reason_for(spoken_Problem problem) {
+    switch (problem) {
+      case spoken_Problem_text_not_utf8: return "the text isn't UTF-8";
+      case spoken_Problem_author_not_utf8: return "the author isn't UTF-8";
+      case spoken_Problem_inserter_not_utf8: return "the insertion's author isn't UTF-8";
+      case spoken_Problem_deleter_not_utf8: return "the deletion's author isn't UTF-8";
+      case spoken_Problem_round_out_of_range: return "a round isn't from 1 to 99";
+      case spoken_Problem_deletion_not_later: return "the deletion isn't later than the insertion";
+      default: return "the run was refused";
+    }
   }
 
   mutable std::recursive_mutex mutex_;

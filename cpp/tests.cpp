@@ -49,6 +49,7 @@ static void a_cue_arrives_with_all_its_fields() {
   EXPECT(heard[0].kind == spoken::Kind::context && heard[1].kind == spoken::Kind::change);
   EXPECT((heard[1].authors == std::vector<std::string>{"Zoë", "Bob"}));
   EXPECT(heard[1].sentence == 1 && heard[1].start == 4 && heard[1].end == 14);
+  EXPECT(heard[1].round == 0);
 }
 
 static void a_canceled_voice_that_reports_back_skips_nothing() {
@@ -75,6 +76,49 @@ static void bad_and_empty_runs_leave_no_trace() {
   narrator.deleted({}, {});
   narrator.finish();
   EXPECT(narrator.status() == Status::caught_up);
+}
+
+template <typename Push>
+static std::string refusal_of(Push push) {
+  try {
+    push();
+  } catch (const std::invalid_argument& error) {
+    return error.what();
+  }
+  return "";
+}
+
+static void a_negotiation_is_heard_round_by_round_without_its_refused_runs() {
+  Narrator narrator;
+  narrator.kept("Pay within ");
+  for (std::int64_t round : {0LL, 100LL, (1LL << 32) + 1}) {
+    const std::string reason = "a round isn't from 1 to 99";
+    EXPECT(refusal_of([&] { narrator.inserted_in(round, "Ann", "x"); }) == reason);
+    EXPECT(refusal_of([&] { narrator.deleted_in(round, "Ann", "x"); }) == reason);
+  }
+  for (int round : {2, 3}) {
+    EXPECT(refusal_of([&] { narrator.inserted_then_deleted(round, "Ann", 2, "Bob", "x"); }) ==
+           "the deletion isn't later than the insertion");
+  }
+  EXPECT(refusal_of([&] { narrator.inserted_then_deleted(1, "\xff", 2, "Bob", "x"); }) ==
+         "the insertion's author isn't UTF-8");
+  EXPECT(refusal_of([&] { narrator.inserted_then_deleted(1, "Ann", 2, "\xff", "x"); }) ==
+         "the deletion's author isn't UTF-8");
+  EXPECT(refusal_of([&] { narrator.deleted_in(1, "\xff", "x"); }) == "the author isn't UTF-8");
+
+  narrator.deleted_in(1, "Ann", "30");
+  narrator.inserted_then_deleted(1, "Ann", 2, "Bob", "60");
+  narrator.inserted_in(2, "Bob", "45");
+  narrator.kept(" days.");
+  narrator.finish();
+
+  auto heard = listen(narrator);
+  EXPECT(heard.size() == 3);
+  EXPECT(heard[0].text == "Round 2. 1 change. The sentence now reads: Pay within 45 days.");
+  EXPECT(heard[1].text == "After “Pay within”, Bob changed “60” to “45”.");
+  EXPECT(heard[2].text == "Earlier, in round 1. After “Pay within”, Ann changed “30” to “60”.");
+  EXPECT(heard[1].round == 2 && heard[1].start == 13 && heard[1].end == 17);
+  EXPECT(heard[2].round == 1 && heard[2].start == 11 && heard[2].end == 15);
 }
 
 static void a_call_that_stops_loses_only_its_own_narrator() {
@@ -141,6 +185,7 @@ int main() {
   a_cue_arrives_with_all_its_fields();
   a_canceled_voice_that_reports_back_skips_nothing();
   bad_and_empty_runs_leave_no_trace();
+  a_negotiation_is_heard_round_by_round_without_its_refused_runs();
   a_call_that_stops_loses_only_its_own_narrator();
   a_lost_narrator_says_so_on_another_thread();
   the_document_the_voice_and_the_keys_can_each_have_a_thread();
