@@ -7,9 +7,9 @@ import ./src/follower { Revision }
 import ./src/histories { Histories, History }
 import ./src/queue { Cue, Queue, Rewind, Utterance, is_rewound }
 import ./src/redline { Cell }
-import ./src/rounds { Rounds, is_run_added }
+import ./src/rounds { Rounds }
 import ./src/script { Line, announce, can_tell_of, is_announced, opening }
-import ./src/tracking { Edit, Round, Tracked, Tracking }
+import ./src/tracking { Edit, Round, TrackedRun, Tracking, redline_of }
 
 pub type Run = kept | inserted | deleted
 
@@ -34,13 +34,11 @@ pub type Narrator {
 }
   // Every edit is in the queue, at its own place, in its round and as its author's, unless its
   // sentence or its history has yet to end.
-  claim every tracked in @rounds.document {
-    every round: Round {
-      if tracked.cell_in(round) is some(cell) {
-        is_told(@queue.utterances, round, cell)
-          or @rounds.holds(round, cell)
-          or @histories.holds(round, cell)
-      }
+  claim every round: Round {
+    every cell in redline_of(@rounds.document, round) {
+      is_told(@queue.utterances, round, cell)
+        or @rounds.holds(round, cell)
+        or @histories.holds(round, cell)
     }
   }
 
@@ -56,8 +54,8 @@ spec fn is_told(utterances: [Utterance], round: Round, cell: Cell) -> Bool {
   }
 }
 
-// Every character that has been pushed, with its tracking.
-spec fn Narrator.document(self) -> [Tracked] { @rounds.document }
+// Every run that has been pushed, with its tracking.
+spec fn Narrator.document(self) -> [TrackedRun] { @rounds.document }
 
 export fn Narrator.new() -> Narrator {
   claim result.document().is_empty() and result.status() == :caught_up
@@ -154,29 +152,26 @@ spec fn is_edit_by(found: Edit?, round: Int, author: [u8]) -> Bool {
   found is some(made) and made.round == round and made.author.value.bytes == author
 }
 
-fn Narrator.add_run(edit self, take tracking: Tracking, text: [u8]) {
+fn Narrator.add_run(edit self, tracking: Tracking, text: [u8]) {
   claim fails == (text.utf8() is none)
-  claim if fails { identical(self, old self) } else { @has_added(old self, old tracking, text) }
+  claim if fails { identical(self, old self) } else { @has_added(old self, tracking, text) }
   claim @queue.is_extension_of(old @queue)
 
   decoded = text.utf8() else fail Problem.text_not_utf8
-  revisions = @rounds.push(Frozen.of(tracking), decoded)
+  revisions = @rounds.push(tracking, decoded)
   complete = @histories.add(revisions, @rounds.settled())
   enqueue_all(edit @queue, edit @sentences_announced, complete)
 }
 
 spec fn Narrator.has_added(self, earlier: Narrator, tracking: Tracking, text: [u8]) -> Bool {
-  text.utf8() is some(written)
-    and is_run_added(earlier.document(), @document(), tracking, written.char_list())
+  text.utf8() is some(written) and @rounds.has_added(earlier.rounds, tracking, written.char_list())
 }
 
 // Ends the last sentence, so that it's announced. Call it at the end of the document, or of a part
 // such as a table's cell. Text that's pushed afterward starts a new sentence.
 export fn Narrator.finish(edit self) {
-  claim every tracked in @document() {
-    every round: Round {
-      if tracked.cell_in(round) is some(cell) { is_told(@queue.utterances, round, cell) }
-    }
+  claim every round: Round {
+    every cell in redline_of(@document(), round) { is_told(@queue.utterances, round, cell) }
   }
 
   claim @document() == (old self).document()

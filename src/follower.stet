@@ -3,7 +3,7 @@
 import ./pasted { Passages }
 import ./redline { Cell }
 import ./sentences { Sentence, Splitter }
-import ./tracking { Round, Tracked }
+import ./tracking { Round, TrackedRun }
 
 // A sentence that a round changed. `notes` tells it from another that sounds the same.
 pub data Revision { round: Round, cells: Sentence, notes: Text }
@@ -18,14 +18,20 @@ pub type Follower {
   pub readonly passages: Passages,
 }
 
-pub fn Follower.new(round: Round) -> Follower {
-  Follower { round, splitter: Splitter.new(), passages: Passages.new() }
+// `splitter` has the sentence that the round's redline is in.
+pub fn Follower.new(round: Round, take splitter: Splitter) -> Follower {
+  Follower { round, splitter, passages: Passages.new() }
 }
 
-// Takes the next character, and adds any revisions that are now known to be complete.
-pub fn Follower.push(edit self, tracked: Tracked, edit revisions: List<Revision>) {
-  cell = tracked.cell_in(@round) else return
-  add_changed(@splitter.push(cell), @round, edit @passages, edit revisions)
+// Takes the next run, and adds any revisions that are now known to be complete.
+pub fn Follower.push(edit self, run: TrackedRun, edit revisions: List<Revision>) {
+  mark = run.tracking.mark_in(@round) else return
+  var offset = run.offset
+  for char in run.chars {
+    sentences = @splitter.push(Cell { char, mark, offset })
+    add_changed(sentences, @round, edit @passages, edit revisions)
+    offset += char.utf8_size()
+  }
 }
 
 pub fn Follower.flush(edit self, edit revisions: List<Revision>) {
@@ -33,12 +39,13 @@ pub fn Follower.flush(edit self, edit revisions: List<Revision>) {
 }
 
 fn add_changed(
-  sentences: [Sentence],
+  take sentences: List<Sentence>,
   round: Round,
   edit passages: Passages,
   edit revisions: List<Revision>,
 ) {
-  for at, cells in sentences {
+  for at in 0..sentences.size {
+    cells = replace(edit sentences[at], [])
     notes = passages.add(cells, sentences[at + 1..])
     if cells.any(cell => cell.is_edit()) { revisions.push(Revision { round, cells, notes }) }
   }

@@ -3,49 +3,53 @@
 
 import ./follower { Follower, Revision }
 import ./redline { Cell }
-import ./tracking { Round, Tracked, Tracking }
+import ./sentences { Splitter }
+import ./tracking { Round, TrackedRun, Tracking, byte_size }
 
 pub type Rounds {
   // Round 0 is always followed.
   followers: List<Follower>,
-  // The text since a sentence last ended in every round, which is where a new follower starts.
-  recent: List<Tracked> = [],
+  // A new follower starts from `common`, which is what every round held when they last agreed, and
+  // catches up on the runs since.
+  common: Splitter,
+  recent: List<TrackedRun> = [],
   // How many bytes have been pushed.
-  size: Int = 0,
-  // Every character that has been pushed.
-  pub readonly document: ProofOnly<List<Tracked>> = proof_only([]),
+  pub readonly size: Int = 0,
+  // Every run that has been pushed, unless it was empty.
+  pub readonly document: ProofOnly<List<TrackedRun>> = proof_only([]),
 }
-  claim @size == byte_size(@document)
-  claim every at, tracked in @document { tracked.offset == byte_size(@document[..at]) }
-
-spec fn byte_size(text: [Tracked]) -> Int { text.sum(tracked => tracked.char.utf8_size()) }
+  claim @size == @document.sum(run => byte_size(run.chars))
 
 // Says whether a cell is in a sentence that its round has yet to end.
 pub spec fn Rounds.holds(self, round: Round, cell: Cell) -> Bool {
   any follower in @followers { follower.round == round and follower.splitter.held.has(cell) }
 }
 
-pub spec fn is_run_added(was: [Tracked], now: [Tracked], tracking: Tracking, run: [Char]) -> Bool {
-  was.is_prefix_of(now)
-    and now[was.size..].map(tracked => tracked.char) == run
-    and every tracked in now[was.size..] { tracked.tracking.value == tracking }
+// Says whether just this run has been pushed since `earlier`.
+pub spec fn Rounds.has_added(self, earlier: Rounds, tracking: Tracking, chars: [Char]) -> Bool {
+  if chars.is_empty() { return @document == earlier.document }
+
+  @document.last() is some(run)
+    and @document == earlier.document + [run]
+    and run.tracking == tracking
+    and run.chars == chars
+    and run.offset == earlier.size
 }
 
-pub fn Rounds.new() -> Rounds { Rounds { followers: [Follower.new(0)] } }
+pub fn Rounds.new() -> Rounds {
+  Rounds { followers: [Follower.new(0, Splitter.new())], common: Splitter.new() }
+}
 
 // Takes the next run, and returns any revisions that are now known to be complete.
-pub fn Rounds.push(edit self, tracking: Frozen<Tracking>, text: Str) -> List<Revision> {
-  claim is_run_added(old @document, @document, tracking.value, text.char_list())
+pub fn Rounds.push(edit self, tracking: Tracking, text: Str) -> List<Revision> {
+  claim @has_added(old self, tracking, text.char_list())
 
   var revisions = List<Revision>()
   if text.is_empty() { return revisions }
 
   if tracking.insertion is some(insertion) { @follow_edit(insertion.round, edit revisions) }
   if tracking.deletion is some(deletion) { @follow_edit(deletion.round, edit revisions) }
-  for char in text.chars {
-    @add(Tracked { char, tracking, offset: @size }, edit revisions)
-  }
-
+  @add(TrackedRun { tracking, chars: text.char_list(), offset: @size }, edit revisions)
   revisions
 }
 
@@ -63,32 +67,37 @@ fn Rounds.follow_edit(edit self, round: Round, edit revisions: List<Revision>) {
 fn Rounds.follow(edit self, round: Round, edit revisions: List<Revision>) {
   if @followers.any(follower => follower.round == round) { return }
 
-  var follower = Follower.new(round)
-  for tracked in @recent { follower.push(tracked, edit revisions) }
+  var follower = Follower.new(round, @common)
+  for run in @recent { follower.push(run, edit revisions) }
   @followers.push(follower)
 }
 
-fn Rounds.add(edit self, take tracked: Tracked, edit revisions: List<Revision>) {
-  for edit follower in @followers { follower.push(tracked, edit revisions) }
+fn Rounds.add(edit self, take run: TrackedRun, edit revisions: List<Revision>) {
+  for edit follower in @followers { follower.push(run, edit revisions) }
+  @size += run.chars.sum(char => char.utf8_size())
+  @document = proof_only(@document + [run])
 
-  // Every round has a kept character, so if they hold nothing else, they've all just ended one.
-  if tracked.tracking.is_kept() and @followers.all(follower => follower.splitter.held.size <= 1) {
-    @recent.clear()
-    @followers.retain(is_still_needed)
-  }
-
-  @size += tracked.char.utf8_size()
-  @document = proof_only(@document + [tracked])
-  @recent.push(tracked)
+  // Every round has a kept run, so they agree if their sentences begin at one place in it.
+  held = @followers[0].splitter.held.size
+  is_agreed = run.tracking.is_kept()
+    and held <= run.chars.size
+    and @followers.all(follower => follower.splitter.held.size == held)
+  @recent.push(run)
+  if is_agreed { @forget_recent() }
 }
 
 // Ends the sentence in every round, and returns the revisions that are left.
 pub fn Rounds.flush(edit self) -> List<Revision> {
   var revisions = List<Revision>()
   for edit follower in @followers { follower.flush(edit revisions) }
+  @forget_recent()
+  revisions
+}
+
+fn Rounds.forget_recent(edit self) {
+  @common = @followers[0].splitter
   @recent.clear()
   @followers.retain(is_still_needed)
-  revisions
 }
 
 // A sentence that was read whole may yet have to be compared with a later one.

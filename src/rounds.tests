@@ -2,7 +2,7 @@ import ./markup { runs_of }
 import ./redline { reading, text_of }
 
 fn Rounds.push_all(edit self, markup: Str) -> List<Revision> {
-  runs_of(markup).flat_map(((tracking, text)) => @push(Frozen.of(tracking), text))
+  runs_of(markup).flat_map(((tracking, text)) => @push(tracking, text))
 }
 
 fn revisions_in(markup: Str) -> List<Revision> {
@@ -30,6 +30,12 @@ test "a round's sentence begins where its own drafts say, however late its first
     "5: We pay Seller ships now.|We pay. Seller ships now.",
     "7: Seller ships now.|Seller ships now too.",
   ]
+}
+
+test "a character has the same place in every round" {
+  for revision in revisions_in(`Pay {-Cyd:a}{-Ann 1:b}{-Bob 99:c}€`) {
+    expect revision.cells.last()?.offset == 7 and revision.cells.last()?.end() == 10
+  }
 }
 
 test "sentences that sound the same are only compared within a round" {

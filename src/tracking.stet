@@ -1,7 +1,7 @@
 // A negotiated document has the text of all of its drafts. Each round sees a redline of its own in
 // it, from the draft that the round received to the one that it left.
 
-import ./redline { Author, Cell }
+import ./redline { Author, Cell, Mark }
 
 // Edits that were pushed with no round make up round 0.
 pub type Round = Int where 0 <= it <= 99
@@ -18,22 +18,42 @@ fn is_in_order(insertion: Edit?, deletion: Edit?) -> Bool {
 
 pub fn Tracking.is_kept(self) -> Bool { @insertion is none and @deletion is none }
 
-// One character of the document, which shares its tracking with the rest of its run. `offset`
-// counts bytes from the start of all that was pushed.
-pub data Tracked { char: Char, tracking: Frozen<Tracking>, offset: Int }
-
-// Returns none if it's in neither of that round's drafts.
-pub fn Tracked.cell_in(self, round: Round) -> Cell? {
-  var cell = Cell { char: @char, mark: :kept, offset: @offset }
-  if @tracking.insertion is some(insertion) {
+// Returns none for text that's in neither of that round's drafts.
+pub fn Tracking.mark_in(self, round: Round) -> Mark? {
+  if @insertion is some(insertion) {
     if round < insertion.round { return none }
-    if round == insertion.round { cell.mark = :inserted(insertion.author) }
+    if round == insertion.round { return :inserted(insertion.author) }
   }
 
-  if @tracking.deletion is some(deletion) {
+  if @deletion is some(deletion) {
     if round > deletion.round { return none }
-    if round == deletion.round { cell.mark = :deleted(deletion.author) }
+    if round == deletion.round { return :deleted(deletion.author) }
   }
 
-  cell
+  :kept
 }
+
+// `offset` counts bytes from the start of all that was pushed.
+pub data TrackedRun { tracking: Tracking, chars: List<Char>, offset: Int }
+
+pub spec fn redline_of(runs: [TrackedRun], round: Round) -> [Cell] {
+  runs.flat_map(run => run.cells_in(round))
+}
+
+pub spec fn TrackedRun.cells_in(self, round: Round) -> [Cell] {
+  mark = @tracking.mark_in(round) else return []
+  marked(@chars, mark, @offset)
+}
+
+// No real offset reaches the largest Int, but a proof's text has no limit.
+pub spec fn marked(chars: [Char], mark: Mark, start: Int) -> [Cell] {
+  claim result.size == chars.size
+  claim every cell in result { cell.mark == mark }
+
+  char = chars.last() else return []
+  earlier = chars[..chars.size - 1]
+  marked(earlier, mark, start)
+    + [Cell { char, mark, offset: min(start + byte_size(earlier), Int.max_value()) }]
+}
+
+pub spec fn byte_size(chars: [Char]) -> Int { chars.sum(char => char.utf8_size()) }

@@ -1,11 +1,8 @@
-import ./redline { Mark }
-
 fn by(name: Text, round: Round) -> Edit { Edit { round, author: Frozen.of(name) } }
 
 // Says what a character is in each of the rounds from 0 to 4.
 fn life_of(tracking: Tracking) -> Text {
-  tracked = Tracked { char: 'x', tracking: Frozen.of(tracking), offset: 7 }
-  List.filled_by(5, round => word_for(tracked.cell_in(round)?.mark)).join(" ")
+  List.filled_by(5, round => word_for(tracking.mark_in(round))).join(" ")
 }
 
 fn word_for(mark: Mark?) -> Text {
@@ -26,9 +23,4 @@ test "an edit is accepted in later rounds, and hasn't happened in earlier ones" 
 test "text that came and went is an edit in two rounds, and is kept between them" {
   expect life_of(Tracking { insertion: by("Ann", 1), deletion: by("Bob", 3) })
     == "absent +Ann kept -Bob absent"
-}
-
-test "a character has the same place in every round" {
-  cell = Tracked { char: '€', tracking: Frozen.of(Tracking {}), offset: 7 }.cell_in(each(0, 1, 99))
-  expect cell?.offset == 7 and cell?.end() == 10
 }
