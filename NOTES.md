@@ -2,7 +2,7 @@
 
 ## Open questions
 - What's the place of a changed sentence that's only spaces or breaks? Nothing is left of it once its ends don't count. For now it's the first character, so an empty paragraph that Ann added and Bob struck is one history.
-- An edit with no round may leave a label that today's rules take for a sentence's end, as in `Title.{+Cyd:\n2.} The buyer`. If the document's first numbered edit then comes in the sentence that follows, should the two be one history? Today's cue is ready before that's known. For now it isn't held back, so they're two. Once any numbered edit has been pushed, such sentences are one history.
+- May a cue with no round be held back, in case a round follows? In `Fees.{+Cyd:\n2.} Buyer {+Bob 2:now }pays.`, today's rules end Cyd's sentence after "2.", but in round 2 that's the label of Bob's, so the two overlap. They can't be one history if Cyd's cue is ready as early as today. For now today's timing wins: a sentence that ended before the document's first numbered edit has ended for every round, so Bob's begins at "Buyer". After that first edit, such sentences are one history.
 
 ## Rules that must always hold
 1. I hear about every change, even one that only touches punctuation, spacing or a capital.
