@@ -3,10 +3,10 @@
 part proofs/spoken
 
 import ./src/describe { Tense }
-import ./src/follower { Revision }
-import ./src/histories { Histories, History }
+import ./src/follower { Revision, all_rise, any_has }
+import ./src/histories { Histories, History, revisions_in }
 import ./src/queue { Cue, Queue, Rewind, Utterance, is_rewound }
-import ./src/redline { Cell }
+import ./src/redline { Cell, have_rising_offsets }
 import ./src/rounds { Rounds }
 import ./src/script { Line, announce, can_tell_of, is_announced, opening }
 import ./src/tracking { Edit, Round, TrackedRun, Tracking, redline_of }
@@ -42,6 +42,9 @@ pub type Narrator {
     }
   }
 
+  // A history only waits while it reaches beyond the text that every round has ended.
+  claim @histories.is_waiting_beyond(@rounds.settled())
+  claim all_rise(@histories.held())
   claim every said in @queue.utterances { said.sentence <= @sentences_announced }
 
 spec fn is_told(utterances: [Utterance], round: Round, cell: Cell) -> Bool {
@@ -51,6 +54,12 @@ spec fn is_told(utterances: [Utterance], round: Round, cell: Cell) -> Bool {
       and can_tell_of(said.kind, cell)
       and said.start <= cell.offset < said.end
       and said.authors.has(author.value)
+  }
+}
+
+spec fn tells_of_all(utterances: [Utterance], revisions: [Revision]) -> Bool {
+  every revision in revisions {
+    every cell in revision.cells { is_told(utterances, revision.round, cell) }
   }
 }
 
@@ -159,8 +168,18 @@ fn Narrator.add_run(edit self, tracking: Tracking, text: [u8]) {
 
   decoded = text.utf8() else fail Problem.text_not_utf8
   revisions = @rounds.push(tracking, decoded)
+  spec added = revisions
   complete = @histories.add(revisions, @rounds.settled())
+  proof histories_rise((old @histories).held() + added, complete, @histories.held())
   enqueue_all(edit @queue, edit @sentences_announced, complete)
+  proof told_or_held(
+    old @queue.utterances,
+    @queue.utterances,
+    (old @histories).held(),
+    added,
+    revisions_in(complete),
+    @histories.held(),
+  )
 }
 
 spec fn Narrator.has_added(self, earlier: Narrator, tracking: Tracking, text: [u8]) -> Bool {
@@ -178,17 +197,40 @@ export fn Narrator.finish(edit self) {
   claim @queue.is_extension_of(old @queue)
 
   revisions = @rounds.flush()
-  complete = @histories.add(revisions, @rounds.settled())
+  spec added = revisions
+  complete = @histories.add(revisions, settled: Int.max_value())
+  proof histories_rise((old @histories).held() + added, complete, @histories.held())
   enqueue_all(edit @queue, edit @sentences_announced, complete)
+  prove @histories.held().is_empty()
+  proof told_or_held(
+    old @queue.utterances,
+    @queue.utterances,
+    (old @histories).held(),
+    added,
+    revisions_in(complete),
+    [],
+  )
 }
 
 // `announced` counts the histories in the queue.
 fn enqueue_all(edit queue: Queue, edit announced: Int, histories: [History]) {
+  proved require every said in queue.utterances { said.sentence <= announced }
+  proved require every history in histories { all_rise(history) }
+
+  claim every said in queue.utterances { said.sentence <= announced }
+  claim tells_of_all(queue.utterances, revisions_in(histories))
   claim queue.is_extension_of(old queue)
 
-  for history in histories {
+  for at, history in histories {
+    invariant every said in queue.utterances { said.sentence <= announced }
+    invariant tells_of_all(queue.utterances, revisions_in(histories[..at]))
+    invariant queue.is_extension_of(old queue)
+
+    spec earlier = queue.utterances
     announced += 1
     enqueue_history(edit queue, history, announced)
+    proof still_told(earlier, queue.utterances)
+    prove revisions_in(histories[..at + 1]) == revisions_in(histories[..at]) + history
   }
 }
 
@@ -196,17 +238,28 @@ fn enqueue_history(edit queue: Queue, history: History, sentence: Int) {
   // Its utterances share a number that no other history has, which is how a replay finds their
   // start.
   proved require every said in queue.utterances { said.sentence < sentence }
+  proved require all_rise(history)
 
   claim every said in queue.utterances[old queue.utterances.size..] { said.sentence == sentence }
+  claim tells_of_all(queue.utterances, history)
   claim queue.is_extension_of(old queue)
 
-  for revision in history {
+  for at, revision in history {
+    invariant queue.is_extension_of(old queue) and tells_of_all(queue.utterances, history[..at])
+    invariant every said in queue.utterances[old queue.utterances.size..] {
+      said.sentence == sentence
+    }
+
+    spec earlier = queue.utterances
     tense: Tense = if revision.round == history[0].round { :present } else { :past }
     enqueue(edit queue, revision, tense, sentence)
+    proof still_told(earlier, queue.utterances)
   }
 }
 
 fn enqueue(edit queue: Queue, revision: Revision, tense: Tense, sentence: Int) {
+  proved require have_rising_offsets(revision.cells)
+
   // Every line is queued, with its words, its authors, its round and its place in the document.
   spec first = old queue.utterances.size
 
@@ -218,11 +271,13 @@ fn enqueue(edit queue: Queue, revision: Revision, tense: Tense, sentence: Int) {
   }
 
   claim every said in queue.utterances[first..] { said.sentence == sentence }
+  claim tells_of_all(queue.utterances, [revision])
   claim queue.is_extension_of(old queue)
 
   lines = announce(revision.cells, revision.notes, tense)
-  for at, line in lines {
-    queue.add(Utterance {
+  utterances = List.filled_by(lines.size, at => {
+    line = lines[at]
+    Utterance {
       text: if at == 0 { opening(revision.round, tense) + line.text } else { line.text },
       kind: line.kind,
       authors: line.authors.map(author => author.value),
@@ -230,10 +285,11 @@ fn enqueue(edit queue: Queue, revision: Revision, tense: Tense, sentence: Int) {
       start: revision.cells[line.span.start].offset,
       end: revision.cells[line.span.end - 1].end(),
       round: revision.round,
-    })
-  }
+    }
+  })
 
-  proof said_lines_tell_of_all(queue.utterances[first..], lines, revision)
+  proof said_lines_tell_of_all(utterances, lines, revision)
+  for utterance in take utterances { queue.add(utterance) }
 }
 
 spec fn is_about(utterance: Utterance, line: Line, revision: Revision) -> Bool {

@@ -1,15 +1,45 @@
 // Follows one round's redline through the document, and finds the sentences that it changed.
 
+part proofs/follower
+
 import ./pasted { Passages }
-import ./redline { Cell }
-import ./sentences { Sentence, Splitter }
-import ./tracking { Round, TrackedRun }
+import ./redline { Cell, have_rising_offsets }
+import ./sentences { Sentence, Splitter, joined }
+import ./tracking { Round, TrackedRun, byte_size, marked }
 
 // A sentence that a round changed. `notes` tells it from another that sounds the same.
 pub data Revision { round: Round, cells: Sentence, notes: Text }
 
 pub spec fn Revision.has(self, round: Round, cell: Cell) -> Bool {
   @round == round and @cells.has(cell)
+}
+
+pub spec fn any_has(revisions: [Revision], round: Round, cell: Cell) -> Bool {
+  any revision in revisions { revision.has(round, cell) }
+}
+
+pub spec fn all_rise(revisions: [Revision]) -> Bool {
+  every revision in revisions { have_rising_offsets(revision.cells) }
+}
+
+pub spec fn is_excerpt(part: [Cell], cells: [Cell]) -> Bool {
+  any at in 0..=cells.size - part.size { cells[at..at + part.size] == part }
+}
+
+// Says whether the revisions are unbroken parts of `cells`, and have all of their edits.
+pub spec fn are_revisions_of(revisions: [Revision], cells: [Cell], round: Round) -> Bool {
+  (every revision in revisions {
+    revision.round == round and is_excerpt(revision.cells, cells)
+  }) and every cell in cells { not cell.is_edit() or any_has(revisions, round, cell) }
+}
+
+// The same, but for the last of the cells, which are `held`.
+pub spec fn is_divided(cells: [Cell], round: Round, revisions: [Revision], held: [Cell]) -> Bool {
+  is_ending(held, cells) and are_revisions_of(revisions, cells[..cells.size - held.size], round)
+}
+
+pub spec fn is_ending(part: [Cell], cells: [Cell]) -> Bool {
+  part.size <= cells.size and cells[cells.size - part.size..] == part
 }
 
 pub type Follower {
@@ -23,30 +53,66 @@ pub fn Follower.new(round: Round, take splitter: Splitter) -> Follower {
   Follower { round, splitter, passages: Passages.new() }
 }
 
-// Takes the next run, and adds any revisions that are now known to be complete.
-pub fn Follower.push(edit self, run: TrackedRun, edit revisions: List<Revision>) {
-  mark = run.tracking.mark_in(@round) else return
-  var offset = run.offset
-  for char in run.chars {
-    sentences = @splitter.push(Cell { char, mark, offset })
-    add_changed(sentences, @round, edit @passages, edit revisions)
+// Takes the next run, and returns any revisions that are now known to be complete.
+pub fn Follower.push(edit self, run: TrackedRun) -> List<Revision> {
+  claim @round == old @round
+  claim is_divided(old @splitter.held + run.cells_in(@round), @round, result, @splitter.held)
+
+  mark = run.tracking.mark_in(@round) else return []
+  var revisions = List<Revision>(), offset = run.offset
+  spec var ended: [Cell] = []
+  for at, char in run.chars {
+    invariant @round == old @round and offset == run.offset + byte_size(run.chars[..at])
+    invariant ended + @splitter.held
+      == old @splitter.held + marked(run.chars[..at], mark, run.offset)
+    invariant are_revisions_of(revisions, ended, @round)
+
+    cell = Cell { char, mark, offset }
+    prove run.chars[..at + 1][..at] == run.chars[..at]
+    prove marked(run.chars[..at + 1], mark, run.offset)
+      == marked(run.chars[..at], mark, run.offset) + [cell]
+    sentences = @splitter.push(cell)
     offset += char.utf8_size()
+    if sentences.is_empty() { continue }
+
+    spec cells = joined(sentences)
+    changed = revisions_among(sentences, @round, edit @passages)
+    proof revisions_in_two_parts(revisions, ended, changed, cells, @round)
+    revisions.append(changed)
+    spec ended = ended + cells
   }
+
+  prove (old @splitter.held + run.cells_in(@round))[..ended.size] == ended
+  revisions
 }
 
-pub fn Follower.flush(edit self, edit revisions: List<Revision>) {
-  add_changed(@splitter.flush(), @round, edit @passages, edit revisions)
+pub fn Follower.flush(edit self) -> List<Revision> {
+  claim @round == old @round and @splitter.held.is_empty()
+  claim are_revisions_of(result, old @splitter.held, @round)
+
+  revisions_among(@splitter.flush(), @round, edit @passages)
 }
 
-fn add_changed(
+fn revisions_among(
   take sentences: List<Sentence>,
   round: Round,
   edit passages: Passages,
-  edit revisions: List<Revision>,
-) {
+) -> List<Revision> {
+  spec all = old sentences
+
+  claim are_revisions_of(result, joined(all), round)
+
+  var revisions = List<Revision>()
   for at in 0..sentences.size {
+    invariant sentences.size == all.size and sentences[at..] == all[at..]
+    invariant are_revisions_of(revisions, joined(all[..at]), round)
+
     cells = replace(edit sentences[at], [])
     notes = passages.add(cells, sentences[at + 1..])
+    prove joined(all[..at + 1]) == joined(all[..at]) + cells
+    proof one_more_sentence(revisions, joined(all[..at]), Revision { round, cells, notes })
     if cells.any(cell => cell.is_edit()) { revisions.push(Revision { round, cells, notes }) }
   }
+
+  revisions
 }

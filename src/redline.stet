@@ -38,6 +38,12 @@ pub fn Cell.is_in(self, version: Version) -> Bool {
   }
 }
 
+pub spec fn have_rising_offsets(cells: [Cell]) -> Bool {
+  every later in 0..cells.size {
+    every earlier in 0..later { cells[earlier].offset <= cells[later].offset }
+  }
+}
+
 pub fn reading(cells: [Cell], version: Version) -> List<Char> {
   claim result.size == position_in(cells, cells.size, version)
   claim result == version_text(cells, version)

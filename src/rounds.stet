@@ -1,10 +1,14 @@
 // Cuts every round's redline into sentences as the document arrives. A round is only followed near
 // its edits, so text costs nothing for the rounds that leave it alone.
 
-import ./follower { Follower, Revision }
-import ./redline { Cell }
+part proofs/rounds
+
+import ./follower {
+  Follower, Revision, all_rise, any_has, excerpt_of_longer, is_divided, is_ending, is_excerpt,
+}
+import ./redline { Cell, have_rising_offsets }
 import ./sentences { Splitter }
-import ./tracking { Round, TrackedRun, Tracking, byte_size }
+import ./tracking { Round, TrackedRun, Tracking, byte_size, redline_of }
 
 pub type Rounds {
   // Round 0 is always followed.
@@ -19,10 +23,60 @@ pub type Rounds {
   pub readonly document: ProofOnly<List<TrackedRun>> = proof_only([]),
 }
   claim @size == @document.sum(run => byte_size(run.chars))
+  claim every round: Round { rises_to(redline_of(@document, round), @size) }
+  claim is_followed(@followers, 0)
+
+  // A follower holds the end of its own round's redline, however late it started.
+  claim are_up_to_date(@followers, @document)
+  claim every round: Round {
+    is_ending(@common.held + redline_of(@recent, round), redline_of(@document, round))
+  }
+
+spec fn rises_to(cells: [Cell], end: Int) -> Bool {
+  have_rising_offsets(cells) and every cell in cells { cell.offset <= end }
+}
+
+spec fn is_followed(followers: [Follower], round: Round) -> Bool {
+  any follower in followers { follower.round == round }
+}
+
+spec fn are_up_to_date(followers: [Follower], document: [TrackedRun]) -> Bool {
+  every follower in followers {
+    is_ending(follower.splitter.held, redline_of(document, follower.round))
+  }
+}
+
+// Says whether each revision is an unbroken part of its own round's redline.
+pub spec fn are_excerpts(revisions: [Revision], document: [TrackedRun]) -> Bool {
+  every revision in revisions {
+    is_excerpt(revision.cells, redline_of(document, revision.round))
+  }
+}
 
 // Says whether a cell is in a sentence that its round has yet to end.
 pub spec fn Rounds.holds(self, round: Round, cell: Cell) -> Bool {
-  any follower in @followers { follower.round == round and follower.splitter.held.has(cell) }
+  any_holds(@followers, round, cell)
+}
+
+spec fn any_holds(followers: [Follower], round: Round, cell: Cell) -> Bool {
+  any follower in followers { follower.round == round and follower.splitter.held.has(cell) }
+}
+
+// Says whether every edit that the `earlier` followers held, or that's in `runs`, is in one of the
+// revisions or is held by the `later` ones.
+spec fn keeps_edits(
+  earlier: [Follower],
+  runs: [TrackedRun],
+  revisions: [Revision],
+  later: [Follower],
+) -> Bool {
+  every follower in earlier {
+    every cell in follower.splitter.held + redline_of(runs, follower.round) {
+      not cell.is_edit()
+        or any_has(revisions, follower.round, cell)
+        or any_holds(later, follower.round, cell)
+    }
+  }
 }
 
 // Says whether just this run has been pushed since `earlier`.
@@ -43,37 +97,111 @@ pub fn Rounds.new() -> Rounds {
 // Takes the next run, and returns any revisions that are now known to be complete.
 pub fn Rounds.push(edit self, tracking: Tracking, text: Str) -> List<Revision> {
   claim @has_added(old self, tracking, text.char_list())
+  claim are_excerpts(result, @document) and all_rise(result)
 
-  var revisions = List<Revision>()
-  if text.is_empty() { return revisions }
+  // An edit that's new, or was held, is either given out or still held.
+  claim every round: Round {
+    every cell in redline_of(@document, round) {
+      if cell.is_edit()
+          and ((old self).holds(round, cell) or not redline_of(old @document, round).has(cell)) {
+        any_has(result, round, cell) or @holds(round, cell)
+      }
+    }
+  }
 
-  if tracking.insertion is some(insertion) { @follow_edit(insertion.round, edit revisions) }
-  if tracking.deletion is some(deletion) { @follow_edit(deletion.round, edit revisions) }
-  @add(TrackedRun { tracking, chars: text.char_list(), offset: @size }, edit revisions)
+  chars = text.char_list()
+  if chars.is_empty() { return [] }
+
+  if tracking.insertion is some(insertion) { @follow_edit(insertion.round) }
+  if tracking.deletion is some(deletion) { @follow_edit(deletion.round) }
+  run = TrackedRun { tracking, chars, offset: @size }
+  prove every round: Round {
+    redline_of(@document + [run], round) == redline_of(@document, round) + run.cells_in(round)
+      and redline_of([run], round) == run.cells_in(round)
+  }
+
+  prove every round: Round {
+    every cell in run.cells_in(round) { not cell.is_edit() or is_followed(@followers, round) }
+  }
+
+  revisions = @add(run)
+  proof excerpts_rise(revisions, @document)
   revisions
 }
 
 // A round with no edit yet may still be in a sentence that the others have ended, as after a new
 // label "2.". The next round stands for all those that receive the same draft. Round 1 does that
 // for round 0, but only in a document that has turned out to have rounds.
-fn Rounds.follow_edit(edit self, round: Round, edit revisions: List<Revision>) {
+fn Rounds.follow_edit(edit self, round: Round) {
+  claim is_followed(@followers, round) and @has_only_more_followers(old self)
+
   if round == 0 { return }
 
-  @follow(1, edit revisions)
-  @follow(round, edit revisions)
-  if Round.of(round + 1) is some(next) { @follow(next, edit revisions) }
+  @follow(1)
+  @follow(round)
+  if Round.of(round + 1) is some(next) { @follow(next) }
 }
 
-fn Rounds.follow(edit self, round: Round, edit revisions: List<Revision>) {
+fn Rounds.follow(edit self, round: Round) {
+  claim is_followed(@followers, round) and @has_only_more_followers(old self)
+
   if @followers.any(follower => follower.round == round) { return }
 
+  // These runs have none of its edits, or it would have been followed already.
   var follower = Follower.new(round, @common)
-  for run in @recent { follower.push(run, edit revisions) }
+  for at, run in @recent {
+    invariant follower.round == round
+    invariant is_ending(follower.splitter.held, @common.held + redline_of(@recent[..at], round))
+
+    spec held = follower.splitter.held
+    _ = follower.push(run)
+    prove redline_of(@recent[..at + 1], round)
+      == redline_of(@recent[..at], round) + run.cells_in(round)
+    proof ending_after_more(
+      held,
+      @common.held + redline_of(@recent[..at], round),
+      run.cells_in(round),
+      follower.splitter.held,
+    )
+  }
+
+  proof ending_after_more(
+    @common.held + redline_of(@recent, round),
+    redline_of(@document, round),
+    [],
+    follower.splitter.held,
+  )
   @followers.push(follower)
 }
 
-fn Rounds.add(edit self, take run: TrackedRun, edit revisions: List<Revision>) {
-  for edit follower in @followers { follower.push(run, edit revisions) }
+spec fn Rounds.has_only_more_followers(self, earlier: Rounds) -> Bool {
+  earlier.followers.size <= @followers.size
+    and identical(@followers[..earlier.followers.size], earlier.followers)
+    and identical(self, Rounds { ..earlier, followers: @followers })
+}
+
+fn Rounds.add(edit self, take run: TrackedRun) -> List<Revision> {
+  proved require run.offset == @size
+
+  claim @document == old @document + [old run] and are_excerpts(result, @document)
+  claim keeps_edits(old @followers, [old run], result, @followers)
+
+  revisions = push_to_each(edit @followers, run, @document)
+  prove every round: Round {
+    is_ending(
+      @common.held + redline_of(@recent + [run], round),
+      redline_of(@document + [run], round),
+    )
+  } by {
+    ending_with_run(@common.held, @recent, @document, run, round)
+  }
+
+  prove every round: Round {
+    rises_to(redline_of(@document + [run], round), @size + byte_size(run.chars))
+  } by {
+    rises_with_run(@document, run, round)
+  }
+
   @size += run.chars.sum(char => char.utf8_size())
   @document = proof_only(@document + [run])
 
@@ -82,22 +210,115 @@ fn Rounds.add(edit self, take run: TrackedRun, edit revisions: List<Revision>) {
   is_agreed = run.tracking.is_kept()
     and held <= run.chars.size
     and @followers.all(follower => follower.splitter.held.size == held)
+  if is_agreed {
+    proof agreed_on_kept_text(@followers, old @document, run)
+  }
+
   @recent.push(run)
   if is_agreed { @forget_recent() }
+  revisions
+}
+
+fn push_to_each(
+  edit followers: List<Follower>,
+  run: TrackedRun,
+  document: ProofOnly<List<TrackedRun>>,
+) -> List<Revision> {
+  proved require are_up_to_date(followers, document)
+
+  claim followers.size == old followers.size
+  claim every at, follower in followers { follower.round == (old followers)[at].round }
+  claim are_up_to_date(followers, document + [run]) and are_excerpts(result, document + [run])
+  claim keeps_edits(old followers, [run], result, followers)
+
+  var revisions = List<Revision>()
+  for at in 0..followers.size {
+    invariant followers.size == old followers.size
+      and identical(followers[at..], (old followers)[at..])
+    invariant every other, follower in followers { follower.round == (old followers)[other].round }
+    invariant are_up_to_date(followers[..at], document + [run])
+      and are_excerpts(revisions, document + [run])
+    invariant keeps_edits((old followers)[..at], [run], revisions, followers[..at])
+
+    spec was = followers[at]
+    found = followers[at].push(run)
+    prove redline_of(document + [run], was.round)
+      == redline_of(document, was.round) + run.cells_in(was.round)
+    prove redline_of([run], was.round) == run.cells_in(was.round)
+    proof after_dividing(
+      was.splitter.held,
+      redline_of(document, was.round),
+      run.cells_in(was.round),
+      was.round,
+      found,
+      followers[at].splitter.held,
+    )
+    revisions.append(found)
+  }
+
+  revisions
 }
 
 // Ends the sentence in every round, and returns the revisions that are left.
 pub fn Rounds.flush(edit self) -> List<Revision> {
+  claim @document == old @document and are_excerpts(result, @document) and all_rise(result)
+  claim every round: Round {
+    every cell: Cell {
+      if cell.is_edit() and (old self).holds(round, cell) { any_has(result, round, cell) }
+    }
+  }
+
   var revisions = List<Revision>()
-  for edit follower in @followers { follower.flush(edit revisions) }
+  for at in 0..@followers.size {
+    invariant @followers.size == old @followers.size
+      and identical(@followers[at..], (old @followers)[at..])
+    invariant every other, follower in @followers {
+      follower.round == (old @followers)[other].round
+    }
+
+    invariant every follower in @followers[..at] { follower.splitter.held.is_empty() }
+    invariant are_excerpts(revisions, @document)
+    invariant every follower in (old @followers)[..at] {
+      every cell in follower.splitter.held {
+        not cell.is_edit() or any_has(revisions, follower.round, cell)
+      }
+    }
+
+    spec was = @followers[at]
+    found = @followers[at].flush()
+    proof after_dividing(
+      was.splitter.held,
+      redline_of(@document, was.round),
+      [],
+      was.round,
+      found,
+      [],
+    )
+    revisions.append(found)
+  }
+
   @forget_recent()
+  proof excerpts_rise(revisions, @document)
   revisions
 }
 
 fn Rounds.forget_recent(edit self) {
+  proved require is_agreed_on(@followers, @document)
+
+  claim @document == old @document
+
   @common = @followers[0].splitter
   @recent.clear()
   @followers.retain(is_still_needed)
+}
+
+// Says whether nobody holds an edit, and every round's redline ends with what the first one holds.
+spec fn is_agreed_on(followers: [Follower], document: [TrackedRun]) -> Bool {
+  first = followers.first() else return false
+  (every round: Round { is_ending(first.splitter.held, redline_of(document, round)) })
+    and every follower in followers {
+      every cell in follower.splitter.held { not cell.is_edit() }
+    }
 }
 
 // A sentence that was read whole may yet have to be compared with a later one.

@@ -1,7 +1,7 @@
 // A negotiated document has the text of all of its drafts. Each round sees a redline of its own in
 // it, from the draft that the round received to the one that it left.
 
-import ./redline { Author, Cell, Mark }
+import ./redline { Author, Cell, Mark, have_rising_offsets }
 
 // Edits that were pushed with no round make up round 0.
 pub type Round = Int where 0 <= it <= 99
@@ -20,6 +20,14 @@ pub fn Tracking.is_kept(self) -> Bool { @insertion is none and @deletion is none
 
 // Returns none for text that's in neither of that round's drafts.
 pub fn Tracking.mark_in(self, round: Round) -> Mark? {
+  // A round's redline goes from the draft that the round before it left to its own.
+  claim (result is some(:kept | :deleted(_))) == @is_in_draft(round - 1)
+  claim (result is some(:kept | :inserted(_))) == @is_in_draft(round)
+
+  // Every edit shows in its own round and as its own author's, even if it was later undone.
+  claim if @insertion is some(made) and made.round == round { result == Mark.inserted(made.author) }
+  claim if @deletion is some(made) and made.round == round { result == Mark.deleted(made.author) }
+
   if @insertion is some(insertion) {
     if round < insertion.round { return none }
     if round == insertion.round { return :inserted(insertion.author) }
@@ -31,6 +39,12 @@ pub fn Tracking.mark_in(self, round: Round) -> Mark? {
   }
 
   :kept
+}
+
+// Says whether the text is in the draft that a round left.
+spec fn Tracking.is_in_draft(self, round: Int) -> Bool {
+  not (@insertion is some(insertion) and insertion.round > round)
+    and not (@deletion is some(deletion) and deletion.round <= round)
 }
 
 // `offset` counts bytes from the start of all that was pushed.
@@ -45,15 +59,20 @@ pub spec fn TrackedRun.cells_in(self, round: Round) -> [Cell] {
   marked(@chars, mark, @offset)
 }
 
-// No real offset reaches the largest Int, but a proof's text has no limit.
 pub spec fn marked(chars: [Char], mark: Mark, start: Int) -> [Cell] {
   claim result.size == chars.size
   claim every cell in result { cell.mark == mark }
+  claim have_rising_offsets(result)
+  claim every cell in result {
+    fitted(start) <= cell.offset <= fitted(start + byte_size(chars))
+  }
 
   char = chars.last() else return []
   earlier = chars[..chars.size - 1]
-  marked(earlier, mark, start)
-    + [Cell { char, mark, offset: min(start + byte_size(earlier), Int.max_value()) }]
+  marked(earlier, mark, start) + [Cell { char, mark, offset: fitted(start + byte_size(earlier)) }]
 }
+
+// A real offset always fits in an Int, but a proof's text has no limit.
+spec fn fitted(offset: Int) -> Int { offset.clamp(Int.min_value(), Int.max_value()) }
 
 pub spec fn byte_size(chars: [Char]) -> Int { chars.sum(char => char.utf8_size()) }
