@@ -222,15 +222,10 @@ fn enqueue_all(edit queue: Queue, edit announced: Int, histories: [History]) {
   claim queue.is_extension_of(old queue)
 
   for at, history in histories {
-    invariant every said in queue.utterances { said.sentence <= announced }
     invariant tells_of_all(queue.utterances, revisions_in(histories[..at]))
-    invariant queue.is_extension_of(old queue)
 
-    spec earlier = queue.utterances
     announced += 1
     enqueue_history(edit queue, history, announced)
-    proof still_told(earlier, queue.utterances)
-    prove revisions_in(histories[..at + 1]) == revisions_in(histories[..at]) + history
   }
 }
 
@@ -244,16 +239,9 @@ fn enqueue_history(edit queue: Queue, history: History, sentence: Int) {
   claim tells_of_all(queue.utterances, history)
   claim queue.is_extension_of(old queue)
 
-  for at, revision in history {
-    invariant queue.is_extension_of(old queue) and tells_of_all(queue.utterances, history[..at])
-    invariant every said in queue.utterances[old queue.utterances.size..] {
-      said.sentence == sentence
-    }
-
-    spec earlier = queue.utterances
+  for revision in history {
     tense: Tense = if revision.round == history[0].round { :present } else { :past }
     enqueue(edit queue, revision, tense, sentence)
-    proof still_told(earlier, queue.utterances)
   }
 }
 

@@ -12,16 +12,6 @@ proof fn said_lines_tell_of_all(said: [Utterance], lines: [Line], revision: Revi
   claim every cell in revision.cells { is_told(said, revision.round, cell) }
 }
 
-proof fn still_told(earlier: [Utterance], later: [Utterance]) {
-  require earlier.is_prefix_of(later)
-
-  claim every round: Round {
-    every cell: Cell {
-      not is_told(earlier, round, cell) or is_told(later, round, cell)
-    }
-  }
-}
-
 // The revisions that `waited`, and those that were `added`, are now `queued` or else `held`.
 proof fn told_or_held(
   earlier: [Utterance],
@@ -43,15 +33,10 @@ proof fn told_or_held(
       }
     }
   }
-
-  still_told(earlier, later)
-  prove every revision in waited + added { (queued + held).has(revision) }
 }
 
 proof fn histories_rise(revisions: [Revision], complete: [History], held: [Revision]) {
   require all_rise(revisions) and is_permutation(revisions_in(complete) + held, revisions)
 
   claim all_rise(held) and every history in complete { all_rise(history) }
-
-  prove all_rise(revisions_in(complete) + held)
 }

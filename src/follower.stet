@@ -68,21 +68,16 @@ pub fn Follower.push(edit self, run: TrackedRun) -> List<Revision> {
     invariant are_revisions_of(revisions, ended, @round)
 
     cell = Cell { char, mark, offset }
-    prove run.chars[..at + 1][..at] == run.chars[..at]
-    prove marked(run.chars[..at + 1], mark, run.offset)
-      == marked(run.chars[..at], mark, run.offset) + [cell]
     sentences = @splitter.push(cell)
     offset += char.utf8_size()
     if sentences.is_empty() { continue }
 
     spec cells = joined(sentences)
     changed = revisions_among(sentences, @round, edit @passages)
-    proof revisions_in_two_parts(revisions, ended, changed, cells, @round)
     revisions.append(changed)
     spec ended = ended + cells
   }
 
-  prove (old @splitter.held + run.cells_in(@round))[..ended.size] == ended
   revisions
 }
 
@@ -104,12 +99,8 @@ fn revisions_among(
 
   var revisions = List<Revision>()
   for at in 0..sentences.size {
-    invariant sentences.size == all.size and sentences[at..] == all[at..]
-    invariant are_revisions_of(revisions, joined(all[..at]), round)
-
     cells = replace(edit sentences[at], [])
     notes = passages.add(cells, sentences[at + 1..])
-    prove joined(all[..at + 1]) == joined(all[..at]) + cells
     proof one_more_sentence(revisions, joined(all[..at]), Revision { round, cells, notes })
     if cells.any(cell => cell.is_edit()) { revisions.push(Revision { round, cells, notes }) }
   }

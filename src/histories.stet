@@ -94,35 +94,9 @@ fn Histories.place_first(edit self, edit complete: List<History>) {
   claim every history in complete { is_newest_first(history) or (old complete).has(history) }
 
   next = @waiting.pop(starts_sooner) else panic("one is waiting")
-  proof permutation_map(
-    @waiting.items() + [next],
-    (old @waiting).items(),
-    placed => placed.revision,
-  )
-  prove is_permutation(@unplaced() + [next.revision], (old self).unplaced())
-
   if @open_end <= next.start { @close(edit complete) }
-  proof moved_across(
-    revisions_in(complete) + @open,
-    revisions_in(old complete) + old @open,
-    next.revision,
-    @unplaced(),
-    (old self).unplaced(),
-  )
   @open_end = max(@open_end, next.end)
   @open.push(next.revision)
-}
-
-proof fn moved_across(
-  front: [Revision],
-  old_front: [Revision],
-  one: Revision,
-  back: [Revision],
-  old_back: [Revision],
-) {
-  require is_permutation(front, old_front) and is_permutation(back + [one], old_back)
-
-  claim is_permutation(front + [one] + back, old_front + old_back)
 }
 
 fn Histories.close(edit self, edit complete: List<History>) {

@@ -1,11 +1,9 @@
 // Cuts every round's redline into sentences as the document arrives. A round is only followed near
-// its edits, so text costs nothing for the rounds that leave it alone.
+// its edits, so that a long negotiation doesn't slow down the text that it left alone.
 
 part proofs/rounds
 
-import ./follower {
-  Follower, Revision, all_rise, any_has, excerpt_of_longer, is_divided, is_ending, is_excerpt,
-}
+import ./follower { Follower, Revision, all_rise, any_has, is_divided, is_ending, is_excerpt }
 import ./redline { Cell, have_rising_offsets }
 import ./sentences { Splitter }
 import ./tracking { Round, TrackedRun, Tracking, byte_size, redline_of }
@@ -60,23 +58,6 @@ pub spec fn Rounds.holds(self, round: Round, cell: Cell) -> Bool {
 
 spec fn any_holds(followers: [Follower], round: Round, cell: Cell) -> Bool {
   any follower in followers { follower.round == round and follower.splitter.held.has(cell) }
-}
-
-// Says whether every edit that the `earlier` followers held, or that's in `runs`, is in one of the
-// revisions or is held by the `later` ones.
-spec fn keeps_edits(
-  earlier: [Follower],
-  runs: [TrackedRun],
-  revisions: [Revision],
-  later: [Follower],
-) -> Bool {
-  every follower in earlier {
-    every cell in follower.splitter.held + redline_of(runs, follower.round) {
-      not cell.is_edit()
-        or any_has(revisions, follower.round, cell)
-        or any_holds(later, follower.round, cell)
-    }
-  }
 }
 
 // Says whether just this run has been pushed since `earlier`.
@@ -150,34 +131,12 @@ fn Rounds.follow(edit self, round: Round) {
   // These runs have none of its edits, or it would have been followed already.
   var follower = Follower.new(round, @common)
   for at, run in @recent {
-    invariant follower.round == round
     invariant is_ending(follower.splitter.held, @common.held + redline_of(@recent[..at], round))
 
-    spec held = follower.splitter.held
     _ = follower.push(run)
-    prove redline_of(@recent[..at + 1], round)
-      == redline_of(@recent[..at], round) + run.cells_in(round)
-    proof ending_after_more(
-      held,
-      @common.held + redline_of(@recent[..at], round),
-      run.cells_in(round),
-      follower.splitter.held,
-    )
   }
 
-  proof ending_after_more(
-    @common.held + redline_of(@recent, round),
-    redline_of(@document, round),
-    [],
-    follower.splitter.held,
-  )
   @followers.push(follower)
-}
-
-spec fn Rounds.has_only_more_followers(self, earlier: Rounds) -> Bool {
-  earlier.followers.size <= @followers.size
-    and identical(@followers[..earlier.followers.size], earlier.followers)
-    and identical(self, Rounds { ..earlier, followers: @followers })
 }
 
 fn Rounds.add(edit self, take run: TrackedRun) -> List<Revision> {
@@ -192,8 +151,6 @@ fn Rounds.add(edit self, take run: TrackedRun) -> List<Revision> {
       @common.held + redline_of(@recent + [run], round),
       redline_of(@document + [run], round),
     )
-  } by {
-    ending_with_run(@common.held, @recent, @document, run, round)
   }
 
   prove every round: Round {
@@ -210,12 +167,12 @@ fn Rounds.add(edit self, take run: TrackedRun) -> List<Revision> {
   is_agreed = run.tracking.is_kept()
     and held <= run.chars.size
     and @followers.all(follower => follower.splitter.held.size == held)
+  @recent.push(run)
   if is_agreed {
-    proof agreed_on_kept_text(@followers, old @document, run)
+    proof agreed_on_kept_text(@followers, old @document, old run)
+    @forget_recent()
   }
 
-  @recent.push(run)
-  if is_agreed { @forget_recent() }
   revisions
 }
 
@@ -233,17 +190,10 @@ fn push_to_each(
 
   var revisions = List<Revision>()
   for at in 0..followers.size {
-    invariant followers.size == old followers.size
-      and identical(followers[at..], (old followers)[at..])
-    invariant every other, follower in followers { follower.round == (old followers)[other].round }
-    invariant are_up_to_date(followers[..at], document + [run])
-      and are_excerpts(revisions, document + [run])
     invariant keeps_edits((old followers)[..at], [run], revisions, followers[..at])
 
     spec was = followers[at]
     found = followers[at].push(run)
-    prove redline_of(document + [run], was.round)
-      == redline_of(document, was.round) + run.cells_in(was.round)
     prove redline_of([run], was.round) == run.cells_in(was.round)
     proof after_dividing(
       was.splitter.held,
@@ -270,14 +220,7 @@ pub fn Rounds.flush(edit self) -> List<Revision> {
 
   var revisions = List<Revision>()
   for at in 0..@followers.size {
-    invariant @followers.size == old @followers.size
-      and identical(@followers[at..], (old @followers)[at..])
-    invariant every other, follower in @followers {
-      follower.round == (old @followers)[other].round
-    }
-
     invariant every follower in @followers[..at] { follower.splitter.held.is_empty() }
-    invariant are_excerpts(revisions, @document)
     invariant every follower in (old @followers)[..at] {
       every cell in follower.splitter.held {
         not cell.is_edit() or any_has(revisions, follower.round, cell)
@@ -298,7 +241,6 @@ pub fn Rounds.flush(edit self) -> List<Revision> {
   }
 
   @forget_recent()
-  proof excerpts_rise(revisions, @document)
   revisions
 }
 
@@ -312,16 +254,8 @@ fn Rounds.forget_recent(edit self) {
   @followers.retain(is_still_needed)
 }
 
-// Says whether nobody holds an edit, and every round's redline ends with what the first one holds.
-spec fn is_agreed_on(followers: [Follower], document: [TrackedRun]) -> Bool {
-  first = followers.first() else return false
-  (every round: Round { is_ending(first.splitter.held, redline_of(document, round)) })
-    and every follower in followers {
-      every cell in follower.splitter.held { not cell.is_edit() }
-    }
-}
-
-// A sentence that was read whole may yet have to be compared with a later one.
+// Rounds 0 and 1 stand for those with no edits. Another round may yet have to compare a sentence
+// that it read whole with a later one.
 fn is_still_needed(follower: Follower) -> Bool {
   follower.round <= 1 or not follower.passages.is_empty()
 }

@@ -2,34 +2,36 @@
 
 part of rounds
 
-proof fn ending_after_more(held: [Cell], cells: [Cell], more: [Cell], rest: [Cell]) {
-  require is_ending(held, cells) and is_ending(rest, held + more)
-
-  claim is_ending(rest, cells + more)
-
-  prove cells + more == cells[..cells.size - held.size] + (held + more)
+// Says whether every edit that the `earlier` followers held, or that's in `runs`, is in one of the
+// revisions or is held by the `later` ones.
+spec fn keeps_edits(
+  earlier: [Follower],
+  runs: [TrackedRun],
+  revisions: [Revision],
+  later: [Follower],
+) -> Bool {
+  every follower in earlier {
+    every cell in follower.splitter.held + redline_of(runs, follower.round) {
+      not cell.is_edit()
+        or any_has(revisions, follower.round, cell)
+        or any_holds(later, follower.round, cell)
+    }
+  }
 }
 
-proof fn ending_with_run(
-  common: [Cell],
-  recent: [TrackedRun],
-  document: [TrackedRun],
-  run: TrackedRun,
-  round: Round,
-) {
-  require is_ending(common + redline_of(recent, round), redline_of(document, round))
+spec fn Rounds.has_only_more_followers(self, earlier: Rounds) -> Bool {
+  earlier.followers.size <= @followers.size
+    and identical(@followers[..earlier.followers.size], earlier.followers)
+    and identical(self, Rounds { ..earlier, followers: @followers })
+}
 
-  claim is_ending(common + redline_of(recent + [run], round), redline_of(document + [run], round))
-
-  prove redline_of(recent + [run], round) == redline_of(recent, round) + run.cells_in(round)
-  prove redline_of(document + [run], round) == redline_of(document, round) + run.cells_in(round)
-
-  ending_after_more(
-    common + redline_of(recent, round),
-    redline_of(document, round),
-    run.cells_in(round),
-    common + redline_of(recent + [run], round),
-  )
+// Says whether nobody holds an edit, and every round's redline ends with what the first one holds.
+spec fn is_agreed_on(followers: [Follower], document: [TrackedRun]) -> Bool {
+  first = followers.first() else return false
+  (every round: Round { is_ending(first.splitter.held, redline_of(document, round)) })
+    and every follower in followers {
+      every cell in follower.splitter.held { not cell.is_edit() }
+    }
 }
 
 proof fn after_dividing(
@@ -51,14 +53,9 @@ proof fn after_dividing(
     not cell.is_edit() or any_has(found, round, cell) or rest.has(cell)
   }
 
-  ending_after_more(held, cells, more, rest)
   ahead = cells[..cells.size - held.size]
   ended = (held + more)[..held.size + more.size - rest.size]
-  prove held + more == ended + rest
   prove cells + more == ahead + ended + rest
-  prove every revision in found { is_excerpt(revision.cells, cells + more) } by {
-    excerpt_of_longer(revision.cells, ahead, ended, rest)
-  }
 }
 
 proof fn agreed_on_kept_text(followers: [Follower], document: [TrackedRun], run: TrackedRun) {
@@ -70,20 +67,15 @@ proof fn agreed_on_kept_text(followers: [Follower], document: [TrackedRun], run:
   claim is_agreed_on(followers, document + [run])
 
   kept = run.cells_in(0)
-  prove every cell in kept { not cell.is_edit() }
   prove every round: Round {
     redline_of(document + [run], round) == redline_of(document, round) + kept
   }
-
-  prove every follower in followers { is_ending(follower.splitter.held, kept) }
 }
 
 proof fn rises_with_run(document: [TrackedRun], run: TrackedRun, round: Round) {
   require rises_to(redline_of(document, round), run.offset)
 
   claim rises_to(redline_of(document + [run], round), run.offset + byte_size(run.chars))
-
-  prove redline_of(document + [run], round) == redline_of(document, round) + run.cells_in(round)
 }
 
 proof fn excerpts_rise(revisions: [Revision], document: [TrackedRun]) {
