@@ -180,3 +180,22 @@ test "until a round has been pushed, nothing is held back for one" {
   expect listen(edit narrator).map(said => (said.sentence, said.round))
     == [(2, 2), (2, 2), (3, 2), (3, 2), (3, 0)]
 }
+
+test "finishing ends the sentence in every round, and a pasted one is still compared" {
+  var narrator = narrator_of(`{+Ann 3 -Bob 5:We pack or ship}`)
+  push_all(edit narrator, `{+Bob 5:We pack, or ship}`)
+  narrator.finish()
+  expect listen(edit narrator).map(said => "{said.sentence}: {said.text}") == [
+    "1: Round 5. Bob deleted a sentence: We pack or ship",
+    "1: Earlier, in round 3. Ann inserted a sentence: We pack or ship",
+    "2: Round 5. Bob inserted a sentence: We pack, or ship Note that the deleted sentence has"
+      + " “pack or”, and the inserted one has “pack comma or”.",
+  ]
+}
+
+test "an empty paragraph that was added and then struck is one history" {
+  expect texts(heard_of("Fees\n\{+Ann 1 -Bob 2:\n}\nTax")) == [
+    "Round 2. Bob deleted “paragraph break”.",
+    "Earlier, in round 1. Ann inserted “paragraph break”.",
+  ]
+}
