@@ -45,20 +45,44 @@ After “$15,000 for packing”, Bob deleted “comma”.
 
 [cpp/spoken.hpp](cpp/spoken.hpp) has the whole interface, and [NOTES.md](NOTES.md) the rules for what's said.
 
+## Follow a negotiation
+
+An edit may have a round, from 1 to 99. Here Ann changed 30 days to 60 in round 1, and Bob made it 45 in round 2:
+
+```cpp
+narrator.kept("Pay within ");
+narrator.deleted_in(1, "Ann", "30");
+narrator.inserted_then_deleted(1, "Ann", 2, "Bob", "60");
+narrator.inserted_in(2, "Bob", "45");
+narrator.kept(" days.");
+narrator.finish();
+```
+
+```text
+Round 2. 1 change. The sentence now reads: Pay within 45 days.
+After “Pay within”, Bob changed “60” to “45”.
+Earlier, in round 1. After “Pay within”, Ann changed “30” to “60”.
+```
+
+- Each round is a redline of its own, from the draft that it received to the one that it left. Edits with no round come before round 1, and their cues' `round` is 0.
+- Changed sentences that overlap make one history, which is told from its newest round back. It has one sentence number, so a replay of the sentence goes back to its start.
+- A run with a bad round, name or text throws `std::invalid_argument`, which says why.
+
 ## Limits
 
 - Whole sentences with different words are only read. When whole sentences replace others, and either passage has more than one, the runs can't say which new sentence answers which old one. So each is read as deleted or inserted. A note tells two apart if they differ only in punctuation, capitals, accents or spacing, and have no kept word between them. If a word differs too, the comma or the capital isn't pointed out. That includes sentences that were joined or split, as when a full stop becomes a semicolon: you hear where each ends, but the mark isn't named.
 - A replacement after "the U.S.", or whose label runs into a number, as in "(1) One party", is compared, since the text can't settle where it begins. So one passage is said to have become the other. The same goes for a label that follows a colon, as in "Taxes: (a)".
 - A word or a number isn't spelled out if it's retyped as one that sounds different, and a word isn't if it's only inserted or deleted. "lessor" to "Lessee" is announced, but its new capital isn't named, and nor is the point when "1,500" is retyped as "1.600".
 - A loss written "(50)" is taken for a label, so its parentheses aren't named when it's inserted or deleted. That goes for one or two digits alone, and not for "($50)" or "(500)".
-- Text that one author inserted and another then deleted is in neither version, so the reader should leave it out, and it isn't announced. If 30 was changed to 60 and then to 45, push 30 as deleted and 45 as inserted.
 
 ## What's proved
 
 From a push to the queue:
 
-- A run is refused only if it isn't UTF-8, and then it changes nothing. No character of any other run is lost, repeated, reordered or given to another author.
-- Once its sentence has ended, or `finish` has been called, every edit lies within a queued announcement that lists its author. Every announcement is queued unchanged and in order.
+- A run is refused exactly if it isn't UTF-8, has a round out of range, or is deleted no later than it was inserted, and then it changes nothing.
+- A round's redline goes from the draft that the round received to the one that it left. Each sentence that's announced is an unbroken part of that redline, with no character lost, repeated, reordered or given to another author. The rules below hold within each round.
+- Once `finish` has been called, every edit lies within a queued announcement that has its round and lists its author, even if a later round undid it. Until then, it's either there or in a sentence or a history that's still held. Which sentences make a history, and so just when one is ready, is only tested.
+- A sentence's announcements are queued in order, and unchanged but for the words that give the round.
 - An announcement lists exactly the people who edited the text that it covers. A sentence is read before and after only if one person made all of its changes, and never gets just one of those readings.
 
 Whole words and numbers:
@@ -91,6 +115,8 @@ The proofs are about calls that return, and take the classing of characters as l
 - Where sentences end, and that no one else's name is said.
 - That each sentence of a replaced clause is heard once, and paired with none. [tests/clauses.tests](tests/clauses.tests) checks this on generated clauses.
 - That a pasted sentence is told apart from one that sounds the same. [tests/pasted.tests](tests/pasted.tests) tries a dozen marks at every place in one, and [tests/silent.tests](tests/silent.tests) each way of pasting.
+- How histories are made and ordered, that one is ready as soon as every round has ended it, and the words that tell an earlier round from the newest. [tests/model.tests](tests/model.tests) compares generated negotiations with a slow model.
+- That a refusal gives the right reason.
 - That it makes no difference how the runs were cut.
 - The C++ class, its threads, a failure on one of them, and a 10 MB document, which takes a few seconds. [test/hosts.sh](test/hosts.sh) runs those.
 
