@@ -80,7 +80,7 @@ Earlier, in round 1. After “Pay within”, Ann changed “30” to “60”.
 From a push to the queue:
 
 - A run is refused exactly if it isn't UTF-8, has a round out of range, or is deleted no later than it was inserted, and then it changes nothing.
-- A round's redline goes from the draft that the round received to the one that it left. Each sentence that's announced is an unbroken part of that redline, with no character lost, repeated, reordered or given to another author. The rules below hold within each round.
+- A round's redline goes from the draft that the round received to the one that it left. Each changed sentence that's found is an unbroken part of that redline, with no character lost, repeated, reordered or given to another author. The rules below hold within each round.
 - Once `finish` has been called, every edit lies within a queued announcement that has its round and lists its author, even if a later round undid it. Until then, it's either there or in a sentence or a history that's still held. Which sentences make a history, and so just when one is ready, is only tested.
 - A sentence's announcements are queued in order, and unchanged but for the words that give the round.
 - An announcement lists exactly the people who edited the text that it covers. A sentence is read before and after only if one person made all of its changes, and never gets just one of those readings.
