@@ -1,8 +1,7 @@
 # Notes
 
 ## Open questions
-- What's the place of a changed sentence that's only spaces or breaks? Nothing is left of it once its ends don't count. For now it's the first character, so an empty paragraph that Ann added and Bob struck is one history.
-- May a cue with no round be held back, in case a round follows? In `Fees.{+Cyd:\n2.} Buyer {+Bob 2:now }pays.`, today's rules end Cyd's sentence after "2.", but in round 2 that's the label of Bob's, so the two overlap. They can't be one history if Cyd's cue is ready as early as today. For now today's timing wins: a sentence that ended before the document's first numbered edit has ended for every round, so Bob's begins at "Buyer". After that first edit, such sentences are one history.
+- What should I hear when two authors share a first name? Saying "Ann" for both Ann Lee and Ann Park would break rule 4. For now both are said in full once the second has an edit. Cues that were ready before then still say "Ann", since I listen while the document is pushed. If the second's whole name is "Ann", and that's been used for Ann Lee, she's "Another Ann".
 
 ## Rules that must always hold
 1. I hear about every change, even one that only touches punctuation, spacing or a capital.
@@ -16,15 +15,18 @@
 9. When text is pasted over and only its punctuation, capitals, accents or spacing differ, I'm told what differs.
 10. Every old or new form that I hear stood, whole, in the draft that its round received or left. I never hear a word or a number pieced together from different drafts.
 11. I hear every round's changes, under that round and their own authors, even those that a later round undid.
+12. With first names, I hear the same changes, in the same order, with the same old and new forms.
+13. If the reader doesn't ask for first names, no rule about them changes any cue.
 
 ## Other rules
 - An edit may have a round, from 1 to 99, and text may be inserted in one round and deleted in a later one. Edits with no round make up a round 0. A run with a bad round, or with a text or a name that isn't UTF-8, is refused even if it's empty, and the refusal says which.
 - Each round is a redline of its own, in which earlier rounds are accepted and later ones haven't happened. The rules for what's said apply to each such redline.
-- Changed sentences of different rounds make one history if their places overlap, directly or by a chain, not counting spaces and breaks at their ends. A history has one sentence number.
+- Changed sentences of different rounds make one history if their places overlap, directly or by a chain, not counting spaces and breaks at their ends. A sentence of only spaces or breaks is placed at its first character. A history has one sentence number.
 - Histories come in the document's order. Within one the newest round comes first, and a round's own sentences stay in order.
 - In a history's newest round each sentence begins "Round 2. ", or as it is with no round. In the others it begins "Earlier, in round 1. " or "Earlier. ", "The sentence now reads" is left out, "It now reads" is "It then read", and a note's "is now" is "became".
 - A cue has its round, and that round's authors alone. Its place counts all that was pushed, and runs from the first to the last character that it covers in its round's redline.
 - A history is ready once its sentences have ended in every round. After the first numbered edit, that includes the rounds that have no edit yet.
+- A cue with no round isn't held back in case a first numbered edit follows. A sentence that ended before that edit has ended for every round, so `Fees.{+Cyd:\n2.} Buyer {+Bob 2:now }pays.` is two histories, and Bob's begins at "Buyer".
 - Only a sentence with a change is announced.
 - Announcements, number words and abbreviations are English. Other text is accepted, and a script without spaces is widened to the nearest space.
 - A word has any punctuation inside it, as in "non-exclusive" and "12(b)(6)". Punctuation beside a word is a change of its own.
@@ -53,5 +55,9 @@
 - In text that was struck and typed again, old and new phrases of up to five words are matched by their sound, and numbers by their order. If a word is there more often in one version, and its neighbors changed too, the copies that are spelled alike count as unchanged.
 - Text that was deleted and typed again the same is announced as retyped.
 - Authors are the same only if their names are exactly the same. A blank name is "Someone unnamed".
+- A reader may ask for first names when it makes a narrator. They're then used wherever an author is said, but never in the document's own words or in a cue's list of authors.
+- A first name is a name's first word or, if that ends in a comma, its second, less any commas at its end. Any Unicode space parts words, including a tab or a no-break space. A name isn't shortened if it's blank or one word, or if its first name would be empty or end in a full stop.
+- Nor is it shortened if another author's first name, or unshortened name, is the same but for capitals, accents, punctuation or spacing. That holds from the other's first edit, in any round and across `finish`, for every cue that isn't ready yet. An empty or refused run doesn't count.
+- If a whole name has already been used as someone else's first name, "Another" is said ahead of it, and again if that's taken too. Authors whose whole names sound alike aren't told apart.
 - A kept line break always ends a sentence, so the reader shouldn't push the breaks of wrapped lines. A full stop doesn't end one after an initial or a known abbreviation, or before a digit or a small letter.
 - A narrator keeps all of its utterances, for replay, until it's destroyed.
