@@ -1,5 +1,6 @@
 // Describes one change: where it is, who made it, and its old and new forms.
 
+import ./names { Names }
 import ./pairing { Pair }
 import ./pronounce { named, proofread }
 import ./proofs/texts { contains_middle, join_contains_each }
@@ -14,25 +15,31 @@ pub type Tense = present | past
 pub data Comparison {
   cells: [Cell],
   tense: Tense,
+  names: Names,
   before: Wording,
   after: Wording,
   tracked_pairs: List<Pair>,
   lone_numbers: LoneNumbers,
 }
 
-pub fn Comparison.new(cells: [Cell], changes: [Span], tense: Tense = :present) -> Comparison {
+pub fn Comparison.new(
+  cells: [Cell],
+  changes: [Span],
+  tense: Tense = :present,
+  names: Names = Names {},
+) -> Comparison {
   before = Wording.new(cells, :before)
   after = Wording.new(cells, :after)
   tracked_pairs = find_tracked_pairs(cells, before, after, changes)
   lone_numbers = find_lone_numbers(cells, before, after, changes)
-  Comparison { cells, tense, before, after, tracked_pairs, lone_numbers }
+  Comparison { cells, tense, names, before, after, tracked_pairs, lone_numbers }
 }
 
 pub fn Comparison.describe(self, change: Span) -> Text {
   // It says who made the change, and each word and number of both forms. Text that was retyped as
   // it was is only said once.
   claim every author in authors_of(@cells[change.start..change.end]) {
-    result.contains(name_of(author))
+    result.contains(@names.said(author))
   }
 
   claim every term in @after.terms_in(change) { result.contains(@after.said(term)) }
@@ -42,7 +49,7 @@ pub fn Comparison.describe(self, change: Span) -> Text {
 
   authors = authors_of(@cells[change.start..change.end])
   place: Text = if @after.landmark(change) is some(landmark) { "{landmark}, " } else { "" }
-  names = credit(authors)
+  names = credit(authors, @names)
   action = @action(change)
   notes = @notes(change, authors)
   "{place}{names} {action}.{notes}"
@@ -62,7 +69,7 @@ fn Comparison.notes(self, change: Span, authors: [Author]) -> Text {
   if not added.is_empty() { text.add(" Note that this adds “{named(added)}”.") }
 
   if authors.size > 1 {
-    text.add(" Within that, {listed(each_part(@cells[change.start..change.end]))}.")
+    text.add(" Within that, {listed(each_part(@cells[change.start..change.end], @names))}.")
   }
 
   text
@@ -123,22 +130,18 @@ fn with_verb(was: [Char], now: [Char], old_form: Str, new_form: Str) -> Text {
 }
 
 // Says who did what in a word or a number that several people edited.
-fn each_part(cells: [Cell]) -> List<Text> {
+fn each_part(cells: [Cell], names: Names) -> List<Text> {
   cells.chunks_by(cell => cell.mark).filter_map(run => {
     author = try run[0].author()
     verb = if run[0].is_in(:after) { "inserted" } else { "deleted" }
-    "{name_of(author)} {verb} “{proofread(run.map(cell => cell.char))}”"
+    "{names.said(author)} {verb} “{proofread(run.map(cell => cell.char))}”"
   })
 }
 
-pub fn credit(authors: [Author]) -> Text {
-  claim every author in authors { result.contains(name_of(author)) }
+pub fn credit(authors: [Author], names: Names) -> Text {
+  claim every author in authors { result.contains(names.said(author)) }
 
-  listed(authors.map(name_of))
-}
-
-pub fn name_of(author: Author) -> Text {
-  if author.value.is_blank() { "Someone unnamed" } else { author.value }
+  listed(authors.map(author => names.said(author)))
 }
 
 pub fn listed(items: [Text]) -> Text {

@@ -2,7 +2,8 @@
 
 import unicode
 import ./changes { covers, find_changes, keeps_words, splits }
-import ./describe { Comparison, Tense, credit, listed, name_of }
+import ./describe { Comparison, Tense, credit, listed }
+import ./names { Names }
 import ./numbers { find_terms }
 import ./pronounce { counted }
 import ./redline { Author, Cell, Span, Version, authors_of, reading, text_of }
@@ -18,7 +19,12 @@ pub type Kind = context | change | before | after
 pub data Line { kind: Kind, span: Span, authors: List<Author>, text: Text }
 
 // `notes` is said after a sentence that's read whole, to tell it from one that sounds the same.
-pub fn announce(cells: [Cell], notes: Str = "", tense: Tense = :present) -> List<Line> {
+pub fn announce(
+  cells: [Cell],
+  notes: Str = "",
+  tense: Tense = :present,
+  names: Names = Names {},
+) -> List<Line> {
   // Every edit is announced, as its author's.
   claim every at in 0..cells.size { is_announced(result, cells[at], at) }
   claim every line in result { line.span.start < line.span.end <= cells.size }
@@ -45,7 +51,7 @@ pub fn announce(cells: [Cell], notes: Str = "", tense: Tense = :present) -> List
 
   // The authors are said aloud, and not just listed.
   claim every line in result {
-    if line.kind is :change | :before { says_names(line.text, line.authors) }
+    if line.kind is :change | :before { says_names(line.text, line.authors, names) }
   }
 
   // No line begins or ends inside a word, or inside a number that was found, in either version.
@@ -68,7 +74,7 @@ pub fn announce(cells: [Cell], notes: Str = "", tense: Tense = :present) -> List
   }
 
   // A line's words are its version of the sentence, or else the description of its own change.
-  spec compared = Comparison.new(cells, find_changes(cells), tense)
+  spec compared = Comparison.new(cells, find_changes(cells), tense, names)
 
   claim every line in result {
     match (line.kind, only_version(cells)) {
@@ -96,15 +102,15 @@ pub fn announce(cells: [Cell], notes: Str = "", tense: Tense = :present) -> List
 
   whole = Span { start: 0, end: cells.size }
   if only_version(cells) is some(version) {
-    return [line_about(cells, whole, :change, whole_sentence(cells, version) + notes)]
+    return [line_about(cells, whole, :change, whole_sentence(cells, version, names) + notes)]
   }
 
   changes = find_changes(cells)
-  comparison = Comparison.new(cells, changes, tense)
+  comparison = Comparison.new(cells, changes, tense, names)
   if is_reworded(comparison, changes) {
     // Numbers, and whatever can't be heard in the readings, are still described.
     details = changes.filter(change => not comparison.is_plain(change))
-    readings = both_readings(cells, tense) + describe_each(cells, comparison, details)
+    readings = both_readings(cells, tense, names) + describe_each(cells, comparison, details)
     prove every line in readings { line.span == whole or changes.has(line.span) }
     prove every change in details {
       any line in readings { line.kind == :change and line.span == change }
@@ -148,8 +154,8 @@ pub spec fn can_tell_of(kind: Kind, cell: Cell) -> Bool {
   kind == :change or kind == if cell.is_in(:after) { Kind.after } else { Kind.before }
 }
 
-spec fn says_names(text: Str, authors: [Author]) -> Bool {
-  every author in authors { text.contains(name_of(author)) }
+spec fn says_names(text: Str, authors: [Author], names: Names) -> Bool {
+  every author in authors { text.contains(names.said(author)) }
 }
 
 fn line_about(cells: [Cell], span: Span, kind: Kind, take text: Text) -> Line {
@@ -186,10 +192,9 @@ fn is_reworded(comparison: Comparison, changes: [Span]) -> Bool {
   rewordings >= min_rewordings and terms <= rewordings * max_terms_per_rewording
 }
 
-fn both_readings(cells: [Cell], tense: Tense) -> List<Line> {
+fn both_readings(cells: [Cell], tense: Tense, names: Names) -> List<Line> {
   whole = Span { start: 0, end: cells.size }
-  before =
-    "{credit(authors_of(cells))} reworded a sentence. It used to read: {aloud(cells, :before)}"
+  before = "{credit(authors_of(cells), names)} reworded a sentence. It used to read: {aloud(cells, :before)}"
   reads = if tense == :present { "now reads" } else { "then read" }
   after = "It {reads}: {aloud(cells, :after)}"
   [line_about(cells, whole, :before, before), line_about(cells, whole, :after, after)]
@@ -214,14 +219,14 @@ pub fn only_version(cells: [Cell]) -> Version? {
   if not is_all_one_edit { none } else if first.is_in(:after) { :after } else { :before }
 }
 
-fn whole_sentence(cells: [Cell], version: Version) -> Text {
+fn whole_sentence(cells: [Cell], version: Version, names: Names) -> Text {
   claim result.ends_with(aloud_with_signs(cells, version))
-  claim says_names(result, authors_of(cells))
+  claim says_names(result, authors_of(cells), names)
 
   verb = if version == :after { "inserted" } else { "deleted" }
   layout = cells.filter(cell => cell.is_edit() and (is_line_break(cell.char) or cell.char == '\t'))
   what = listed(counted(layout.map(cell => cell.char)) + ["a sentence"])
-  "{credit(authors_of(cells))} {verb} {what}: {aloud_with_signs(cells, version)}"
+  "{credit(authors_of(cells), names)} {verb} {what}: {aloud_with_signs(cells, version)}"
 }
 
 fn aloud_with_signs(cells: [Cell], version: Version) -> Text {

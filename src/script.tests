@@ -72,3 +72,15 @@ test "the document's own words keep their tense" {
   expect recalled("[+Ann:It now reads: “a” is now “b”.]")
     == ["Ann inserted a sentence: It now reads: “a” is now “b”."]
 }
+
+fn said_of_annie(markup: Str) -> Text {
+  announce(cells_of(markup), names: Names { chosen: Map.of_pairs([("Ann", "Annie")]) })[0].text
+}
+
+test "a chosen name is said wherever its author is, but not in the document's own words" {
+  expect said_of_annie("[-Ann:Ann][+Ann:Bob]") == "Annie changed “Ann” to “Bob”."
+  expect said_of_annie("[+Ann:Ann pays.]") == "Annie inserted a sentence: Ann pays."
+  expect said_of_annie(reworded).starts_with("Annie reworded a sentence.")
+  expect said_of_annie("[-Ann:1][+Bob:2]0")
+    == "Annie and Bob changed “10” to “20”. Within that, Annie deleted “1” and Bob inserted “2”."
+}
