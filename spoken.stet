@@ -5,6 +5,7 @@ part proofs/spoken
 import ./src/describe { Tense }
 import ./src/follower { Revision, all_rise, any_has }
 import ./src/histories { Histories, History, revisions_in }
+import ./src/names { NameStyle, Names, Roster }
 import ./src/queue { Cue, Queue, Rewind, Utterance, is_rewound }
 import ./src/redline { Cell, have_rising_offsets }
 import ./src/rounds { Rounds }
@@ -29,6 +30,7 @@ pub type Status = ready | speaking | paused | caught_up
 pub type Narrator {
   rounds: Rounds,
   histories: Histories,
+  roster: Roster,
   queue: Queue,
   sentences_announced: Int = 0,
 }
@@ -68,8 +70,26 @@ spec fn Narrator.document(self) -> [TrackedRun] { @rounds.document }
 
 export fn Narrator.new() -> Narrator {
   claim result.document().is_empty() and result.status() == :caught_up
+  claim result.roster.style == :full
 
-  Narrator { rounds: Rounds.new(), histories: Histories.new(), queue: Queue.new() }
+  Narrator.saying(:full)
+}
+
+// The same, but it says just the first name of an author who shares it with no other.
+export fn Narrator.with_first_names() -> Narrator {
+  claim result.document().is_empty() and result.status() == :caught_up
+  claim result.roster.style == :first
+
+  Narrator.saying(:first)
+}
+
+fn Narrator.saying(style: NameStyle) -> Narrator {
+  Narrator {
+    rounds: Rounds.new(),
+    histories: Histories.new(),
+    roster: Roster.new(style),
+    queue: Queue.new(),
+  }
 }
 
 // Takes the document's next run, which may end after any character. A kept run's author is ignored.
@@ -167,11 +187,16 @@ fn Narrator.add_run(edit self, tracking: Tracking, text: [u8]) {
   claim @queue.is_extension_of(old @queue)
 
   decoded = text.utf8() else fail Problem.text_not_utf8
+  if not decoded.is_empty() {
+    if tracking.insertion is some(insertion) { @roster.add(insertion.author) }
+    if tracking.deletion is some(deletion) { @roster.add(deletion.author) }
+  }
+
   revisions = @rounds.push(tracking, decoded)
   spec added = revisions
   complete = @histories.add(revisions, @rounds.settled())
   proof histories_rise((old @histories).held() + added, complete, @histories.held())
-  enqueue_all(edit @queue, edit @sentences_announced, complete)
+  enqueue_all(edit @queue, edit @roster, edit @sentences_announced, complete)
   proof told_or_held(
     old @queue.utterances,
     @queue.utterances,
@@ -200,7 +225,7 @@ export fn Narrator.finish(edit self) {
   spec added = revisions
   complete = @histories.add(revisions, settled: Int.max_value())
   proof histories_rise((old @histories).held() + added, complete, @histories.held())
-  enqueue_all(edit @queue, edit @sentences_announced, complete)
+  enqueue_all(edit @queue, edit @roster, edit @sentences_announced, complete)
   prove @histories.held().is_empty()
   proof told_or_held(
     old @queue.utterances,
@@ -213,7 +238,7 @@ export fn Narrator.finish(edit self) {
 }
 
 // `announced` counts the histories in the queue.
-fn enqueue_all(edit queue: Queue, edit announced: Int, histories: [History]) {
+fn enqueue_all(edit queue: Queue, edit roster: Roster, edit announced: Int, histories: [History]) {
   proved require every said in queue.utterances { said.sentence <= announced }
   proved require every history in histories { all_rise(history) }
 
@@ -225,11 +250,11 @@ fn enqueue_all(edit queue: Queue, edit announced: Int, histories: [History]) {
     invariant tells_of_all(queue.utterances, revisions_in(histories[..at]))
 
     announced += 1
-    enqueue_history(edit queue, history, announced)
+    enqueue_history(edit queue, edit roster, history, announced)
   }
 }
 
-fn enqueue_history(edit queue: Queue, history: History, sentence: Int) {
+fn enqueue_history(edit queue: Queue, edit roster: Roster, history: History, sentence: Int) {
   // Its utterances share a number that no other history has, which is how a replay finds their
   // start.
   proved require every said in queue.utterances { said.sentence < sentence }
@@ -241,18 +266,18 @@ fn enqueue_history(edit queue: Queue, history: History, sentence: Int) {
 
   for revision in history {
     tense: Tense = if revision.round == history[0].round { :present } else { :past }
-    enqueue(edit queue, revision, tense, sentence)
+    enqueue(edit queue, revision, tense, roster.names_for(revision.cells), sentence)
   }
 }
 
-fn enqueue(edit queue: Queue, revision: Revision, tense: Tense, sentence: Int) {
+fn enqueue(edit queue: Queue, revision: Revision, tense: Tense, names: Names, sentence: Int) {
   proved require have_rising_offsets(revision.cells)
 
   // Every line is queued, with its words, its authors, its round and its place in the document.
   spec first = old queue.utterances.size
 
-  claim queue.utterances.size == first + announce(revision.cells, revision.notes, tense).size
-  claim every at, line in announce(revision.cells, revision.notes, tense) {
+  claim queue.utterances.size == first + announce(revision.cells, revision.notes, tense, names).size
+  claim every at, line in announce(revision.cells, revision.notes, tense, names) {
     is_about(queue.utterances[first + at], line, revision)
       and queue.utterances[first + at].text
         == if at == 0 { opening(revision.round, tense) + line.text } else { line.text }
@@ -262,7 +287,7 @@ fn enqueue(edit queue: Queue, revision: Revision, tense: Tense, sentence: Int) {
   claim tells_of_all(queue.utterances, [revision])
   claim queue.is_extension_of(old queue)
 
-  lines = announce(revision.cells, revision.notes, tense)
+  lines = announce(revision.cells, revision.notes, tense, names)
   utterances = List.filled_by(lines.size, at => {
     line = lines[at]
     Utterance {
@@ -369,4 +394,5 @@ spec fn Narrator.has_same_script(self, other: Narrator) -> Bool {
   @queue.utterances == other.queue.utterances
     and identical(@rounds, other.rounds)
     and identical(@histories, other.histories)
+    and identical(@roster, other.roster)
 }

@@ -26,9 +26,10 @@ pub fn runs_of(markup: Str) -> List<(Tracking, Text)> {
     runs.push((Tracking {}, kept))
 
     (label, text) = (tracked else continue).cut(':')
-    (inserter, deleter) = label.cut('-')
+    spaced = " {label}"
+    (inserter, deleter) = spaced.cut_text(" -")
     tracking = Tracking {
-      insertion: inserter.strip_prefix("+").map(edit_of),
+      insertion: inserter.strip_prefix(" +").map(edit_of),
       deletion: deleter.map(edit_of),
     }
 
@@ -39,7 +40,7 @@ pub fn runs_of(markup: Str) -> List<(Tracking, Text)> {
 }
 
 fn edit_of(label: Str) -> Edit {
-  (name, number) = label.trim().cut(' ')
-  round = (number else "0").to_int() else panic("a round is a number")
+  (name, number) = label.cut_last(' ')
+  round = (number else "").to_int() else return Edit { round: 0, author: Frozen.of("{label}") }
   Edit { round, author: Frozen.of("{name}") }
 }
