@@ -10,9 +10,10 @@ using spoken::Narrator;
 
 constexpr int repeats = 100'000;
 
-static void run(const char* name, int expected, void (*push_part)(Narrator&)) {
+static void run(const char* name, int expected, void (*push_part)(Narrator&),
+                spoken::Names names = spoken::Names::full) {
   auto start = std::chrono::steady_clock::now();
-  Narrator narrator;
+  Narrator narrator(names);
   for (int i = 0; i < repeats; i++) push_part(narrator);
   narrator.finish();
 
@@ -98,4 +99,11 @@ int main() {
     narrator.inserted_in(2, "Bob", "us ");
     narrator.inserted_in(1, "Ann", "now. ");
   });
+  run("many authors, half of them with one first name", 2 * repeats, [](Narrator& narrator) {
+    static int count = 0;
+    std::string number = std::to_string(count++);
+    narrator.inserted("Ann Lee" + number, "We pay. ");
+    narrator.inserted("Bob" + number + " Stone", "You ship.");
+    narrator.kept("\n");
+  }, spoken::Names::first);
 }

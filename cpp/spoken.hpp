@@ -35,11 +35,14 @@ enum class Status : spoken_Status {
   caught_up = spoken_Status_caught_up,
 };
 
+// How a cue's text says its authors. Those who share a first name are still said in full.
+enum class Names { full, first };
+
 struct Cue {
   std::int64_t ticket;  // Pass this to `done` when the voice has said all of `text`.
   std::string text;
   Kind kind;
-  std::vector<std::string> authors;
+  std::vector<std::string> authors;  // As they were pushed, even with first names.
   std::int64_t sentence;    // Counts the sentences that have changes, from 1. A history is one.
   std::int64_t start, end;  // Byte offsets in all that was pushed, deletions included.
   std::int64_t round;       // The round of its edits, or 0 if they have none.
@@ -52,7 +55,13 @@ struct Cue {
 // The attribute keeps GCC from warning that the type of `handle_` is hidden.
 class [[gnu::visibility("default")]] Narrator {
  public:
-  Narrator() { call([&] { spoken_Narrator_new(&handle_); }); }
+  Narrator() : Narrator(Names::full) {}
+
+  explicit Narrator(Names names) {
+    auto make = names == Names::first ? spoken_Narrator_with_first_names : spoken_Narrator_new;
+    call([&] { make(&handle_); });
+  }
+
   ~Narrator() { (void)spoken_TRY(&heap_, spoken_drop_Narrator(&handle_)); }
   Narrator(const Narrator&) = delete;
   Narrator& operator=(const Narrator&) = delete;

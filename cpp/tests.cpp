@@ -121,6 +121,18 @@ static void a_negotiation_is_heard_round_by_round_without_its_refused_runs() {
   EXPECT(heard[2].round == 1 && heard[2].start == 11 && heard[2].end == 15);
 }
 
+static void only_a_narrator_that_was_asked_says_first_names() {
+  Narrator first(spoken::Names::first), full(spoken::Names::full), unasked = {};
+  for (Narrator* narrator : {&first, &full, &unasked}) {
+    narrator->inserted("Stone, Bob T.", "Buyer pays.");
+    narrator->kept("\n");
+    Cue cue = listen(*narrator).at(0);
+    std::string name = narrator == &first ? "Bob" : "Stone, Bob T.";
+    EXPECT(cue.text == name + " inserted a sentence: Buyer pays.");
+    EXPECT(cue.authors == std::vector<std::string>{"Stone, Bob T."});
+  }
+}
+
 static void a_call_that_stops_loses_only_its_own_narrator() {
   Narrator broken, other;
   push_price_change(broken);
@@ -186,6 +198,7 @@ int main() {
   a_canceled_voice_that_reports_back_skips_nothing();
   bad_and_empty_runs_leave_no_trace();
   a_negotiation_is_heard_round_by_round_without_its_refused_runs();
+  only_a_narrator_that_was_asked_says_first_names();
   a_call_that_stops_loses_only_its_own_narrator();
   a_lost_narrator_says_so_on_another_thread();
   the_document_the_voice_and_the_keys_can_each_have_a_thread();
