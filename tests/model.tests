@@ -181,8 +181,9 @@ fn told(histories: [List<Changed>]) -> List<Utterance> {
   all
 }
 
-fn heard_of(parts: [Part]) -> List<Utterance> {
-  var narrator = Narrator.new()
+fn heard_of(parts: [Part]) -> List<Utterance> { heard_from(Narrator.new(), parts) }
+
+fn heard_from(take narrator: Narrator, parts: [Part]) -> List<Utterance> {
   for part in parts { push_run(edit narrator, part.tracking, part.text) }
   narrator.finish()
   listen(edit narrator)
@@ -210,6 +211,10 @@ test "it makes no difference how a negotiation is cut into runs" {
     scraps =
       parts.flat_map(part => part.text.char_list().map(char => Part { ..part, text: "{char}" }))
     expect heard_of(scraps) == heard_of(parts)
+
+    cast = cast_for(seed)
+    expect heard_from(Narrator.with_first_names(), recast(scraps, cast))
+      == heard_from(Narrator.with_first_names(), recast(parts, cast))
   }
 }
 
@@ -270,4 +275,99 @@ test "each offer is heard whole and in its own round, however the figures were e
       expect has_both_forms(words, offers[round - 1], offers[round])
     }
   }
+}
+
+data Person { pushed: Text, short: Text }
+
+const people: List<Person> = [
+  Person { pushed: "Dee Lee", short: "Dee" },
+  Person { pushed: "Park, Dee, Jr.", short: "Dee" },
+  Person { pushed: "Dee", short: "Dee" },
+  Person { pushed: "Dr. Dee Roy", short: "Dr. Dee Roy" },
+  Person { pushed: " Eve  Moss ", short: "Eve" },
+  Person { pushed: "Stone, Flo T.", short: "Flo" },
+]
+
+// Who stands in for each of the generated authors.
+type Cast = Map<Text, Person>
+
+fn cast_for(seed: Int) -> Cast {
+  var rng = random.new(seed), drawn = copy people
+  rng.shuffle(edit drawn)
+  Map.of_pairs(List.filled_by(authors.size, at => (authors[at], drawn[at])))
+}
+
+fn recast(parts: [Part], cast: Cast) -> List<Part> {
+  parts.map(part => Part {
+    ..part,
+    tracking: Tracking {
+      insertion: part.tracking.insertion.map(
+        made => by(cast[made.author.value].pushed, made.round)
+      ),
+      deletion: part.tracking.deletion.map(made => by(cast[made.author.value].pushed, made.round)),
+    },
+  })
+}
+
+fn has_edited(parts: [Part], author: Text) -> Bool {
+  parts.any(part => {
+    part.text != ""
+      and [part.tracking.insertion, part.tracking.deletion].any(
+        made => made?.author.value == author
+      )
+  })
+}
+
+// Rewords a cue that became ready once `parts` had been pushed. `shortened` has the first names
+// that have been said. No generated text has an author's name of its own.
+fn with_first_names(
+  said: Utterance,
+  parts: [Part],
+  cast: Cast,
+  edit shortened: Set<Text>,
+) -> Utterance {
+  var text = said.text
+  for author in said.authors {
+    Person { pushed, short } = cast[author]
+    is_shared = authors.count(other => has_edited(parts, other) and cast[other].short == short) > 1
+    if not is_shared and short != pushed { shortened.add(short) }
+    name: Text = if not is_shared {
+      short
+    } else if shortened.has(pushed) {
+      "Another {pushed}"
+    } else {
+      pushed
+    }
+
+    text = text.replace(author, name)
+  }
+
+  Utterance { ..said, text, authors: said.authors.map(author => cast[author].pushed) }
+}
+
+test "first names change nothing but the names, and hold no cue back" {
+  var others = 0
+  for seed in 0..1000 {
+    parts = negotiation(seed)
+    cast = cast_for(seed)
+    renamed = recast(parts, cast)
+    var plain = Narrator.new(), brief = Narrator.with_first_names(), shortened = Set<Text>()
+    for at in 0..=parts.size {
+      if at < parts.size {
+        push_run(edit plain, parts[at].tracking, parts[at].text)
+        push_run(edit brief, renamed[at].tracking, renamed[at].text)
+      } else {
+        plain.finish()
+        brief.finish()
+      }
+
+      heard = listen(edit brief)
+      expect heard == listen(edit plain)
+        .map(said => with_first_names(said, parts.first_items(at + 1), cast, edit shortened))
+      others += heard.count(said => said.text.contains("Another Dee"))
+    }
+  }
+
+  // The negotiations have to reach a namesake who comes after a first name was said.
+  expect others > 10
 }
