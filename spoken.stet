@@ -99,6 +99,7 @@ export fn Narrator.push(edit self, run: Run, author: [u8], text: [u8]) fails Pro
   claim if fails { identical(self, old self) }
   claim if succeeds { @has_added(old self, tracking_of(run, 0, author), text) }
   claim @queue.is_extension_of(old @queue)
+  claim @roster.is_extension_of(old @roster)
 
   @add_run(tracking_of(run, 0, author), text)
 }
@@ -113,6 +114,7 @@ export fn Narrator.push_in_round(edit self, run: Run, round: Int, author: [u8], 
   claim if fails { identical(self, old self) }
   claim if succeeds { @has_added(old self, tracking_of(run, round, author), text) }
   claim @queue.is_extension_of(old @queue)
+  claim @roster.is_extension_of(old @roster)
 
   @add_run(tracking_of(run, numbered(round), author), text)
 }
@@ -144,6 +146,7 @@ export fn Narrator.push_inserted_then_deleted(
   }
 
   claim @queue.is_extension_of(old @queue)
+  claim @roster.is_extension_of(old @roster)
 
   insertion = edit_by(numbered(inserted_in), inserter) else fail :inserter_not_utf8
   deletion = edit_by(numbered(deleted_in), deleter) else fail :deleter_not_utf8
@@ -185,6 +188,7 @@ fn Narrator.add_run(edit self, tracking: Tracking, text: [u8]) {
   claim fails == (text.utf8() is none)
   claim if fails { identical(self, old self) } else { @has_added(old self, tracking, text) }
   claim @queue.is_extension_of(old @queue)
+  claim @roster.is_extension_of(old @roster)
 
   decoded = text.utf8() else fail Problem.text_not_utf8
   if not decoded.is_empty() {
@@ -220,6 +224,7 @@ export fn Narrator.finish(edit self) {
 
   claim @document() == (old self).document()
   claim @queue.is_extension_of(old @queue)
+  claim @roster.is_extension_of(old @roster)
 
   revisions = @rounds.flush()
   spec added = revisions
@@ -245,6 +250,7 @@ fn enqueue_all(edit queue: Queue, edit roster: Roster, edit announced: Int, hist
   claim every said in queue.utterances { said.sentence <= announced }
   claim tells_of_all(queue.utterances, revisions_in(histories))
   claim queue.is_extension_of(old queue)
+  claim roster.is_extension_of(old roster)
 
   for at, history in histories {
     invariant tells_of_all(queue.utterances, revisions_in(histories[..at]))
@@ -263,6 +269,7 @@ fn enqueue_history(edit queue: Queue, edit roster: Roster, history: History, sen
   claim every said in queue.utterances[old queue.utterances.size..] { said.sentence == sentence }
   claim tells_of_all(queue.utterances, history)
   claim queue.is_extension_of(old queue)
+  claim roster.is_extension_of(old roster)
 
   for revision in history {
     tense: Tense = if revision.round == history[0].round { :present } else { :past }

@@ -35,9 +35,34 @@ pub type Roster {
   meanings: Map<Text, Text> = Map(),
 }
 
+spec fn Roster.stands_for(self, sound: Text, meaning: Text) -> Bool {
+  @meanings.get(sound) == meaning
+}
+
+// Says whether the style, and what each name stood for, are still as they were in `earlier`.
+pub spec fn Roster.is_extension_of(self, earlier: Roster) -> Bool {
+  @style == earlier.style
+    and every sound, meaning in earlier.meanings { @stands_for(sound, meaning) }
+}
+
+// No name is heard for two authors, however far apart, unless their full names sound alike too.
+pub proof fn a_name_has_one_meaning(
+  earlier: Roster,
+  later: Roster,
+  sound: Text,
+  one: Text,
+  other: Text,
+) {
+  require later.is_extension_of(earlier)
+
+  claim if earlier.stands_for(sound, one) and later.stands_for(sound, other) { one == other }
+}
+
 pub fn Roster.new(style: NameStyle) -> Roster { Roster { style } }
 
 pub fn Roster.add(edit self, author: Author) {
+  claim @is_extension_of(old self)
+
   if @style == :full { return }
 
   @bearers.get_or_insert(sound_of(short_name(author)), Set()).add(author.value)
@@ -45,6 +70,15 @@ pub fn Roster.add(edit self, author: Author) {
 
 // Chooses what to call those who edited a sentence.
 pub fn Roster.names_for(edit self, cells: [Cell]) -> Names {
+  claim @is_extension_of(old self)
+  claim every author in authors_of(cells) {
+    if @style == :full {
+      result.said(author) == full_name(author)
+    } else {
+      @stands_for(sound_of(result.said(author)), sound_of(full_name(author)))
+    }
+  }
+
   var names = Names {}
   if @style == :full { return names }
 
@@ -53,6 +87,9 @@ pub fn Roster.names_for(edit self, cells: [Cell]) -> Names {
 }
 
 fn Roster.choose(edit self, author: Author) -> Text {
+  claim @is_extension_of(old self)
+  claim @stands_for(sound_of(result), sound_of(full_name(author)))
+
   meaning = sound_of(full_name(author))
   var name = short_name(author)
   if @is_shared(name) or @means_other_than(name, meaning) { name = full_name(author) }

@@ -163,6 +163,8 @@ fn line_about(cells: [Cell], span: Span, kind: Kind, take text: Text) -> Line {
 }
 
 fn describe_each(cells: [Cell], comparison: Comparison, changes: [Span]) -> List<Line> {
+  proved require comparison.cells == cells
+
   claim every at in 0..cells.size {
     if covers(changes, at) { is_announced(result, cells[at], at) }
   }
@@ -173,6 +175,7 @@ fn describe_each(cells: [Cell], comparison: Comparison, changes: [Span]) -> List
   }
 
   claim every line in result { line.text == comparison.describe(line.span) }
+  claim every line in result { says_names(line.text, line.authors, comparison.names) }
   claim every line in result {
     line.authors == authors_of(cells[line.span.start..line.span.end])
   }
