@@ -68,8 +68,29 @@ Earlier, in round 1. After “Pay within”, Ann changed “30” to “60”.
 - Changed sentences that overlap make one history, which is told from its newest round back. It has one sentence number, so a replay of the sentence goes back to its start.
 - A run with a bad round, name or text throws `std::invalid_argument`, which says why.
 
+## Say first names
+
+Ask for them when you make the narrator. That lasts for the whole document.
+
+```cpp
+spoken::Narrator narrator(spoken::Names::first);
+narrator.inserted("Ann Whitfield-Lee", "Buyer pays. ");
+narrator.inserted("Stone, Bob T.", "Seller ships.");
+narrator.finish();
+```
+
+```text
+Ann inserted a sentence: Buyer pays.
+Bob inserted a sentence: Seller ships.
+```
+
+- The first name is the first word, or the second if the first ends in a comma. Names such as "Legal", "J. Park" and "Dr. Eve Park" stay whole.
+- A cue's `authors` are still as they were pushed.
+- Two people are never heard as one because of it. Once Ann Lee and Ann Park have both made an edit, each is said in full. Cues that were ready before then still say "Ann" for whichever came first. If the second's whole name is "Ann", and that's been used, she's "Another Ann".
+
 ## Limits
 
+- That one rule for first names gets some wrong. "de Vries, Eve" is said as "de".
 - Whole sentences with different words are only read. When whole sentences replace others, and either passage has more than one, the runs can't say which new sentence answers which old one. So each is read as deleted or inserted. A note tells two apart if they differ only in punctuation, capitals, accents or spacing, and have no kept word between them. If a word differs too, the comma or the capital isn't pointed out. That includes sentences that were joined or split, as when a full stop becomes a semicolon: you hear where each ends, but the mark isn't named.
 - A replacement after "the U.S.", or whose label runs into a number, as in "(1) One party", is compared, since the text can't settle where it begins. So one passage is said to have become the other. The same goes for a label that follows a colon, as in "Taxes: (a)".
 - A word or a number isn't spelled out if it's retyped as one that sounds different, and a word isn't if it's only inserted or deleted. "lessor" to "Lessee" is announced, but its new capital isn't named, and nor is the point when "1,500" is retyped as "1.600".
@@ -94,7 +115,8 @@ The words that are said:
 
 - A reading has all of that version of the sentence, apart from spaces at its ends.
 - A change that was found to have a number, or to need a note about how it's written, gets its own description, unless its whole sentence was inserted or deleted.
-- Each description, each inserted or deleted sentence, and the first reading of a reworded one, has its authors' names.
+- Each description, each inserted or deleted sentence, and the first reading of a reworded one, has the names that were chosen for its authors.
+- With first names, two authors are never given names that sound alike, anywhere in a document, unless their full names do too. Here that means the same but for capitals, accents, punctuation and spacing. Without first names, the full name is always chosen. That the narrator hands those choices to its announcements is only tested.
 - A description has each word and number that was looked up for the old and new forms. That lookup, and which form is called old and which new, are only tested.
 
 Pausing and replaying, for the narrator that C++ calls:
@@ -116,6 +138,7 @@ The proofs are about calls that return, and take the classing of characters as l
 - That each sentence of a replaced clause is heard once, and paired with none. [tests/clauses.tests](tests/clauses.tests) checks this on generated clauses.
 - That a pasted sentence is told apart from one that sounds the same. [tests/pasted.tests](tests/pasted.tests) tries a dozen marks at every place in one, and [tests/silent.tests](tests/silent.tests) each way of pasting.
 - How histories are made and ordered, that one is ready as soon as every round has ended it, and the words that tell an earlier round from the newest. [tests/model.tests](tests/model.tests) compares generated negotiations with a slow model.
+- Which word is a first name, and when it gives way to the full one. Also that first names change nothing else in any cue, and hold none back. See [tests/names.tests](tests/names.tests), and the generated negotiations in [tests/model.tests](tests/model.tests).
 - That a refusal gives the right reason.
 - That it makes no difference how the runs were cut.
 - The C++ class, its threads, a failure on one of them, and a 10 MB document, which takes a few seconds. [test/hosts.sh](test/hosts.sh) runs those.
