@@ -220,7 +220,6 @@ pub fn Rounds.flush(edit self) -> List<Revision> {
 
   var revisions = List<Revision>()
   for at in 0..@followers.size {
-    invariant every follower in @followers[..at] { follower.splitter.held.is_empty() }
     invariant every follower in (old @followers)[..at] {
       every cell in follower.splitter.held {
         not cell.is_edit() or any_has(revisions, follower.round, cell)

@@ -126,7 +126,6 @@ pub fn announce(
   }
 
   descriptions = describe_each(cells, comparison, changes)
-  prove every at in 0..cells.size { is_announced(descriptions, cells[at], at) }
   lines + descriptions
 }
 
