@@ -101,23 +101,25 @@ Bob inserted a sentence: Seller ships.
 From a push to the queue:
 
 - A run is refused exactly if it isn't UTF-8, has a round out of range, or is deleted no later than it was inserted, and then it changes nothing.
-- A round's redline goes from the draft that the round received to the one that it left. Each changed sentence that's found is an unbroken part of that redline, with no character lost, repeated, reordered or given to another author. The rules below hold within each round.
+- A round's redline goes from the draft that the round received to the one that it left. Each changed sentence that's found is an exact excerpt of that redline, with the same authors. The rules below hold within each round.
 - Once `finish` has been called, every edit lies within a queued announcement that has its round and lists its author, even if a later round undid it. Until then, it's either there or in a sentence or a history that's still held. Which sentences make a history, and so just when one is ready, is only tested.
 - A sentence's announcements are queued in order, and unchanged but for the words that give the round.
 - An announcement lists exactly the people who edited the text that it covers. A sentence is read before and after only if one person made all of its changes, and never gets just one of those readings.
 
 Whole words and numbers:
 
-- No announcement, and no cut between sentences, begins or ends inside a word, in either version. Here a word runs from one letter or digit to another with no space, em dash or ellipsis between them, so "1,500.00" is one. `finish` cuts the text wherever you call it.
-- Every digit is taken to be part of a number. No announcement begins or ends inside a number that was found in its sentence. That a number also takes in its signs, units and neighboring words is only tested.
+- The text that an announcement covers never begins or ends inside a word, in either version, and no sentence is cut there. Here a word runs from one letter or digit to another with no space, em dash or ellipsis between them, so "1,500.00" is one. `finish` cuts the text wherever you call it.
+- Every digit is taken to be part of a number. The text that an announcement covers never begins or ends inside a number that was found in its sentence. That a number also takes in its signs, units and neighboring words is only tested.
 
 The words that are said:
 
-- A reading has all of that version of the sentence, apart from spaces at its ends.
-- A change that was found to have a number, or to need a note about how it's written, gets its own description, unless its whole sentence was inserted or deleted.
-- Each description, each inserted or deleted sentence, and the first reading of a reworded one, has the names that were chosen for its authors.
-- With first names, two authors are never given names that sound alike, anywhere in a document, unless their full names do too. Here that means the same but for capitals, accents, punctuation and spacing. Without first names, the full name is always chosen. That the narrator hands those choices to its announcements is only tested.
-- A description has each word and number that was looked up for the old and new forms. That lookup, and which form is called old and which new, are only tested.
+- A change that was found to have a number, or to need a note about how it's written, gets its own description, unless its sentence is read as inserted or deleted whole. Which sentences are read that way is only tested.
+- A description has each word and number that was found in the old and new forms. Finding them, and which form is called old and which new, are only tested.
+- A description says the names that were chosen for its authors. So does an inserted or deleted sentence, and the first reading of a reworded one.
+- Without first names, the full name is always chosen.
+- With first names, two authors are never given matching names, anywhere in a document, unless their full names match too. Names match if they differ only in capitals, accents, punctuation or spacing, and that comparison is only tested. "Jon" and "John" don't match, so a listener may hear those two as one.
+
+These rules leave out how a word, a sentence or a name is written out for the voice. So it's only tested that none is cut short there, and that the narrator uses the names that were chosen.
 
 Pausing and replaying, for the narrator that C++ calls:
 
@@ -130,6 +132,9 @@ The proofs are about calls that return, and take the classing of characters as l
 
 ## What's only tested
 
+[REVIEWS.md](REVIEWS.md) has cases that these tests miss.
+
+- That a reading has all of that version of the sentence.
 - That quoted forms are true of the two versions, that each part of a shared word is credited to its own author, and that numbers are whole among other changes and at cuts between sentences. [tests/truth.tests](tests/truth.tests) checks these on generated contracts.
 - That capitals, accents, punctuation, spacing, signs and square brackets can be heard, alone or beside other edits. See [tests/silent.tests](tests/silent.tests) and [tests/rules.tests](tests/rules.tests). No real voice has been tried.
 - That the signs of a number that's only inserted or deleted can be heard. [tests/signs.tests](tests/signs.tests) tries each sign in each kind of change.
