@@ -54,3 +54,51 @@ README.md, NOTES.md or the ticket allows each of these. I tried them, and each c
 - `{-Ann:1,500}{+Ann:1.600}`, `{-Ann:lessor}{+Ann:Lessee}` and `{-Ann:principal}{+Ann:principle}` get no note.
 - `The result is {+Ann:(50) }this year.` doesn't name the parentheses of the loss.
 - `finish` cuts a number. Called after the 5 in `Pay $1{+Ann:5},000.`, it gives “$1” to “$15”. A kept line break does the same to "five hundred".
+
+## 2027-01-08, at 1f9b625
+
+This review looked where the one above didn't, and uses its notation. I called a release build through the C++ class, with about 180 hand-written redlines on clauses that are only partly pasted over, two authors in one sentence, abbreviations, repeated phrases and rows with tabs. 10 million short random documents of brackets, signs and odd Unicode found no new panic. Fifty sessions that pushed, paused and spoke on three threads skipped and repeated nothing. Memory didn't grow over 200,000 narrators, 2 million replays or 200,000 refused runs, and a thread with a 32 KB stack was enough. Eight more kinds of large document, of up to 1.5 MB, each took under 2 s. I tried no real voice.
+
+### Bugs, worst first
+
+1. **A pasted comma, point or capital goes unheard if the paste stops short of its last sentence's end.**
+   - Input: `{-Ann:The fee is $1,500. Seller ships}{+Ann:The fee is $1.500. Seller ships} on time.`
+   - Right: a note that the comma became a point, by rules 1 and 9. There is one if the paste takes in " on time." too. NOTES.md also says that a replacement that ends within a sentence is compared.
+   - Got: `Ann deleted a sentence: The fee is $1,500.` and `Before “on time”, Ann changed “Seller ships” to “The fee is $1.500 full stop Seller ships”.` The only real change is never named.
+   - A kept closing quote or semicolon is enough. There's no note for `{-Ann:The buyer pays. It is the “Price}{+Ann:The Buyer pays. It is the “Price}.”` or `{-Ann:We pay for packing, or shipping. We sign}{+Ann:We pay for packing or shipping. We sign}; and`
+
+2. **It also goes unheard if a second person struck part of the old sentence.**
+   - Input: `{-Ann:The fee is $1,500}{-Bob: a month}{-Ann:. We ship.}{+Ann:The fee is $1.500 a month. We ship.}`
+   - Right: the same note, by rules 1 and 9, since the two drafts differ in nothing else. There is one if Ann deletes it all, or without "We ship."
+   - Got: `Ann deleted “The fee is $1,500”.`, `Bob deleted “a month”.` and later `Ann inserted a sentence: The fee is $1.500 a month.` None of the six cues has a note.
+
+3. **A note says that a number became one that it didn't.**
+   - Input: `The {-Ann:rate is -1%}{+Ann:cap is 5% and the rate is 1%}.`
+   - Right: -1% is now 1%. However numbers are matched, it can't have become two different ones.
+   - Got: `Note that “hyphen 1 percent sign” is now “5 percent sign”. Note that “hyphen 1 percent sign” is now “1 percent sign”.`
+   - `Pay {-Ann:$500}{+Ann:under clause (2) the sum of $600}.` ends `Note that “dollar sign 500” is now “open parenthesis 2 close parenthesis”.` That one follows NOTES.md's matching by order, but it's false.
+
+4. **A gain becomes a loss unheard, after a currency's name.** This is like the first review's bug 1, but has no second number.
+   - Input: `The loss is {-Ann:Euro 500}{+Ann:Euro (600)}.`
+   - Right: a note that names the parentheses, as there is with "EUR". NOTES.md gives one to a number whose sign changes.
+   - Got: `Ann changed “Euro 500” to “Euro (600)”.`
+   - Despite rule 8, `{+Ann:The result is Euro (600).}` gets no note either. Nor does a loss that's padded with a space, as in `{+Ann:The result is $(600 ).}`
+
+5. **Some amounts aren't said whole.**
+   - Input: `Interest is 2 and {-Ann:1/2}{+Ann:3/4} percent.`
+   - Right: "2 and 1/2 percent" to "2 and 3/4 percent", by SPEC.md and rule 3. It works with "two".
+   - Got: `After “is 2 and”, Ann changed “1/2 percent” to “3/4 percent”.`
+   - `Pay One Hundred & {-Ann:Fifty}{+Ann:Sixty} Dollars.` gives “Fifty Dollars” to “Sixty Dollars”, and `Pay one point oh {-Ann:five}{+Ann:six} percent.` gives “five percent” to “six percent”.
+   - With `Pay 5 bn. {-Ann:EUR}{+Ann:USD} now.` no cue has the amount at all. They are `1 change. The sentence now reads: USD now.` and `Before “now”, Ann changed “EUR” to “USD”.`
+
+### Known gaps, for the owner to decide
+
+README.md or NOTES.md allows each of these, or could be read to. I tried them, and each could mislead or hold up a listener.
+
+- Three words may not place a change. In "Buyer agrees that it shall sell, and Seller agrees that it shall buy", a "not" deleted from Buyer's duty sounds exactly like one deleted from Seller's: `After “that it shall”, Ann deleted “not”.` Only the cue's offsets differ. The same goes for the column of a figure deleted from a row with empty cells between tabs.
+- An unknown abbreviation ends a sentence. All that's heard of `Buyer pays. {+Ann:Max. }$500 is refundable.` is `Ann inserted a sentence: Max.`, so the amount that she capped is never said.
+- Matching numbers by order can hide every sign. `The {-Ann:rate is -1%}{+Ann:floor is -2% and the rate is 3%}.` gets no note.
+- An exact copy elsewhere in a passage silences a note. `{-Ann:Fee\n1,500\nCap\n1.500\n}{+Ann:Fee\n1.500\nCap\n1.500\n}` doesn't point out the new fee.
+- Forms that sound alike aren't compared across rounds, or between two authors with a kept space. `Pay {-Ann 1:1,500}{+Bob 2:1.500} now.` and `The {-Ann:buyer} {+Bob:Buyer} pays.` get no note.
+- A ticked box, `{-Ann:☐}{+Ann:☒} Buyer waives.`, is “character U+2610” to “character U+2612”.
+- Inserted paragraphs can't be heard while they're pushed. After `Intro.\n{+Ann:We pay.\nWe ship.\nWe sign.\nWe go.\n}` no cue is ready, though all four come after `finish`.
