@@ -59,8 +59,10 @@ pub fn Wording.phrase(self, terms: [Term]) -> [Char] {
   if terms.is_empty() { @chars[..0] } else { @chars[terms[0].start..terms[terms.size - 1].end] }
 }
 
-// The same, with any marks in `span` that touch it. There has to be at least one term.
+// The same, with any marks in `span` that touch it.
 pub fn Wording.phrase_with_marks(self, terms: [Term], span: Span) -> [Char] {
+  proved require not terms.is_empty()
+
   var start = terms[0].start, end = terms[terms.size - 1].end
   while start > @positions[span.start] and unicode.is_punctuation_or_symbol(@chars[start - 1]) {
     start -= 1
@@ -79,8 +81,10 @@ pub fn Wording.gap_before(self, term: Size) -> [Char] {
   @chars[@terms[term - 1].end..@terms[term].start]
 }
 
-// Returns what stands before the first term, and after the last. There has to be at least one.
+// Returns what stands before the first term, and after the last.
 pub fn Wording.outer_marks(self) -> ([Char], [Char]) {
+  proved require not @terms.is_empty()
+
   (@chars[..@terms[0].start], @chars[@terms[@terms.size - 1].end..])
 }
 
