@@ -64,6 +64,12 @@ fn begins_with_kept_stop(sentences: [Sentence], version: Version) -> Bool {
 fn difference_notes(deleted: Str, inserted: Str) -> Text {
   before = wording_of(deleted)
   after = wording_of(inserted)
+
+  // Symbols alone have no word to place a difference by.
+  if before.terms.is_empty() or after.terms.is_empty() {
+    return note(named(deleted.char_list()), named(inserted.char_list()))
+  }
+
   pairs = aligned_phrases(before, after)
   old_places = places(before, pairs.map(pair => pair.was))
   new_places = places(after, pairs.map(pair => pair.now))
@@ -71,12 +77,14 @@ fn difference_notes(deleted: Str, inserted: Str) -> Text {
   var notes = ""
   for at, was in old_places {
     now = new_places[at]
-    if was.written == now.written { continue }
-    notes.add(" Note that the deleted sentence has “{was.said}”,")
-    notes.add(" and the inserted one has “{now.said}”.")
+    if was.written != now.written { notes.add(note(was.said, now.said)) }
   }
 
   notes
+}
+
+fn note(was: Str, now: Str) -> Text {
+  " Note that the deleted sentence has “{was}”, and the inserted one has “{now}”."
 }
 
 fn wording_of(text: Str) -> Wording {
@@ -88,6 +96,8 @@ data Place { written: [Char], said: Text }
 
 // Returns each phrase, and the marks on each side of it, which are said with the words beside them.
 fn places(wording: Wording, phrases: [Span]) -> List<Place> {
+  proved require not wording.terms.is_empty()
+
   (leading, trailing) = wording.outer_marks()
   words = wording.terms.map(term => wording.said(term))
   var found: List<Place> = [Place { written: leading, said: spaced([named(leading), words[0]]) }]
