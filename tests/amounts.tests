@@ -68,3 +68,12 @@ test "a number is said whole with any of the words that say how much it is" {
   )
   expect combinations(parts).filter(number => not is_said_whole(number)) == []
 }
+
+test "a sign of several characters is said whole" {
+  expect heard_of(`The tolerance is +/-{-Ann:5}{+Ann:6}%. {+Ann:Uptime must be >= 99%.}`) == [
+    "1 change. The sentence now reads: The tolerance is +/-6%.",
+    "After “The tolerance is”, Ann changed “+/-5%” to “+/-6%”.",
+    "Ann inserted a sentence: Uptime must be >= 99%. Note that “>= 99%” is written "
+      + "“greater-than sign equals sign blank space 99 percent sign”.",
+  ]
+}
