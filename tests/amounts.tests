@@ -32,7 +32,7 @@ fn is_said_whole(number: Str) -> Bool {
 }
 
 test "a number is said whole with any mix of signs, units, spaces and parentheses" {
-  signs = "|-|−|\u{2010}|\u{2012}|− |< |≥ |± |≈"
+  signs = "|-|−|\u{2010}|\u{2012}|− |< |≥ |± |≈|+/-|+/- |>=|<= "
   figures = "5|.5|1,500|5 million|1 1/2|two hundred and five"
   parts: List<Str> = each(
     [signs, "|$|$ |$  ", figures],
@@ -76,4 +76,35 @@ test "a sign of several characters is said whole" {
     "Ann inserted a sentence: Uptime must be >= 99%. Note that “>= 99%” is written "
       + "“greater-than sign equals sign blank space 99 percent sign”.",
   ]
+}
+
+test "a sign that's typed out is heard just as its single character is, wherever it stands" {
+  (single, typed, single_name, typed_name) = each(
+    ("±", "+/-", "plus-or-minus sign", "plus sign slash hyphen"),
+    ("±", "+/−", "plus-or-minus sign", "plus sign slash minus sign"),
+    ("≥", ">=", "greater-than-or-equal sign", "greater-than sign equals sign"),
+    ("≤", "<=", "less-than-or-equal sign", "less-than sign equals sign"),
+  )
+  edits = [
+    `S5{+Ann:0}`,
+    `S {-Ann:5}{+Bob:6}`,
+    `S $5{-Ann:0}`,
+    `S-{+Ann:1}5`,
+    `S ({+Ann:1}500)`,
+    `[S] {+Ann:1}5`,
+    `{+Ann:S}5`,
+    `{-Ann:S }5`,
+    `{-Ann:5}{+Ann:S6}`,
+    `{-Ann:S 5}{+Bob:> 6}`,
+    `{+Ann:S five percent}`,
+    `{-Ann:S5}`,
+    `{+Ann:1}5S`,
+    `{+Ann:S}`,
+  ]
+  for ahead in ["", "It is ", "It is (", "It is 7 ", "It is $", "It is: ", "It is a* "] {
+    for redline in edits.map(tracked => "{ahead}{tracked} now.") {
+      expect heard_of(redline.replace("S", typed)) == heard_of(redline.replace("S", single))
+        .map(said => said.replace(single, typed).replace(single_name, typed_name))
+    }
+  }
 }

@@ -55,7 +55,9 @@ fn undone(redline: Str) -> Text {
 fn all_said(redline: Str) -> Text { heard_of(redline).join(" ") }
 
 test "no two signs sound alike on a number that comes or goes, wherever it stands" {
-  signs = "|-|−|–|\u{2010}|\u{2011}|\u{2012}|+|±|.|#|<|>|≤|≥|~|≈|-.|<-|< ".split('|').list()
+  signs = "|-|−|–|\u{2010}|\u{2011}|\u{2012}|+|±|.|#|<|>|≤|≥|~|≈|-.|<-|< |+/-|>=|<=|+-|>= ".split(
+    '|'
+  ).list()
   forms = each(
     signs.map(sign => "{sign}600") + ["600+", "(600)", "(-600)", "-(600)"],
     ["$6 million", "-$6 million", "$-6 million", "($6 million)", "$(6) million", "$.6 million"],

@@ -211,7 +211,8 @@ test "a new sign is noted, even if the figure changes too" {
 }
 
 test "no two signs sound alike on a changed number, whatever sign it had" {
-  signs = "|-|−|–|\u{2010}|\u{2011}|\u{2012}|+|±|.|#|<|>|≤|≥|~|≈|-.|<-|<.".split('|').list()
+  signs =
+    "|-|−|–|\u{2010}|\u{2011}|\u{2012}|+|±|.|#|<|>|≤|≥|~|≈|-.|<-|<.|+/-|>=|<=|+-".split('|').list()
   (ahead, behind) =
     each(("", ""), ("$", " million"), ("(", ")"), ("≥ ", ""), ("ten percent (", "%)"))
   inserter = each("Ann", "Bob")
