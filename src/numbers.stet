@@ -276,28 +276,52 @@ fn with_signs_and_units(chars: [Char], number: Span) -> Span {
   claim result.start <= number.start and number.end <= result.end
 
   var start = number.start, end = number.end
-  while chars[..start].find_last_where(char => not is_gap(char)) is some(at)
-      and (is_unit(chars[at])
-        or (is_sign(chars[at]) and (at == start - 1 or is_lone_sign(chars, at)))) {
+  while chars[..start].find_last_where(char => not is_gap(char)) is some(last)
+      and symbol_start(chars, last, is_spaced: last < start - 1) is some(at) {
     start = at
   }
 
   while chars[end..].find_where(char => not is_gap(char)) is some(gaps)
-      and (is_unit(chars[end + gaps]) or chars[end] == '+') {
+      and (is_unit(chars[end + gaps]) or leading_sign(chars[end..]) is ['+']) {
     end += gaps + 1
   }
 
   Span { start, end }
 }
 
-pub fn is_sign(char: Char) -> Bool {
+// If a number's unit or sign ends with the character at `last`, returns where it begins.
+fn symbol_start(chars: [Char], last: Size, is_spaced: Bool) -> Size? {
+  claim if result is some(start) { start <= last }
+
+  if is_unit(chars[last]) { return last }
+
+  for start in max(last - 2, 0)..=last {
+    if start + leading_sign(chars[start..]).size == last + 1 {
+      return if not is_spaced or is_lone_sign(chars, start) { start } else { none }
+    }
+  }
+
+  none
+}
+
+// Returns the sign that the text begins with, or nothing.
+pub fn leading_sign(chars: [Char]) -> [Char] {
+  match chars {
+    ['+', '/', '-' | '−' | '\u{2010}'..='–', ..] => chars[..3]
+    ['<' | '>', '=', ..] => chars[..2]
+    [char, ..] if is_sign(char) => chars[..1]
+    else => chars[..0]
+  }
+}
+
+fn is_sign(char: Char) -> Bool {
   may_be_punctuation(char) or char is '−' | '+' | '±' | '#' | '<' | '>' | '≤' | '≥' | '~' | '≈'
 }
 
 fn may_be_punctuation(char: Char) -> Bool { char is '.' | '-' | '\u{2010}'..='–' }
 
-// Says whether a sign is still one with a space after it. A dash, a full stop and the end of
-// "<name>" aren't.
+// Says whether the sign that begins at `at` is still one with a space after it. A dash, a full stop
+// and the end of "<name>" aren't.
 fn is_lone_sign(chars: [Char], at: Size) -> Bool {
   not may_be_punctuation(chars[at])
     and (at == 0 or chars[at - 1] == '(' or chars[at - 1].is_space())

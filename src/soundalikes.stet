@@ -1,7 +1,7 @@
 // Finds the parts of a change that a voice would hide, such as "buyer" becoming "Buyer".
 
 import unicode
-import ./numbers { is_numeral, is_sign }
+import ./numbers { is_numeral, leading_sign }
 import ./pairing { Pair, paired_numbers, respelled_phrases, respelled_plurals }
 import ./pronounce { proofread, sound_key }
 import ./redline { Cell, Span, Version, reading }
@@ -234,8 +234,8 @@ fn silent_signs(written: [Char]) -> Signs {
   last = number.find_last_where(is_alphanumeric) else return Signs {}
   first = number.find_where(char => is_numeral(char) or unicode.is_lower(char)) else last
   var leading = number[..first].filter(char => char == '(')
-  for at, char in number[..last] {
-    if is_sign(char) and (at == 0 or not is_alphanumeric(number[at - 1])) { leading.push(char) }
+  for at in 0..last {
+    if at == 0 or not is_alphanumeric(number[at - 1]) { leading.extend(leading_sign(number[at..])) }
   }
 
   Signs { leading, pluses: number.count(char => char == '+') }
