@@ -108,3 +108,11 @@ test "a sign that's typed out is heard just as its single character is, wherever
     }
   }
 }
+
+test "an amount in U.S. dollars is one number" {
+  expect heard_of(`Pay {-Ann:ten}{+Ann:five} thousand U.S. dollars (${-Ann:10}{+Ann:5},000).`) == [
+    "1 change. The sentence now reads: Pay five thousand U.S. dollars ($5,000).",
+    "After “Pay”, Ann changed “ten thousand U.S. dollars ($10,000)” "
+      + "to “five thousand U.S. dollars ($5,000)”.",
+  ]
+}
