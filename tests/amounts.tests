@@ -116,3 +116,24 @@ test "an amount in U.S. dollars is one number" {
       + "to “five thousand U.S. dollars ($5,000)”.",
   ]
 }
+
+test "any amount is said whole with any name for American dollars" {
+  figures = "5|$1,500.00|five|(500)|5 million|($5 million)|-($5 million)|ten (10)|5 M|[5]"
+  countries = "U.S.|US|United States|u.s.|us|UNITED STATES|United\u{a0}States|[U.S.]"
+  parts: List<Str> = [figures, " ", countries, " dollars| Dollar|  DOLLARS", "| ($5)"]
+  expect combinations(parts).filter(number => not is_said_whole(number)) == []
+}
+
+test "a country is a word of its own, unless it's between a number and its dollars" {
+  (ahead, behind) = each(
+    ("Pay in ", " dollars"),
+    ("Pay 5, ", " dollars"),
+    ("Pay 5 ", " banks"),
+    ("Pay 5 ", " euros"),
+    ("Pay 5 ", " dollarized banks"),
+    ("Pay 5 ", ", dollars"),
+  )
+  country = each("US", "United States")
+  expect heard_of("{ahead}\{-Ann:{country}}\{+Ann:other}{behind}.")[1]
+    .ends_with("changed “{country}” to “other”.")
+}
