@@ -30,7 +30,7 @@
 - Only a sentence with a change is announced.
 - Announcements, number words and abbreviations are English. Other text is accepted, and a script without spaces is widened to the nearest space.
 - A word has any punctuation inside it, as in "non-exclusive" and "12(b)(6)". Punctuation beside a word is a change of its own.
-- A number has its signs, its currency or percent symbol, any parentheses around it, and the number words beside it, as in "($1.5 million)" and "thirty (30)". Those words include common currencies and their codes, short scales and fractions, as in "USD 5 bn" and "half of one percent". Other units, such as days and basis points, are words of their own. The parts of "January 5, 2027" are separate numbers.
+- A number has its signs, its currency or percent symbol, any parentheses around it, and the number words beside it, as in "($1.5 million)" and "thirty (30)". Those words include common currencies and their codes, short scales and fractions, as in "USD 5 bn" and "half of one percent". "U.S.", "US" or "United States" between a number and "dollar" or "dollars" is part of it too, whatever the capitals. Other units, such as days and basis points, are words of their own. The parts of "January 5, 2027" are separate numbers.
 - A sign may have a space after it, as in "< 5", unless it's a dash or a point. "+/-", with any minus or short dash, ">=" and "<=" are each one sign. They count wherever "±", "≥" and "≤" do, and are said as written.
 - Square brackets don't cut a number. It has all that it would have without them, and is said as written, with both brackets, as in "$[5] million". A bracket's partner is left out if other text comes between it and the number. Brackets around all of a number, as in "[$5,000]", are punctuation beside it.
 - A number that gains or loses square brackets gets a note that names them, even if its figure changes too.

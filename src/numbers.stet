@@ -96,7 +96,9 @@ fn Unbracketed.terms(self) -> List<Term> {
         }
     }
 
-    if not is_numeric_in(self, word) and not is_affix(@chars, word, last_numeric) {
+    if not is_numeric_in(self, word)
+        and not is_affix(@chars, word, last_numeric)
+        and not begins_american_dollars(@chars, words[done..], last_numeric) {
       terms.push(Term { start: word.start, end: word.end, is_number: false })
       continue
     }
@@ -250,6 +252,19 @@ fn is_affix(chars: [Char], word: Span, last_numeric: Span?) -> Bool {
     and scale_letters.has(lowered(chars[word.start..word.end]))
 }
 
+// Finds the "U.S" of "5 U.S. dollars", and the "United" of "($5 million) United States dollars".
+fn begins_american_dollars(chars: [Char], words: [Span], last_numeric: Span?) -> Bool {
+  left = last_numeric else return false
+  [first, ..] = words else return false
+  if chars[first.start] is not 'U' | 'u' or first.start < left.end { return false }
+  if not chars[left.end..first.start].all(char => is_gap(char) or char == ')') { return false }
+
+  words[1..].first_items(2).any(word => {
+    first_letters(chars[word.start..word.end]) is "dollar" | "dollars"
+      and plain_words(chars[first.start..word.start]) is "u.s." | "us" | "united states"
+  })
+}
+
 fn is_numeric(word: [Char]) -> Bool {
   word.any(is_numeral)
     or word
@@ -339,8 +354,7 @@ fn are_linked(chars: [Char], left: Span, right: Span) -> Bool {
   // Both have taken a unit that stands between them.
   if right.start < left.end { return true }
 
-  between = chars[left.end..right.start]
-  link = between.split_where(is_gap).filter(part => not part.is_empty()).map(lowered).join(" ")
+  link = plain_words(chars[left.end..right.start])
   first = chars[left.start..left.end]
   second = chars[right.start..right.end]
 
@@ -349,13 +363,25 @@ fn are_linked(chars: [Char], left: Span, right: Span) -> Bool {
     "and" => not (first.any(is_numeral) and second.any(is_numeral))
     "," => scales.has(last_letters(first))
     "of" | "a" | "of a" | "a per" | "of a per" => is_fraction(first)
+    // These are the rest of "U.S." and "United States".
+    "." => lowered(first) == "u.s"
+    "states" => lowered(first) == "united"
     else => links.has(link)
   }
+}
+
+// Returns text in small letters, with one space for each gap within it.
+fn plain_words(chars: [Char]) -> Text {
+  chars.split_where(is_gap).filter(part => not part.is_empty()).map(lowered).join(" ")
 }
 
 fn is_fraction(word: [Char]) -> Bool {
   fractions.has(last_letters(word))
     or word.any(char => char is '/' | '\u{2044}' | '¼'..='¾' | '⅐'..='⅞')
+}
+
+fn first_letters(word: [Char]) -> Text {
+  lowered(word[..(word.find_where(char => not unicode.is_letter(char)) else word.size)])
 }
 
 fn last_letters(word: [Char]) -> Text {

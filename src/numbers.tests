@@ -92,7 +92,9 @@ test "a bracket whose partner is outside the number doesn't cut it" {
 
 // No claim says so, but `Wording` searches the terms and slices the text between them.
 test "terms are in order and never overlap, whatever symbols stand between them" {
-  scraps = " | | |(|(|)|)|[|]|$|%|-|+|<|.|—|5|5|M|half|of|and|million|pay|US".split('|').list()
+  scraps =
+    " | | |(|(|)|)|[|]|$|%|-|+|<|.|—|5|5|M|half|of|and|million|pay|US|US dollars|+/-|>=".split('|')
+      .list()
   var rng = random.new(1)
   for _ in 0..30_000 {
     text = List.filled_by(rng.below(16), _ => scraps[rng.below(scraps.size)]).join("")
