@@ -37,7 +37,7 @@
 - A number that has only an old or only a new form is spelled out in a note if it has a sign, in a change or in a whole sentence. Its signs are those that would be noted if it had been changed from a bare figure, so "(500)" has them and "thirty (30)" doesn't. "THIRTY (30)" does, since it looks like "USD (30)".
 - A label gets no such note. That's a number made only of parentheses that each hold letters or up to two digits, as in "(1)", "(a)(2)" and "(1) (2)". One that replaces a single word is still noted as that word's new form.
 - A number has both forms if it was edited in place, or is matched with another in retyped text, even if two people did that. Signs that it keeps get no note.
-- Neighboring words that one person edited are one change.
+- Neighboring words that one person edited are one change. If words on both sides of a kept space were only deleted, or only inserted, that's said as a deletion or an insertion.
 - A sentence is usually read as it now stands, and then each change is described, with up to three nearby words to place it.
 - It's read before and after instead if one person made all of its changes, and at least three of those, and one for every eight words, are plain rewordings. Changes to numbers, punctuation, spacing and capitals are then still described.
 - A sentence that one person inserted or deleted whole is read once, as ordinary text. The breaks and tabs that came or went with it are named and counted.

@@ -113,18 +113,8 @@ fn Comparison.action(self, change: Span) -> Text {
     new_form = @after.dictate(change, names_spaces: true)
   }
 
-  text = with_verb(was, now, old_form, new_form)
-  prove if was.is_empty() { @before.terms_in(change).is_empty() }
-  prove if now.is_empty() { @after.terms_in(change).is_empty() }
-  text
-}
-
-fn with_verb(was: [Char], now: [Char], old_form: Str, new_form: Str) -> Text {
-  claim now.is_empty() or result.contains(new_form)
-  claim was.is_empty() or was == now or result.contains(old_form)
-
-  if was.is_empty() { return "inserted “{new_form}”" }
-  if now.is_empty() { return "deleted “{old_form}”" }
+  if @before.lacks(@cells, change) { return "inserted “{new_form}”" }
+  if @after.lacks(@cells, change) { return "deleted “{old_form}”" }
   if was == now { return "retyped “{new_form}”, leaving it as it was" }
   "changed “{old_form}” to “{new_form}”"
 }

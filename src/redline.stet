@@ -38,6 +38,11 @@ pub fn Cell.is_in(self, version: Version) -> Bool {
   }
 }
 
+// Says whether a version has none of these cells, apart from spaces that nobody edited.
+pub fn is_absent_from(cells: [Cell], version: Version) -> Bool {
+  cells.all(cell => not cell.is_in(version) or (not cell.is_edit() and cell.char.is_space()))
+}
+
 pub spec fn have_rising_offsets(cells: [Cell]) -> Bool {
   every later in 0..cells.size {
     every earlier in 0..later { cells[earlier].offset <= cells[later].offset }

@@ -43,7 +43,7 @@ pub fn find_soundalikes(
   }
 
   if not pairs.is_empty() {
-    span = if before.chars_in(change).is_empty() { with_counterpart(cells, change) } else { change }
+    span = if before.lacks(cells, change) { with_counterpart(cells, change) } else { change }
     net_gain = brackets_gained(before.chars_in(span), after.chars_in(span))
     pairs.retain(pair => not has_only_lone_brackets(before, after, pair, net_gain))
   }
@@ -251,8 +251,8 @@ pub fn lone_brackets(cells: [Cell], own: Wording, other: Wording, change: Span) 
     return []
   }
 
-  span = if other.chars_in(change).is_empty() { with_counterpart(cells, change) } else { change }
-  if other.chars_in(span).is_empty() { return [] }
+  span = if other.lacks(cells, change) { with_counterpart(cells, change) } else { change }
+  if other.lacks(cells, span) { return [] }
 
   silent.flat_map(bracket => {
     extra = own.chars_in(span).count(char => char == bracket)

@@ -5,10 +5,15 @@ import unicode
 import ./numbers { Term, find_terms }
 import ./pronounce { audible, named }
 import ./proofs/texts { join_contains_each }
-import ./redline { Cell, Span, Version, reading, text_of }
+import ./redline { Cell, Span, Version, is_absent_from, reading, text_of }
 
 // `positions` says where each position in the redline falls in `chars`.
-pub type Wording { chars: List<Char>, pub readonly terms: List<Term>, positions: List<Size> }
+pub type Wording {
+  version: Version,
+  chars: List<Char>,
+  pub readonly terms: List<Term>,
+  positions: List<Size>,
+}
 
 pub fn Wording.new(cells: [Cell], version: Version) -> Wording {
   var positions: List<Size> = [0]
@@ -17,13 +22,21 @@ pub fn Wording.new(cells: [Cell], version: Version) -> Wording {
   }
 
   chars = reading(cells, version)
-  Wording { terms: find_terms(chars), chars, positions }
+  Wording { version, terms: find_terms(chars), chars, positions }
 }
 
 pub fn Wording.whole(self) -> Span { Span { start: 0, end: @positions.size - 1 } }
 
 pub fn Wording.chars_in(self, span: Span) -> [Char] {
   @chars[@positions[span.start]..@positions[span.end]]
+}
+
+// Says whether a change has no form in this version. A space that was kept between the words that
+// came or went isn't one.
+pub fn Wording.lacks(self, cells: [Cell], change: Span) -> Bool {
+  claim if result { @terms_in(change).is_empty() }
+
+  @terms_in(change).is_empty() and is_absent_from(cells[change.start..change.end], @version)
 }
 
 pub fn Wording.terms_in(self, span: Span) -> [Term] {

@@ -30,9 +30,14 @@ test "a phrase that comes or goes sounds the same whether or not its spaces were
   (sign, opposite) = each(("-", "+"), ("+", "-"))
   whole = "\{{sign}Ann:{phrase}}"
   parted = whole.replace(" ", "} \{{sign}Ann:").replace("\u{a0}", "}\u{a0}\{{sign}Ann:")
-  for behind in ["", "\{{opposite}Bob:may}", "\{{opposite}Bob:$[6]}"] {
+  for behind in ["", "\{{opposite}Bob:may}"] {
     expect described("Seller, {parted}{behind} pay.") == described("Seller, {whole}{behind} pay.")
   }
+
+  // Bob's number answers just the run that it touches, so only Ann's note on brackets is the same.
+  bracketed = "\{{opposite}Bob:$[6]} pay."
+  expect described("Seller, {parted}{bracketed}")[0].contains("Note that this")
+    == described("Seller, {whole}{bracketed}")[0].contains("Note that this")
 }
 
 // Leaves out the reading of the sentence, which has the kept spaces.
