@@ -17,6 +17,7 @@
 11. I hear every round's changes, under that round and their own authors, even those that a later round undid.
 12. With first names, I hear the same changes, in the same order, with the same old and new forms.
 13. If the reader doesn't ask for first names, no rule about them changes any cue.
+14. No number is said to have become two.
 
 ## Other rules
 - An edit may have a round, from 1 to 99, and text may be inserted in one round and deleted in a later one. Edits with no round make up a round 0. A run with a bad round, or with a text or a name that isn't UTF-8, is refused even if it's empty, and the refusal says which.
@@ -52,7 +53,8 @@
 - A space in a change goes unsaid unless it's all that changed, is doubled, is beside an em dash, or parts a word from its bracket, curly double quote, comma or other stop.
 - Forms that differ only in capitals, accents, spacing or inner punctuation get a note that says how, and so does a number whose sign changes. That holds beside other edits, and when one person deleted the old form and another inserted the new one against it. Homophones such as "principal" and "principle" get no note.
 - A word or a number that also sounds different gets that note if the silent edit was tracked by itself, or if the word only became its singular, plural or possessive, as in "party" to "Parties".
-- In text that was struck and typed again, old and new phrases of up to five words are matched by their sound, and numbers by their order. If a word is there more often in one version, and its neighbors changed too, the copies that are spelled alike count as unchanged.
+- In text that was struck and typed again, old and new phrases of up to five words are matched by their sound. If a word is there more often in one version, and its neighbors changed too, the copies that are spelled alike count as unchanged.
+- Its numbers are matched by their order if each version has as many. Otherwise only those that sound the same are, and each of the rest counts as only inserted or only deleted. Where edits touch or make one change, the narrowest stretch of them is matched first.
 - Text that was deleted and typed again the same is announced as retyped.
 - Authors are the same only if their names are exactly the same. A blank name is "Someone unnamed".
 - A reader may ask for first names when it makes a narrator. They're then used wherever an author is said, but never in the document's own words or in a cue's list of authors.

@@ -94,6 +94,7 @@ Bob inserted a sentence: Seller ships.
 - Whole sentences with different words are only read. When whole sentences replace others, and either passage has more than one, the runs can't say which new sentence answers which old one. So each is read as deleted or inserted. A note tells two apart if they differ only in punctuation, capitals, accents or spacing, and have no kept word between them. If a word differs too, the comma or the capital isn't pointed out. That includes sentences that were joined or split, as when a full stop becomes a semicolon: you hear where each ends, but the mark isn't named.
 - A replacement after "the U.S.", or whose label runs into a number, as in "(1) One party", is compared, since the text can't settle where it begins. So one passage is said to have become the other. The same goes for a label that follows a colon, as in "Taxes: (a)".
 - A word or a number isn't spelled out if it's retyped as one that sounds different, and a word isn't if it's only inserted or deleted. "lessor" to "Lessee" is announced, but its new capital isn't named, and nor is the point when "1,500" is retyped as "1.600".
+- Retyped text with as many numbers in each version has them matched by order, which can pair them wrongly. If "-1% for 2 years" is retyped as "3 years at 1%", you're told that -1% is now 3.
 - A loss written "(50)" is taken for a label, so its parentheses aren't named when it's inserted or deleted. That goes for one or two digits alone, and not for "($50)" or "(500)".
 
 ## What's proved

@@ -1,12 +1,13 @@
 // Describes one change: where it is, who made it, and its old and new forms.
 
+import ./matches { Matches }
 import ./names { Names }
 import ./pairing { Pair }
 import ./pronounce { named, proofread }
 import ./proofs/texts { contains_middle, join_contains_each }
 import ./redline { Author, Cell, Span, authors_of }
-import ./signs { LoneNumbers, change_sign_notes, find_lone_numbers }
-import ./soundalikes { Soundalike, find_soundalikes, find_tracked_pairs, lone_brackets }
+import ./signs { change_sign_notes }
+import ./soundalikes { Soundalike, find_matches, find_soundalikes, lone_brackets }
 import ./wording { Wording }
 
 // A sentence is told of in the past if a later round changed it again.
@@ -18,8 +19,8 @@ pub data Comparison {
   names: Names,
   before: Wording,
   after: Wording,
-  tracked_pairs: List<Pair>,
-  lone_numbers: LoneNumbers,
+  matches: Matches,
+  noted_pairs: List<Pair>,
 }
 
 pub fn Comparison.new(
@@ -30,9 +31,9 @@ pub fn Comparison.new(
 ) -> Comparison {
   before = Wording.new(cells, :before)
   after = Wording.new(cells, :after)
-  tracked_pairs = find_tracked_pairs(cells, before, after, changes)
-  lone_numbers = find_lone_numbers(cells, before, after, changes)
-  Comparison { cells, tense, names, before, after, tracked_pairs, lone_numbers }
+  matches = find_matches(cells, before, after, changes)
+  noted_pairs = matches.noted.keys().sorted_by(pair => pair.now.start)
+  Comparison { cells, tense, names, before, after, matches, noted_pairs }
 }
 
 pub fn Comparison.describe(self, change: Span) -> Text {
@@ -60,8 +61,8 @@ fn Comparison.notes(self, change: Span, authors: [Author]) -> Text {
   verb = if @tense == :present { "is now" } else { "became" }
   for alike in @soundalikes(change) { text.add(" Note that “{alike.was}” {verb} “{alike.now}”.") }
 
-  text.add(change_sign_notes(@before, change, @lone_numbers.was))
-  text.add(change_sign_notes(@after, change, @lone_numbers.now))
+  text.add(change_sign_notes(@before, change, @matches))
+  text.add(change_sign_notes(@after, change, @matches))
 
   removed = lone_brackets(@cells, @before, @after, change)
   added = lone_brackets(@cells, @after, @before, change)
@@ -90,7 +91,7 @@ pub fn Comparison.is_plain(self, change: Span) -> Bool {
 }
 
 fn Comparison.soundalikes(self, change: Span) -> List<Soundalike> {
-  find_soundalikes(@cells, @before, @after, change, @tracked_pairs)
+  find_soundalikes(@cells, @before, @after, change, @noted_pairs)
 }
 
 fn Comparison.action(self, change: Span) -> Text {

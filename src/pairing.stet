@@ -7,6 +7,10 @@ import ./wording { Wording }
 // An old phrase and a new one, each as a range of its own version's terms.
 pub data Pair { was: Span, now: Span }
 
+pub fn Pair.contains(self, other: Pair) -> Bool {
+  @was.contains(other.was) and @now.contains(other.now)
+}
+
 // Enough for "take it or leave it" to become "take-it-or-leave-it". Without a limit, the work would
 // grow with the square of a change's length.
 const max_phrase_terms = 5
@@ -79,17 +83,47 @@ fn without_ending(word: [Char]) -> [Char] {
   word[..(last else 0) + 1]
 }
 
-// Returns each old number in `span` with the new one that takes its place.
-pub fn paired_numbers(before: Wording, after: Wording, span: Span) -> List<Pair> {
-  pair_up(before, after, before.numbers_in(span), after.numbers_in(span))
+// Pairs each old number with the new one in its place, if `span` has as many of each. Text that
+// sounds as it did needs no such guess, and may have cut its numbers differently.
+pub fn numbers_by_order(before: Wording, after: Wording, span: Span) -> List<Pair> {
+  was = before.numbers_in(span)
+  now = after.numbers_in(span)
+  if was.size != now.size { return [] }
+  if was.size > 1 and sound_key(before.chars_in(span)) == sound_key(after.chars_in(span)) {
+    return []
+  }
+
+  in_order(was, now)
 }
 
-// Returns the numbers in `span` that `own` has, and that none in `other` answers.
-pub fn unpaired_numbers(own: Wording, other: Wording, span: Span) -> List<Span> {
-  numbers = own.numbers_in(span)
-  others = other.numbers_in(span)
-  if numbers.size <= others.size { return [] }
-  copy left_over(own, numbers, other, others).last_items(numbers.size - others.size)
+// Pairs the numbers that sound the same, and first those that are written the same.
+pub fn numbers_by_sound(before: Wording, after: Wording, was: [Span], now: [Span]) -> List<Pair> {
+  if was.is_empty() or now.is_empty() { return [] }
+
+  unchanged = with_equal_keys(before, after, was, now, text_of)
+  old_rest = left_over(before, was, after, now)
+  new_rest = left_over(after, now, before, was)
+  unchanged + with_equal_keys(before, after, old_rest, new_rest, sound_key)
+}
+
+fn with_equal_keys(
+  before: Wording,
+  after: Wording,
+  was: [Span],
+  now: [Span],
+  key_of: fn([Char]) -> Text,
+) -> List<Pair> {
+  var unused = Map<Text, List<Span>>(), pairs = List<Pair>()
+  for phrase in now.reversed() {
+    unused.get_or_insert(key_of(after.phrase_at(phrase)), []).push(phrase)
+  }
+
+  for phrase in was {
+    edit alike = unused.get(key_of(before.phrase_at(phrase))) else continue
+    pairs.push(Pair { was: phrase, now: alike.pop() else continue })
+  }
+
+  pairs
 }
 
 // Pairs phrases in order. If some came or went, those that are in both versions are first set

@@ -17,6 +17,8 @@ pub data Span { start: Size, end: Size }
 
 pub fn Span.size(self) -> Int { @end - @start }
 
+pub fn Span.contains(self, other: Span) -> Bool { @start <= other.start and other.end <= @end }
+
 pub fn Cell.is_edit(self) -> Bool { @mark is not :kept }
 
 pub fn Cell.is_kept(self, char: Char) -> Bool { @char == char and not @is_edit() }

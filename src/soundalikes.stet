@@ -1,8 +1,9 @@
 // Finds the parts of a change that a voice would hide, such as "buyer" becoming "Buyer".
 
 import unicode
+import ./matches { Matches }
 import ./numbers { is_numeral, leading_sign }
-import ./pairing { Pair, paired_numbers, respelled_phrases, respelled_plurals }
+import ./pairing { Pair, numbers_by_order, numbers_by_sound, respelled_phrases, respelled_plurals }
 import ./pronounce { proofread, sound_key }
 import ./redline { Cell, Span, Version, reading }
 import ./wording { Wording }
@@ -15,13 +16,13 @@ fn Soundalike.new(was: [Char], now: [Char]) -> Soundalike {
   Soundalike { was: proofread(was), now: proofread(now) }
 }
 
-// `tracked` is what `find_tracked_pairs` found in the sentence.
+// `noted` has the pairs that `find_matches` noted in the sentence, in the order of their new forms.
 pub fn find_soundalikes(
   cells: [Cell],
   before: Wording,
   after: Wording,
   change: Span,
-  tracked: [Pair],
+  noted: [Pair],
 ) -> List<Soundalike> {
   all = Pair { was: before.term_range(change), now: after.term_range(change) }
   core = without_shared_ends(before, after, all)
@@ -33,15 +34,9 @@ pub fn find_soundalikes(
     return []
   }
 
-  first = tracked.partition_point(pair => pair.now.start < all.now.start)
-  end = tracked.partition_point(pair => pair.now.start < all.now.end)
-  var pairs = copy tracked[first..end], found = Set<Soundalike>()
-  if all.was.size() > 1 or all.now.size() > 1 {
-    pairs.append(silent_pairs(before, after, change))
-  } else {
-    pairs.append(respelled_plurals(before, after, change))
-  }
-
+  first = noted.partition_point(pair => pair.now.start < all.now.start)
+  end = noted.partition_point(pair => pair.now.start < all.now.end)
+  var pairs = copy noted[first..end], found = Set<Soundalike>()
   if not pairs.is_empty() {
     span = if before.lacks(cells, change) { with_counterpart(cells, change) } else { change }
     net_gain = brackets_gained(before.chars_in(span), after.chars_in(span))
@@ -53,7 +48,7 @@ pub fn find_soundalikes(
     pairs.retain(pair => pair.now.start < core.now.start or core.now.end < pair.now.end)
   }
 
-  for pair in pairs.sorted_by(pair => pair.now.start) {
+  for pair in pairs {
     found.add(Soundalike.new(before.phrase_at(pair.was), after.phrase_at(pair.now)))
   }
 
@@ -61,19 +56,54 @@ pub fn find_soundalikes(
 }
 
 // The tracking says which text took which one's place, where a change alone can't: it may join
-// several replacements, or be only one person's half of one. Returns their silent pairs in order.
-pub fn find_tracked_pairs(
-  cells: [Cell],
-  before: Wording,
-  after: Wording,
-  changes: [Span],
-) -> List<Pair> {
+// several replacements, or be only one person's half of one. The narrowest span decides first.
+pub fn find_matches(cells: [Cell], before: Wording, after: Wording, changes: [Span]) -> Matches {
+  var matches = Matches.new()
   pieces = changes.flat_map(change => edited_pieces(cells, before, after, change))
-  replaced = find_replacements(cells, pieces)
-    .filter(span => not has_span(changes, span))
-    .flat_map(span => silent_pairs(before, after, span))
-  masked = pieces.filter_map(piece => masked_pair(cells, before, after, piece))
-  (replaced + masked).sorted_by(pair => pair.now.start)
+  for pair in changes.filter_map(change => terms_noted_as_one(before, after, change))
+      + pieces.filter_map(piece => masked_pair(cells, before, after, piece)) {
+    matches.note(before, after, pair)
+  }
+
+  spans = changes + find_replacements(cells, pieces).filter(span => not has_span(changes, span))
+  for span in spans.sorted_by(span => span.size()) {
+    match_within(edit matches, before, after, span)
+  }
+
+  matches
+}
+
+// Matches a span's numbers, and notes the phrases that only a proofreader could tell apart.
+fn match_within(edit matches: Matches, before: Wording, after: Wording, span: Span) {
+  respelled = (
+    respelled_phrases(before, after, span) + respelled_plurals(before, after, span)
+  ).filter(pair => matches.agrees_with(pair))
+
+  ordered = numbers_by_order(before, after, span)
+  if ordered.all(pair => matches.agrees_with(pair)) {
+    for pair in ordered { match_numbers(edit matches, before, after, pair) }
+  }
+
+  for pair in respelled { matches.note(before, after, pair) }
+
+  was = matches.lone_numbers(before, span)
+  now = matches.lone_numbers(after, span)
+  for pair in numbers_by_sound(before, after, was, now) {
+    match_numbers(edit matches, before, after, pair)
+  }
+}
+
+// A number needs a note if it sounds as it did, or if its signs or square brackets changed.
+fn match_numbers(edit matches: Matches, before: Wording, after: Wording, pair: Pair) {
+  was = before.phrase_at(pair.was)
+  now = after.phrase_at(pair.now)
+  if silent_signs(was) != silent_signs(now)
+      or brackets_gained(was, now) != 0
+      or (was != now and sound_key(was) == sound_key(now)) {
+    matches.note(before, after, pair)
+  } else {
+    matches.add(before, after, pair)
+  }
 }
 
 // Finds a word or a number with one edit that can be heard and another that can't.
@@ -104,16 +134,6 @@ fn has_span(sorted: [Span], span: Span) -> Bool {
 fn find_replacements(cells: [Cell], pieces: [Span]) -> List<Span> {
   stretches = join_touching(pieces, _ => true)
   join_retyped(cells, pieces).filter(part => not has_span(stretches, part)) + stretches
-}
-
-// Returns just the terms that were edited in place, and the retyped text between them.
-pub fn find_replaced_parts(
-  cells: [Cell],
-  before: Wording,
-  after: Wording,
-  changes: [Span],
-) -> List<Span> {
-  join_retyped(cells, changes.flat_map(change => edited_pieces(cells, before, after, change)))
 }
 
 fn join_retyped(cells: [Cell], pieces: [Span]) -> List<Span> {
@@ -199,22 +219,10 @@ fn as_one_soundalike(before: Wording, after: Wording, change: Span, core: Pair) 
 }
 
 // Returns the terms that such a note spells out, as when "nil" becomes "-5".
-pub fn terms_noted_as_one(before: Wording, after: Wording, change: Span) -> Pair? {
+fn terms_noted_as_one(before: Wording, after: Wording, change: Span) -> Pair? {
   all = Pair { was: before.term_range(change), now: after.term_range(change) }
   core = without_shared_ends(before, after, all)
   as_one_soundalike(before, after, change, core).map(_ => core)
-}
-
-// Returns the phrases that only a proofreader could tell apart, and the numbers whose sign or
-// square brackets changed.
-fn silent_pairs(before: Wording, after: Wording, span: Span) -> List<Pair> {
-  numbers = paired_numbers(before, after, span).filter(pair => {
-    was = before.phrase_at(pair.was)
-    now = after.phrase_at(pair.now)
-    silent_signs(was) != silent_signs(now) or brackets_gained(was, now) != 0
-  })
-
-  respelled_phrases(before, after, span) + respelled_plurals(before, after, span) + numbers
 }
 
 pub fn is_bracket(char: Char) -> Bool { char is '[' | ']' }

@@ -9,7 +9,7 @@ import ./redline { Cell, Span, Version, is_absent_from, reading, text_of }
 
 // `positions` says where each position in the redline falls in `chars`.
 pub type Wording {
-  version: Version,
+  pub readonly version: Version,
   chars: List<Char>,
   pub readonly terms: List<Term>,
   positions: List<Size>,
