@@ -11,7 +11,7 @@
 5. When I pause and resume, or ask to hear something again, nothing is skipped.
 6. What I hear doesn't depend on how the reader happened to cut the text into runs.
 7. When a clause of several sentences is replaced whole, I hear each old and each new sentence once, under its own author, and I'm never told that one became another.
-8. I hear the sign of a number that's inserted or deleted, even from a voice that skips marks.
+8. I hear the sign of a number that's inserted or deleted, and I'm told when a changed one's sign comes or goes, even beside another figure, and from a voice that skips marks.
 9. When text is pasted over and only its punctuation, capitals, accents or spacing differ, I'm told what differs.
 10. Every old or new form that I hear stood, whole, in the draft that its round received or left. I never hear a word or a number pieced together from different drafts.
 11. I hear every round's changes, under that round and their own authors, even those that a later round undid.
@@ -36,7 +36,9 @@
 - Square brackets don't cut a number. It has all that it would have without them, and is said as written, with both brackets, as in "$[5] million". A bracket's partner is left out if other text comes between it and the number. Brackets around all of a number, as in "[$5,000]", are punctuation beside it.
 - A number that gains or loses square brackets gets a note that names them, even if its figure changes too.
 - A number that has only an old or only a new form is spelled out in a note if it has a sign, in a change or in a whole sentence. Its signs are those that would be noted if it had been changed from a bare figure, so "(500)" has them and "thirty (30)" doesn't. "THIRTY (30)" does, since it looks like "USD (30)".
-- A label gets no such note. That's a number made only of parentheses that each hold letters or up to two digits, as in "(1)", "(a)(2)" and "(1) (2)". One that replaces a single word is still noted as that word's new form.
+- Figures that stand together are one number, as in "2026 ($600)", but each has its own signs. They're compared by order, after those with the same digits if some came or went.
+- Parentheses after number words are taken to repeat them, unless a figure gained or lost them after unchanged words, as in "first quarter ($600)". They're also a sign if they follow another figure, and each has its own scale or unit, as in "$5 million ($6 million)". Those within a word, as in "5(100)", aren't.
+- A label that's only inserted or deleted gets no note. That's a number made only of parentheses that each hold letters or up to two digits, as in "(1)", "(a)(2)" and "(1) (2)". Nor does one that comes or goes after a figure, as in "5 (2)". One that replaces a single word is still noted as that word's new form.
 - A number has both forms if it was edited in place, or is matched with another in retyped text, even if two people did that. Signs that it keeps get no note.
 - Neighboring words that one person edited are one change. If words on both sides of a kept space were only deleted, or only inserted, that's said as a deletion or an insertion.
 - A sentence is usually read as it now stands, and then each change is described, with up to three nearby words to place it.

@@ -95,6 +95,7 @@ Bob inserted a sentence: Seller ships.
 - A replacement after "the U.S.", or whose label runs into a number, as in "(1) One party", is compared, since the text can't settle where it begins. So one passage is said to have become the other. The same goes for a label that follows a colon, as in "Taxes: (a)".
 - A word or a number isn't spelled out if it's retyped as one that sounds different, and a word isn't if it's only inserted or deleted. "lessor" to "Lessee" is announced, but its new capital isn't named, and nor is the point when "1,500" is retyped as "1.600".
 - Retyped text with as many numbers in each version has them matched by order, which can pair them wrongly. If "-1% for 2 years" is retyped as "3 years at 1%", you're told that -1% is now 3.
+- Parentheses after number words are taken to repeat them, as in "thirty (30)". So those of a loss aren't named when "first quarter ($600)" or "Euro (600)" is inserted or deleted, or when the words change along with them. They are named when a figure gains or loses them after unchanged words.
 - A loss written "(50)" is taken for a label, so its parentheses aren't named when it's inserted or deleted. That goes for one or two digits alone, and not for "($50)" or "(500)".
 
 ## What's proved

@@ -272,6 +272,12 @@ fn is_numeric(word: [Char]) -> Bool {
       .any(part => number_words.has(lowered(part)))
 }
 
+// Says whether a word gives the scale or the unit of the figure before it.
+pub fn is_measure(word: [Char]) -> Bool {
+  text = lowered(word)
+  scales.has(text) or scale_letters.has(text) or currencies.has(text) or text == "percent"
+}
+
 pub fn lowered(chars: [Char]) -> Text { text_of(chars).lower_ascii() }
 
 // Adds a number's signs and units, and the parentheses that an accountant writes for a minus.

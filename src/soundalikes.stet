@@ -1,13 +1,11 @@
 // Finds the parts of a change that a voice would hide, such as "buyer" becoming "Buyer".
 
-import unicode
+import ./figures { have_same_signs, is_bracket }
 import ./matches { Matches }
-import ./numbers { is_numeral, leading_sign }
 import ./pairing { Pair, numbers_by_order, numbers_by_sound, respelled_phrases, respelled_plurals }
 import ./pronounce { proofread, sound_key }
 import ./redline { Cell, Span, Version, reading }
 import ./wording { Wording }
-import ./words { is_alphanumeric }
 
 // Both forms are as a proofreader would say them.
 pub data Soundalike { was: Text, now: Text }
@@ -97,7 +95,7 @@ fn match_within(edit matches: Matches, before: Wording, after: Wording, span: Sp
 fn match_numbers(edit matches: Matches, before: Wording, after: Wording, pair: Pair) {
   was = before.phrase_at(pair.was)
   now = after.phrase_at(pair.now)
-  if silent_signs(was) != silent_signs(now)
+  if not have_same_signs(was, now)
       or brackets_gained(was, now) != 0
       or (was != now and sound_key(was) == sound_key(now)) {
     matches.note(before, after, pair)
@@ -178,8 +176,7 @@ fn has_only_lone_brackets(before: Wording, after: Wording, pair: Pair, net_gain:
 
   old_bare = was.filter(char => not is_bracket(char))
   new_bare = now.filter(char => not is_bracket(char))
-  old_bare == new_bare
-    or (silent_signs(was) == silent_signs(now) and sound_key(was) != sound_key(now))
+  old_bare == new_bare or (have_same_signs(was, now) and sound_key(was) != sound_key(now))
 }
 
 // Terms that both forms begin or end with needn't be heard again.
@@ -213,7 +210,7 @@ fn as_one_soundalike(before: Wording, after: Wording, change: Span, core: Pair) 
   may_change_sign = was.size == 1
     and now.size == 1
     and now[0].is_number
-    and silent_signs(old_phrase) != silent_signs(new_phrase)
+    and not have_same_signs(old_phrase, new_phrase)
   if not may_change_sign and sound_key(old_phrase) != sound_key(new_phrase) { return none }
   Soundalike.new(old_phrase, new_phrase)
 }
@@ -225,31 +222,9 @@ fn terms_noted_as_one(before: Wording, after: Wording, change: Span) -> Pair? {
   as_one_soundalike(before, after, change, core).map(_ => core)
 }
 
-pub fn is_bracket(char: Char) -> Bool { char is '[' | ']' }
-
 fn brackets_gained(was: [Char], now: [Char]) -> Int {
   now.count(is_bracket) - was.count(is_bracket)
 }
-
-// A plus may also follow its figure, as in "65+".
-data Signs { leading: List<Char> = [], pluses: Int = 0 }
-
-// A voice may skip a sign, or the parenthesis that turns a gain into a loss. The one in "USD (5)"
-// does that, and the one in "five (5)" doesn't. A point or a dash that follows a digit isn't a
-// sign.
-fn silent_signs(written: [Char]) -> Signs {
-  number = written.filter(char => not is_bracket(char))
-  last = number.find_last_where(is_alphanumeric) else return Signs {}
-  first = number.find_where(char => is_numeral(char) or unicode.is_lower(char)) else last
-  var leading = number[..first].filter(char => char == '(')
-  for at in 0..last {
-    if at == 0 or not is_alphanumeric(number[at - 1]) { leading.extend(leading_sign(number[at..])) }
-  }
-
-  Signs { leading, pluses: number.count(char => char == '+') }
-}
-
-pub fn has_silent_signs(number: [Char]) -> Bool { silent_signs(number) != Signs {} }
 
 // Returns the square brackets that a change's numbers have in `own` and lack in `other`. If both
 // forms sound the same, their soundalike already names those.
