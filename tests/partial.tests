@@ -1,0 +1,132 @@
+// Checks that a paste's silent differences are told, wherever it begins and ends.
+
+import ./listener { heard_of }
+
+// A note has to say `clue`, whichever way the difference goes.
+table Difference | one: Str          | other: Str         | clue: Str {
+  capital        | "the buyer"       | "the Buyer"        | "capitalized Buyer"
+  two_capitals   | "net price"       | "Net Price"        | "capitalized Price"
+  accent         | "an expose"       | "an exposé"        | "acute accent"
+  hyphen         | "a resign"        | "a re-sign"        | "re hyphen sign"
+  space          | "anyone"          | "any one"          | "any blank space one"
+  decimal_point  | "$1,500"          | "$1.500"           | "1 full stop 500"
+  comma          | "packing or fuel" | "packing, or fuel" | "packing comma or"
+  doubled_space  | "rent due"        | "rent  due"        | "blank space 2 times"
+}
+
+// One of these has the difference in place of its "X", and the others have a filler.
+const sentences: List<Text> = ["We pay X now.", "You ship X in May.", "It is “X, we say.”"]
+
+fn passage(place: Int, phrase: Str, filler: Str, gap: Str) -> Text {
+  List
+    .filled_by(sentences.size, at => {
+      sentences[at].replace("X", if at == place { phrase } else { filler })
+    })
+    .join(gap)
+}
+
+fn notes_in(redline: Str) -> List<Text> {
+  heard_of(redline).flat_map(said => {
+    copy said.cut_text(" Within that, ").0.split_text(" Note that ").map(note => "{note}")[1..]
+  })
+}
+
+// What's kept of the first sentence and of the last.
+const starts: List<Text> = ["", "W", "We", "We "]
+const ends: List<Text> = ["", "”", ".”", "y.”", " we say.”"]
+
+// Returns each way to paste one text over another that leaves some of their ends alone.
+fn partial_pastes(was: Str, now: Str, pasting: Str) -> List<Text> {
+  starts.flat_map(start => ends.map(end => {
+    struck = was.trim_prefix(start).trim_suffix(end)
+    added = now.trim_prefix(start).trim_suffix(end)
+    start + pasting.replace("OLD", struck).replace("NEW", added) + end
+  }))
+}
+
+const pastings: List<Text> = [
+  `{-Ann:OLD}{+Ann:NEW}`,
+  `{+Ann:NEW}{-Ann:OLD}`,
+  `{-Ann:OLD}{+Bob:NEW}`,
+]
+
+test "a difference in any sentence of a paste is in just one note, wherever the paste stops" {
+  difference = each(Difference.all)
+  (from, to) = each((difference.one, difference.other), (difference.other, difference.one))
+  pasting = each(pastings)
+  for place in 0..sentences.size {
+    // The other sentences may be reworded, or have either form of their own.
+    for (old_filler, new_filler) in [("it", "it"), ("it", "them"), (from, from), (to, to)] {
+      for gap in [" ", "\n"] {
+        was = passage(place, from, old_filler, gap)
+        now = passage(place, to, new_filler, gap)
+        for redline in partial_pastes(was, now, pasting) {
+          expect (redline, notes_in(redline).count(note => note.contains(difference.clue)))
+            == (redline, 1)
+        }
+      }
+    }
+  }
+}
+
+test "a paste that changes nothing has no note, wherever it stops" {
+  text = passage(0, "$1,500", "the Buyer", each(" ", "\n"))
+  for redline in partial_pastes(text, text, each(pastings)) { expect notes_in(redline) == [] }
+}
+
+test "a difference is noted however else the paste was tracked" {
+  difference = each(Difference.all)
+  redline = each(
+    `{-Ann:We pay OLD. We sign}{+Ann:We pay NEW. We sign}; and`,
+    `{-Ann:We pay OLD. We sign}{+Ann:We pay NEW. We sign}{-Bob:;}{+Bob:,}`,
+    `“{-Ann:We sign. We pay OLD.}{+Ann:We sign. We pay NEW.}`,
+    `{-Ann:We sign. We pay OLD}{+Ann:We pay NEW now. We sign it} now.`,
+    `{-Ann:We pay OLD now. We sign}{+Ann:We sign it. We pay NEW} now.`,
+    `So {-Bob:he}{+Bob:she} and {-Ann:I pay OLD. We sign.}{+Ann:I pay NEW. We sign.}`,
+    `{-Ann:We pay OLD}{-Bob: a month}{-Ann:. We ship.}{+Ann:We pay NEW a month. We ship.}`,
+    `2.1 {-Ann:We sign. We pay OLD. We go}{+Ann:We pay NEW. We sign. We go} now.`,
+    `2.1 {-Ann:We pay OLD. We go}{+Ann:We sign. We pay NEW. We go} now.`,
+    `The {-Ann:fee is due. We pay OLD.} {+Ann:fee is due. We pay NEW.}`,
+    "2.1 \{-Ann:We pay OLD.}\n\{+Ann:We pay NEW.}",
+    "\{-Ann:We pay OLD}\n\{+Ann:We pay NEW} now.",
+  )
+  expect notes_in(redline.replace("OLD", difference.one).replace("NEW", difference.other))
+      .count(note => note.contains(difference.clue))
+    == 1
+}
+
+test "a sentence's last mark is noted too" {
+  expect notes_in(`The {-Ann:fee is due. We pay.}{+Ann:fee is due. We pay!}`)
+    == ["the old text has “pay full stop”, and the new text has “pay exclamation mark”."]
+}
+
+test "the note comes with the paste, and not with another person's change" {
+  heard = heard_of(`{-Ann:The buyer pays. We go}{+Ann:The Buyer pays. We go} on {+Bob:May }1.`)
+  expect heard[2].contains("Ann changed") and heard[2].ends_with("“capitalized Buyer”.")
+  expect heard[3].ends_with("Bob inserted “May”.")
+}
+
+test "a paste is described for its note, though its sentence is read before and after" {
+  reworded = `pays {-Ann:a}{+Ann:b} or {-Ann:c}{+Ann:d} or {-Ann:e}{+Ann:f}.`
+  heard = heard_of("\{-Ann:The buyer pays}\n\{+Ann:The Buyer pays} and {reworded}")
+  expect heard[1].contains("reworded") and heard[3].ends_with("“capitalized Buyer”.")
+}
+
+test "copies that a kept space parts are told apart, but not by that space" {
+  (redline, expected) = each(
+    (`2.1 {-Ann:The buyer pays.} {+Ann:The Buyer pays.}`, 1),
+    (`Pay {-Ann:$1,500} {+Ann:$1.500} now.`, 1),
+    (`See {-Ann:the buyer pays rent} {+Ann:the Buyer pays Rent} now.`, 1),
+    (`Pay {-Ann:it} {+Bob:it}.`, 0),
+  )
+  expect notes_in(redline).size == expected
+}
+
+test "text isn't compared across a kept word" {
+  expect notes_in(
+    each(
+      `{-Ann:The buyer pays. }We {-Ann:go. We sign}{+Ann:go. The Buyer pays. We sign} now.`,
+      `We pack{-Ann:,} or {-Ann:go.}{+Ann:ship.} We pack{+Ann:,} or {-Ann:ship.}{+Ann:go.}`,
+    )
+  ) == []
+}
