@@ -12,7 +12,7 @@
 6. What I hear doesn't depend on how the reader happened to cut the text into runs.
 7. When a clause of several sentences is replaced whole, I hear each old and each new sentence once, under its own author, and I'm never told that one became another.
 8. I hear the sign of a number that's inserted or deleted, and I'm told when a changed one's sign comes or goes, even beside another figure, and from a voice that skips marks.
-9. When text is pasted over and only its punctuation, capitals, accents or spacing differ, I'm told what differs.
+9. When text is pasted over and only its punctuation, capitals, accents or spacing differ, I'm told what differs, wherever the paste begins or ends.
 10. Every old or new form that I hear stood, whole, in the draft that its round received or left. I never hear a word or a number pieced together from different drafts.
 11. I hear every round's changes, under that round and their own authors, even those that a later round undid.
 12. With first names, I hear the same changes, in the same order, with the same old and new forms.
@@ -50,6 +50,8 @@
 - That note gives the deleted and the inserted form of each difference, with the whole word or number that it's in, or those beside it. It names nobody, and doesn't say that one sentence became the other.
 - In that comparison, spaces and breaks at a sentence's ends don't count, nor does how an accent is encoded, and a shared last full stop belongs to both passages. If several earlier sentences match, there's no note when one is written exactly the same, and otherwise the first is used.
 - A sentence that replaces one sentence is compared with it, even if several such pairs follow each other. So is a replacement that begins or ends within a sentence.
+- A paste that begins or ends within a sentence, or that several people struck or typed, is cut into each version's sentences, and those get the same notes. Copies that touch are completed by the kept text around them, up to any other edit, and copies that don't are taken as they are.
+- Such a note speaks of "the old text" and "the new text", and comes with the change that has the later copy. It's left out if another note in that sentence spells out the same words, or if the paste has just one sentence and only the marks between its words differ, since the change names those.
 - A word or a number that several people edited is said whole with all of their names, and then who did which part.
 - In a change, punctuation between words is named, and "." is "full stop", since "period" is common in contracts. A mark with no name is given by its Unicode number.
 - A space in a change goes unsaid unless it's all that changed, is doubled, is beside an em dash, or parts a word from its bracket, curly double quote, comma or other stop.

@@ -62,6 +62,23 @@ int main() {
     narrator.inserted("Bob", "We pay -5, or Ship.");
     narrator.kept("\n");
   });
+  run("many partial pastes", 3 * repeats, [](Narrator& narrator) {
+    narrator.deleted("Ann", "The buyer pays. We ship");
+    narrator.inserted("Ann", "The Buyer pays. We ship");
+    narrator.kept(" on time. ");
+  });
+  run("one long partial paste", 2, [](Narrator& narrator) {
+    static int count = 0;
+    std::string number = std::to_string(count);
+    if (count++ == 0) narrator.kept("Then ");
+    narrator.deleted("Ann", "a " + number + " or. No");
+    narrator.inserted("Ann", "A " + number + ", or. No");
+    narrator.kept(count < repeats ? " " : " end.");
+  });
+  run("many signed figures", 1, [](Narrator& narrator) {
+    narrator.deleted("Ann", "100 (200) ");
+    narrator.inserted("Ann", "-300 ");
+  });
   run("many new signs", 1, [](Narrator& narrator) {
     narrator.deleted("Ann", "-5 or ");
     narrator.inserted("Ann", "-6 or (700) or ");

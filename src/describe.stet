@@ -13,6 +13,11 @@ import ./wording { Wording }
 // A sentence is told of in the past if a later round changed it again.
 pub type Tense = present | past
 
+// Tells pasted text from a copy that sounds the same. It's said with the edit in the cell `at`.
+pub data Note { at: Size, text: Text }
+
+pub fn text_of_notes(notes: [Note]) -> Text { notes.map(note => note.text).join("") }
+
 pub data Comparison {
   cells: [Cell],
   tense: Tense,
@@ -21,6 +26,7 @@ pub data Comparison {
   after: Wording,
   matches: Matches,
   noted_pairs: List<Pair>,
+  pasted: [Note],
 }
 
 pub fn Comparison.new(
@@ -28,12 +34,13 @@ pub fn Comparison.new(
   changes: [Span],
   tense: Tense = :present,
   names: Names = Names {},
+  pasted: [Note] = [],
 ) -> Comparison {
   before = Wording.new(cells, :before)
   after = Wording.new(cells, :after)
   matches = find_matches(cells, before, after, changes)
   noted_pairs = matches.noted.keys().sorted_by(pair => pair.now.start)
-  Comparison { cells, tense, names, before, after, matches, noted_pairs }
+  Comparison { cells, tense, names, before, after, matches, noted_pairs, pasted }
 }
 
 pub fn Comparison.describe(self, change: Span) -> Text {
@@ -69,6 +76,8 @@ fn Comparison.notes(self, change: Span, authors: [Author]) -> Text {
   if not removed.is_empty() { text.add(" Note that this removes “{named(removed)}”.") }
   if not added.is_empty() { text.add(" Note that this adds “{named(added)}”.") }
 
+  text.add(text_of_notes(@pasted_in(change)))
+
   if authors.size > 1 {
     text.add(" Within that, {listed(each_part(@cells[change.start..change.end], @names))}.")
   }
@@ -82,15 +91,23 @@ pub fn Comparison.is_plain(self, change: Span) -> Bool {
     every term in @before.terms_in(change) + @after.terms_in(change) { not term.is_number }
   }
 
-  claim if result { @soundalikes(change).is_empty() }
+  claim if result {
+    @soundalikes(change).is_empty() and @pasted_in(change).is_empty()
+  }
 
   @before.is_just_words(change)
     and @after.is_just_words(change)
     and @before.dictate(change) != @after.dictate(change)
     and @soundalikes(change).is_empty()
+    and @pasted_in(change).is_empty()
 }
 
-fn Comparison.soundalikes(self, change: Span) -> List<Soundalike> {
+fn Comparison.pasted_in(self, change: Span) -> [Note] {
+  later = @pasted[@pasted.partition_point(note => note.at < change.start)..]
+  later[..later.partition_point(note => note.at < change.end)]
+}
+
+pub fn Comparison.soundalikes(self, change: Span) -> List<Soundalike> {
   find_soundalikes(@cells, @before, @after, change, @noted_pairs)
 }
 

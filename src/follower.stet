@@ -2,13 +2,14 @@
 
 part proofs/follower
 
+import ./describe { Note }
 import ./pasted { Passages }
 import ./redline { Cell, have_rising_offsets }
 import ./sentences { Sentence, Splitter, joined }
 import ./tracking { Round, TrackedRun, byte_size, marked }
 
-// A sentence that a round changed. `notes` tells it from another that sounds the same.
-pub data Revision { round: Round, cells: Sentence, notes: Text }
+// A sentence that a round changed. `notes` tell it from other text that sounds the same.
+pub data Revision { round: Round, cells: Sentence, notes: List<Note> }
 
 pub spec fn Revision.has(self, round: Round, cell: Cell) -> Bool {
   @round == round and @cells.has(cell)

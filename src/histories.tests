@@ -3,7 +3,7 @@ import ./redline { text_of }
 fn revision(round: Round, start: Int, text: Str) -> Revision {
   cells =
     List.filled_by(text.size, at => Cell { char: Char(text[at]), mark: :kept, offset: start + at })
-  Revision { round, cells, notes: "" }
+  Revision { round, cells, notes: [] }
 }
 
 fn Histories.texts(edit self, take revisions: List<Revision>, settled: Int) -> List<Text> {

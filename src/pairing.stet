@@ -182,8 +182,8 @@ fn Sounds.phrases_by_key(self) -> Map<Text, List<Span>> {
 }
 
 // Cuts all the terms of two texts that sound the same into phrases that answer each other.
-// Neighbors that are both written differently stay together, as when a sentence turns to capitals.
-pub fn aligned_phrases(before: Wording, after: Wording) -> List<Pair> {
+// Neighbors that are both written differently may be joined, as when a sentence turns to capitals.
+pub fn aligned_phrases(before: Wording, after: Wording, joins_neighbors: Bool) -> List<Pair> {
   was = Sounds.new(before, before.whole())
   now = Sounds.new(after, after.whole())
   all = Pair { was: was.terms, now: now.terms }
@@ -198,7 +198,7 @@ pub fn aligned_phrases(before: Wording, after: Wording) -> List<Pair> {
         part
       }
     )
-    follows_respelling = differs
+    follows_respelling = differs and joins_neighbors
   }
 
   // A stray accent has no sound, so it may be left over at the end.

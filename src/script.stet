@@ -2,7 +2,7 @@
 
 import unicode
 import ./changes { covers, find_changes, keeps_words, splits }
-import ./describe { Comparison, Tense, credit, listed }
+import ./describe { Comparison, Note, Tense, credit, listed, text_of_notes }
 import ./names { Names }
 import ./numbers { find_terms }
 import ./pronounce { counted }
@@ -18,10 +18,10 @@ pub type Kind = context | change | before | after
 // One thing to say about the cells in `span`.
 pub data Line { kind: Kind, span: Span, authors: List<Author>, text: Text }
 
-// `notes` is said after a sentence that's read whole, to tell it from one that sounds the same.
+// `notes` are in order. Each is said after its own change, or after a sentence that's read whole.
 pub fn announce(
   cells: [Cell],
-  notes: Str = "",
+  notes: [Note] = [],
   tense: Tense = :present,
   names: Names = Names {},
 ) -> List<Line> {
@@ -74,13 +74,14 @@ pub fn announce(
   }
 
   // A line's words are its version of the sentence, or else the description of its own change.
-  spec compared = Comparison.new(cells, find_changes(cells), tense, names)
+  spec compared = Comparison.new(cells, find_changes(cells), tense, names, notes)
 
   claim every line in result {
     match (line.kind, only_version(cells)) {
       (:context | :after, _) => line.text.ends_with(aloud(cells, :after))
       (:before, _) => line.text.ends_with(aloud(cells, :before))
-      (:change, some(version)) => line.text.ends_with(aloud_with_signs(cells, version) + notes)
+      (:change, some(version)) =>
+        line.text.ends_with(aloud_with_signs(cells, version) + text_of_notes(notes))
       (:change, none) => line.text == compared.describe(line.span)
     }
   }
@@ -102,11 +103,12 @@ pub fn announce(
 
   whole = Span { start: 0, end: cells.size }
   if only_version(cells) is some(version) {
-    return [line_about(cells, whole, :change, whole_sentence(cells, version, names) + notes)]
+    text = whole_sentence(cells, version, names) + text_of_notes(notes)
+    return [line_about(cells, whole, :change, text)]
   }
 
   changes = find_changes(cells)
-  comparison = Comparison.new(cells, changes, tense, names)
+  comparison = Comparison.new(cells, changes, tense, names, notes)
   if is_reworded(comparison, changes) {
     // Numbers, and whatever can't be heard in the readings, are still described.
     details = changes.filter(change => not comparison.is_plain(change))

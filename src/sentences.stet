@@ -149,6 +149,11 @@ fn find_cuts(cells: [Cell]) -> List<Bool> {
   cuts
 }
 
+// Says, for each position in one version's text and for its end, whether it's between sentences.
+pub fn sentence_cuts(cells: [Cell], version: Version) -> List<Bool> {
+  with_clause_edges(cells, version, cuts_in(reading(cells, version)))
+}
+
 // Lets one version's sentences also end at the edge of a tracked clause, unless a number runs
 // across it, as in "1.5 Million".
 fn with_clause_edges(cells: [Cell], version: Version, take cuts: List<Bool>) -> List<Bool> {
@@ -236,7 +241,7 @@ fn cut_before(cells: [Cell], at: Size) -> Size? {
 }
 
 // Text stays with what it replaces, so that the two can be compared, unless it's a whole clause.
-fn is_replacement(left: Cell, right: Cell) -> Bool {
+pub fn is_replacement(left: Cell, right: Cell) -> Bool {
   left.is_edit() and right.is_edit() and left.is_in(:after) != right.is_in(:after)
 }
 

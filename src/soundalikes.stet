@@ -10,7 +10,7 @@ import ./wording { Wording }
 // Both forms are as a proofreader would say them.
 pub data Soundalike { was: Text, now: Text }
 
-fn Soundalike.new(was: [Char], now: [Char]) -> Soundalike {
+pub fn Soundalike.new(was: [Char], now: [Char]) -> Soundalike {
   Soundalike { was: proofread(was), now: proofread(now) }
 }
 

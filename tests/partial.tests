@@ -84,6 +84,8 @@ test "a difference is noted however else the paste was tracked" {
     `{-Ann:We pay OLD now. We sign}{+Ann:We sign it. We pay NEW} now.`,
     `So {-Bob:he}{+Bob:she} and {-Ann:I pay OLD. We sign.}{+Ann:I pay NEW. We sign.}`,
     `{-Ann:We pay OLD}{-Bob: a month}{-Ann:. We ship.}{+Ann:We pay NEW a month. We ship.}`,
+    `We {-Ann:pay OLD.}{+Ann:pay NEW. We sign.}`,
+    `{-Ann:We sign. We pay OLD}{+Ann:We pay NEW} now.`,
     `2.1 {-Ann:We sign. We pay OLD. We go}{+Ann:We pay NEW. We sign. We go} now.`,
     `2.1 {-Ann:We pay OLD. We go}{+Ann:We sign. We pay NEW. We go} now.`,
     `The {-Ann:fee is due. We pay OLD.} {+Ann:fee is due. We pay NEW.}`,

@@ -1,0 +1,131 @@
+// Cuts a paste into each version's sentences. The redline can only be cut where both versions end
+// one, so a paste that begins or ends within a sentence leaves several joined.
+
+import ./changes
+import ./redline { Cell, Span, Version, shared_cuts }
+import ./sentences { is_replacement, sentence_cuts }
+import ./words { is_alphanumeric, is_line_break }
+
+// `span` runs from its first edit to its last, with no kept word between. `room` adds the kept text
+// around it, as far as the next edit on each side.
+pub data Paste { span: Span, room: Span }
+
+// One version's sentence, or as much of it as a paste has. `at` is one of its edits.
+pub data Excerpt { version: Version, text: Text, at: Size }
+
+pub fn is_kept_word(cell: Cell) -> Bool { not cell.is_edit() and is_alphanumeric(cell.char) }
+
+// Returns the edits whose text may have a copy that their own description won't be compared with.
+// `follows_passage` says whether there's one just before this sentence.
+pub fn find_pastes(cells: [Cell], follows_passage: Bool) -> List<Paste> {
+  spans = edited_spans(cells)
+  first_word = cells.find_where(is_kept_word) else cells.size
+  pastes = List.filled_by(spans.size, at => Paste {
+    span: spans[at],
+    room: Span {
+      start: spans.get(at - 1)?.end else 0,
+      end: spans.get(at + 1)?.start else cells.size,
+    },
+  })
+
+  pastes.filter(paste => {
+    edits = cells[paste.span.start..paste.span.end]
+    edits.any(cell => is_alphanumeric(cell.char))
+      and (first_word == cells.size
+        or (follows_passage and paste.span.start < first_word)
+        or cells[paste.span.end..].all(cell => not cell.is_edit() and cell.char.is_space())
+        or may_end_a_sentence(edits)
+        or has_parted_copies(edits))
+  })
+}
+
+fn edited_spans(cells: [Cell]) -> List<Span> {
+  var spans = List<Span>(), is_open = false
+  for at, cell in cells {
+    if cell.is_edit() {
+      if not is_open { spans.push(Span { start: at, end: at }) }
+      spans[spans.size - 1].end = at + 1
+      is_open = true
+    } else if is_open and is_kept_word(cell) {
+      is_open = false
+    }
+  }
+
+  spans
+}
+
+fn may_end_a_sentence(cells: [Cell]) -> Bool {
+  for at in 1..cells.size {
+    last = cells[at - 1].char
+    if is_line_break(last) or (last is '.' | '!' | '?' and not is_alphanumeric(cells[at].char)) {
+      return true
+    }
+  }
+
+  false
+}
+
+fn has_parted_copies(cells: [Cell]) -> Bool {
+  Version.all.all(version => cells.any(cell => is_edit_in(cell, version)))
+    and not has_touching_copies(cells)
+}
+
+fn is_edit_in(cell: Cell, version: Version) -> Bool { cell.is_edit() and cell.is_in(version) }
+
+// Says whether inserted text stands right against deleted text.
+pub fn has_touching_copies(cells: [Cell]) -> Bool {
+  for at in 1..cells.size {
+    if is_replacement(cells[at - 1], cells[at]) { return true }
+  }
+
+  false
+}
+
+// Says, for each position in `cells` and for their end, whether it's outside every word and number.
+pub fn term_cuts(cells: [Cell]) -> List<Bool> {
+  shared_cuts(cells, changes.cuts_in(cells, :before), changes.cuts_in(cells, :after))
+}
+
+// Returns one version's excerpts, in order. `cuts` is from `term_cuts`.
+pub fn Paste.excerpts(self, cells: [Cell], cuts: [Bool], version: Version) -> List<Excerpt> {
+  extent = @extent(cells, cuts, version) else return []
+  part = cells[extent.start..extent.end]
+  is_between_sentences = sentence_cuts(part, version)
+
+  var excerpts = List<Excerpt>(), text = "", position = 0
+  var first_edit: Size? = none
+  for at, cell in part {
+    if not cell.is_in(version) { continue }
+
+    if is_between_sentences[position] and not cell.char.is_space() {
+      if first_edit.take() is some(found) { excerpts.push(Excerpt { version, text, at: found }) }
+      text = ""
+    }
+
+    if first_edit is none and cell.is_edit() and not cell.char.is_space() {
+      first_edit = extent.start + at
+    }
+
+    text.push_char(cell.char)
+    position += 1
+  }
+
+  if first_edit is some(found) { excerpts.push(Excerpt { version, text, at: found }) }
+  excerpts.filter(excerpt => excerpt.text.chars.any(is_alphanumeric))
+}
+
+// Copies that touch share the kept text around them, which completes their sentences. Otherwise
+// that text is beside only one of them, so each is taken by itself, in whole words and numbers.
+fn Paste.extent(self, cells: [Cell], cuts: [Bool], version: Version) -> Span? {
+  room = cuts[@room.start..=@room.end]
+  start = @room.start + try room.find(true)
+  end = @room.start + try room.find_last_where(is_cut => is_cut)
+  if has_touching_copies(cells[@span.start..@span.end]) { return Span { start, end } }
+
+  first = start + try cells[start..end].find_where(cell => is_edit_in(cell, version))
+  last = start + try cells[start..end].find_last_where(cell => is_edit_in(cell, version))
+  Span {
+    start: start + try cuts[start..=first].find_last_where(is_cut => is_cut),
+    end: last + 1 + try cuts[last + 1..=end].find(true),
+  }
+}
