@@ -58,7 +58,7 @@
 - Forms that differ only in capitals, accents, spacing or inner punctuation get a note that says how, and so does a number whose sign changes. That holds beside other edits, and when one person deleted the old form and another inserted the new one against it. Homophones such as "principal" and "principle" get no note.
 - A word or a number that also sounds different gets that note if the silent edit was tracked by itself, or if the word only became its singular, plural or possessive, as in "party" to "Parties".
 - In text that was struck and typed again, old and new phrases of up to five words are matched by their sound. If a word is there more often in one version, and its neighbors changed too, the copies that are spelled alike count as unchanged.
-- Its numbers are matched by their order if each version has as many. Otherwise only those that sound the same are, and each of the rest counts as only inserted or only deleted. Where edits touch or make one change, the narrowest stretch of them is matched first.
+- Its numbers are matched by their order if each version has as many. Otherwise only those that sound the same are, and each of the rest counts as only inserted or only deleted. Where edits touch or make one change, a stretch of them that sounds as it did is matched first, and then the narrowest.
 - Text that was deleted and typed again the same is announced as retyped.
 - Authors are the same only if their names are exactly the same. A blank name is "Someone unnamed".
 - A reader may ask for first names when it makes a narrator. They're then used wherever an author is said, but never in the document's own words or in a cue's list of authors.

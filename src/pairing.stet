@@ -83,17 +83,11 @@ fn without_ending(word: [Char]) -> [Char] {
   word[..(last else 0) + 1]
 }
 
-// Pairs each old number with the new one in its place, if `span` has as many of each. Text that
-// sounds as it did needs no such guess, and may have cut its numbers differently.
+// Pairs each old number with the new one in its place, if `span` has as many of each.
 pub fn numbers_by_order(before: Wording, after: Wording, span: Span) -> List<Pair> {
   was = before.numbers_in(span)
   now = after.numbers_in(span)
-  if was.size != now.size { return [] }
-  if was.size > 1 and sound_key(before.chars_in(span)) == sound_key(after.chars_in(span)) {
-    return []
-  }
-
-  in_order(was, now)
+  if was.size == now.size { in_order(was, now) } else { [] }
 }
 
 // Pairs the numbers that sound the same, and first those that are written the same.

@@ -54,7 +54,7 @@ pub fn find_soundalikes(
 }
 
 // The tracking says which text took which one's place, where a change alone can't: it may join
-// several replacements, or be only one person's half of one. The narrowest span decides first.
+// several replacements, or be only one person's half of one.
 pub fn find_matches(cells: [Cell], before: Wording, after: Wording, changes: [Span]) -> Matches {
   var matches = Matches.new()
   pieces = changes.flat_map(change => edited_pieces(cells, before, after, change))
@@ -64,21 +64,36 @@ pub fn find_matches(cells: [Cell], before: Wording, after: Wording, changes: [Sp
   }
 
   spans = changes + find_replacements(cells, pieces).filter(span => not has_span(changes, span))
-  for span in spans.sorted_by(span => span.size()) {
-    match_within(edit matches, before, after, span)
+
+  // Text that sounds as it did leaves no doubt, so it decides first. Then the narrowest span does.
+  ranked = spans.map(span => (not is_same_phrase(before, after, span), span))
+  for (may_differ, span) in ranked.sorted_by(((may_differ, span)) => (may_differ, span.size())) {
+    match_within(edit matches, before, after, span, tries_order: may_differ)
   }
 
   matches
 }
 
+// Says whether a span has more than one term, and sounds the same in both versions.
+fn is_same_phrase(before: Wording, after: Wording, span: Span) -> Bool {
+  max(before.terms_in(span).size, after.terms_in(span).size) > 1
+    and sound_key(before.chars_in(span)) == sound_key(after.chars_in(span))
+}
+
 // Matches a span's numbers, and notes the phrases that only a proofreader could tell apart.
-fn match_within(edit matches: Matches, before: Wording, after: Wording, span: Span) {
+fn match_within(
+  edit matches: Matches,
+  before: Wording,
+  after: Wording,
+  span: Span,
+  tries_order: Bool,
+) {
   respelled = (
     respelled_phrases(before, after, span) + respelled_plurals(before, after, span)
   ).filter(pair => matches.agrees_with(pair))
 
   ordered = numbers_by_order(before, after, span)
-  if ordered.all(pair => matches.agrees_with(pair)) {
+  if tries_order and ordered.all(pair => matches.agrees_with(pair)) {
     for pair in ordered { match_numbers(edit matches, before, after, pair) }
   }
 

@@ -132,3 +132,31 @@ test "text isn't compared across a kept word" {
     )
   ) == []
 }
+
+test "a difference is noted though the paste stops within it, or right beside it" {
+  difference = each(Difference.all)
+  (from, to) = each((difference.one, difference.other), (difference.other, difference.one))
+  pasting = each(pastings)
+  was = "So pay -30 now. We pay {from} by day 30.".char_list()
+  now = "So pay -30 now. We pay {to} by day 30.".char_list()
+  var redlines = List<Text>()
+  for start in 0..=was.common_prefix(now).size {
+    for kept in 0..=was[start..].common_suffix(now[start..]).size {
+      edits = pasting
+        .replace("OLD", joined(was[start..was.size - kept]))
+        .replace("NEW", joined(now[start..now.size - kept]))
+      redlines.push(joined(was[..start]) + edits + joined(was.last_items(kept)))
+    }
+  }
+
+  // A change of nothing but marks or spaces names them without a note.
+  clue = match difference {
+    :comma => "comma"
+    :doubled_space => "blank space"
+    else => difference.clue
+  }
+
+  expect redlines.filter(redline => not heard_of(redline).join(" ").contains(clue)) == []
+}
+
+fn joined(chars: [Char]) -> Text { chars.map(char => "{char}").join("") }
