@@ -7,10 +7,14 @@ import ./pronounce { sound_key }
 import ./redline { text_of }
 import ./words { is_alphanumeric }
 
-pub fn has_silent_signs(number: [Char]) -> Bool { figures_in(number).any(is_signed) }
+pub fn has_silent_signs(number: [Char]) -> Bool {
+  may_have_signs(number) and figures_in(number).any(is_signed)
+}
 
 // Says whether each figure has the signs that it had, and any that came or went has none.
 pub fn have_same_signs(old_number: [Char], new_number: [Char]) -> Bool {
+  if not may_have_signs(old_number) and not may_have_signs(new_number) { return true }
+
   var was = figures_in(old_number), now = figures_in(new_number)
 
   // If some came or went, those with the same digits answer each other first.
@@ -27,6 +31,11 @@ pub fn have_same_signs(old_number: [Char], new_number: [Char]) -> Bool {
   }
 
   not was[paired..].any(is_signed) and not now[paired..].any(is_signed)
+}
+
+// Most numbers have none, and needn't be cut into figures.
+fn may_have_signs(number: [Char]) -> Bool {
+  number.any(char => char == '(' or not leading_sign([char]).is_empty())
 }
 
 pub fn is_bracket(char: Char) -> Bool { char is '[' | ']' }

@@ -25,6 +25,8 @@ pub fn respelled_phrases(before: Wording, after: Wording, span: Span) -> List<Pa
     return differences(was, now, Pair { was: was.terms, now: now.terms })
   }
 
+  if was.terms.size() == 1 and now.terms.size() == 1 { return [] }
+
   // A word that's used twice is told apart by the longer phrases that it's in.
   new_phrases = now.phrases_by_key()
   var found = Set<Pair>()
