@@ -6,7 +6,7 @@ import ./pairing { Pair }
 import ./pronounce { named, proofread }
 import ./proofs/texts { contains_middle, join_contains_each }
 import ./redline { Author, Cell, Span, authors_of }
-import ./signs { change_sign_notes }
+import ./signs { change_sign_notes, words_before_bare_figures }
 import ./soundalikes { Soundalike, find_matches, find_soundalikes, lone_brackets }
 import ./wording { Wording }
 
@@ -26,6 +26,8 @@ pub data Comparison {
   after: Wording,
   matches: Matches,
   noted_pairs: List<Pair>,
+  old_bare_words: Set<Text>,
+  new_bare_words: Set<Text>,
   pasted: [Note],
 }
 
@@ -40,7 +42,18 @@ pub fn Comparison.new(
   after = Wording.new(cells, :after)
   matches = find_matches(cells, before, after, changes)
   noted_pairs = matches.noted.keys().sorted_by(pair => pair.now.start)
-  Comparison { cells, tense, names, before, after, matches, noted_pairs, pasted }
+  Comparison {
+    cells,
+    tense,
+    names,
+    old_bare_words: words_before_bare_figures(before, changes, matches),
+    new_bare_words: words_before_bare_figures(after, changes, matches),
+    before,
+    after,
+    matches,
+    noted_pairs,
+    pasted,
+  }
 }
 
 pub fn Comparison.describe(self, change: Span) -> Text {
@@ -68,8 +81,8 @@ fn Comparison.notes(self, change: Span, authors: [Author]) -> Text {
   verb = if @tense == :present { "is now" } else { "became" }
   for alike in @soundalikes(change) { text.add(" Note that “{alike.was}” {verb} “{alike.now}”.") }
 
-  text.add(change_sign_notes(@before, change, @matches))
-  text.add(change_sign_notes(@after, change, @matches))
+  text.add(change_sign_notes(@before, change, @matches, @new_bare_words))
+  text.add(change_sign_notes(@after, change, @matches, @old_bare_words))
 
   removed = lone_brackets(@cells, @before, @after, change)
   added = lone_brackets(@cells, @after, @before, change)

@@ -33,6 +33,15 @@ pub fn have_same_signs(old_number: [Char], new_number: [Char]) -> Bool {
   not was[paired..].any(is_signed) and not now[paired..].any(is_signed)
 }
 
+// Returns the sound of the number words ahead of each figure that has parentheses, or has none.
+pub fn words_ahead(number: [Char], is_enclosed: Bool) -> List<Text> {
+  if not number.any(unicode.is_letter) { return [] }
+
+  figures_in(number)
+    .filter(figure => figure.is_enclosed == is_enclosed and not figure.words.is_empty())
+    .map(figure => figure.words)
+}
+
 // Most numbers have none, and needn't be cut into figures.
 fn may_have_signs(number: [Char]) -> Bool {
   number.any(char => char == '(' or not leading_sign([char]).is_empty())

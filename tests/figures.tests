@@ -113,3 +113,14 @@ test "a label or a repeated figure needs no note when it comes, goes or changes"
     )
   )
 }
+
+test "such parentheses are named too when another number keeps the two forms from being matched" {
+  (was, now) = each(("$500", "($600)"), ("($500)", "$600"))
+  redline = each(
+    `{-Ann:first quarter WAS}{+Ann:first quarter NOW under clause 5}`,
+    `{-Ann:first quarter WAS under clause 5}{+Bob:first quarter NOW}`,
+    `first quarter {+Ann:NOW under clause 5}{-Ann:WAS}`,
+  )
+  said = all_said("The {redline.replace("WAS", was).replace("NOW", now)} stands.")
+  expect said.count("open parenthesis") == 1 and not said.contains("is now")
+}
