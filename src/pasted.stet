@@ -60,8 +60,8 @@ fn Passages.add_paste(
   cuts: [Bool],
   later: [Sentence],
 ) -> List<Found> {
-  [was, now] = Version.all.map(version => excerpts_of(cells, paste, cuts, later, version))
-    else panic("there are two versions")
+  was = excerpts_of(cells, paste, cuts, later, :before)
+  now = excerpts_of(cells, paste, cuts, later, :after)
   if was.size == now.size and is_all_replaced(cells) { return [] }
 
   goes_on = paste.span.end == cells.size and later.first() is some(next) and next[0].is_edit()
