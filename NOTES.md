@@ -1,7 +1,7 @@
 # Notes
 
 ## Open questions
-- What should I hear when two authors share a first name? Saying "Ann" for both Ann Lee and Ann Park would break rule 4. For now both are said in full once the second has an edit. Cues that were ready before then still say "Ann", since I listen while the document is pushed. If the second's whole name is "Ann", and that's been used for Ann Lee, she's "Another Ann".
+- Is "$5 million ($6 million)" a loss beside another figure, or parentheses that repeat number words? For now it's a loss, since each figure has its own scale. "$5 million ($600,000)" is taken to repeat them, since it looks like "$5 million ($5,000,000)".
 
 ## Rules that must always hold
 1. I hear about every change, even one that only touches punctuation, spacing or a capital.
@@ -50,7 +50,7 @@
 - That note gives the deleted and the inserted form of each difference, with the whole word or number that it's in, or those beside it. It names nobody, and doesn't say that one sentence became the other.
 - In that comparison, spaces and breaks at a sentence's ends don't count, nor does how an accent is encoded, and a shared last full stop belongs to both passages. If several earlier sentences match, there's no note when one is written exactly the same, and otherwise the first is used.
 - A sentence that replaces one sentence is compared with it, even if several such pairs follow each other. So is a replacement that begins or ends within a sentence.
-- A paste that begins or ends within a sentence, or that several people struck or typed, is cut into each version's sentences, and those get the same notes. Copies that touch are completed by the kept text around them, up to any other edit, and copies that don't are taken as they are.
+- A paste that begins or ends within a sentence, or that several people struck or typed, is also cut into each version's sentences, and those get the same notes as sentences that are read whole. Copies that touch are completed by the kept text around them, up to any other edit, and copies that don't are taken as they are.
 - Such a note speaks of "the old text" and "the new text", and comes with the change that has the later copy. It's left out if another note in that sentence spells out the same words, or if the paste has just one sentence and only the marks between its words differ, since the change names those.
 - A word or a number that several people edited is said whole with all of their names, and then who did which part.
 - In a change, punctuation between words is named, and "." is "full stop", since "period" is common in contracts. A mark with no name is given by its Unicode number.
@@ -64,6 +64,6 @@
 - A reader may ask for first names when it makes a narrator. They're then used wherever an author is said, but never in the document's own words or in a cue's list of authors.
 - A first name is a name's first word or, if that ends in a comma, its second, less any commas at its end. Any Unicode space parts words, including a tab or a no-break space. A name isn't shortened if it's blank or one word, or if its first name would be empty or end in a full stop.
 - Nor is it shortened if another author's first name, or unshortened name, is the same but for capitals, accents, punctuation or spacing. That holds from the other's first edit, in any round and across `finish`, for every cue that isn't ready yet. An empty or refused run doesn't count.
-- If a whole name has already been used as someone else's first name, "Another" is said ahead of it, and again if that's taken too. Authors whose whole names sound alike aren't told apart.
+- If a whole name has already been used as someone else's first name, "Another" is said ahead of it, and again if that's taken too. Authors whose whole names sound alike aren't told apart, and first names that only sound alike, such as Jon and John, are still shortened.
 - A kept line break always ends a sentence, so the reader shouldn't push the breaks of wrapped lines. A full stop doesn't end one after an initial or a known abbreviation, or before a digit or a small letter.
 - A narrator keeps all of its utterances, for replay, until it's destroyed.

@@ -86,12 +86,13 @@ Bob inserted a sentence: Seller ships.
 
 - The first name is the first word, or the second if the first ends in a comma. Names such as "Legal", "J. Park" and "Dr. Eve Park" stay whole.
 - A cue's `authors` are still as they were pushed.
-- Two people are never heard as one because of it. Once Ann Lee and Ann Park have both made an edit, each is said in full. Cues that were ready before then still say "Ann" for whichever came first. If the second's whole name is "Ann", and that's been used, she's "Another Ann".
+- Once Ann Lee and Ann Park have both made an edit, each is said in full. Cues that were ready before then still say "Ann" for whichever came first. If the second's whole name is "Ann", and that's been used, she's "Another Ann".
 
 ## Limits
 
 - That one rule for first names gets some wrong. "de Vries, Eve" is said as "de".
-- Whole sentences with different words are only read. When whole sentences replace others, and either passage has more than one, the runs can't say which new sentence answers which old one. So each is read as deleted or inserted. A note tells two apart if they differ only in punctuation, capitals, accents or spacing, and have no kept word between them. If a word differs too, the comma or the capital isn't pointed out. That includes sentences that were joined or split, as when a full stop becomes a semicolon: you hear where each ends, but the mark isn't named.
+- Names that only sound alike, such as Jon and John, are still shortened, since the text can't settle how a voice says them. So with first names, two people may be heard as one.
+- Whole sentences with different words are only read. When whole sentences replace others, and either passage has more than one, the runs can't say which new sentence answers which old one. So each is read as deleted or inserted. A note tells two apart if they differ only in punctuation, capitals, accents or spacing, and have no kept word between them, wherever the paste begins or ends. If a word differs too, the comma or the capital isn't pointed out. That includes sentences that were joined or split, as when a full stop becomes a semicolon: you hear where each ends, but the mark isn't named.
 - A replacement after "the U.S.", or whose label runs into a number, as in "(1) One party", is compared, since the text can't settle where it begins. So one passage is said to have become the other. The same goes for a label that follows a colon, as in "Taxes: (a)".
 - A word or a number isn't spelled out if it's retyped as one that sounds different, and a word isn't if it's only inserted or deleted. "lessor" to "Lessee" is announced, but its new capital isn't named, and nor is the point when "1,500" is retyped as "1.600".
 - Retyped text with as many numbers in each version has them matched by order, which can pair them wrongly. If "-1% for 2 years" is retyped as "3 years at 1%", you're told that -1% is now 3.
@@ -134,18 +135,22 @@ The proofs are about calls that return, and take the classing of characters as l
 
 ## What's only tested
 
-[REVIEWS.md](REVIEWS.md) has cases that these tests miss.
+[REVIEWS.md](REVIEWS.md) has cases that these tests miss, and says which are still open.
 
 - That a reading has all of that version of the sentence.
 - That quoted forms are true of the two versions, that each part of a shared word is credited to its own author, and that numbers are whole among other changes and at cuts between sentences. [tests/truth.tests](tests/truth.tests) checks these on generated contracts.
 - That capitals, accents, punctuation, spacing, signs and square brackets can be heard, alone or beside other edits. See [tests/silent.tests](tests/silent.tests) and [tests/rules.tests](tests/rules.tests). No real voice has been tried.
 - That the signs of a number that's only inserted or deleted can be heard. [tests/signs.tests](tests/signs.tests) tries each sign in each kind of change.
+- That each figure's signs can be heard beside other figures. [tests/figures.tests](tests/figures.tests) tries every mix of signs on two or three.
+- Which numbers are matched in retyped text, and that none is said to have become two. See [tests/matching.tests](tests/matching.tests).
+- That words which only came or went aren't said to have become a space. See [tests/deletions.tests](tests/deletions.tests).
 - That a number has all of its signs, units and words. [tests/amounts.tests](tests/amounts.tests) tries them in combination.
 - Where sentences end, and that no one else's name is said.
 - That each sentence of a replaced clause is heard once, and paired with none. [tests/clauses.tests](tests/clauses.tests) checks this on generated clauses.
-- That a pasted sentence is told apart from one that sounds the same. [tests/pasted.tests](tests/pasted.tests) tries a dozen marks at every place in one, and [tests/silent.tests](tests/silent.tests) each way of pasting.
+- That a pasted sentence is told apart from one that sounds the same. [tests/pasted.tests](tests/pasted.tests) tries a dozen marks at every place in one, and [tests/silent.tests](tests/silent.tests) each way of pasting. [tests/partial.tests](tests/partial.tests) stops a paste at every character.
 - How histories are made and ordered, that one is ready as soon as every round has ended it, and the words that tell an earlier round from the newest. [tests/model.tests](tests/model.tests) compares generated negotiations with a slow model.
 - Which word is a first name, and when it gives way to the full one. Also that first names change nothing else in any cue, and hold none back. See [tests/names.tests](tests/names.tests), and the generated negotiations in [tests/model.tests](tests/model.tests).
+- That no text loses the narrator. [tests/symbols.tests](tests/symbols.tests) draws redlines of symbols and silent marks.
 - That a refusal gives the right reason.
 - That it makes no difference how the runs were cut.
 - The C++ class, its threads, a failure on one of them, and a 10 MB document, which takes a few seconds. [test/hosts.sh](test/hosts.sh) runs those.

@@ -1,5 +1,12 @@
 # Reviews
 
+Of the bugs below, these are still open:
+- The first review's bug 2, a sign that touches the word before it.
+- The padded loss in the second review's bug 4, "$(600 )".
+- The second review's bug 5, amounts such as "2 and 1/2 percent".
+
+The first review's bug 4, and the inserted "Euro (600)" in the second's bug 4, are limits that README.md gives. The other bugs are fixed. The known gaps stand, but for two: numbers matched by order when their counts differ, and two authors' forms with a kept space between them.
+
 ## 2027-01-08, at 122aa76
 
 I called a release build through the C++ class, with about 140 hand-written redlines on numbers, signs, pasted text, rounds and first names. On 700,000 random documents, pushing a character at a time changed no cue, and first names changed no cue's order, place or authors. Those and 1.8 million random pastes found one panic, bug 6. 3,000 random sessions of pausing, replaying and late reports matched a model. Time grew in step with size on six kinds of large document, and the slowest, 1 MB in 99 rounds, took 5 s. I tried no real voice and no threads.
