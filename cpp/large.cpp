@@ -9,12 +9,13 @@
 using spoken::Narrator;
 
 constexpr int repeats = 100'000;
+constexpr int pastes = 25'000;  // Each is several sentences.
 
 static void run(const char* name, int expected, void (*push_part)(Narrator&),
-                spoken::Names names = spoken::Names::full) {
+                spoken::Names names = spoken::Names::full, int parts = repeats) {
   auto start = std::chrono::steady_clock::now();
   Narrator narrator(names);
-  for (int i = 0; i < repeats; i++) push_part(narrator);
+  for (int i = 0; i < parts; i++) push_part(narrator);
   narrator.finish();
 
   int heard = 0;
@@ -62,18 +63,24 @@ int main() {
     narrator.inserted("Bob", "We pay -5, or Ship.");
     narrator.kept("\n");
   });
-  run("many partial pastes", 3 * repeats, [](Narrator& narrator) {
+  run("many partial pastes", 3 * pastes, [](Narrator& narrator) {
     narrator.deleted("Ann", "The buyer pays. We ship");
     narrator.inserted("Ann", "The Buyer pays. We ship");
     narrator.kept(" on time. ");
-  });
+  }, spoken::Names::full, pastes);
   run("one long partial paste", 2, [](Narrator& narrator) {
     static int count = 0;
     std::string number = std::to_string(count);
     if (count++ == 0) narrator.kept("Then ");
     narrator.deleted("Ann", "a " + number + " or. No");
     narrator.inserted("Ann", "A " + number + ", or. No");
-    narrator.kept(count < repeats ? " " : " end.");
+    narrator.kept(count < pastes ? " " : " end.");
+  }, spoken::Names::full, pastes);
+  run("many parted copies in one sentence", 2 * repeats + 1, [](Narrator& narrator) {
+    narrator.kept(" x ");
+    narrator.deleted("Ann", "a");
+    narrator.kept(" ");
+    narrator.inserted("Bob", "b");
   });
   run("many signed figures", 1, [](Narrator& narrator) {
     narrator.deleted("Ann", "100 (200) ");

@@ -62,7 +62,7 @@ fn Passages.add_paste(
 ) -> List<Found> {
   was = excerpts_of(cells, paste, cuts, later, :before)
   now = excerpts_of(cells, paste, cuts, later, :after)
-  if was.size == now.size and is_all_replaced(cells) { return [] }
+  if was.size == now.size and is_all_replaced(cells, paste) { return [] }
 
   goes_on = paste.span.end == cells.size and later.first() is some(next) and next[0].is_edit()
   has_several = was.size > 1 or now.size > 1 or goes_on or not @is_empty()
@@ -104,8 +104,9 @@ fn excerpts_of(
 }
 
 // Whole sentences that replace others one for one are only compared with those.
-fn is_all_replaced(cells: [Cell]) -> Bool {
-  has_touching_copies(cells)
+fn is_all_replaced(cells: [Cell], paste: Paste) -> Bool {
+  paste.room.size() == cells.size
+    and has_touching_copies(cells)
     and cells.all(cell => cell.is_edit() or cell.char.is_space() or cell.char == '.')
 }
 
