@@ -1,8 +1,5 @@
 # Notes
 
-## Open questions
-- Is "$5 million ($6 million)" a loss beside another figure, or parentheses that repeat number words? For now it's a loss, since each figure has its own scale. "$5 million ($600,000)" is taken to repeat them, since it looks like "$5 million ($5,000,000)".
-
 ## Rules that must always hold
 1. I hear about every change, even one that only touches punctuation, spacing or a capital.
 2. I hear a changed word whole, and never just a scrap of it.
@@ -37,7 +34,7 @@
 - A number that gains or loses square brackets gets a note that names them, even if its figure changes too.
 - A number that has only an old or only a new form is spelled out in a note if it has a sign, in a change or in a whole sentence. Its signs are those that would be noted if it had been changed from a bare figure, so "(500)" has them and "thirty (30)" doesn't. "THIRTY (30)" does, since it looks like "USD (30)".
 - Figures that stand together are one number, as in "2026 ($600)", but each has its own signs. They're compared by order, after those with the same digits if some came or went.
-- Parentheses after number words are taken to repeat them, unless a figure gained or lost them after unchanged words, as in "first quarter ($600)", even if its two forms aren't matched. They're also a sign if they follow another figure, and each has its own scale or unit, as in "$5 million ($6 million)". Those within a word, as in "5(100)", aren't.
+- Parentheses after number words are taken to repeat them, unless a figure gained or lost them after unchanged words, as in "first quarter ($600)", even if its two forms aren't matched. They're also a sign if they follow another figure, and each has its own scale or unit, so "$5 million ($6 million)" is a loss, and "$5 million ($600,000)" is taken as a repeat. Those within a word, as in "5(100)", aren't.
 - A label that's only inserted or deleted gets no note. That's a number made only of parentheses that each hold letters or up to two digits, as in "(1)", "(a)(2)" and "(1) (2)". Nor does one that comes or goes after a figure, as in "5 (2)". One that replaces a single word is still noted as that word's new form.
 - A number has both forms if it was edited in place, or is matched with another in retyped text, even if two people did that. Signs that it keeps get no note.
 - Neighboring words that one person edited are one change. If words on both sides of a kept space were only deleted, or only inserted, that's said as a deletion or an insertion.
