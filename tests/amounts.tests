@@ -137,3 +137,14 @@ test "a country is a word of its own, unless it's between a number and its dolla
   expect heard_of("{ahead}\{-Ann:{country}}\{+Ann:other}{behind}.")[1]
     .ends_with("changed “{country}” to “other”.")
 }
+
+test "United States dollars and a long sign are each said with their own number" {
+  expect heard_of(`Pay {-Ann:5}{+Ann:6} United States dollars if uptime is {-Bob:>=}{+Bob:<=} 99%.`)
+    == [
+      "2 changes. The sentence now reads: Pay 6 United States dollars if uptime is <= 99%.",
+      "After “Pay”, Ann changed “5 United States dollars” to “6 United States dollars”.",
+      "After “if uptime is”, Bob changed “>= 99%” to “<= 99%”. "
+        + "Note that “greater-than sign equals sign blank space 99 percent sign” "
+        + "is now “less-than sign equals sign blank space 99 percent sign”.",
+    ]
+}

@@ -54,3 +54,11 @@ test "brackets that one number loses and another gains don't cancel out" {
       + "Note that “dollar sign 6” is now “dollar sign open bracket 8 close bracket”.",
   ]
 }
+
+test "brackets that leave a number are named, and the long sign that it keeps isn't" {
+  expect heard_of(`The tolerance is +/-{-Ann:[5]}{+Ann:6}%.`) == [
+    "1 change. The sentence now reads: The tolerance is +/-6%.",
+    "After “The tolerance is”, Ann changed “+/-[5]%” to “+/-6%”. "
+      + "Note that this removes “open bracket close bracket”.",
+  ]
+}

@@ -124,3 +124,22 @@ test "such parentheses are named too when another number keeps the two forms fro
   said = all_said("The {redline.replace("WAS", was).replace("NOW", now)} stands.")
   expect said.count("open parenthesis") == 1 and not said.contains("is now")
 }
+
+test "parentheses after an amount are a loss if they have a scale of their own" {
+  expect heard_of(`{+Ann:We lost $5 million ($6 million). We owe $5 million ($5,000,000).}`) == [
+    "Ann inserted a sentence: We lost $5 million ($6 million). "
+      + "Note that “$5 million ($6 million)” is written “dollar sign 5 blank space million "
+      + "blank space open parenthesis dollar sign 6 blank space million close parenthesis”.",
+    "Ann inserted a sentence: We owe $5 million ($5,000,000).",
+  ]
+}
+
+test "a loss beside another figure is named in the round that made it one" {
+  expect heard_of(`Net income for 2026 {-Ann 1:$500}{+Ann 1 -Bob 2:($600)}{+Bob 2:($700)}.`) == [
+    "Round 2. 1 change. The sentence now reads: Net income for 2026 ($700).",
+    "After “Net income for”, Bob changed “2026 ($600)” to “2026 ($700)”.",
+    "Earlier, in round 1. After “Net income for”, Ann changed “2026 $500” to “2026 ($600)”. "
+      + "Note that “2026 blank space dollar sign 500” became "
+      + "“2026 blank space open parenthesis dollar sign 600 close parenthesis”.",
+  ]
+}

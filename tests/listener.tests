@@ -1,6 +1,7 @@
 // Pushes runs through a Narrator, and collects all that it says.
 
 import ../spoken { Narrator, Run }
+import ../src/markup { runs_of }
 import ../src/queue { Utterance }
 import ../src/tracking { Edit, Tracking }
 
@@ -47,17 +48,10 @@ fn push_edit(edit narrator: Narrator, run: Run, made: Edit, text: Str) {
 
 // Takes a redline as in `$[{-Ann:5}{+Bob:6}]`, where square brackets are ordinary text.
 pub fn heard_of(redline: Str) -> List<Text> {
-  var pieces = List<Piece>()
-  for part in redline.split('}') {
-    (plain, tracked) = part.cut('{')
-    pieces.push(kept(plain))
-
-    (label, text) = (tracked else continue).cut(':')
-    run: Run = if label.starts_with("+") { :inserted } else { :deleted }
-    pieces.push(Piece { run, author: label[1..], text: text else panic("an edit needs a colon") })
-  }
-
-  narrate(pieces).map(said => said.text)
+  var narrator = Narrator.new()
+  for (tracking, text) in runs_of(redline) { push_run(edit narrator, tracking, text) }
+  narrator.finish()
+  listen(edit narrator).map(said => said.text)
 }
 
 // What's left of a text by a voice that skips all punctuation.

@@ -160,3 +160,41 @@ test "a difference is noted though the paste stops within it, or right beside it
 }
 
 fn joined(chars: [Char]) -> Text { chars.map(char => "{char}").join("") }
+
+test "a paste keeps its note when a later round changes its sentence" {
+  struck = `{-Ann 1:fee is due. The buyer pays.}`
+  added = `{+Ann 1:fee is due. The Buyer }{+Ann 1 -Bob 2:pays}{+Bob 2:signs}{+Ann 1:.}`
+  expect heard_of("The {struck}{added}") == [
+    "Round 1. 1 change. The sentence now reads: The fee is due.",
+    "After “The”, Ann changed “fee is due full stop The buyer pays full stop” "
+      + "to “fee is due full stop”.",
+    "Round 2. 1 change. The sentence now reads: The Buyer signs.",
+    "After “The Buyer”, Bob changed “pays” to “signs”.",
+    "Earlier, in round 1. Ann inserted a sentence: The Buyer pays. "
+      + "Note that the old text has “buyer”, and the new text has “capitalized Buyer”.",
+  ]
+}
+
+test "a sentence that two people struck is compared with its new copy" {
+  struck = `{-Ann:The fee is $1,500}{-Bob: a month}{-Ann:. We ship.}`
+  added = `{+Ann:The fee is $1.500 a month. We ship.}`
+  expect heard_of(struck + added) == [
+    "Ann deleted “The fee is $1,500”.",
+    "Bob deleted “a month”.",
+    "Ann deleted “full stop”.",
+    "Ann deleted a sentence: We ship.",
+    "Ann inserted a sentence: The fee is $1.500 a month. "
+      + "Note that the old text has “$1,500, written dollar sign 1 comma 500”, "
+      + "and the new text has “$1.500, written dollar sign 1 full stop 500”.",
+    "Ann inserted a sentence: We ship.",
+  ]
+}
+
+test "two people's copies of a word are told apart across a kept space" {
+  expect heard_of(`The{-Ann: buyer} {+Bob:Buyer }pays.`) == [
+    "2 changes. The sentence now reads: The Buyer pays.",
+    "After “The”, Ann deleted “buyer”.",
+    "After “The”, Bob inserted “Buyer”. "
+      + "Note that the old text has “buyer”, and the new text has “capitalized Buyer”.",
+  ]
+}
