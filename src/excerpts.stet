@@ -2,16 +2,29 @@
 // one, so a paste that begins or ends within a sentence leaves several joined.
 
 import ./changes
-import ./redline { Cell, Span, Version, shared_cuts }
-import ./sentences { is_replacement, sentence_cuts }
+import ./redline { Cell, Span, Version, reading, shared_cuts, text_of }
+import ./sentences { Sentence, is_replacement, only_version, sentence_cuts }
 import ./words { is_alphanumeric, is_line_break }
 
 // `span` runs from its first edit to its last, with no kept word between. `room` adds the kept text
-// around it, as far as the next edit on each side.
-pub data Paste { span: Span, room: Span }
+// around it, as far as the next edit on each side. `offset` is its place in the document, which
+// tells it from the pastes of other sentences.
+pub data Paste { span: Span, room: Span, offset: Int }
 
-// One version's sentence, or as much of it as a paste has. `at` is one of its edits.
-pub data Excerpt { version: Version, text: Text, at: Size }
+pub fn Paste.edits(self, cells: [Cell]) -> [Cell] { cells[@span.start..@span.end] }
+
+// One version's sentence, or as much of it as a paste has. `at` is one of its edits, and `paste`
+// is none for a sentence that's read whole.
+pub data Excerpt { version: Version, text: Text, at: Size, paste: Paste? }
+
+// Returns the sentence, if it's read whole. `later` has the sentences that came with it, which is
+// where a shared full stop may be.
+pub fn whole_excerpt(sentence: [Cell], later: [Sentence]) -> Excerpt? {
+  version = try only_version(sentence)
+  var text = text_of(reading(sentence, version))
+  if begins_with_kept_stop([], later, version) { text.add(".") }
+  Excerpt { version, text, at: try sentence.find_where(cell => cell.is_edit()), paste: none }
+}
 
 pub fn is_kept_word(cell: Cell) -> Bool { not cell.is_edit() and is_alphanumeric(cell.char) }
 
@@ -26,10 +39,11 @@ pub fn find_pastes(cells: [Cell], follows_passage: Bool) -> List<Paste> {
       start: spans.get(at - 1)?.end else 0,
       end: spans.get(at + 1)?.start else cells.size,
     },
+    offset: cells[spans[at].start].offset,
   })
 
   pastes.filter(paste => {
-    edits = cells[paste.span.start..paste.span.end]
+    edits = paste.edits(cells)
     edits.any(cell => is_alphanumeric(cell.char))
       and (first_word == cells.size
         or (follows_passage and paste.span.start < first_word)
@@ -87,7 +101,13 @@ pub fn term_cuts(cells: [Cell]) -> List<Bool> {
 }
 
 // Returns one version's excerpts, in order. `cuts` is from `term_cuts`.
-pub fn Paste.excerpts(self, cells: [Cell], cuts: [Bool], version: Version) -> List<Excerpt> {
+pub fn Paste.excerpts(
+  self,
+  cells: [Cell],
+  cuts: [Bool],
+  later: [Sentence],
+  version: Version,
+) -> List<Excerpt> {
   extent = @extent(cells, cuts, version) else return []
   part = cells[extent.start..extent.end]
   is_between_sentences = sentence_cuts(part, version)
@@ -98,7 +118,10 @@ pub fn Paste.excerpts(self, cells: [Cell], cuts: [Bool], version: Version) -> Li
     if not cell.is_in(version) { continue }
 
     if is_between_sentences[position] and not cell.char.is_space() {
-      if first_edit.take() is some(found) { excerpts.push(Excerpt { version, text, at: found }) }
+      if first_edit.take() is some(found) {
+        excerpts.push(Excerpt { version, text, at: found, paste: self })
+      }
+
       text = ""
     }
 
@@ -110,8 +133,20 @@ pub fn Paste.excerpts(self, cells: [Cell], cuts: [Bool], version: Version) -> Li
     position += 1
   }
 
-  if first_edit is some(found) { excerpts.push(Excerpt { version, text, at: found }) }
-  excerpts.filter(excerpt => excerpt.text.chars.any(is_alphanumeric))
+  if first_edit is some(found) {
+    excerpts.push(Excerpt { version, text, at: found, paste: self })
+  }
+
+  excerpts.retain(excerpt => excerpt.text.chars.any(is_alphanumeric))
+
+  // Copies that don't touch leave out the kept text, but may share their last full stop.
+  if not has_touching_copies(@edits(cells))
+      and begins_with_kept_stop(cells[@span.end..], later, version)
+      and edit excerpts.last() is some(last) {
+    last.text.add(".")
+  }
+
+  excerpts
 }
 
 // Copies that touch share the kept text around them, which completes their sentences. Otherwise
@@ -120,7 +155,7 @@ fn Paste.extent(self, cells: [Cell], cuts: [Bool], version: Version) -> Span? {
   room = cuts[@room.start..=@room.end]
   start = @room.start + try room.find(true)
   end = @room.start + try room.find_last_where(is_cut => is_cut)
-  if has_touching_copies(cells[@span.start..@span.end]) { return Span { start, end } }
+  if has_touching_copies(@edits(cells)) { return Span { start, end } }
 
   first = start + try cells[start..end].find_where(cell => is_edit_in(cell, version))
   last = start + try cells[start..end].find_last_where(cell => is_edit_in(cell, version))
@@ -128,4 +163,17 @@ fn Paste.extent(self, cells: [Cell], cuts: [Bool], version: Version) -> Span? {
     start: start + try cuts[start..=first].find_last_where(is_cut => is_cut),
     end: last + 1 + try cuts[last + 1..=end].find(true),
   }
+}
+
+// Looks at `rest`, and then at the `later` sentences. The point of ".5" isn't a full stop.
+fn begins_with_kept_stop(rest: [Cell], later: [Sentence], version: Version) -> Bool {
+  cells = if rest.any(cell => cell.is_in(version)) {
+    rest
+  } else {
+    (later.first_where(sentence => sentence.any(cell => cell.is_in(version))) else return false)[..]
+  }
+
+  at = cells.find_where(cell => cell.is_in(version)) else return false
+  next = cells[at + 1..].first_where(cell => cell.is_in(version))
+  cells[at].is_kept('.') and (next?.char.is_space() else true)
 }

@@ -4,12 +4,13 @@
 import unicode
 import ./changes { find_changes }
 import ./describe { Comparison, Note }
-import ./excerpts { Excerpt, Paste, find_pastes, has_touching_copies, is_kept_word, term_cuts }
+import ./excerpts {
+  Excerpt, Paste, find_pastes, has_touching_copies, is_kept_word, term_cuts, whole_excerpt,
+}
 import ./numbers { is_numeral }
 import ./pairing { aligned_phrases }
 import ./pronounce { named, proofread, sound_key }
 import ./redline { Cell, Span, Version, reading, text_of }
-import ./script { only_version }
 import ./sentences { Sentence }
 import ./soundalikes { Soundalike }
 import ./wording { Wording }
@@ -17,10 +18,7 @@ import ./wording { Wording }
 // The sentences that have been deleted or inserted since the last kept word.
 pub type Passages { deleted: Passage = Passage {}, inserted: Passage = Passage {} }
 
-type Passage { texts: Set<Text> = Set(), first_by_sound: Map<Text, Written> = Map() }
-
-// `paste` is the offset of the paste that it's part of, or none if it's read whole.
-data Written { text: Text, paste: Int? }
+type Passage { texts: Set<Text> = Set(), first_by_sound: Map<Text, Excerpt> = Map() }
 
 pub fn Passages.new() -> Passages { Passages {} }
 
@@ -29,10 +27,10 @@ pub fn Passages.is_empty(self) -> Bool { @deleted.texts.is_empty() and @inserted
 // Takes the document's next sentence, and returns its notes in order. `later` has those that came
 // with it, which is where a shared full stop may be.
 pub fn Passages.add(edit self, sentence: [Cell], later: [Sentence]) -> List<Note> {
-  version = only_version(sentence) else return @add_pastes(sentence, later)
-  stop = if begins_with_kept_stop([], later, version) { "." } else { "" }
-  twins = @add_text(version, text_of(reading(sentence, version)) + stop, paste: none) else return []
-  twins.differences(joins_neighbors: true).map(found => Note { at: 0, text: twins.note(found) })
+  whole = whole_excerpt(sentence, later) else return @add_pastes(sentence, later)
+  at = whole.at
+  twins = @add_excerpt(whole) else return []
+  twins.differences(joins_neighbors: true).map(found => Note { at, text: twins.note(found) })
 }
 
 fn Passages.add_pastes(edit self, cells: [Cell], later: [Sentence]) -> List<Note> {
@@ -51,7 +49,7 @@ fn Passages.add_pastes(edit self, cells: [Cell], later: [Sentence]) -> List<Note
 }
 
 // A note, and what the description of its own paste may already say of the same words.
-data Found { note: Note, paste: Span, repeats: Soundalike? }
+data Found { note: Note, paste: Paste, repeats: Soundalike? }
 
 fn Passages.add_paste(
   edit self,
@@ -60,8 +58,8 @@ fn Passages.add_paste(
   cuts: [Bool],
   later: [Sentence],
 ) -> List<Found> {
-  was = excerpts_of(cells, paste, cuts, later, :before)
-  now = excerpts_of(cells, paste, cuts, later, :after)
+  was = paste.excerpts(cells, cuts, later, :before)
+  now = paste.excerpts(cells, cuts, later, :after)
   if was.size == now.size and is_all_replaced(cells, paste) { return [] }
 
   goes_on = paste.span.end == cells.size and later.first() is some(next) and next[0].is_edit()
@@ -69,7 +67,7 @@ fn Passages.add_paste(
 
   var found = List<Found>()
   for excerpt in (was + now).sorted_by(excerpt => excerpt.at) {
-    twins = @add_text(excerpt.version, excerpt.text, cells[paste.span.start].offset) else continue
+    twins = @add_excerpt(excerpt) else continue
     is_one_paste = twins.was.paste == twins.now.paste
     for difference in twins.differences(joins_neighbors: not is_one_paste) {
       // A description names the marks between words, which is enough in a paste of one sentence.
@@ -77,30 +75,13 @@ fn Passages.add_paste(
 
       found.push(Found {
         note: Note { at: excerpt.at, text: twins.note(difference) },
-        paste: paste.span,
+        paste,
         repeats: if is_one_paste { difference.words } else { none },
       })
     }
   }
 
   found
-}
-
-fn excerpts_of(
-  cells: [Cell],
-  paste: Paste,
-  cuts: [Bool],
-  later: [Sentence],
-  version: Version,
-) -> List<Excerpt> {
-  var excerpts = paste.excerpts(cells, cuts, version)
-  if not has_touching_copies(cells[paste.span.start..paste.span.end])
-      and begins_with_kept_stop(cells[paste.span.end..], later, version)
-      and edit excerpts.last() is some(last) {
-    last.text.add(".")
-  }
-
-  excerpts
 }
 
 // Whole sentences that replace others one for one are only compared with those.
@@ -126,20 +107,20 @@ fn without_repeats(cells: [Cell], found: [Found]) -> List<Note> {
 }
 
 // A paste that sounds as it did is compared word for word, if its copies touch or are one change.
-fn is_aligned(cells: [Cell], changes: [Span], paste: Span) -> Bool {
-  edits = cells[paste.start..paste.end]
-  change = changes[changes.partition_point(change => change.end <= paste.start)]
+fn is_aligned(cells: [Cell], changes: [Span], paste: Paste) -> Bool {
+  edits = paste.edits(cells)
+  change = changes[changes.partition_point(change => change.end <= paste.span.start)]
   sound_key(reading(edits, :before)) == sound_key(reading(edits, :after))
-    and (has_touching_copies(edits) or change.contains(paste))
+    and (has_touching_copies(edits) or change.contains(paste.span))
 }
 
 // A deleted sentence and an inserted one that sound the same, and are written differently.
-data Twins { was: Written, now: Written }
+data Twins { was: Excerpt, now: Excerpt }
 
-fn Passages.add_text(edit self, version: Version, written: Str, paste: Int?) -> Twins? {
-  own = Written { text: unicode.nfc(unicode.trim(written)), paste }
+fn Passages.add_excerpt(edit self, take excerpt: Excerpt) -> Twins? {
+  own = Excerpt { ..excerpt, text: unicode.nfc(unicode.trim(excerpt.text)) }
   sound = sound_key(own.text.char_list())
-  if version == :before {
+  if own.version == :before {
     @deleted.add(own, sound)
     Twins { now: try @inserted.soundalike(own.text, sound), was: own }
   } else {
@@ -148,26 +129,13 @@ fn Passages.add_text(edit self, version: Version, written: Str, paste: Int?) -> 
   }
 }
 
-fn Passage.add(edit self, sentence: Written, sound: Str) {
+fn Passage.add(edit self, sentence: Excerpt, sound: Str) {
   @texts.add(sentence.text)
   if not @first_by_sound.has(sound) { @first_by_sound[sound] = sentence }
 }
 
-fn Passage.soundalike(self, text: Str, sound: Str) -> Written? {
+fn Passage.soundalike(self, text: Str, sound: Str) -> Excerpt? {
   if @texts.has(text) { none } else { @first_by_sound.get(sound) }
-}
-
-// Looks at `rest`, and then at the `later` sentences. The point of ".5" isn't a full stop.
-fn begins_with_kept_stop(rest: [Cell], later: [Sentence], version: Version) -> Bool {
-  cells = if rest.any(cell => cell.is_in(version)) {
-    rest
-  } else {
-    (later.first_where(sentence => sentence.any(cell => cell.is_in(version))) else return false)[..]
-  }
-
-  at = cells.find_where(cell => cell.is_in(version)) else return false
-  next = cells[at + 1..].first_where(cell => cell.is_in(version))
-  cells[at].is_kept('.') and (next?.char.is_space() else true)
 }
 
 // Both forms are as they're said. `words` is none if only the marks between words differ.

@@ -7,9 +7,10 @@ import ./names { Names }
 import ./numbers { find_terms }
 import ./pronounce { counted }
 import ./redline { Author, Cell, Span, Version, authors_of, reading, text_of }
+import ./sentences { only_version }
 import ./signs { sentence_sign_notes }
 import ./tracking { Round }
-import ./words { is_alphanumeric, is_line_break }
+import ./words { is_line_break }
 
 // `context` reads the sentence ahead of its changes, and `change` describes one of them. `before`
 // and `after` are the two readings of a sentence that was reworded.
@@ -207,20 +208,6 @@ fn both_readings(cells: [Cell], tense: Tense, names: Names) -> List<Line> {
 // There's no need to read the sentence if its first change has all of its words.
 fn needs_context(comparison: Comparison, changes: [Span]) -> Bool {
   comparison.after.terms_in(changes[0]).size < comparison.after.terms.size
-}
-
-// If one person inserted or deleted the whole sentence, returns the version that has it.
-pub fn only_version(cells: [Cell]) -> Version? {
-  claim if result is some(version) {
-    every cell in cells { cell.is_in(version) }
-  }
-
-  if authors_of(cells).size != 1 { return none }
-
-  first = try cells.first_where(cell => is_alphanumeric(cell.char))
-  is_all_one_edit =
-    cells.all(cell => if cell.is_edit() { cell.mark == first.mark } else { cell.char.is_space() })
-  if not is_all_one_edit { none } else if first.is_in(:after) { :after } else { :before }
 }
 
 fn whole_sentence(cells: [Cell], version: Version, names: Names) -> Text {

@@ -7,7 +7,8 @@ import ./clauses { clause_cuts }
 import ./edges { is_clause_edge }
 import ./numbers { is_numeral }
 import ./redline {
-  Cell, Version, char_at_position, position_in, reading, shared_cuts, text_of, version_text,
+  Cell, Version, authors_of, char_at_position, position_in, reading, shared_cuts, text_of,
+  version_text,
 }
 import ./words { is_alphanumeric, is_inside_word, is_line_break }
 
@@ -294,4 +295,18 @@ pub fn ends_sentence(word: [Char], is_first: Bool) -> Bool {
 
   is_initials = stem.size == 1 or stem.has('.')
   not is_initials and not abbreviations.words().has(text_of(stem).lower_ascii())
+}
+
+// If one person inserted or deleted the whole sentence, returns the version that has it.
+pub fn only_version(cells: [Cell]) -> Version? {
+  claim if result is some(version) {
+    every cell in cells { cell.is_in(version) }
+  }
+
+  if authors_of(cells).size != 1 { return none }
+
+  first = try cells.first_where(cell => is_alphanumeric(cell.char))
+  is_all_one_edit =
+    cells.all(cell => if cell.is_edit() { cell.mark == first.mark } else { cell.char.is_space() })
+  if not is_all_one_edit { none } else if first.is_in(:after) { :after } else { :before }
 }
