@@ -3,7 +3,8 @@
 part proofs/follower
 
 import ./describe { Note }
-import ./pasted { Passages }
+import ./passages { Passages }
+import ./pasted { find_notes }
 import ./redline { Cell, have_rising_offsets }
 import ./sentences { Sentence, Splitter, joined }
 import ./tracking { Round, TrackedRun, byte_size, marked }
@@ -101,7 +102,7 @@ fn revisions_among(
   var revisions = List<Revision>()
   for at in 0..sentences.size {
     cells = replace(edit sentences[at], [])
-    notes = passages.add(cells, sentences[at + 1..])
+    notes = find_notes(edit passages, cells, sentences[at + 1..])
     proof one_more_sentence(revisions, joined(all[..at]), Revision { round, cells, notes })
     if cells.any(cell => cell.is_edit()) { revisions.push(Revision { round, cells, notes }) }
   }
