@@ -3,6 +3,7 @@
 import ./matches { Matches }
 import ./names { Names }
 import ./pairing { Pair }
+import ./pasted { PasteNote, needed_notes, text_of_notes }
 import ./pronounce { named, proofread }
 import ./proofs/texts { contains_middle, join_contains_each }
 import ./redline { Author, Cell, Span, authors_of }
@@ -12,11 +13,6 @@ import ./wording { Wording }
 
 // A sentence is told of in the past if a later round changed it again.
 pub type Tense = present | past
-
-// Tells pasted text from a copy that sounds the same. It's said with the edit in the cell `at`.
-pub data Note { at: Size, text: Text }
-
-pub fn text_of_notes(notes: [Note]) -> Text { notes.map(note => note.text).join("") }
 
 pub data Comparison {
   cells: [Cell],
@@ -28,7 +24,7 @@ pub data Comparison {
   noted_pairs: List<Pair>,
   old_bare_words: Set<Text>,
   new_bare_words: Set<Text>,
-  pasted: [Note],
+  pasted: List<PasteNote>,
 }
 
 pub fn Comparison.new(
@@ -36,12 +32,16 @@ pub fn Comparison.new(
   changes: [Span],
   tense: Tense = :present,
   names: Names = Names {},
-  pasted: [Note] = [],
+  pasted: [PasteNote] = [],
 ) -> Comparison {
   before = Wording.new(cells, :before)
   after = Wording.new(cells, :after)
   matches = find_matches(cells, before, after, changes)
   noted_pairs = matches.noted.keys().sorted_by(pair => pair.now.start)
+  needed = needed_notes(pasted, cells, changes, change => {
+    find_soundalikes(cells, before, after, change, noted_pairs)
+  })
+
   Comparison {
     cells,
     tense,
@@ -52,7 +52,7 @@ pub fn Comparison.new(
     after,
     matches,
     noted_pairs,
-    pasted,
+    pasted: needed,
   }
 }
 
@@ -115,12 +115,12 @@ pub fn Comparison.is_plain(self, change: Span) -> Bool {
     and @pasted_in(change).is_empty()
 }
 
-fn Comparison.pasted_in(self, change: Span) -> [Note] {
+fn Comparison.pasted_in(self, change: Span) -> [PasteNote] {
   later = @pasted[@pasted.partition_point(note => note.at < change.start)..]
   later[..later.partition_point(note => note.at < change.end)]
 }
 
-pub fn Comparison.soundalikes(self, change: Span) -> List<Soundalike> {
+fn Comparison.soundalikes(self, change: Span) -> List<Soundalike> {
   find_soundalikes(@cells, @before, @after, change, @noted_pairs)
 }
 

@@ -4,7 +4,7 @@
 import ./changes
 import ./redline { Cell, Span, Version, reading, shared_cuts, text_of }
 import ./sentences { Sentence, is_replacement, only_version, sentence_cuts }
-import ./words { is_alphanumeric, is_line_break }
+import ./words { is_alphanumeric }
 
 // `span` runs from its first edit to its last, with no kept word between. `room` adds the kept text
 // around it, as far as the next edit on each side. `offset` is its place in the document, which
@@ -28,28 +28,15 @@ pub fn whole_excerpt(sentence: [Cell], later: [Sentence]) -> Excerpt? {
 
 pub fn is_kept_word(cell: Cell) -> Bool { not cell.is_edit() and is_alphanumeric(cell.char) }
 
-// Returns the edits whose text may have a copy that their own description won't be compared with.
-// `follows_passage` says whether there's one just before this sentence.
-pub fn find_pastes(cells: [Cell], follows_passage: Bool) -> List<Paste> {
+pub fn find_pastes(cells: [Cell]) -> List<Paste> {
   spans = edited_spans(cells)
-  first_word = cells.find_where(is_kept_word) else cells.size
-  pastes = List.filled_by(spans.size, at => Paste {
+  List.filled_by(spans.size, at => Paste {
     span: spans[at],
     room: Span {
       start: spans.get(at - 1)?.end else 0,
       end: spans.get(at + 1)?.start else cells.size,
     },
     offset: cells[spans[at].start].offset,
-  })
-
-  pastes.filter(paste => {
-    edits = paste.edits(cells)
-    edits.any(cell => is_alphanumeric(cell.char))
-      and (first_word == cells.size
-        or (follows_passage and paste.span.start < first_word)
-        or cells[paste.span.end..].all(cell => not cell.is_edit() and cell.char.is_space())
-        or may_end_a_sentence(edits)
-        or has_parted_copies(edits))
   })
 }
 
@@ -68,23 +55,7 @@ fn edited_spans(cells: [Cell]) -> List<Span> {
   spans
 }
 
-fn may_end_a_sentence(cells: [Cell]) -> Bool {
-  for at in 1..cells.size {
-    last = cells[at - 1].char
-    if is_line_break(last) or (last is '.' | '!' | '?' and not is_alphanumeric(cells[at].char)) {
-      return true
-    }
-  }
-
-  false
-}
-
-fn has_parted_copies(cells: [Cell]) -> Bool {
-  Version.all.all(version => cells.any(cell => is_edit_in(cell, version)))
-    and not has_touching_copies(cells)
-}
-
-fn is_edit_in(cell: Cell, version: Version) -> Bool { cell.is_edit() and cell.is_in(version) }
+pub fn is_edit_in(cell: Cell, version: Version) -> Bool { cell.is_edit() and cell.is_in(version) }
 
 // Says whether inserted text stands right against deleted text.
 pub fn has_touching_copies(cells: [Cell]) -> Bool {

@@ -2,15 +2,14 @@
 
 part proofs/follower
 
-import ./describe { Note }
 import ./passages { Passages }
-import ./pasted { find_notes }
+import ./pasted { PasteNote, find_notes }
 import ./redline { Cell, have_rising_offsets }
 import ./sentences { Sentence, Splitter, joined }
 import ./tracking { Round, TrackedRun, byte_size, marked }
 
 // A sentence that a round changed. `notes` tell it from other text that sounds the same.
-pub data Revision { round: Round, cells: Sentence, notes: List<Note> }
+pub data Revision { round: Round, cells: Sentence, notes: List<PasteNote> }
 
 pub spec fn Revision.has(self, round: Round, cell: Cell) -> Bool {
   @round == round and @cells.has(cell)

@@ -40,7 +40,7 @@ test "a character has the same place in every round" {
 
 test "sentences that sound the same are only compared within a round" {
   deleted = `{-Ann 5:We pack or ship.}` + "\n"
-  expect revisions_in(deleted + `{+Bob 5:We pack, or ship.}`)[1].notes[0].text.contains("comma")
+  expect revisions_in(deleted + `{+Bob 5:We pack, or ship.}`)[1].notes[0].text().contains("comma")
   expect revisions_in(deleted + `{+Bob 6:We pack, or ship.}`)[1].notes == []
 }
 

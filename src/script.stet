@@ -2,9 +2,10 @@
 
 import unicode
 import ./changes { covers, find_changes, keeps_words, splits }
-import ./describe { Comparison, Note, Tense, credit, listed, text_of_notes }
+import ./describe { Comparison, Tense, credit, listed }
 import ./names { Names }
 import ./numbers { find_terms }
+import ./pasted { PasteNote, text_of_notes }
 import ./pronounce { counted }
 import ./redline { Author, Cell, Span, Version, authors_of, reading, text_of }
 import ./sentences { only_version }
@@ -19,10 +20,11 @@ pub type Kind = context | change | before | after
 // One thing to say about the cells in `span`.
 pub data Line { kind: Kind, span: Span, authors: List<Author>, text: Text }
 
-// `notes` are in order. Each is said after its own change, or after a sentence that's read whole.
+// `notes` are in order. Each is said after a sentence that's read whole, or else after its own
+// change, if it's needed there.
 pub fn announce(
   cells: [Cell],
-  notes: [Note] = [],
+  notes: [PasteNote] = [],
   tense: Tense = :present,
   names: Names = Names {},
 ) -> List<Line> {
