@@ -1,6 +1,7 @@
 // Describes one change: where it is, who made it, and its old and new forms.
 
-import ./matches { Matches }
+import ./brackets { lone_brackets }
+import ./matches { Matches, find_matches }
 import ./names { Names }
 import ./pairing { Pair }
 import ./pasted { PasteNote, needed_notes, text_of_notes }
@@ -8,7 +9,7 @@ import ./pronounce { named, proofread }
 import ./proofs/texts { contains_middle, join_contains_each }
 import ./redline { Author, Cell, Span, authors_of }
 import ./signs { change_sign_notes, words_before_bare_figures }
-import ./soundalikes { Soundalike, find_matches, find_soundalikes, lone_brackets }
+import ./soundalikes { Soundalike, find_soundalikes }
 import ./wording { Wording }
 
 // A sentence is told of in the past if a later round changed it again.

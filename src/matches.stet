@@ -1,8 +1,14 @@
-// Records which old numbers answer which new ones in a sentence. Every note that pairs two forms
-// goes through here, so that no number is said to have become two.
+// Works out which old words and numbers answer which new ones in a sentence. The notes that say one
+// form is now another are chosen here, so that no number is said to have become two. A note on
+// pasted text says no such thing, and isn't.
 
-import ./pairing { Pair }
-import ./redline { Span }
+import ./brackets { brackets_gained }
+import ./figures { have_same_signs }
+import ./pairing { Pair, numbers_by_order, numbers_by_sound, respelled_phrases, respelled_plurals }
+import ./pronounce { sound_key }
+import ./redline { Cell, Span, reading }
+import ./replacements { edited_pieces, find_replacements, has_span }
+import ./soundalikes { terms_noted_as_one }
 import ./wording { Wording }
 
 // `was` and `now` give the pair that each number is in, by its place among its version's terms.
@@ -12,20 +18,101 @@ pub type Matches {
   pub readonly noted: Set<Pair> = Set(),
 }
 
-pub fn Matches.new() -> Matches { Matches {} }
+pub fn find_matches(cells: [Cell], before: Wording, after: Wording, changes: [Span]) -> Matches {
+  var matches = Matches {}
+  pieces = changes.flat_map(change => edited_pieces(cells, before, after, change))
+  for pair in changes.filter_map(change => terms_noted_as_one(before, after, change))
+      + pieces.filter_map(piece => masked_pair(cells, before, after, piece)) {
+    matches.note(before, after, pair)
+  }
+
+  spans = changes + find_replacements(cells, pieces).filter(span => not has_span(changes, span))
+
+  // Text that sounds as it did leaves no doubt, so it decides first. Then the narrowest span does.
+  ranked = spans.map(span => (not is_same_phrase(before, after, span), span))
+  for (may_differ, span) in ranked.sorted_by(((may_differ, span)) => (may_differ, span.size())) {
+    match_within(edit matches, before, after, span, tries_order: may_differ)
+  }
+
+  matches
+}
+
+// Says whether a span has more than one term, and sounds the same in both versions.
+fn is_same_phrase(before: Wording, after: Wording, span: Span) -> Bool {
+  max(before.terms_in(span).size, after.terms_in(span).size) > 1
+    and sound_key(before.chars_in(span)) == sound_key(after.chars_in(span))
+}
+
+// Matches a span's numbers, and notes the phrases that only a proofreader could tell apart.
+fn match_within(
+  edit matches: Matches,
+  before: Wording,
+  after: Wording,
+  span: Span,
+  tries_order: Bool,
+) {
+  respelled = (
+    respelled_phrases(before, after, span) + respelled_plurals(before, after, span)
+  ).filter(pair => matches.agrees_with(pair))
+
+  ordered = numbers_by_order(before, after, span)
+  if tries_order and ordered.all(pair => matches.agrees_with(pair)) {
+    for pair in ordered { match_numbers(edit matches, before, after, pair) }
+  }
+
+  for pair in respelled { matches.note(before, after, pair) }
+
+  was = matches.lone_numbers(before, span)
+  now = matches.lone_numbers(after, span)
+  for pair in numbers_by_sound(before, after, was, now) {
+    match_numbers(edit matches, before, after, pair)
+  }
+}
+
+// A number needs a note if it sounds as it did, or if its signs or square brackets changed.
+fn match_numbers(edit matches: Matches, before: Wording, after: Wording, pair: Pair) {
+  was = before.phrase_at(pair.was)
+  now = after.phrase_at(pair.now)
+  if not have_same_signs(was, now)
+      or brackets_gained(was, now) != 0
+      or (was != now and sound_key(was) == sound_key(now)) {
+    matches.note(before, after, pair)
+  } else {
+    matches.add(before, after, pair)
+  }
+}
+
+// Finds a word or a number with one edit that can be heard and another that can't.
+fn masked_pair(cells: [Cell], before: Wording, after: Wording, piece: Span) -> Pair? {
+  pair = Pair { was: before.term_range(piece), now: after.term_range(piece) }
+  if pair.was.size() == 0 or pair.now.size() == 0 { return none }
+
+  whole = cells[piece.start..piece.end]
+  if whole.chunks_by(cell => cell.is_edit()).any(is_silent) and not is_silent(whole) {
+    pair
+  } else {
+    none
+  }
+}
+
+fn is_silent(cells: [Cell]) -> Bool {
+  was = reading(cells, :before)
+  now = reading(cells, :after)
+  was != now and sound_key(was) == sound_key(now)
+}
 
 // Says whether a pair has all of each earlier one that it shares a number with.
-pub fn Matches.agrees_with(self, pair: Pair) -> Bool {
+fn Matches.agrees_with(self, pair: Pair) -> Bool {
   @sharing_a_number(pair).all(earlier => pair.contains(earlier))
 }
 
 // Matches a pair that needs no note.
-pub fn Matches.add(edit self, before: Wording, after: Wording, pair: Pair) {
+fn Matches.add(edit self, before: Wording, after: Wording, pair: Pair) {
   if @sharing_a_number(pair).is_empty() { @assign(before, after, pair) }
 }
 
 // Gives a pair a note, unless that would contradict another. It takes the place of any within it.
-pub fn Matches.note(edit self, before: Wording, after: Wording, pair: Pair) {
+fn Matches.note(edit self, before: Wording, after: Wording, pair: Pair) {
   rivals = @sharing_a_number(pair).filter(earlier => @noted.has(earlier))
   if not rivals.all(rival => pair.contains(rival)) { return }
 
