@@ -2,7 +2,7 @@
 
 import ./figures { have_same_signs, is_bracket }
 import ./pairing { Pair }
-import ./pronounce { sound_key }
+import ./pronounce { sound_the_same }
 import ./redline { Cell, Span, Version }
 import ./wording { Wording }
 
@@ -10,9 +10,7 @@ import ./wording { Wording }
 // forms sound the same, their soundalike already names those.
 pub fn lone_brackets(cells: [Cell], own: Wording, other: Wording, change: Span) -> List<Char> {
   silent = ['[', ']'].filter(bracket => own.has_in_number(change, bracket))
-  if silent.is_empty() or sound_key(own.chars_in(change)) == sound_key(other.chars_in(change)) {
-    return []
-  }
+  if silent.is_empty() or sound_the_same(own.chars_in(change), other.chars_in(change)) { return [] }
 
   span = if other.lacks(cells, change) { with_counterpart(cells, change) } else { change }
   if other.lacks(cells, span) { return [] }
@@ -49,7 +47,7 @@ fn has_only_lone_brackets(before: Wording, after: Wording, pair: Pair, net_gain:
 
   old_bare = was.filter(char => not is_bracket(char))
   new_bare = now.filter(char => not is_bracket(char))
-  old_bare == new_bare or (have_same_signs(was, now) and sound_key(was) != sound_key(now))
+  old_bare == new_bare or (have_same_signs(was, now) and not sound_the_same(was, now))
 }
 
 pub fn brackets_gained(was: [Char], now: [Char]) -> Int {

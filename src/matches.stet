@@ -5,10 +5,10 @@
 import ./brackets { brackets_gained }
 import ./figures { have_same_signs }
 import ./pairing { Pair, numbers_by_order, numbers_by_sound, respelled_phrases, respelled_plurals }
-import ./pronounce { sound_key }
+import ./pronounce { differ_silently, sound_the_same }
 import ./redline { Cell, Span, reading }
 import ./replacements { edited_pieces, find_replacements, has_span }
-import ./soundalikes { terms_noted_as_one }
+import ./soundalikes { Core }
 import ./wording { Wording }
 
 // `was` and `now` give the pair that each number is in, by its place among its version's terms.
@@ -20,10 +20,14 @@ pub type Matches {
 
 pub fn find_matches(cells: [Cell], before: Wording, after: Wording, changes: [Span]) -> Matches {
   var matches = Matches {}
+  for change in changes {
+    core = Core.new(before, after, change)
+    if core.soundalike is not none { matches.note(before, after, core.terms) }
+  }
+
   pieces = changes.flat_map(change => edited_pieces(cells, before, after, change))
-  for pair in changes.filter_map(change => terms_noted_as_one(before, after, change))
-      + pieces.filter_map(piece => masked_pair(cells, before, after, piece)) {
-    matches.note(before, after, pair)
+  for piece in pieces {
+    if masked_pair(cells, before, after, piece) is some(pair) { matches.note(before, after, pair) }
   }
 
   spans = changes + find_replacements(cells, pieces).filter(span => not has_span(changes, span))
@@ -40,7 +44,7 @@ pub fn find_matches(cells: [Cell], before: Wording, after: Wording, changes: [Sp
 // Says whether a span has more than one term, and sounds the same in both versions.
 fn is_same_phrase(before: Wording, after: Wording, span: Span) -> Bool {
   max(before.terms_in(span).size, after.terms_in(span).size) > 1
-    and sound_key(before.chars_in(span)) == sound_key(after.chars_in(span))
+    and sound_the_same(before.chars_in(span), after.chars_in(span))
 }
 
 // Matches a span's numbers, and notes the phrases that only a proofreader could tell apart.
@@ -73,9 +77,7 @@ fn match_within(
 fn match_numbers(edit matches: Matches, before: Wording, after: Wording, pair: Pair) {
   was = before.phrase_at(pair.was)
   now = after.phrase_at(pair.now)
-  if not have_same_signs(was, now)
-      or brackets_gained(was, now) != 0
-      or (was != now and sound_key(was) == sound_key(now)) {
+  if not have_same_signs(was, now) or brackets_gained(was, now) != 0 or differ_silently(was, now) {
     matches.note(before, after, pair)
   } else {
     matches.add(before, after, pair)
@@ -96,9 +98,7 @@ fn masked_pair(cells: [Cell], before: Wording, after: Wording, piece: Span) -> P
 }
 
 fn is_silent(cells: [Cell]) -> Bool {
-  was = reading(cells, :before)
-  now = reading(cells, :after)
-  was != now and sound_key(was) == sound_key(now)
+  differ_silently(reading(cells, :before), reading(cells, :after))
 }
 
 // Says whether a pair has all of each earlier one that it shares a number with.

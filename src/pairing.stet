@@ -1,6 +1,6 @@
 // Works out which new words and numbers answer which old ones, in text that was typed again.
 
-import ./pronounce { sound_key }
+import ./pronounce { sound_key, sound_the_same }
 import ./redline { Span, text_of }
 import ./wording { Wording }
 
@@ -54,7 +54,7 @@ pub fn respelled_plurals(before: Wording, after: Wording, span: Span) -> List<Pa
   pairs.filter(pair => {
     was = before.phrase_at(pair.was)
     now = after.phrase_at(pair.now)
-    without_ending(was) != without_ending(now) and sound_key(was) != sound_key(now)
+    without_ending(was) != without_ending(now) and not sound_the_same(was, now)
   })
 }
 

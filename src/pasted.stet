@@ -12,7 +12,7 @@ import ./excerpts {
   whole_excerpt,
 }
 import ./passages { Passages }
-import ./pronounce { sound_key }
+import ./pronounce { sound_the_same }
 import ./redline { Cell, Span, Version, reading }
 import ./sentences { Sentence }
 import ./soundalikes { Soundalike }
@@ -179,6 +179,6 @@ pub fn needed_notes(
 fn is_aligned(cells: [Cell], changes: [Span], paste: Paste) -> Bool {
   edits = paste.edits(cells)
   change = changes[changes.partition_point(change => change.end <= paste.span.start)]
-  sound_key(reading(edits, :before)) == sound_key(reading(edits, :after))
+  sound_the_same(reading(edits, :before), reading(edits, :after))
     and (has_touching_copies(edits) or change.contains(paste.span))
 }

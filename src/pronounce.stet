@@ -135,3 +135,10 @@ fn with_case(word: [Char]) -> Text {
 pub fn sound_key(chars: [Char]) -> Text {
   unicode.fold_full(text_of(unicode.nfd(text_of(chars)).char_list().filter(is_sounded)))
 }
+
+pub fn sound_the_same(one: [Char], other: [Char]) -> Bool { sound_key(one) == sound_key(other) }
+
+// Says whether two texts are written differently, in a way that a voice would hide.
+pub fn differ_silently(one: [Char], other: [Char]) -> Bool {
+  one != other and sound_the_same(one, other)
+}

@@ -3,7 +3,7 @@
 import ./brackets { without_lone_brackets }
 import ./figures { have_same_signs }
 import ./pairing { Pair }
-import ./pronounce { proofread, sound_key }
+import ./pronounce { proofread, sound_the_same }
 import ./redline { Cell, Span }
 import ./wording { Wording }
 
@@ -22,23 +22,23 @@ pub fn find_soundalikes(
   change: Span,
   noted: [Pair],
 ) -> List<Soundalike> {
-  all = Pair { was: before.term_range(change), now: after.term_range(change) }
-  core = without_shared_ends(before, after, all)
+  core = Core.new(before, after, change)
 
   // A change of nothing but spaces is dictated with their names.
-  if core.was.size() == 0
-      and core.now.size() == 0
+  if core.terms.was.size() == 0
+      and core.terms.now.size() == 0
       and before.dictate(change) == after.dictate(change) {
     return []
   }
 
-  first = noted.partition_point(pair => pair.now.start < all.now.start)
-  end = noted.partition_point(pair => pair.now.start < all.now.end)
+  terms = after.term_range(change)
+  first = noted.partition_point(pair => pair.now.start < terms.start)
+  end = noted.partition_point(pair => pair.now.start < terms.end)
   var pairs = without_lone_brackets(cells, before, after, change, noted[first..end])
   var found = Set<Soundalike>()
-  if as_one_soundalike(before, after, change, core) is some(alike) {
+  if core.soundalike is some(alike) {
     found.add(alike)
-    pairs.retain(pair => pair.now.start < core.now.start or core.now.end < pair.now.end)
+    pairs.retain(pair => not core.terms.now.contains(pair.now))
   }
 
   for pair in pairs {
@@ -48,9 +48,12 @@ pub fn find_soundalikes(
   found.keys()
 }
 
-// Terms that both forms begin or end with needn't be heard again.
-fn without_shared_ends(before: Wording, after: Wording, all: Pair) -> Pair {
-  var was = all.was, now = all.now
+// A change's terms, less those that both forms begin or end with, which needn't be heard again.
+// `soundalike` is one note for all of them if one will do, as when "nil" becomes "-5".
+pub data Core { terms: Pair, soundalike: Soundalike? }
+
+pub fn Core.new(before: Wording, after: Wording, change: Span) -> Core {
+  var was = before.term_range(change), now = after.term_range(change)
   while was.size() > 0
       and now.size() > 0
       and before.phrase([before.terms[was.start]]) == after.phrase([after.terms[now.start]]) {
@@ -65,10 +68,10 @@ fn without_shared_ends(before: Wording, after: Wording, all: Pair) -> Pair {
     now.end -= 1
   }
 
-  Pair { was, now }
+  terms = Pair { was, now }
+  Core { terms, soundalike: as_one_soundalike(before, after, change, terms) }
 }
 
-// Returns one note for all of the terms that changed, if one will do.
 fn as_one_soundalike(before: Wording, after: Wording, change: Span, core: Pair) -> Soundalike? {
   was = before.terms[core.was.start..core.was.end]
   now = after.terms[core.now.start..core.now.end]
@@ -80,13 +83,6 @@ fn as_one_soundalike(before: Wording, after: Wording, change: Span, core: Pair) 
     and now.size == 1
     and now[0].is_number
     and not have_same_signs(old_phrase, new_phrase)
-  if not may_change_sign and sound_key(old_phrase) != sound_key(new_phrase) { return none }
+  if not may_change_sign and not sound_the_same(old_phrase, new_phrase) { return none }
   Soundalike.new(old_phrase, new_phrase)
-}
-
-// Returns the terms that such a note spells out, as when "nil" becomes "-5".
-pub fn terms_noted_as_one(before: Wording, after: Wording, change: Span) -> Pair? {
-  all = Pair { was: before.term_range(change), now: after.term_range(change) }
-  core = without_shared_ends(before, after, all)
-  as_one_soundalike(before, after, change, core).map(_ => core)
 }
