@@ -8,7 +8,7 @@ import ./pasted { PasteNote, needed_notes, text_of_notes }
 import ./pronounce { named, proofread }
 import ./proofs/texts { contains_middle, join_contains_each }
 import ./redline { Author, Cell, Span, authors_of }
-import ./signs { change_sign_notes, words_before_bare_figures }
+import ./sign_notes { change_sign_notes, words_before_bare_figures }
 import ./soundalikes { Soundalike, find_soundalikes }
 import ./wording { Wording }
 

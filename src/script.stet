@@ -9,7 +9,7 @@ import ./pasted { PasteNote, text_of_notes }
 import ./pronounce { counted }
 import ./redline { Author, Cell, Span, Version, authors_of, reading, text_of }
 import ./sentences { only_version }
-import ./signs { sentence_sign_notes }
+import ./sign_notes { sentence_sign_notes }
 import ./tracking { Round }
 import ./words { is_line_break }
 
