@@ -1,24 +1,9 @@
-// Lets a test write a redline as text, as in "pay [-Ann:30][+Bob:45] days".
+// Lets a test write a redline as text, as in `pay {-Ann:30}{+Bob:45} days`. A number after a name
+// is its round, and `{+Ann 1 -Bob 2:60}` was inserted and then deleted.
 
-import ./redline { Cell, Mark }
+import ./redline { Cell }
 import ./tracking { Edit, Tracking }
 
-pub fn cells_of(markup: Str) -> List<Cell> {
-  var cells = List<Cell>()
-  for part in markup.split(']') {
-    (kept, tracked) = part.cut('[')
-    for char in kept.chars { cells.push(Cell { char, mark: :kept }) }
-
-    (label, text) = (tracked else continue).cut(':')
-    author = Frozen.of("{label[1..]}")
-    mark: Mark = if label.starts_with("+") { :inserted(author) } else { :deleted(author) }
-    for char in (text else panic("an edit needs a colon")).chars { cells.push(Cell { char, mark }) }
-  }
-
-  cells
-}
-
-// Reads a negotiation, as in `pay {-Ann 1:30}{+Ann 1 -Bob 2:60}{+Bob 2:45} {+Cyd:days}`.
 pub fn runs_of(markup: Str) -> List<(Tracking, Text)> {
   var runs = List<(Tracking, Text)>()
   for part in markup.split('}') {
@@ -43,4 +28,12 @@ fn edit_of(label: Str) -> Edit {
   (name, number) = label.cut_last(' ')
   round = (number else "").to_int() else return Edit { round: 0, author: Frozen.of("{label}") }
   Edit { round, author: Frozen.of("{name}") }
+}
+
+// Takes a redline with no rounds.
+pub fn cells_of(markup: Str) -> List<Cell> {
+  runs_of(markup).flat_map(((tracking, text)) => {
+    mark = tracking.mark_in(0) else panic("it has no rounds")
+    text.char_list().map(char => Cell { char, mark })
+  })
 }

@@ -5,7 +5,7 @@ fn said(markup: Str) -> List<Text> { announce(cells_of(markup)).map(line => line
 test "a sentence with no changes isn't announced" { expect said("Buyer shall pay.").is_empty() }
 
 test "a sentence is read as it now stands, and then its changes are described" {
-  expect said("Buyer [-Ann:shall][+Ann:may] pay[+Bob:,] or not. ") == [
+  expect said(`Buyer {-Ann:shall}{+Ann:may} pay{+Bob:,} or not. `) == [
     "2 changes. The sentence now reads: Buyer may pay, or not.",
     "After “Buyer”, Ann changed “shall” to “may”.",
     "After “Buyer may pay”, Bob inserted “comma”.",
@@ -13,13 +13,13 @@ test "a sentence is read as it now stands, and then its changes are described" {
 }
 
 test "a sentence that came or went whole is read once" {
-  expect said("[+Ann:Time is vital.] ") == ["Ann inserted a sentence: Time is vital."]
-  expect said("[-Bob:Pay $5.\n]") == ["Bob deleted a paragraph break and a sentence: Pay $5."]
-  expect said("[-Ann:Rent][+Ann:Fees]\n") == ["Ann changed “Rent” to “Fees”."]
+  expect said(`{+Ann:Time is vital.} `) == ["Ann inserted a sentence: Time is vital."]
+  expect said("\{-Bob:Pay $5.\n}") == ["Bob deleted a paragraph break and a sentence: Pay $5."]
+  expect said("\{-Ann:Rent}\{+Ann:Fees}\n") == ["Ann changed “Rent” to “Fees”."]
 }
 
 test "a word in someone else's new sentence is credited to its own author" {
-  expect said("[+Ann:It is ][+Bob:not ][+Ann:due]") == [
+  expect said(`{+Ann:It is }{+Bob:not }{+Ann:due}`) == [
     "3 changes. The sentence now reads: It is not due",
     "Before “not due”, Ann inserted “It is”.",
     "After “It is”, Bob inserted “not”.",
@@ -28,11 +28,11 @@ test "a word in someone else's new sentence is credited to its own author" {
 }
 
 test "a change with no words near it is announced" {
-  expect said("[+Ann:\n]\n") == ["Ann inserted “paragraph break”."]
+  expect said("\{+Ann:\n}\n") == ["Ann inserted “paragraph break”."]
 }
 
 const reworded =
-  "[-Ann:Buyer][+Ann:Tenant] [+Ann:also ]must pay [-Ann:all ]rent to the Less[-Ann:ee][+Ann:or]"
+  `{-Ann:Buyer}{+Ann:Tenant} {+Ann:also }must pay {-Ann:all }rent to the Less{-Ann:ee}{+Ann:or}`
 
 test "a heavily reworded sentence is read before and after" {
   expect said("{reworded}.") == [
@@ -42,15 +42,16 @@ test "a heavily reworded sentence is read before and after" {
 }
 
 test "numbers and silent changes are still described after the two readings" {
-  expect said("{reworded} now[+Ann:,] plus [-Ann:1][+Ann:2]5% for [-Ann:t][+Ann:T]ax.")[2..] == [
-    "After “the Lessor now”, Ann inserted “comma”.",
-    "After “Lessor now, plus”, Ann changed “15%” to “25%”.",
-    "After “plus 25% for”, Ann changed “tax” to “Tax”. Note that “tax” is now “capitalized Tax”.",
-  ]
+  expect said("{reworded} now\{+Ann:,} plus \{-Ann:1}\{+Ann:2}5% for \{-Ann:t}\{+Ann:T}ax.")[2..]
+    == [
+      "After “the Lessor now”, Ann inserted “comma”.",
+      "After “Lessor now, plus”, Ann changed “15%” to “25%”.",
+      "After “plus 25% for”, Ann changed “tax” to “Tax”. Note that “tax” is now “capitalized Tax”.",
+    ]
 }
 
 test "changes are described if a second person made one, or the sentence is long" {
-  ending = each(" [+Bob:weekly].", " and so on".repeat(6))
+  ending = each(` {+Bob:weekly}.`, " and so on".repeat(6))
   expect announce(cells_of("{reworded}{ending}")).all(line => line.kind is :context | :change)
 }
 
@@ -59,9 +60,9 @@ fn recalled(markup: Str) -> List<Text> {
 }
 
 test "a sentence that changed again later isn't said to read that way now" {
-  expect recalled("Buyer [-Ann:shall][+Ann:may] pay.")
+  expect recalled(`Buyer {-Ann:shall}{+Ann:may} pay.`)
     == ["After “Buyer”, Ann changed “shall” to “may”."]
-  expect recalled("{reworded} for [-Ann:t][+Ann:T]ax.") == [
+  expect recalled("{reworded} for \{-Ann:t}\{+Ann:T}ax.") == [
     "Ann reworded a sentence. It used to read: Buyer must pay all rent to the Lessee for tax.",
     "It then read: Tenant also must pay rent to the Lessor for Tax.",
     "After “the Lessor for”, Ann changed “tax” to “Tax”. Note that “tax” became “capitalized Tax”.",
@@ -69,7 +70,7 @@ test "a sentence that changed again later isn't said to read that way now" {
 }
 
 test "the document's own words keep their tense" {
-  expect recalled("[+Ann:It now reads: “a” is now “b”.]")
+  expect recalled(`{+Ann:It now reads: “a” is now “b”.}`)
     == ["Ann inserted a sentence: It now reads: “a” is now “b”."]
 }
 
@@ -78,9 +79,9 @@ fn said_of_annie(markup: Str) -> Text {
 }
 
 test "a chosen name is said wherever its author is, but not in the document's own words" {
-  expect said_of_annie("[-Ann:Ann][+Ann:Bob]") == "Annie changed “Ann” to “Bob”."
-  expect said_of_annie("[+Ann:Ann pays.]") == "Annie inserted a sentence: Ann pays."
+  expect said_of_annie(`{-Ann:Ann}{+Ann:Bob}`) == "Annie changed “Ann” to “Bob”."
+  expect said_of_annie(`{+Ann:Ann pays.}`) == "Annie inserted a sentence: Ann pays."
   expect said_of_annie(reworded).starts_with("Annie reworded a sentence.")
-  expect said_of_annie("[-Ann:1][+Bob:2]0")
+  expect said_of_annie(`{-Ann:1}{+Bob:2}0`)
     == "Annie and Bob changed “10” to “20”. Within that, Annie deleted “1” and Bob inserted “2”."
 }

@@ -39,24 +39,24 @@ test "abbreviations, citations and clause numbers don't end a sentence" {
 }
 
 test "sentences that an edit joins or splits stay together" {
-  expect sentences_in("We pay[-Ann:. You][+Ann: and you] ship. End").size == 2
-  expect sentences_in("We pay[+Ann:.] Seller ships. End").size == 2
+  expect sentences_in(`We pay{-Ann:. You}{+Ann: and you} ship. End`).size == 2
+  expect sentences_in(`We pay{+Ann:.} Seller ships. End`).size == 2
 }
 
 test "sentences that are inserted or deleted whole stand alone" {
   sign = each("+", "-")
-  expect sentences_in("One. [{sign}Ann:Two. Three. ]Four.")
+  expect sentences_in("One. \{{sign}Ann:Two. Three. }Four.")
     == ["One. ", "Two. ", "Three. ", "Four."]
-  expect sentences_in("One.[{sign}Ann: Two.] Three.") == ["One.", " Two. ", "Three."]
-  expect sentences_in("Title[{sign}Ann:\nOne. Two.]\n") == ["Title", "\nOne. ", "Two.\n"]
+  expect sentences_in("One.\{{sign}Ann: Two.} Three.") == ["One.", " Two. ", "Three."]
+  expect sentences_in("Title\{{sign}Ann:\nOne. Two.}\n") == ["Title", "\nOne. ", "Two.\n"]
 }
 
 test "a sentence stays with the one that it replaces" {
-  expect sentences_in("[-Ann:Old. ][+Ann:New. ]Next.") == ["Old. New. ", "Next."]
+  expect sentences_in(`{-Ann:Old. }{+Ann:New. }Next.`) == ["Old. New. ", "Next."]
 }
 
 test "a sentence that's inserted inside a number doesn't cut the number" {
-  expect sentences_in("Pay 1.[+Ann: Then more. Pay ]5 now.").size == 1
+  expect sentences_in(`Pay 1.{+Ann: Then more. Pay }5 now.`).size == 1
 }
 
 // Sentence ends, and the numbers and words that have a stop or a space inside them.
@@ -66,7 +66,7 @@ fn random_redline(edit rng: random.Rng) -> List<Cell> {
   choices = scraps.split('|').list()
   var cells = List<Cell>()
   for _ in 0..2 + rng.below(5) {
-    mark = cells_of("k[+Ann:i][-Ann:d]")[rng.below(3)].mark
+    mark = cells_of(`k{+Ann:i}{-Ann:d}`)[rng.below(3)].mark
     for _ in 0..1 + rng.below(4) {
       for char in choices[rng.below(choices.size)].chars { cells.push(Cell { char, mark }) }
     }
