@@ -1,13 +1,13 @@
-import ./markup { runs_of }
+import ./markup { pieces_of }
 import ./redline { reading, text_of }
 
-fn Rounds.push_all(edit self, markup: Str) -> List<Revision> {
-  runs_of(markup).flat_map(((tracking, text)) => @push(tracking, text))
+fn Rounds.push_markup(edit self, markup: Str) -> List<Revision> {
+  pieces_of(markup).flat_map(piece => @push(piece.tracking(), piece.text))
 }
 
 fn revisions_in(markup: Str) -> List<Revision> {
   var rounds = Rounds.new()
-  ended = rounds.push_all(markup)
+  ended = rounds.push_markup(markup)
   (ended + rounds.flush()).sorted_by(revision => revision.round)
 }
 
@@ -46,21 +46,21 @@ test "sentences that sound the same are only compared within a round" {
 
 test "text is settled once its sentence has ended in every round" {
   var rounds = Rounds.new()
-  _ = rounds.push_all(`Go. We pay{-Bob 2:.} Seller`)
+  _ = rounds.push_markup(`Go. We pay{-Bob 2:.} Seller`)
   expect rounds.settled() == 4
-  _ = rounds.push_all(" ships.\n")
+  _ = rounds.push_markup(" ships.\n")
   expect rounds.settled() == 26
 }
 
 test "a new label isn't settled, since a later round may change its sentence" {
   var rounds = Rounds.new()
-  expect rounds.push_all("Fees.\{+Ann 3:\n2.} Buyer").size == 1
+  expect rounds.push_markup("Fees.\{+Ann 3:\n2.} Buyer").size == 1
   expect rounds.settled() == 6
 }
 
 test "a round isn't followed beyond the sentences that it changed" {
   var rounds = Rounds.new()
-  for round in 1..=99 { _ = rounds.push_all("Pay\{+Ann {round}: now}. ") }
-  _ = rounds.push_all("Go")
+  for round in 1..=99 { _ = rounds.push_markup("Pay\{+Ann {round}: now}. ") }
+  _ = rounds.push_markup("Go")
   expect rounds.followers.map(follower => follower.round) == [0, 1]
 }

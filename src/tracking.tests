@@ -1,4 +1,4 @@
-fn by(name: Text, round: Round) -> Edit { Edit { round, author: Frozen.of(name) } }
+import ./markup { by }
 
 // Says what a character is in each of the rounds from 0 to 4.
 fn life_of(tracking: Tracking) -> Text {

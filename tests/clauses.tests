@@ -2,7 +2,8 @@
 
 import random
 import ../spoken { Run }
-import ./listener { Piece, heard_of, kept, narrate }
+import ../src/markup { Piece, kept }
+import ./listener { heard_of, narrate }
 
 test "a replaced clause is read a sentence at a time" {
   struck = `{-Ann:Seller pays all taxes. This duty survives closing.}`

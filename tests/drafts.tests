@@ -3,7 +3,7 @@
 
 import random
 import ../spoken { Run }
-import ./listener { Piece, kept }
+import ../src/markup { Piece, kept }
 import ./redlines { authors, numbers, scrappy_edit }
 
 pub type Filling = word | number | marks

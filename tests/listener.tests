@@ -1,19 +1,20 @@
 // Pushes runs through a Narrator, and collects all that it says.
 
-import ../spoken { Narrator, Run }
-import ../src/markup { runs_of }
+import ../spoken { Narrator }
+import ../src/markup { Piece, kept, pieces_of }
 import ../src/queue { Utterance }
-import ../src/tracking { Edit, Tracking }
 
-pub data Piece { run: Run, author: Text, text: Text }
-
-pub fn kept(text: Str) -> Piece { Piece { run: :kept, author: "", text } }
-
-pub fn narrate(pieces: [Piece]) -> List<Utterance> {
-  var narrator = Narrator.new()
-  for piece in pieces { narrator.push(piece.run, piece.author, piece.text) }
-  narrator.finish()
-  listen(edit narrator)
+// Pushes each run by whichever call a reader would use for it.
+pub fn push_all(edit narrator: Narrator, pieces: [Piece]) {
+  for Piece { run, author, text, round, struck } in pieces {
+    if struck is some(later) {
+      narrator.push_inserted_then_deleted(round, author, later.round, later.author.value, text)
+    } else if round > 0 {
+      narrator.push_in_round(run, round, author, text)
+    } else {
+      narrator.push(run, author, text)
+    }
+  }
 }
 
 pub fn listen(edit narrator: Narrator) -> List<Utterance> {
@@ -26,33 +27,15 @@ pub fn listen(edit narrator: Narrator) -> List<Utterance> {
   heard
 }
 
-// Pushes a run by whichever call a reader would use for it.
-pub fn push_run(edit narrator: Narrator, tracking: Tracking, text: Str) {
-  match (tracking.insertion, tracking.deletion) {
-    (none, none) => narrator.push(:kept, "", text)
-    (some(insertion), none) => push_edit(edit narrator, :inserted, insertion, text)
-    (none, some(deletion)) => push_edit(edit narrator, :deleted, deletion, text)
-    (some(first), some(last)) => narrator.push_inserted_then_deleted(
-      first.round, first.author.value, last.round, last.author.value, text,
-    )
-  }
-}
-
-fn push_edit(edit narrator: Narrator, run: Run, made: Edit, text: Str) {
-  if made.round == 0 {
-    narrator.push(run, made.author.value, text)
-  } else {
-    narrator.push_in_round(run, made.round, made.author.value, text)
-  }
-}
-
-// Takes a redline as in `$[{-Ann:5}{+Bob:6}]`, where square brackets are ordinary text.
-pub fn heard_of(redline: Str) -> List<Text> {
-  var narrator = Narrator.new()
-  for (tracking, text) in runs_of(redline) { push_run(edit narrator, tracking, text) }
+pub fn narrate(pieces: [Piece], take narrator: Narrator = Narrator.new()) -> List<Utterance> {
+  push_all(edit narrator, pieces)
   narrator.finish()
-  listen(edit narrator).map(said => said.text)
+  listen(edit narrator)
 }
+
+pub fn texts(heard: [Utterance]) -> List<Text> { heard.map(said => said.text) }
+
+pub fn heard_of(markup: Str) -> List<Text> { texts(narrate(pieces_of(markup))) }
 
 // What's left of a text by a voice that skips all punctuation.
 pub fn voiced(text: Str) -> List<u8> {

@@ -3,22 +3,19 @@
 
 import random
 import ../spoken { Narrator, Run }
+import ../src/markup { Piece, by, kept }
 import ../src/queue { Utterance }
 import ../src/redline { Cell, Mark }
 import ../src/sentences { Sentence, Splitter }
-import ../src/tracking { Edit, Round, Tracking }
+import ../src/tracking { Round }
 import ./drafts { Draft }
-import ./listener { Piece, has_both_forms, listen, narrate, push_run }
+import ./listener { has_both_forms, listen, narrate, push_all }
 import ./redlines { authors, jumble, numbers, scrappy_edit }
-
-data Part { tracking: Tracking, text: Text }
 
 const rounds: List<Round> = [0, 1, 2, 5, 99]
 
-fn by(name: Text, round: Round) -> Edit { Edit { round, author: Frozen.of(name) } }
-
 // Spreads a redline's edits over the rounds, or the last few. Some deletions are of new text.
-fn negotiation(seed: Int) -> List<Part> {
+fn negotiation(seed: Int) -> List<Piece> {
   var rng = random.new(seed)
   pieces = match seed % 5 {
     0 => Draft.new(seed).pieces
@@ -29,18 +26,17 @@ fn negotiation(seed: Int) -> List<Part> {
   first = max(rng.below(rounds.size + 2) - 2, 0)
   pieces.map(piece => {
     at = first + rng.below(rounds.size - first)
-    made = by(piece.author, rounds[at])
-    tracking = match piece.run {
-      :kept => Tracking {}
-      :inserted => Tracking { insertion: made }
-      :deleted if at > 1 and rng.below(2) == 0 => Tracking {
-        insertion: by("Cyd", rounds[1 + rng.below(at - 1)]),
-        deletion: made,
+    match piece.run {
+      :kept => piece
+      :deleted if at > 1 and rng.below(2) == 0 => Piece {
+        run: :inserted,
+        author: "Cyd",
+        text: piece.text,
+        round: rounds[1 + rng.below(at - 1)],
+        struck: by(piece.author, rounds[at]),
       }
-      :deleted => Tracking { deletion: made }
+      else => Piece { ..piece, round: rounds[at] }
     }
-
-    Part { tracking, text: piece.text }
   })
 }
 
@@ -58,25 +54,24 @@ fn clause_scraps(edit rng: random.Rng) -> List<Piece> {
 data Redline { pieces: List<Piece> = [], offsets: List<Int> = [] }
 
 // A sentence that ended before the first numbered edit was pushed has ended for every round.
-fn ended_before_rounds(parts: [Part]) -> Int {
-  first = parts.find_where(part => {
-    part.text != "" and ((part.tracking.insertion else part.tracking.deletion)?.round else 0) > 0
-  })
-
+fn ended_before_rounds(parts: [Piece]) -> Int {
+  first = parts.find_where(part => part.text != "" and part.round > 0)
   ended_in(parts[..(first else parts.size)], 0)
 }
 
 // Returns where the sentence that a round has yet to end begins.
-fn ended_in(parts: [Part], round: Int) -> Int {
+fn ended_in(parts: [Piece], round: Int) -> Int {
   var splitter = Splitter.new()
   _ = sentences_of(redline_in(parts, round), edit splitter)
   splitter.held.first()?.offset else parts.sum(part => part.text.size)
 }
 
-fn redline_in(parts: [Part], round: Int) -> Redline {
+fn redline_in(parts: [Piece], round: Int) -> Redline {
   start = if round == 0 { 0 } else { ended_before_rounds(parts) }
   var redline = Redline {}, offset = 0
-  for Part { tracking, text } in parts {
+  for part in parts {
+    tracking = part.tracking()
+    text = part.text
     came = tracking.insertion?.round else -1
     went = tracking.deletion?.round else 100
     if came <= round <= went {
@@ -114,7 +109,7 @@ fn sentences_of(redline: Redline, edit splitter: Splitter) -> List<Sentence> {
 
 data Changed { round: Int, start: Int, end: Int, heard: List<Utterance> }
 
-fn changed_in(parts: [Part], round: Int) -> List<Changed> {
+fn changed_in(parts: [Piece], round: Int) -> List<Changed> {
   redline = redline_in(parts, round)
   heard = narrate(redline.pieces).map(said => Utterance {
     ..said,
@@ -142,7 +137,7 @@ fn overlaps(history: [Changed], one: Changed) -> Bool {
   history.any(other => one.start < other.end and other.start < one.end)
 }
 
-fn histories_of(parts: [Part]) -> List<List<Changed>> {
+fn histories_of(parts: [Piece]) -> List<List<Changed>> {
   var histories = List<List<Changed>>()
   for changed in rounds.flat_map(round => changed_in(parts, round)) {
     joined = histories.filter(history => overlaps(history, changed)).flat_map(history => history)
@@ -181,20 +176,12 @@ fn told(histories: [List<Changed>]) -> List<Utterance> {
   all
 }
 
-fn heard_of(parts: [Part]) -> List<Utterance> { heard_from(Narrator.new(), parts) }
-
-fn heard_from(take narrator: Narrator, parts: [Part]) -> List<Utterance> {
-  for part in parts { push_run(edit narrator, part.tracking, part.text) }
-  narrator.finish()
-  listen(edit narrator)
-}
-
 test "a negotiation is heard as its rounds' own redlines, gathered into histories" {
   var chains = 0, pasted = 0
   for seed in 0..2000 {
     parts = negotiation(seed)
     histories = histories_of(parts)
-    heard = heard_of(parts)
+    heard = narrate(parts)
     expect heard == told(histories)
 
     chains += histories.count(history => history.chunks_by(one => one.round).size < history.size)
@@ -209,12 +196,12 @@ test "it makes no difference how a negotiation is cut into runs" {
   for seed in 0..500 {
     parts = negotiation(seed)
     scraps =
-      parts.flat_map(part => part.text.char_list().map(char => Part { ..part, text: "{char}" }))
-    expect heard_of(scraps) == heard_of(parts)
+      parts.flat_map(part => part.text.char_list().map(char => Piece { ..part, text: "{char}" }))
+    expect narrate(scraps) == narrate(parts)
 
     cast = cast_for(seed)
-    expect heard_from(Narrator.with_first_names(), recast(scraps, cast))
-      == heard_from(Narrator.with_first_names(), recast(parts, cast))
+    expect narrate(recast(scraps, cast), Narrator.with_first_names())
+      == narrate(recast(parts, cast), Narrator.with_first_names())
   }
 }
 
@@ -224,7 +211,7 @@ test "a history can be heard as soon as every round has ended it" {
     histories = histories_of(parts)
     var narrator = Narrator.new(), heard = List<Utterance>()
     for at, part in parts {
-      push_run(edit narrator, part.tracking, part.text)
+      push_all(edit narrator, [part])
       heard.append(listen(edit narrator))
 
       // Rounds 3 and 6 stand for those with no edits.
@@ -238,23 +225,26 @@ test "a history can be heard as soon as every round has ended it" {
 }
 
 // Has a round turn the text that stands into `now`. Each part is one character.
-fn revised(parts: [Part], now: Str, round: Round, edit rng: random.Rng) -> List<Part> {
-  was = parts.filter(part => part.tracking.deletion is none).map(part => part.text).join("")
-  var edited = List<Part>(), at = 0
+fn revised(parts: [Piece], now: Str, round: Round, edit rng: random.Rng) -> List<Piece> {
+  was = parts.filter(part => part.tracking().deletion is none).map(part => part.text).join("")
+  var edited = List<Piece>(), at = 0
   for piece in scrappy_edit(was, now, edit rng) {
-    made = by(piece.author, round)
     if piece.run == :inserted {
-      edited.push(Part { tracking: Tracking { insertion: made }, text: piece.text })
+      edited.push(Piece { ..piece, round })
       continue
     }
 
-    while parts[at].tracking.deletion is not none {
+    while parts[at].tracking().deletion is not none {
       edited.push(parts[at])
       at += 1
     }
 
-    deletion: Edit? = if piece.run == :deleted { made } else { none }
-    edited.push(Part { ..parts[at], tracking: Tracking { ..parts[at].tracking, deletion } })
+    edited.push(match (piece.run, parts[at].run) {
+      (:deleted, :kept) => Piece { ..piece, round }
+      (:deleted, _) => Piece { ..parts[at], struck: by(piece.author, round) }
+      else => parts[at]
+    })
+
     at += 1
   }
 
@@ -266,10 +256,10 @@ test "each offer is heard whole and in its own round, however the figures were e
   for _ in 0..300 {
     var offers = copy numbers
     rng.shuffle(edit offers)
-    var parts = offers[0].char_list().map(char => Part { tracking: Tracking {}, text: "{char}" })
+    var parts = offers[0].char_list().map(char => kept("{char}"))
     for round in 1..=4 { parts = revised(parts, offers[round], round, edit rng) }
 
-    heard = heard_of([Part { tracking: Tracking {}, text: "It is " }] + parts)
+    heard = narrate([kept("It is ")] + parts)
     for round in 1..=4 {
       words = heard.filter(said => said.round == round).map(said => said.text).join(" ")
       expect has_both_forms(words, offers[round - 1], offers[round])
@@ -297,24 +287,20 @@ fn cast_for(seed: Int) -> Cast {
   Map.of_pairs(List.filled_by(authors.size, at => (authors[at], drawn[at])))
 }
 
-fn recast(parts: [Part], cast: Cast) -> List<Part> {
-  parts.map(part => Part {
-    ..part,
-    tracking: Tracking {
-      insertion: part.tracking.insertion.map(
-        made => by(cast[made.author.value].pushed, made.round)
-      ),
-      deletion: part.tracking.deletion.map(made => by(cast[made.author.value].pushed, made.round)),
-    },
+fn recast(parts: [Piece], cast: Cast) -> List<Piece> {
+  parts.map(part => {
+    if part.run == :kept { return part }
+
+    struck = part.struck.map(made => by(cast[made.author.value].pushed, made.round))
+    Piece { ..part, author: cast[part.author].pushed, struck }
   })
 }
 
-fn has_edited(parts: [Part], author: Text) -> Bool {
+fn has_edited(parts: [Piece], author: Text) -> Bool {
   parts.any(part => {
     part.text != ""
-      and [part.tracking.insertion, part.tracking.deletion].any(
-        made => made?.author.value == author
-      )
+      and part.run != :kept
+      and (part.author == author or part.struck?.author.value == author)
   })
 }
 
@@ -322,7 +308,7 @@ fn has_edited(parts: [Part], author: Text) -> Bool {
 // that have been said. No generated text has an author's name of its own.
 fn with_first_names(
   said: Utterance,
-  parts: [Part],
+  parts: [Piece],
   cast: Cast,
   edit shortened: Set<Text>,
 ) -> Utterance {
@@ -354,8 +340,8 @@ test "first names change nothing but the names, and hold no cue back" {
     var plain = Narrator.new(), brief = Narrator.with_first_names(), shortened = Set<Text>()
     for at in 0..=parts.size {
       if at < parts.size {
-        push_run(edit plain, parts[at].tracking, parts[at].text)
-        push_run(edit brief, renamed[at].tracking, renamed[at].text)
+        push_all(edit plain, [parts[at]])
+        push_all(edit brief, [renamed[at]])
       } else {
         plain.finish()
         brief.finish()

@@ -1,28 +1,17 @@
 // Listens to documents with first names.
 
 import ../spoken { Narrator }
-import ../src/markup { runs_of }
-import ../src/queue { Utterance }
-import ./listener { listen, push_run }
+import ../src/markup { pieces_of }
+import ./listener { heard_of, listen, narrate, push_all, texts }
 
-fn push_all(edit narrator: Narrator, markup: Str) {
-  for (tracking, text) in runs_of(markup) { push_run(edit narrator, tracking, text) }
+fn said_of(markup: Str) -> List<Text> {
+  texts(narrate(pieces_of(markup), Narrator.with_first_names()))
 }
-
-fn heard_from(take narrator: Narrator, markup: Str) -> List<Utterance> {
-  push_all(edit narrator, markup)
-  narrator.finish()
-  listen(edit narrator)
-}
-
-fn texts(heard: [Utterance]) -> List<Text> { heard.map(said => said.text) }
-
-fn said_of(markup: Str) -> List<Text> { texts(heard_from(Narrator.with_first_names(), markup)) }
 
 const longer_term = `Pay within {-Ann Whitfield-Lee:30}{+Ann Whitfield-Lee:45} days.`
 
 test "a cue says the first name, and lists the whole one" {
-  heard = heard_from(Narrator.with_first_names(), longer_term)
+  heard = narrate(pieces_of(longer_term), Narrator.with_first_names())
   expect texts(heard) == [
     "1 change. The sentence now reads: Pay within 45 days.",
     "After “Pay within”, Ann changed “30” to “45”.",
@@ -32,7 +21,7 @@ test "a cue says the first name, and lists the whole one" {
 }
 
 test "names are whole unless the reader asks" {
-  expect texts(heard_from(Narrator.new(), longer_term)) == [
+  expect heard_of(longer_term) == [
     "1 change. The sentence now reads: Pay within 45 days.",
     "After “Pay within”, Ann Whitfield-Lee changed “30” to “45”.",
   ]
@@ -98,16 +87,19 @@ test "two people with one first name aren't heard as one" {
 test "a namesake who turns up while I listen changes only the cues that follow" {
   (namesake, called) = each(("Ann Park", "Ann Park"), ("Ann", "Another Ann"))
   var narrator = Narrator.with_first_names()
-  push_all(edit narrator, "\{+Ann Lee:Buyer pays.}\n")
+  push_all(edit narrator, pieces_of("\{+Ann Lee:Buyer pays.}\n"))
   expect texts(listen(edit narrator)) == ["Ann inserted a sentence: Buyer pays."]
 
   if each(false, true) { narrator.finish() }
   expect narrator.replay(:everything)
-  expect texts(heard_from(narrator, "\{+{namesake}:Seller ships.}\n\{+Ann Lee:Title passes.}")) == [
-    "Ann inserted a sentence: Buyer pays.",
-    "{called} inserted a sentence: Seller ships.",
-    "Ann Lee inserted a sentence: Title passes.",
-  ]
+  expect texts(
+    narrate(pieces_of("\{+{namesake}:Seller ships.}\n\{+Ann Lee:Title passes.}"), narrator)
+  )
+    == [
+      "Ann inserted a sentence: Buyer pays.",
+      "{called} inserted a sentence: Seller ships.",
+      "Ann Lee inserted a sentence: Title passes.",
+    ]
 }
 
 test "a kept, empty or refused run makes nobody a namesake" {
@@ -116,5 +108,5 @@ test "a kept, empty or refused run makes nobody a namesake" {
   narrator.push(:inserted, "Ann Park", "")
   expect narrator.push(:inserted, "Ann Park", [0xff]) fails :text_not_utf8
   expect narrator.push_in_round(:inserted, 100, "Ann Park", "a") fails :round_out_of_range
-  expect texts(heard_from(narrator, `{+Ann Lee:Pay.}`)) == ["Ann inserted a sentence: Pay."]
+  expect texts(narrate(pieces_of(`{+Ann Lee:Pay.}`), narrator)) == ["Ann inserted a sentence: Pay."]
 }

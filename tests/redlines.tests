@@ -2,7 +2,7 @@
 
 import random
 import ../spoken { Run }
-import ./listener { Piece }
+import ../src/markup { Piece }
 
 pub const authors: List<Text> = ["Ann", "Bob", "Cyd"]
 

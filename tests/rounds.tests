@@ -1,30 +1,18 @@
 // Follows negotiations round by round, as a listener hears them.
 
-import ../spoken { Narrator, Run }
-import ../src/markup { runs_of }
-import ../src/queue { Utterance }
-import ./listener { listen, push_run }
-
-fn push_all(edit narrator: Narrator, markup: Str) {
-  for (tracking, text) in runs_of(markup) { push_run(edit narrator, tracking, text) }
-}
+import ../spoken { Narrator }
+import ../src/markup { pieces_of }
+import ./listener { heard_of, listen, narrate, push_all, texts }
 
 fn narrator_of(markup: Str) -> Narrator {
   var narrator = Narrator.new()
-  push_all(edit narrator, markup)
+  push_all(edit narrator, pieces_of(markup))
   narrator.finish()
   narrator
 }
 
-fn heard_of(markup: Str) -> List<Utterance> {
-  var narrator = narrator_of(markup)
-  listen(edit narrator)
-}
-
-fn texts(heard: [Utterance]) -> List<Text> { heard.map(said => said.text) }
-
 test "a counteroffer is heard first, and then the offer that it struck" {
-  heard = heard_of(`Pay within {-Ann 1:30}{+Ann 1 -Bob 2:60}{+Bob 2:45} days.`)
+  heard = narrate(pieces_of(`Pay within {-Ann 1:30}{+Ann 1 -Bob 2:60}{+Bob 2:45} days.`))
   expect texts(heard) == [
     "Round 2. 1 change. The sentence now reads: Pay within 45 days.",
     "After “Pay within”, Bob changed “60” to “45”.",
@@ -36,7 +24,7 @@ test "a counteroffer is heard first, and then the offer that it struck" {
 
 test "a number is whole in each round's own drafts" {
   heard = heard_of(`The cap is ${-Ann 1:1}{+Ann 1 -Bob 2:5}{+Bob 2:2},{-Ann 3:0}{+Ann 3:5}00,000.`)
-  expect texts(heard) == [
+  expect heard == [
     "Round 3. 1 change. The sentence now reads: The cap is $2,500,000.",
     "After “The cap is”, Ann changed “$2,000,000” to “$2,500,000”.",
     "Earlier, in round 2. After “The cap is”, Bob changed “$5,000,000” to “$2,000,000”.",
@@ -48,7 +36,7 @@ const audit = `Title passes. {+Ann 1:Buyer may audit }{+Ann 1 -Bob 2:twice}{+Bob
   + `{+Ann 1: a year. }{+Ann 1 -Bob 2:Seller bears the cost.}`
 
 test "a new sentence that was changed or struck has a history of its own" {
-  heard = heard_of(audit)
+  heard = narrate(pieces_of(audit))
   expect texts(heard) == [
     "Round 2. 1 change. The sentence now reads: Buyer may audit once a year.",
     "After “Buyer may audit”, Bob changed “twice” to “once”.",
@@ -61,7 +49,7 @@ test "a new sentence that was changed or struck has a history of its own" {
 
 test "an earlier note says what became of a word, and the document's words are left alone" {
   heard = heard_of(`Seller is now providing {-Ann 1:s}{+Ann 1 -Bob 4:S}{+Bob 4:s}ervices.`)
-  expect texts(heard) == [
+  expect heard == [
     "Round 4. 1 change. The sentence now reads: Seller is now providing services.",
     "After “is now providing”, Bob changed “Services” to “services”. Note that “capitalized Services” is now “services”.",
     "Earlier, in round 1. After “is now providing”, Ann changed “services” to “Services”. Note that “services” became “capitalized Services”.",
@@ -72,7 +60,7 @@ test "an earlier rewording says how the sentence then read" {
   heard = heard_of(
     `{-Ann 1:Seller}{+Ann 1:Buyer} may {-Ann 1:not }give {+Ann 1 -Bob 2:ir}revocable notice.`
   )
-  expect texts(heard) == [
+  expect heard == [
     "Round 2. 1 change. The sentence now reads: Buyer may give revocable notice.",
     "After “Buyer may give”, Bob changed “irrevocable” to “revocable”.",
     "Earlier, in round 1. Ann reworded a sentence. It used to read: Seller may not give revocable notice.",
@@ -85,7 +73,7 @@ test "edits with no round come before round 1" {
     `Seller is {+Ann 1:not }liable. {-Cyd:Seller}{+Cyd:Buyer} packs`
       + `{+Bob 2:,} or ships. {+Cyd:Title passes.}`
   )
-  expect texts(heard) == [
+  expect heard == [
     "Round 1. 1 change. The sentence now reads: Seller is not liable.",
     "After “Seller is”, Ann inserted “not”.",
     "Round 2. 1 change. The sentence now reads: Buyer packs, or ships.",
@@ -96,8 +84,10 @@ test "edits with no round come before round 1" {
 }
 
 test "sentences that a round joined are one history" {
-  heard = heard_of(
-    `The {-Ann 1:fee}{+Ann 1:price} is due{-Bob 2:.}{+Bob 2: when} Seller ships the {-Cyd 1:parts}{+Cyd 1:goods}.`
+  heard = narrate(
+    pieces_of(
+      `The {-Ann 1:fee}{+Ann 1:price} is due{-Bob 2:.}{+Bob 2: when} Seller ships the {-Cyd 1:parts}{+Cyd 1:goods}.`
+    )
   )
   expect texts(heard) == [
     "Round 2. 1 change. The sentence now reads: The price is due when Seller ships the goods.",
@@ -116,7 +106,7 @@ test "replaying a sentence goes back to the start of its history" {
 
   expect narrator.next()?.utterance.round == 1
   expect narrator.replay(:sentence)
-  expect listen(edit narrator) == heard_of(audit)
+  expect listen(edit narrator) == narrate(pieces_of(audit))
 }
 
 test "a run that's refused says why, and changes nothing" {
@@ -145,13 +135,13 @@ test "a run that's refused says why, and changes nothing" {
   expect narrator.push_in_round(:deleted, 1, "Ann", ['x', 0xff]) fails :text_not_utf8
 
   rest = `{-Ann 1:30}{+Ann 1 -Bob 2:60}{+Bob 2:45} days.`
-  push_all(edit narrator, rest)
+  push_all(edit narrator, pieces_of(rest))
   narrator.finish()
-  expect listen(edit narrator) == heard_of("Pay within {rest}")
+  expect listen(edit narrator) == narrate(pieces_of("Pay within {rest}"))
 }
 
 test "someone may strike their own word, many rounds later" {
-  expect texts(heard_of(`Seller is {+Ann 1 -Ann 99:not }liable.`)) == [
+  expect heard_of(`Seller is {+Ann 1 -Ann 99:not }liable.`) == [
     "Round 99. 1 change. The sentence now reads: Seller is liable.",
     "After “Seller is”, Ann deleted “not”.",
     "Earlier, in round 1. After “Seller is”, Ann inserted “not”.",
@@ -160,30 +150,33 @@ test "someone may strike their own word, many rounds later" {
 
 test "a history is ready when the last of its rounds has ended it" {
   var narrator = Narrator.new()
-  push_all(edit narrator, `Pay{+Ann 1: us}{+Bob 2: now}. {+Ann 1:Sign. }`)
+  push_all(edit narrator, pieces_of(`Pay{+Ann 1: us}{+Bob 2: now}. {+Ann 1:Sign. }`))
   expect narrator.status() == :caught_up
-  push_all(edit narrator, `{-Bob 2:G}`)
+  push_all(edit narrator, pieces_of(`{-Bob 2:G}`))
   expect listen(edit narrator).map(said => (said.sentence, said.round)) == [(1, 2), (1, 2), (1, 1)]
 }
 
 test "a new label joins the history of the sentence that it labels" {
-  heard = heard_of("Fees.\{+Ann 1:\n2.} Buyer \{+Bob 2:now }pays.")
+  heard = narrate(pieces_of("Fees.\{+Ann 1:\n2.} Buyer \{+Bob 2:now }pays."))
   expect heard.map(said => (said.sentence, said.round)) == [(1, 2), (1, 2), (1, 1)]
 }
 
 test "until a round has been pushed, nothing is held back for one" {
   var narrator = Narrator.new()
-  push_all(edit narrator, "Fees.\{+Cyd:\n2.} Buyer ")
+  push_all(edit narrator, pieces_of("Fees.\{+Cyd:\n2.} Buyer "))
   expect listen(edit narrator).size == 1
 
-  push_all(edit narrator, "\{+Bob 2:now }pays.\nTax.\{+Cyd:\n3.} Seller \{+Bob 2:then }pays.\n")
+  push_all(
+    edit narrator,
+    pieces_of("\{+Bob 2:now }pays.\nTax.\{+Cyd:\n3.} Seller \{+Bob 2:then }pays.\n"),
+  )
   expect listen(edit narrator).map(said => (said.sentence, said.round))
     == [(2, 2), (2, 2), (3, 2), (3, 2), (3, 0)]
 }
 
 test "finishing ends the sentence in every round, and a pasted one is still compared" {
   var narrator = narrator_of(`{+Ann 3 -Bob 5:We pack or ship}`)
-  push_all(edit narrator, `{+Bob 5:We pack, or ship}`)
+  push_all(edit narrator, pieces_of(`{+Bob 5:We pack, or ship}`))
   narrator.finish()
   expect listen(edit narrator).map(said => "{said.sentence}: {said.text}") == [
     "1: Round 5. Bob deleted a sentence: We pack or ship",
@@ -194,7 +187,7 @@ test "finishing ends the sentence in every round, and a pasted one is still comp
 }
 
 test "an empty paragraph that was added and then struck is one history" {
-  expect texts(heard_of("Fees\n\{+Ann 1 -Bob 2:\n}\nTax")) == [
+  expect heard_of("Fees\n\{+Ann 1 -Bob 2:\n}\nTax") == [
     "Round 2. Bob deleted “paragraph break”.",
     "Earlier, in round 1. Ann inserted “paragraph break”.",
   ]

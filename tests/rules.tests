@@ -3,7 +3,8 @@
 
 import random
 import ../spoken { Run }
-import ./listener { Piece, has_both_forms, kept, narrate, told_of, voiced }
+import ../src/markup { Piece, kept }
+import ./listener { has_both_forms, narrate, told_of, voiced }
 import ./redlines { authors, by_ann, jumble, numbers, scrappy_edit }
 
 test "every edit is announced, with its author's name and no one else's" {

@@ -1,7 +1,8 @@
 // Checks that a change which a voice would hide can be heard, whatever else changed beside it.
 
 import ../spoken { Run }
-import ./listener { Piece, heard_of, kept, narrate, voiced }
+import ../src/markup { Piece, kept }
+import ./listener { heard_of, narrate, voiced }
 import ./redlines { by_ann }
 
 data Edit { was: Text, now: Text }

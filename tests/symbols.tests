@@ -2,7 +2,8 @@
 
 import random
 import ../spoken { Narrator, Run }
-import ./listener { Piece, heard_of, kept, listen, narrate }
+import ../src/markup { Piece, kept }
+import ./listener { heard_of, listen, narrate }
 import ./redlines { authors }
 
 const tick = "\u{2714}\u{fe0f}"

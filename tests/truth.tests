@@ -2,9 +2,10 @@
 // the words that reach the voice, and uses none of the library's code to do so.
 
 import unicode
+import ../src/markup { Piece }
 import ../src/queue { Utterance }
 import ./drafts { Draft, Slot }
-import ./listener { Piece, narrate }
+import ./listener { narrate }
 import ./redlines { jumble }
 
 data Forms { was: Text, now: Text }
