@@ -1,12 +1,4 @@
-fn Narrator.listen(edit self) -> List<Utterance> {
-  var heard = List<Utterance>()
-  while @next() is some(cue) {
-    _ = @done(cue.ticket)
-    heard.push(cue.utterance)
-  }
-
-  heard
-}
+import ./tests/listener { listen }
 
 test "a number isn't announced until all of it has arrived" {
   var narrator = Narrator.new()
@@ -16,7 +8,7 @@ test "a number isn't announced until all of it has arrived" {
   expect narrator.status() == :caught_up
 
   narrator.push(:kept, "", "50. Then")
-  expect narrator.listen().last() == Utterance {
+  expect listen(edit narrator).last() == Utterance {
     text: "After “Pay”, Ann changed “€1.50” to “€15.50”.",
     kind: :change,
     authors: ["Ann"],
@@ -35,7 +27,7 @@ test "finishing announces the last sentence, and later text starts a new one" {
   }
 
   narrator.finish()
-  expect narrator.listen().map(said => (said.sentence, said.start, said.end))
+  expect listen(edit narrator).map(said => (said.sentence, said.start, said.end))
     == [(1, 5, 7), (2, 7, 9)]
 }
 
@@ -50,7 +42,7 @@ test "the status follows the voice" {
   expect narrator.replay(:sentence)
   expect narrator.status() == :paused
   narrator.resume()
-  expect narrator.listen().size == 1
+  expect listen(edit narrator).size == 1
   expect narrator.status() == :caught_up
 }
 
@@ -59,7 +51,7 @@ test "a run that isn't UTF-8 is refused" {
   expect narrator.push(:inserted, "Ann", ['a', 0xff]) fails :text_not_utf8
   expect narrator.push(:deleted, [0xc3], "a") fails :author_not_utf8
   narrator.finish()
-  expect narrator.listen().is_empty()
+  expect listen(edit narrator).is_empty()
 }
 
 type Step = push | next | done | stale_done | pause | resume | replay(Rewind)
@@ -108,6 +100,6 @@ test "listening while the text arrives, with any pauses and replays, skips nothi
   narrator.finish()
   narrator.pause()
   narrator.resume()
-  for said in narrator.listen() { heard.push_unique(said) }
-  expect heard == undisturbed.listen()
+  for said in listen(edit narrator) { heard.push_unique(said) }
+  expect heard == listen(edit undisturbed)
 }

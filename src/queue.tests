@@ -19,7 +19,7 @@ fn three_sentences() -> Queue {
 
 fn Queue.begin(edit self) -> Cue { @next() else panic("there should be something to say") }
 
-fn Queue.listen(edit self, limit: Int = 99) -> Text {
+fn Queue.speak(edit self, limit: Int = 99) -> Text {
   var texts = List<Text>()
   while texts.size < limit and @next() is some(cue) {
     texts.push(cue.utterance.text)
@@ -35,7 +35,7 @@ test "utterances come in order, and one at a time" {
   expect queue.next() is none
   expect queue.done(cue.ticket)
   expect not queue.done(cue.ticket)
-  expect queue.listen() == "1b 2a 2b 3a 3b"
+  expect queue.speak() == "1b 2a 2b 3a 3b"
 }
 
 test "a pause holds everything, and the interrupted utterance comes again" {
@@ -45,15 +45,15 @@ test "a pause holds everything, and the interrupted utterance comes again" {
   expect not queue.done(cue.ticket)
   expect queue.next() is none
   queue.resume()
-  expect queue.listen(2) == "1a 1b"
+  expect queue.speak(2) == "1a 1b"
 }
 
 test "a pause between utterances repeats nothing" {
   var queue = three_sentences()
-  expect queue.listen(1) == "1a"
+  expect queue.speak(1) == "1a"
   queue.pause()
   queue.resume()
-  expect queue.listen(1) == "1b"
+  expect queue.speak(1) == "1b"
 }
 
 test "a replay goes back from the last utterance that was begun, and then carries on" {
@@ -65,20 +65,20 @@ test "a replay goes back from the last utterance that was begun, and then carrie
     (Rewind.everything, "1a 1b 2a 2b 3a 3b"),
   )
   var queue = three_sentences()
-  _ = queue.listen(4)
+  _ = queue.speak(4)
   cue = queue.begin()
   if each(true, false) { _ = queue.done(cue.ticket) }
 
   expect queue.replay(rewind)
   expect not queue.done(cue.ticket)
-  expect queue.listen() == expected
+  expect queue.speak() == expected
 }
 
 test "the last sentence can be replayed after the end" {
   var queue = three_sentences()
-  _ = queue.listen()
+  _ = queue.speak()
   expect queue.replay(:sentence)
-  expect queue.listen() == "3a 3b"
+  expect queue.speak() == "3a 3b"
 }
 
 test "there's nothing to replay before the start, and going back stops there" {
@@ -87,7 +87,7 @@ test "there's nothing to replay before the start, and going back stops there" {
   expect not queue.replay(rewind)
   _ = queue.begin()
   expect queue.replay(rewind)
-  expect queue.listen(1) == "1a"
+  expect queue.speak(1) == "1a"
 }
 
 type Step = next | done | stale_done | pause | resume | replay(Rewind)
@@ -115,6 +115,6 @@ test "whatever the listener and the voice do, everything is first heard in order
 
   queue.pause()
   queue.resume()
-  for text in queue.listen().words() { heard.push_unique(text) }
+  for text in queue.speak().words() { heard.push_unique(text) }
   expect heard.join(" ") == "1a 1b 2a 2b 3a 3b"
 }

@@ -3,7 +3,7 @@
 import random
 import ../spoken { Run }
 import ../src/markup { Piece, kept }
-import ./listener { heard_of, narrate }
+import ./listener { heard_of, narrate, texts }
 
 test "a replaced clause is read a sentence at a time" {
   struck = `{-Ann:Seller pays all taxes. This duty survives closing.}`
@@ -161,7 +161,7 @@ test "each sentence of any replaced clause is heard once, in order, under its ow
       pieces.push(kept(if edge == :trailing_gap { "Title passes." } else { "{gap}Title passes." }))
     }
 
-    heard = narrate(pieces).map(said => said.text)
+    heard = texts(narrate(pieces))
     expect heard.sum(text => text.count(one_break) + 2 * text.count(two_breaks))
       == pieces.sum(piece => if piece.run == :kept { 0 } else { piece.text.count("\n") })
     expect heard.map(

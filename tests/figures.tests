@@ -1,8 +1,6 @@
 // Checks that each figure's signs are heard, when figures stand together as one number.
 
-import ./listener { heard_of, voiced }
-
-fn all_said(redline: Str) -> Text { heard_of(redline).join(" ") }
+import ./listener { all_said, heard_of, voiced }
 
 fn is_noted(redline: Str) -> Bool { all_said(redline).contains("Note") }
 

@@ -37,6 +37,10 @@ pub fn texts(heard: [Utterance]) -> List<Text> { heard.map(said => said.text) }
 
 pub fn heard_of(markup: Str) -> List<Text> { texts(narrate(pieces_of(markup))) }
 
+pub fn transcript(pieces: [Piece]) -> Text { texts(narrate(pieces)).join(" ") }
+
+pub fn all_said(markup: Str) -> Text { transcript(pieces_of(markup)) }
+
 // What's left of a text by a voice that skips all punctuation.
 pub fn voiced(text: Str) -> List<u8> {
   text.lower_ascii().bytes.filter(b => b.is_letter() or b.is_digit())

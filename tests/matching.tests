@@ -1,7 +1,7 @@
 // Checks which old numbers are said to have become which new ones, in text that was typed again.
 
 import random
-import ./listener { heard_of }
+import ./listener { all_said, heard_of }
 
 test "a number isn't said to have become one that was only inserted beside it" {
   first = `The {-Ann:rate is -1%}{+Ann:cap is 5% and the rate is 1%}.`
@@ -61,7 +61,7 @@ test "retyped numbers are matched by order if there are as many, and otherwise j
     now = drawn_numbers(edit rng)
     edits =
       retyping.replace("OLD", phrase_of(was, edit rng)).replace("NEW", phrase_of(now, edit rng))
-    said = heard_of("See {edits}.").join(" ")
+    said = all_said("See {edits}.")
     pairs = told_pairs(said, was, now)
     expect Set.of(pairs.map(pair => pair.0)).size == pairs.size
     expect Set.of(pairs.map(pair => pair.1)).size == pairs.size

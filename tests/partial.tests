@@ -1,6 +1,7 @@
 // Checks that a paste's silent differences are told, wherever it begins and ends.
 
-import ./listener { heard_of }
+import ./listener { all_said, heard_of }
+import ./redlines { joined }
 
 // A note has to say `clue`, whichever way the difference goes.
 table Difference | one: Str          | other: Str         | clue: Str {
@@ -156,10 +157,8 @@ test "a difference is noted though the paste stops within it, or right beside it
     else => difference.clue
   }
 
-  expect redlines.filter(redline => not heard_of(redline).join(" ").contains(clue)) == []
+  expect redlines.filter(redline => not all_said(redline).contains(clue)) == []
 }
-
-fn joined(chars: [Char]) -> Text { chars.map(char => "{char}").join("") }
 
 test "a paste keeps its note when a later round changes its sentence" {
   struck = `{-Ann 1:fee is due. The buyer pays.}`

@@ -71,3 +71,5 @@ pub const numbers: List<Text> = [
   "thirty (30)",
   "10:30",
 ]
+
+pub fn joined(chars: [Char]) -> Text { chars.map(char => "{char}").join("") }

@@ -4,7 +4,7 @@
 import random
 import ../spoken { Run }
 import ../src/markup { Piece, kept }
-import ./listener { has_both_forms, narrate, told_of, voiced }
+import ./listener { has_both_forms, narrate, texts, told_of, transcript, voiced }
 import ./redlines { authors, by_ann, jumble, numbers, scrappy_edit }
 
 test "every edit is announced, with its author's name and no one else's" {
@@ -102,7 +102,7 @@ test "brackets that come to any part of a number, or leave it, are named" {
 test "brackets around all of any number are changes of their own" {
   run = each(Run.inserted, Run.deleted)
   for number in numbers {
-    told = narrate([by_ann(run, "["), kept(number), by_ann(run, "]")]).map(said => said.text)
+    told = texts(narrate([by_ann(run, "["), kept(number), by_ann(run, "]")]))
     expect told[1..] == [
       "Before “{number}”, Ann {run.name} “open bracket”.",
       "After “{number}”, Ann {run.name} “close bracket”.",
@@ -170,7 +170,7 @@ test "several marks and a capital, anywhere among other edits, can all be heard"
     }
 
     for edit piece in pieces { piece.author = authors[rng.below(1 + seed % 2)] }
-    told = narrate(pieces).map(said => said.text).join(" ")
+    told = transcript(pieces)
     for clue in clues { expect voiced(told).contains(voiced(clue)) }
   }
 }

@@ -1,6 +1,6 @@
 // What's heard of the signs of a number that has only an old or only a new form.
 
-import ./listener { heard_of, voiced }
+import ./listener { all_said, heard_of, voiced }
 import ./redlines { numbers }
 
 test "an inserted number's sign is named" {
@@ -51,8 +51,6 @@ const surroundings: List<Text> = [
 fn undone(redline: Str) -> Text {
   redline.replace(`{+`, `{?`).replace(`{-`, `{+`).replace(`{?`, `{-`)
 }
-
-fn all_said(redline: Str) -> Text { heard_of(redline).join(" ") }
 
 test "no two signs sound alike on a number that comes or goes, wherever it stands" {
   signs = "|-|−|–|\u{2010}|\u{2011}|\u{2012}|+|±|.|#|<|>|≤|≥|~|≈|-.|<-|< |+/-|>=|<=|+-|>= ".split(

@@ -2,8 +2,8 @@
 
 import ../spoken { Run }
 import ../src/markup { Piece, kept }
-import ./listener { heard_of, narrate, voiced }
-import ./redlines { by_ann }
+import ./listener { all_said, heard_of, transcript, voiced }
+import ./redlines { by_ann, joined }
 
 data Edit { was: Text, now: Text }
 
@@ -46,8 +46,6 @@ fn replacement(was: [Char], now: [Char], inserter: Str) -> List<Piece> {
   ]
 }
 
-fn joined(chars: [Char]) -> Text { chars.map(char => "{char}").join("") }
-
 fn tracked(edits: [Edit], tracking: Tracking, inserter: Str) -> List<Piece> {
   if tracking == :everything {
     was = edits.map(change => change.was).join(" ")
@@ -69,8 +67,6 @@ fn tracked(edits: [Edit], tracking: Tracking, inserter: Str) -> List<Piece> {
 
   pieces
 }
-
-fn all_said(pieces: [Piece]) -> Text { narrate(pieces).map(said => said.text).join(" ") }
 
 fn can_hear(said: Str, clue: Str) -> Bool { voiced(said).contains(voiced(clue)) }
 
@@ -94,7 +90,10 @@ test "a silent change can be heard beside other edits, even if two people made i
   change = silent.as_edit(each(false, true))
   for ahead in neighbors {
     for behind in neighbors {
-      expect can_hear(all_said(tracked(ahead + [change] + behind, tracking, inserter)), silent.clue)
+      expect can_hear(
+        transcript(tracked(ahead + [change] + behind, tracking, inserter)),
+        silent.clue,
+      )
     }
   }
 }
@@ -124,7 +123,7 @@ test "a silent change can be heard however its sentence was pasted over" {
     other = second.as_edit(false)
     was = "See {one.was} for {other.was}"
     now = "See {one.now} for {other.now}"
-    said = heard_of(pasting.replace("OLD", was).replace("NEW", now)).join(" ")
+    said = all_said(pasting.replace("OLD", was).replace("NEW", now))
     expect can_hear(said, first.clue) and can_hear(said, second.clue)
   }
 }
@@ -135,8 +134,9 @@ test "each of two silent changes can be heard" {
   tracking = each(Tracking.all)
   for second in Silent.all {
     for between in [rewording, Edit { was: "for", now: "for" }] {
-      said =
-        all_said(tracked([first.as_edit(false), between, second.as_edit(true)], tracking, inserter))
+      said = transcript(
+        tracked([first.as_edit(false), between, second.as_edit(true)], tracking, inserter)
+      )
       expect can_hear(said, first.clue) and can_hear(said, second.clue)
     }
   }
@@ -149,14 +149,14 @@ test "a silent change can be heard beside an edit that adds or removes either of
   for form in [silent.one, silent.other] {
     phrase: Text = "or {form} if"
     for other in [Edit { was: "", now: phrase }, Edit { was: phrase, now: "" }] {
-      expect can_hear(all_said(tracked([change, other], tracking, "Ann")), silent.clue)
-      expect can_hear(all_said(tracked([other, change], tracking, "Ann")), silent.clue)
+      expect can_hear(transcript(tracked([change, other], tracking, "Ann")), silent.clue)
+      expect can_hear(transcript(tracked([other, change], tracking, "Ann")), silent.clue)
     }
   }
 }
 
 test "a word that was edited in place gets its note, after one that two people retyped" {
-  said = heard_of(`{-Ann:buyer}{+Bob:Buyer} gets {+Ann:goods or }{-Ann:g}{+Ann:G}oods`).join(" ")
+  said = all_said(`{-Ann:buyer}{+Bob:Buyer} gets {+Ann:goods or }{-Ann:g}{+Ann:G}oods`)
   expect can_hear(said, "capitalized Buyer") and can_hear(said, "capitalized Goods")
   expect said.ends_with("Note that “goods” is now “capitalized Goods”.") and said.count("Note") == 2
 }
@@ -177,7 +177,7 @@ test "there's no note about text that was typed again as it was" {
       rewording,
       Edit { was: second.other, now: second.other },
     ]
-    expect not all_said(tracked([rewording] + edits + [rewording], :everything, inserter))
+    expect not transcript(tracked([rewording] + edits + [rewording], :everything, inserter))
       .contains("Note")
   }
 }
@@ -189,7 +189,7 @@ test "a new capital is noted though the old spelling is still used nearby" {
     `{-Ann:no services but Services}{+Ann:all Services or services}`,
     `{-Ann:services and Services}{+Ann:Services, more Services or Services}`,
   )
-  expect heard_of(redline).join(" ").contains("Note that “services” is now “capitalized Services”.")
+  expect all_said(redline).contains("Note that “services” is now “capitalized Services”.")
 }
 
 test "a word that only came or went isn't taken for another's new spelling" {
@@ -198,7 +198,7 @@ test "a word that only came or went isn't taken for another's new spelling" {
     `{-Ann:The Buyer pays the fee}{+Ann:The Buyer pays a fee}`,
     `{-Ann:The Buyer pays the fee}{+Ann:Buyer pays the cost}`,
   )
-  expect not heard_of(redline).join(" ").contains("Note")
+  expect not all_said(redline).contains("Note")
 }
 
 test "a new sign is noted, even if the figure changes too" {
@@ -208,7 +208,7 @@ test "a new sign is noted, even if the figure changes too" {
     (`five percent ({-Ann:5}{+Ann:.6}%)`, "full stop 6"),
     (`{-Ann:≤5}{+Ann:≥6}`, "greater-than-or-equal sign 6"),
   )
-  expect can_hear(heard_of(redline).join(" "), clue)
+  expect can_hear(all_said(redline), clue)
 }
 
 test "no two signs sound alike on a changed number, whatever sign it had" {
@@ -220,7 +220,7 @@ test "no two signs sound alike on a changed number, whatever sign it had" {
   for old_sign in signs {
     was = "{ahead}{old_sign}5{behind}"
     forms = signs.map(sign => "{ahead}{sign}6{behind}") + ["{ahead}6+{behind}"]
-    heard = forms.map(now => voiced(all_said(tracked([Edit { was, now }], :words, inserter))))
+    heard = forms.map(now => voiced(transcript(tracked([Edit { was, now }], :words, inserter))))
     expect Set.of(heard).size == forms.size
     expect not heard.any(said => said.contains("character"))
   }
@@ -233,7 +233,7 @@ test "a new capital or mark is noted, even if the word's ending changes too" {
     (`re{+Ann:-}sign{-Ann:s}{+Ann:ed}`, "re hyphen signed"),
     (`1{-Ann:,}{+Ann:.}50{-Ann:0}{+Ann:5}`, "1 full stop 505"),
   )
-  expect can_hear(heard_of(redline).join(" "), clue)
+  expect can_hear(all_said(redline), clue)
 }
 
 test "a silent edit can be heard whatever else is done to its word" {
@@ -262,8 +262,8 @@ test "a silent edit can be heard whatever else is done to its word" {
           unedited.extend(rest)
         }
 
-        expect voiced(all_said(edited).replace("é", "e"))
-          != voiced(all_said(unedited).replace("é", "e"))
+        expect voiced(transcript(edited).replace("é", "e"))
+          != voiced(transcript(unedited).replace("é", "e"))
       }
     }
   }
@@ -290,7 +290,7 @@ test "a word that's retyped in the singular, plural or possessive has its new ca
       for change in [Edit { was: small, now: capital }, Edit { was: capital, now: small }] {
         for others in neighbors {
           expect can_hear(
-            all_said(tracked(others + [change], tracking, inserter)),
+            transcript(tracked(others + [change], tracking, inserter)),
             "capitalized {form[..3]}",
           )
         }
@@ -298,7 +298,7 @@ test "a word that's retyped in the singular, plural or possessive has its new ca
     }
   }
 
-  expect not all_said(tracked([Edit { was: forms[0], now: forms[1] }], tracking, inserter))
+  expect not transcript(tracked([Edit { was: forms[0], now: forms[1] }], tracking, inserter))
     .contains("Note")
 }
 
@@ -318,7 +318,7 @@ test "a sentence that comes or goes sounds different with each set of breaks and
   }
 
   heard = gaps.map(
-    gap => all_said(
+    gap => transcript(
       if is_leading {
         [kept("We agree."), by_ann(run, "{gap}Fees are due.")]
       } else {

@@ -3,7 +3,7 @@
 import random
 import ../spoken { Narrator, Run }
 import ../src/markup { Piece, kept }
-import ./listener { heard_of, listen, narrate }
+import ./listener { heard_of, listen, narrate, texts }
 import ./redlines { authors }
 
 const tick = "\u{2714}\u{fe0f}"
@@ -25,7 +25,7 @@ test "two symbols are both announced, and so is all that follows" {
   narrator.finish()
   narrator.push(:inserted, "Ann", unequal)
   narrator.finish()
-  expect listen(edit narrator).map(said => said.text) == heard[..2]
+  expect texts(listen(edit narrator)) == heard[..2]
 }
 
 // Symbols, marks with no sound, and characters that change their class or their number when
