@@ -1,18 +1,31 @@
 // Checks that a paste's silent differences are told, wherever it begins and ends.
 
 import ./listener { all_said, heard_of }
-import ./redlines { joined }
+import ./redlines { Silent, joined }
 
-// A note has to say `clue`, whichever way the difference goes.
-table Difference | one: Str          | other: Str         | clue: Str {
-  capital        | "the buyer"       | "the Buyer"        | "capitalized Buyer"
-  two_capitals   | "net price"       | "Net Price"        | "capitalized Price"
-  accent         | "an expose"       | "an exposé"        | "acute accent"
-  hyphen         | "a resign"        | "a re-sign"        | "re hyphen sign"
-  space          | "anyone"          | "any one"          | "any blank space one"
-  decimal_point  | "$1,500"          | "$1.500"           | "1 full stop 500"
-  comma          | "packing or fuel" | "packing, or fuel" | "packing comma or"
-  doubled_space  | "rent due"        | "rent  due"        | "blank space 2 times"
+// A silent change, and the text that comes ahead of both of its forms.
+data Difference { lead: Text = "", silent: Silent }
+
+const differences: List<Difference> = [
+  Difference { lead: "the ", silent: :capital },
+  Difference { silent: :two_capitals },
+  Difference { lead: "an ", silent: :accent },
+  Difference { lead: "a ", silent: :hyphen },
+  Difference { silent: :space },
+  Difference { lead: "$", silent: :decimal_point },
+  Difference { silent: :comma },
+  Difference { silent: :doubled_space },
+]
+
+fn Difference.forms(self) -> (Text, Text) { (@lead + @silent.one, @lead + @silent.other) }
+
+// A note has to say more of the marks between words than a change does.
+fn Difference.is_in(self, note: Str) -> Bool {
+  note.contains(match @silent {
+    :comma => "pack comma or"
+    :doubled_space => "blank space 2 times"
+    else => @silent.clue
+  })
 }
 
 // One of these has the difference in place of its "X", and the others have a filler.
@@ -52,8 +65,9 @@ const pastings: List<Text> = [
 ]
 
 test "a difference in any sentence of a paste is in just one note, wherever the paste stops" {
-  difference = each(Difference.all)
-  (from, to) = each((difference.one, difference.other), (difference.other, difference.one))
+  difference = each(differences)
+  (one, other) = difference.forms()
+  (from, to) = each((one, other), (other, one))
   pasting = each(pastings)
   for place in 0..sentences.size {
     // The other sentences may be reworded, or have either form of their own.
@@ -62,8 +76,7 @@ test "a difference in any sentence of a paste is in just one note, wherever the 
         was = passage(place, from, old_filler, gap)
         now = passage(place, to, new_filler, gap)
         for redline in partial_pastes(was, now, pasting) {
-          expect (redline, notes_in(redline).count(note => note.contains(difference.clue)))
-            == (redline, 1)
+          expect (redline, notes_in(redline).count(note => difference.is_in(note))) == (redline, 1)
         }
       }
     }
@@ -76,7 +89,7 @@ test "a paste that changes nothing has no note, wherever it stops" {
 }
 
 test "a difference is noted however else the paste was tracked" {
-  difference = each(Difference.all)
+  difference = each(differences)
   redline = each(
     `{-Ann:We pay OLD. We sign}{+Ann:We pay NEW. We sign}; and`,
     `{-Ann:We pay OLD. We sign}{+Ann:We pay NEW. We sign}{-Bob:;}{+Bob:,}`,
@@ -93,8 +106,9 @@ test "a difference is noted however else the paste was tracked" {
     "2.1 \{-Ann:We pay OLD.}\n\{+Ann:We pay NEW.}",
     "\{-Ann:We pay OLD}\n\{+Ann:We pay NEW} now.",
   )
-  expect notes_in(redline.replace("OLD", difference.one).replace("NEW", difference.other))
-      .count(note => note.contains(difference.clue))
+  (was, now) = difference.forms()
+  expect notes_in(redline.replace("OLD", was).replace("NEW", now))
+      .count(note => difference.is_in(note))
     == 1
 }
 
@@ -135,8 +149,9 @@ test "text isn't compared across a kept word" {
 }
 
 test "a difference is noted though the paste stops within it, or right beside it" {
-  difference = each(Difference.all)
-  (from, to) = each((difference.one, difference.other), (difference.other, difference.one))
+  difference = each(differences)
+  (one, other) = difference.forms()
+  (from, to) = each((one, other), (other, one))
   pasting = each(pastings)
   was = "So pay -30 now. We pay {from} by day 30.".char_list()
   now = "So pay -30 now. We pay {to} by day 30.".char_list()
@@ -151,12 +166,7 @@ test "a difference is noted though the paste stops within it, or right beside it
   }
 
   // A change of nothing but marks or spaces names them without a note.
-  clue = match difference {
-    :comma => "comma"
-    :doubled_space => "blank space"
-    else => difference.clue
-  }
-
+  clue = difference.silent.clue
   expect redlines.filter(redline => not all_said(redline).contains(clue)) == []
 }
 

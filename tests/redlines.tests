@@ -73,3 +73,30 @@ pub const numbers: List<Text> = [
 ]
 
 pub fn joined(chars: [Char]) -> Text { chars.map(char => "{char}").join("") }
+
+// Changes that a voice would hide. `clue` is what the listener has to hear, whichever way one goes.
+pub table Silent   | one: Str               | other: Str             | clue: Str {
+  capital          | "buyer"                | "Buyer"                | "capitalized Buyer"
+  two_capitals     | "net price"            | "Net Price"            | "capitalized Price"
+  all_caps         | "Goods"                | "GOODS"                | "all caps GOODS"
+  inner_capital    | "Macrae"               | "MacRae"               | "capital R"
+  foreign_capital  | "état"                 | "État"                 | "capital E acute accent"
+  sharp_s          | "Straße"               | "STRASSE"              | "all caps STRASSE"
+  accent           | "expose"               | "exposé"               | "s e acute accent"
+  apostrophe       | "sellers"              | "seller’s"             | "seller apostrophe s"
+  hyphen           | "resign"               | "re-sign"              | "re hyphen sign"
+  space            | "anyone"               | "any one"              | "any blank space one"
+  doubled_space    | "rent due"             | "rent  due"            | "blank space"
+  three_words      | "attorney in fact"     | "attorney-in-fact"     | "in hyphen fact"
+  five_words       | "take it or leave it"  | "take-it-or-leave-it"  | "leave hyphen it"
+  moved_hyphen     | "small-business owner" | "small business-owner" | "business hyphen owner"
+  spaced_dash      | "rent—due"             | "rent — due"           | "blank space em dash"
+  spaced_slash     | "buy / sell"           | "buy/ sell"            | "blank space"
+  comma            | "pack or ship"         | "pack, or ship"        | "comma"
+  decimal_point    | "1,500"                | "1.500"                | "1 full stop 500"
+  sign             | "7"                    | "-7"                   | "hyphen 7"
+  sign_and_figure  | "5"                    | "-6"                   | "hyphen 6"
+  brackets         | "$4"                   | "$[4]"                 | "open bracket"
+  bracketed_figure | "2 million"            | "[3] million"          | "open bracket"
+  loss             | "$8"                   | "($9)"                 | "open parenthesis dollar sign 9"
+}

@@ -3,41 +3,20 @@
 import ../spoken { Run }
 import ../src/markup { Piece, kept }
 import ./listener { all_said, heard_of, transcript, voiced }
-import ./redlines { by_ann, joined }
+import ./redlines { Silent, by_ann, joined }
 
-data Edit { was: Text, now: Text }
+data Rewrite { was: Text, now: Text }
 
-// `clue` is what the listener has to hear, whichever way the change goes.
-table Silent       | one: Str               | other: Str             | clue: Str {
-  capital          | "buyer"                | "Buyer"                | "capitalized Buyer"
-  all_caps         | "Goods"                | "GOODS"                | "all caps GOODS"
-  inner_capital    | "Macrae"               | "MacRae"               | "capital R"
-  foreign_capital  | "état"                 | "État"                 | "capital E acute accent"
-  sharp_s          | "Straße"               | "STRASSE"              | "all caps STRASSE"
-  accent           | "expose"               | "exposé"               | "s e acute accent"
-  apostrophe       | "sellers"              | "seller’s"             | "seller apostrophe s"
-  hyphen           | "resign"               | "re-sign"              | "re hyphen sign"
-  space            | "anyone"               | "any one"              | "any blank space one"
-  three_words      | "attorney in fact"     | "attorney-in-fact"     | "in hyphen fact"
-  five_words       | "take it or leave it"  | "take-it-or-leave-it"  | "leave hyphen it"
-  moved_hyphen     | "small-business owner" | "small business-owner" | "business hyphen owner"
-  spaced_dash      | "rent—due"             | "rent — due"           | "blank space em dash"
-  spaced_slash     | "buy / sell"           | "buy/ sell"            | "blank space"
-  comma            | "pack or ship"         | "pack, or ship"        | "comma"
-  decimal_point    | "1,500"                | "1.500"                | "1 full stop 500"
-  sign             | "7"                    | "-7"                   | "hyphen 7"
-  sign_and_figure  | "5"                    | "-6"                   | "hyphen 6"
-  brackets         | "$4"                   | "$[4]"                 | "open bracket"
-  bracketed_figure | "2 million"            | "[3] million"          | "open bracket"
-  loss             | "$8"                   | "($9)"                 | "open parenthesis dollar sign 9"
-}
-
-fn Silent.as_edit(self, is_reversed: Bool) -> Edit {
-  if is_reversed { Edit { was: @other, now: @one } } else { Edit { was: @one, now: @other } }
+fn rewrite_of(silent: Silent, is_reversed: Bool) -> Rewrite {
+  if is_reversed {
+    Rewrite { was: silent.other, now: silent.one }
+  } else {
+    Rewrite { was: silent.one, now: silent.other }
+  }
 }
 
 // How much text is struck and typed again for each edit.
-type Tracking = letters | words | everything
+type Extent = letters | words | everything
 
 fn replacement(was: [Char], now: [Char], inserter: Str) -> List<Piece> {
   [
@@ -46,8 +25,8 @@ fn replacement(was: [Char], now: [Char], inserter: Str) -> List<Piece> {
   ]
 }
 
-fn tracked(edits: [Edit], tracking: Tracking, inserter: Str) -> List<Piece> {
-  if tracking == :everything {
+fn tracked(edits: [Rewrite], extent: Extent, inserter: Str) -> List<Piece> {
+  if extent == :everything {
     was = edits.map(change => change.was).join(" ")
     now = edits.map(change => change.now).join(" ")
     return replacement(was.char_list(), now.char_list(), inserter)
@@ -57,8 +36,8 @@ fn tracked(edits: [Edit], tracking: Tracking, inserter: Str) -> List<Piece> {
   for change in edits {
     was = change.was.char_list()
     now = change.now.char_list()
-    front = if tracking == :letters { was.common_prefix(now).size } else { 0 }
-    back = if tracking == :letters { was[front..].common_suffix(now[front..]).size } else { 0 }
+    front = if extent == :letters { was.common_prefix(now).size } else { 0 }
+    back = if extent == :letters { was[front..].common_suffix(now[front..]).size } else { 0 }
     if not pieces.is_empty() { pieces.push(kept(" ")) }
     pieces.push(kept(joined(was[..front])))
     pieces.append(replacement(was[front..was.size - back], now[front..now.size - back], inserter))
@@ -70,13 +49,13 @@ fn tracked(edits: [Edit], tracking: Tracking, inserter: Str) -> List<Piece> {
 
 fn can_hear(said: Str, clue: Str) -> Bool { voiced(said).contains(voiced(clue)) }
 
-const rewording = Edit { was: "shall", now: "may" }
-const repricing = Edit { was: "net 30 days", now: "net 45 days" }
+const rewording = Rewrite { was: "shall", now: "may" }
+const repricing = Rewrite { was: "net 30 days", now: "net 45 days" }
 
 // Enough separate rewordings to have a sentence read before and after.
-const scattered = Edit { was: "his;", now: "her;" }
+const scattered = Rewrite { was: "his;", now: "her;" }
 
-const neighbors: List<List<Edit>> = [
+const neighbors: List<List<Rewrite>> = [
   [],
   [rewording],
   [repricing],
@@ -86,14 +65,11 @@ const neighbors: List<List<Edit>> = [
 test "a silent change can be heard beside other edits, even if two people made it" {
   inserter = each("Ann", "Bob")
   silent = each(Silent.all)
-  tracking = each(Tracking.all)
-  change = silent.as_edit(each(false, true))
+  extent = each(Extent.all)
+  change = rewrite_of(silent, each(false, true))
   for ahead in neighbors {
     for behind in neighbors {
-      expect can_hear(
-        transcript(tracked(ahead + [change] + behind, tracking, inserter)),
-        silent.clue,
-      )
+      expect can_hear(transcript(tracked(ahead + [change] + behind, extent, inserter)), silent.clue)
     }
   }
 }
@@ -113,14 +89,14 @@ const pastings: List<Text> = [
 test "a silent change can be heard however its sentence was pasted over" {
   pasting = each(pastings)
   first = each(Silent.all)
-  one = first.as_edit(each(false, true))
+  one = rewrite_of(first, each(false, true))
   for second in Silent.all {
     // These change a figure, so their sentences have different words.
     if [first, second].any(silent => silent is :sign_and_figure | :bracketed_figure | :loss) {
       continue
     }
 
-    other = second.as_edit(false)
+    other = rewrite_of(second, false)
     was = "See {one.was} for {other.was}"
     now = "See {one.now} for {other.now}"
     said = all_said(pasting.replace("OLD", was).replace("NEW", now))
@@ -131,11 +107,11 @@ test "a silent change can be heard however its sentence was pasted over" {
 test "each of two silent changes can be heard" {
   inserter = each("Ann", "Bob")
   first = each(Silent.all)
-  tracking = each(Tracking.all)
+  extent = each(Extent.all)
   for second in Silent.all {
-    for between in [rewording, Edit { was: "for", now: "for" }] {
+    for between in [rewording, Rewrite { was: "for", now: "for" }] {
       said = transcript(
-        tracked([first.as_edit(false), between, second.as_edit(true)], tracking, inserter)
+        tracked([rewrite_of(first, false), between, rewrite_of(second, true)], extent, inserter)
       )
       expect can_hear(said, first.clue) and can_hear(said, second.clue)
     }
@@ -144,13 +120,13 @@ test "each of two silent changes can be heard" {
 
 test "a silent change can be heard beside an edit that adds or removes either of its forms" {
   silent = each(Silent.all)
-  tracking = each(Tracking.letters, Tracking.words)
-  change = silent.as_edit(each(false, true))
+  extent = each(Extent.letters, Extent.words)
+  change = rewrite_of(silent, each(false, true))
   for form in [silent.one, silent.other] {
     phrase: Text = "or {form} if"
-    for other in [Edit { was: "", now: phrase }, Edit { was: phrase, now: "" }] {
-      expect can_hear(transcript(tracked([change, other], tracking, "Ann")), silent.clue)
-      expect can_hear(transcript(tracked([other, change], tracking, "Ann")), silent.clue)
+    for other in [Rewrite { was: "", now: phrase }, Rewrite { was: phrase, now: "" }] {
+      expect can_hear(transcript(tracked([change, other], extent, "Ann")), silent.clue)
+      expect can_hear(transcript(tracked([other, change], extent, "Ann")), silent.clue)
     }
   }
 }
@@ -173,9 +149,9 @@ test "there's no note about text that was typed again as it was" {
   first = each(Silent.all)
   for second in Silent.all {
     edits = [
-      Edit { was: first.one, now: first.one },
+      Rewrite { was: first.one, now: first.one },
       rewording,
-      Edit { was: second.other, now: second.other },
+      Rewrite { was: second.other, now: second.other },
     ]
     expect not transcript(tracked([rewording] + edits + [rewording], :everything, inserter))
       .contains("Note")
@@ -220,7 +196,7 @@ test "no two signs sound alike on a changed number, whatever sign it had" {
   for old_sign in signs {
     was = "{ahead}{old_sign}5{behind}"
     forms = signs.map(sign => "{ahead}{sign}6{behind}") + ["{ahead}6+{behind}"]
-    heard = forms.map(now => voiced(transcript(tracked([Edit { was, now }], :words, inserter))))
+    heard = forms.map(now => voiced(transcript(tracked([Rewrite { was, now }], :words, inserter))))
     expect Set.of(heard).size == forms.size
     expect not heard.any(said => said.contains("character"))
   }
@@ -283,14 +259,14 @@ test "a word that's retyped in the singular, plural or possessive has its new ca
     .words()
     .list()
   inserter = each("Ann", "Bob")
-  tracking = each(Tracking.all)
+  extent = each(Extent.all)
   for small in forms {
     for form in forms {
       capital = form[..1].upper_ascii() + form[1..]
-      for change in [Edit { was: small, now: capital }, Edit { was: capital, now: small }] {
+      for change in [Rewrite { was: small, now: capital }, Rewrite { was: capital, now: small }] {
         for others in neighbors {
           expect can_hear(
-            transcript(tracked(others + [change], tracking, inserter)),
+            transcript(tracked(others + [change], extent, inserter)),
             "capitalized {form[..3]}",
           )
         }
@@ -298,7 +274,7 @@ test "a word that's retyped in the singular, plural or possessive has its new ca
     }
   }
 
-  expect not transcript(tracked([Edit { was: forms[0], now: forms[1] }], tracking, inserter))
+  expect not transcript(tracked([Rewrite { was: forms[0], now: forms[1] }], extent, inserter))
     .contains("Note")
 }
 
