@@ -3,6 +3,28 @@
 import ./listener { all_said, heard_of }
 import ./redlines { Silent, joined }
 
+test "a paste that ends within a sentence has its difference noted" {
+  struck = `{-Ann:The fee is $1,500. Seller ships}`
+  added = `{+Ann:The fee is $1.500. Seller ships}`
+  expect heard_of("{struck}{added} on time.") == [
+    "Ann deleted a sentence: The fee is $1,500.",
+    "1 change. The sentence now reads: The fee is $1.500. Seller ships on time.",
+    "Before “on time”, Ann changed “Seller ships” to “The fee is $1.500 full stop Seller ships”. "
+      + "Note that the old text has “$1,500, written dollar sign 1 comma 500”, "
+      + "and the new text has “$1.500, written dollar sign 1 full stop 500”.",
+  ]
+}
+
+test "a paste that begins within a sentence has its difference noted" {
+  expect heard_of(`The {-Ann:fee is due. The buyer pays.}{+Ann:fee is due. The Buyer pays.}`) == [
+    "1 change. The sentence now reads: The fee is due.",
+    "After “The”, Ann changed “fee is due full stop The buyer pays full stop” "
+      + "to “fee is due full stop”.",
+    "Ann inserted a sentence: The Buyer pays. "
+      + "Note that the old text has “buyer”, and the new text has “capitalized Buyer”.",
+  ]
+}
+
 // A silent change, and the text that comes ahead of both of its forms.
 data Difference { lead: Text = "", silent: Silent }
 

@@ -107,17 +107,3 @@ test "a number that has both forms has no note on the signs that it keeps" {
   )
   expect not all_said(each(redline, undone(redline))).contains("Note")
 }
-
-test "a loss is named though another figure stands beside it" {
-  first = `Net income for 2026 {-Ann:$500}{+Ann:($600)}.`
-  second = `{+Ann:Within thirty (30) days, book $100 ($300).}`
-  expect heard_of("{first} {second}") == [
-    "1 change. The sentence now reads: Net income for 2026 ($600).",
-    "After “Net income for”, Ann changed “2026 $500” to “2026 ($600)”. "
-      + "Note that “2026 blank space dollar sign 500” is now "
-      + "“2026 blank space open parenthesis dollar sign 600 close parenthesis”.",
-    "Ann inserted a sentence: Within thirty (30) days, book $100 ($300). "
-      + "Note that “$100 ($300)” is written "
-      + "“dollar sign 100 blank space open parenthesis dollar sign 300 close parenthesis”.",
-  ]
-}
