@@ -27,7 +27,10 @@ pub fn find_changes(cells: [Cell]) -> List<Span> {
   claim every change in result { keeps_words(cells, change, reading(cells, :before), :before) }
   claim every change in result { keeps_words(cells, change, reading(cells, :after), :after) }
 
-  widen(cells, shared_cuts(cells, cuts_in(cells, :before), cuts_in(cells, :after)))
+  widen(
+    cells,
+    shared_cuts(cells, cuts_between_terms(cells, :before), cuts_between_terms(cells, :after)),
+  )
 }
 
 pub spec fn covers(spans: [Span], at: Int) -> Bool {
@@ -46,15 +49,15 @@ pub spec fn keeps_words(cells: [Cell], span: Span, chars: [Char], version: Versi
 }
 
 // Says, for each position in one version's text, whether it's outside every word and number.
-pub fn cuts_in(cells: [Cell], version: Version) -> List<Bool> {
+pub fn cuts_between_terms(cells: [Cell], version: Version) -> List<Bool> {
   claim every at, is_cut in result { not (is_cut and is_inside_word(reading(cells, version), at)) }
 
   chars = reading(cells, version)
-  cuts_between(find_terms(chars), chars.size)
+  cuts_outside(find_terms(chars), chars.size)
 }
 
 // Says, for each position up to `size`, whether it's outside every term.
-fn cuts_between(terms: [Term], size: Size) -> List<Bool> {
+fn cuts_outside(terms: [Term], size: Size) -> List<Bool> {
   claim result.size == size + 1
   claim every term in terms { is_uncut(term, result) }
 

@@ -20,7 +20,7 @@ pub fn is_clause_edge(cells: [Cell], chars: [Char], at: Size) -> Bool {
   follows_kept_colon = cells[earlier.size - 1].is_kept(':')
 
   // A parenthesis carries a sentence on, as in "Acme Inc. (Seller)".
-  (chars[at] != '(' and may_end_sentence(earlier))
+  (chars[at] != '(' and ends_like_a_sentence(earlier))
     or (cells[at].is_edit() and (follows_kept_colon or ends_with_label(earlier)))
 }
 
@@ -34,7 +34,7 @@ const abbreviations_before_figures = word_set(
 const part_names =
   word_set("exhibit schedule annex appendix attachment article section clause part §")
 
-fn may_end_sentence(text: [Char]) -> Bool {
+fn ends_like_a_sentence(text: [Char]) -> Bool {
   (earlier, word) = cut_last_word(text)
   if word is [_, '.'] and ends_with_part_name(earlier) { return true }
 
@@ -46,7 +46,7 @@ fn may_end_sentence(text: [Char]) -> Bool {
 // A label comes first in its sentence, apart from a word such as "Section".
 fn ends_with_label(text: [Char]) -> Bool {
   (earlier, word) = cut_last_word(text)
-  if not is_label(word) { return false }
+  if not is_clause_label(word) { return false }
 
   ahead = if ends_with_part_name(earlier) {
     cut_last_word(without_last_spaces(earlier)).0
@@ -55,11 +55,11 @@ fn ends_with_label(text: [Char]) -> Bool {
   }
 
   previous = without_last_spaces(ahead)
-  previous.is_empty() or ahead[previous.size..].any(is_line_break) or may_end_sentence(previous)
+  previous.is_empty() or ahead[previous.size..].any(is_line_break) or ends_like_a_sentence(previous)
 }
 
 // Knows a bullet, "2.1", "7.", "(a)" and "IV.". A bare "30" or "A" may be a sentence's first word.
-fn is_label(word: [Char]) -> Bool {
+fn is_clause_label(word: [Char]) -> Bool {
   if word is ['•' | '◦' | '▪' | '-' | '–' | '*'] { return true }
 
   parts = word.split_where(char => char is '.' | '(' | ')')

@@ -94,7 +94,7 @@ fn figures_in(written: [Char]) -> List<Figure> {
       signs: signs_of(part, may_repeat: start == 0 or not is_next_amount(part)),
       is_enclosed: ahead.has('('),
       // The "(1)" of "(1) 500" may as well be a loss.
-      is_label: is_label(if start == 0 { number } else { without_link(part) }),
+      is_label: is_parenthesized_label(if start == 0 { number } else { without_link(part) }),
     })
 
     start = end
@@ -160,7 +160,7 @@ fn without_link(part: [Char]) -> [Char] {
 }
 
 // Knows "(1)" and "(a)(2)". A loss of "(50)" looks just the same.
-fn is_label(number: [Char]) -> Bool {
+fn is_parenthesized_label(number: [Char]) -> Bool {
   if number.last() != ')' { return false }
 
   number[..number.size - 1].split_where(char => char == ')').all(group => {

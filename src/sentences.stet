@@ -2,7 +2,7 @@
 // the changes. When in doubt there's no cut, which only makes an announcement longer.
 
 import unicode
-import ./changes
+import ./changes { cuts_between_terms }
 import ./clauses { clause_cuts }
 import ./edges { is_clause_edge }
 import ./numbers { is_numeral }
@@ -118,8 +118,8 @@ fn find_cuts(cells: [Cell]) -> List<Bool> {
     if is_cut { is_clean_cut(cells, at) }
   }
 
-  before = cuts_in(reading(cells, :before))
-  after = cuts_in(reading(cells, :after))
+  before = cuts_between_sentences(reading(cells, :before))
+  after = cuts_between_sentences(reading(cells, :after))
   allowed = shared_cuts(cells, before, after)
 
   var cuts = List.filled(cells.size + 1, false)
@@ -152,7 +152,7 @@ fn find_cuts(cells: [Cell]) -> List<Bool> {
 
 // Says, for each position in one version's text and for its end, whether it's between sentences.
 pub fn sentence_cuts(cells: [Cell], version: Version) -> List<Bool> {
-  with_clause_edges(cells, version, cuts_in(reading(cells, version)))
+  with_clause_edges(cells, version, cuts_between_sentences(reading(cells, version)))
 }
 
 // Lets one version's sentences also end at the edge of a tracked clause, unless a number runs
@@ -169,7 +169,7 @@ fn with_clause_edges(cells: [Cell], version: Version, take cuts: List<Bool>) -> 
   gaps = clause_gaps(cells.filter(cell => cell.is_in(version)), chars)
   if gaps.is_empty() { return cuts }
 
-  is_between_terms = changes.cuts_in(cells, version)
+  is_between_terms = cuts_between_terms(cells, version)
   for at in gaps {
     if is_between_terms[at] { cuts[at] = true }
   }
@@ -247,7 +247,7 @@ pub fn is_replacement(left: Cell, right: Cell) -> Bool {
 }
 
 // Says, for each position in `chars` and for their end, whether it's between sentences.
-fn cuts_in(chars: [Char]) -> List<Bool> {
+fn cuts_between_sentences(chars: [Char]) -> List<Bool> {
   claim every at, is_cut in result {
     if is_cut { touches_gap(chars, at) }
   }
