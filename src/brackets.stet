@@ -1,10 +1,11 @@
 // Finds the square brackets that a change's numbers gain or lose, which a voice would skip.
 
-import ./figures { have_same_signs, is_bracket }
+import ./figures { have_same_signs }
 import ./pairing { Pair }
 import ./pronounce { sound_the_same }
 import ./redline { Cell, Span, Version }
 import ./wording { Wording }
+import ./words { is_bracket }
 
 // Returns the square brackets that a change's numbers have in `own` and lack in `other`. If both
 // forms sound the same, their soundalike already names those.

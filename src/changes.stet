@@ -27,10 +27,7 @@ pub fn find_changes(cells: [Cell]) -> List<Span> {
   claim every change in result { keeps_words(cells, change, reading(cells, :before), :before) }
   claim every change in result { keeps_words(cells, change, reading(cells, :after), :after) }
 
-  widen(
-    cells,
-    shared_cuts(cells, cuts_between_terms(cells, :before), cuts_between_terms(cells, :after)),
-  )
+  widen(cells, term_cuts(cells))
 }
 
 pub spec fn covers(spans: [Span], at: Int) -> Bool {
@@ -46,6 +43,11 @@ pub spec fn splits(cells: [Cell], change: Span, term: Term, version: Version) ->
 pub spec fn keeps_words(cells: [Cell], span: Span, chars: [Char], version: Version) -> Bool {
   not is_inside_word(chars, position_in(cells, span.start, version))
     and not is_inside_word(chars, position_in(cells, span.end, version))
+}
+
+// Says, for each position in `cells` and for their end, whether it's outside every word and number.
+pub fn term_cuts(cells: [Cell]) -> List<Bool> {
+  shared_cuts(cells, cuts_between_terms(cells, :before), cuts_between_terms(cells, :after))
 }
 
 // Says, for each position in one version's text, whether it's outside every word and number.

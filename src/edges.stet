@@ -2,10 +2,10 @@
 // "Taxes:" or "Exhibit A.". That the tracking begins or ends there is what settles it.
 
 import unicode
-import ./numbers { is_numeral, lowered, word_set }
+import ./numbers { is_numeral }
 import ./redline { Cell }
 import ./sentences { ends_sentence }
-import ./words { is_line_break }
+import ./words { is_line_break, lowered, word_set }
 
 // `cells` are those of one version, and `chars` is their text. A word begins at `at`, after a
 // space.

@@ -1,8 +1,7 @@
 // Cuts a paste into each version's sentences. The redline can only be cut where both versions end
 // one, so a paste that begins or ends within a sentence leaves several joined.
 
-import ./changes { cuts_between_terms }
-import ./redline { Cell, Span, Version, reading, shared_cuts, text_of }
+import ./redline { Cell, Span, Version, reading, text_of }
 import ./sentences { Sentence, is_replacement, only_version, sentence_cuts }
 import ./words { is_alphanumeric }
 
@@ -64,11 +63,6 @@ pub fn has_touching_copies(cells: [Cell]) -> Bool {
   }
 
   false
-}
-
-// Says, for each position in `cells` and for their end, whether it's outside every word and number.
-pub fn term_cuts(cells: [Cell]) -> List<Bool> {
-  shared_cuts(cells, cuts_between_terms(cells, :before), cuts_between_terms(cells, :after))
 }
 
 // Returns one version's excerpts, in order. `cuts` is from `term_cuts`.

@@ -5,7 +5,7 @@ import unicode
 import ./numbers { is_measure, is_numeral, leading_sign }
 import ./pronounce { sound_key }
 import ./redline { text_of }
-import ./words { is_alphanumeric }
+import ./words { is_alphanumeric, is_bracket }
 
 pub fn has_silent_signs(number: [Char]) -> Bool {
   may_have_signs(number) and figures_in(number).any(is_signed)
@@ -46,8 +46,6 @@ pub fn words_ahead(number: [Char], is_enclosed: Bool) -> List<Text> {
 fn may_have_signs(number: [Char]) -> Bool {
   number.any(char => char == '(' or not leading_sign([char]).is_empty())
 }
-
-pub fn is_bracket(char: Char) -> Bool { char is '[' | ']' }
 
 // A plus may also follow its figure, as in "65+".
 data Signs { leading: List<Char> = [], pluses: Int = 0 }

@@ -3,8 +3,10 @@
 part proofs/numbers
 
 import unicode
-import ./redline { Span, text_of }
-import ./words { are_one_word, find_words, with_matching_parentheses }
+import ./redline { Span }
+import ./words {
+  are_one_word, find_words, is_bracket, lowered, with_matching_parentheses, word_set,
+}
 
 // A word or a whole number, which is the least that's ever spoken.
 pub data Term { start: Size, end: Size, is_number: Bool }
@@ -40,8 +42,6 @@ const number_words = scales.union(fractions).union(currencies).union(word_set(""
 
 // What may stand between two parts of one number, apart from spaces.
 const links: List<Text> = ["", "per", "and a", "and an", "/", "—"]
-
-pub fn word_set(list: Str) -> Set<Text> { Set.of(list.words().map(word => "{word}")) }
 
 // Square brackets don't cut a number, so terms are found in the text without them.
 pub fn find_terms(written: [Char]) -> List<Term> {
@@ -173,7 +173,7 @@ fn Unbracketed.new(written: [Char]) -> Unbracketed {
   var places = List<Size>()
   places.reserve(written.size)
   for at, char in written {
-    if char is not '[' | ']' { places.push(at) }
+    if not is_bracket(char) { places.push(at) }
   }
 
   Unbracketed { written, chars: places.map(at => written[at]), places }
@@ -277,8 +277,6 @@ pub fn is_measure(word: [Char]) -> Bool {
   text = lowered(word)
   scales.has(text) or scale_letters.has(text) or currencies.has(text) or text == "percent"
 }
-
-pub fn lowered(chars: [Char]) -> Text { text_of(chars).lower_ascii() }
 
 // Adds a number's signs and units, and the parentheses that an accountant writes for a minus.
 fn with_symbols(chars: [Char], number: Span) -> Span {

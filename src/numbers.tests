@@ -1,4 +1,5 @@
 import random
+import ./redline { text_of }
 
 fn numbers_in(text: Str) -> List<Text> {
   chars = text.char_list()

@@ -7,9 +7,9 @@
 // 2. They're twins: they sound the same, are written differently, and have no kept word between.
 // 3. No description already says the difference, which is what `PasteNote.is_needed` asks.
 
+import ./changes { term_cuts }
 import ./excerpts {
-  Excerpt, Paste, find_pastes, has_touching_copies, is_edit_in, is_kept_word, term_cuts,
-  whole_excerpt,
+  Excerpt, Paste, find_pastes, has_touching_copies, is_edit_in, is_kept_word, whole_excerpt,
 }
 import ./passages { Passages }
 import ./pronounce { sound_the_same }

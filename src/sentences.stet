@@ -7,10 +7,9 @@ import ./clauses { clause_cuts }
 import ./edges { is_clause_edge }
 import ./numbers { is_numeral }
 import ./redline {
-  Cell, Version, authors_of, char_at_position, position_in, reading, shared_cuts, text_of,
-  version_text,
+  Cell, Version, authors_of, char_at_position, position_in, reading, shared_cuts, version_text,
 }
-import ./words { is_alphanumeric, is_inside_word, is_line_break }
+import ./words { is_alphanumeric, is_inside_word, is_line_break, lowered }
 
 pub type Sentence = List<Cell>
 
@@ -294,7 +293,7 @@ pub fn ends_sentence(word: [Char], is_first: Bool) -> Bool {
   if stem.any(is_numeral) { return not is_first }
 
   is_initials = stem.size == 1 or stem.has('.')
-  not is_initials and not abbreviations.words().has(text_of(stem).lower_ascii())
+  not is_initials and not abbreviations.words().has(lowered(stem))
 }
 
 // If one person inserted or deleted the whole sentence, returns the version that has it.

@@ -1,6 +1,7 @@
 import random
 import ./markup { cells_of }
 import ./numbers { find_terms }
+import ./redline { text_of }
 
 // Each sentence has both its inserted and its deleted text.
 fn sentences_in(markup: Str, is_flushed: Bool = true) -> List<Text> {

@@ -2,7 +2,7 @@
 // text is harmless and hearing a scrap is not.
 
 import unicode
-import ./redline { Span }
+import ./redline { Span, text_of }
 
 // An accent that's a separate character counts too, so that it stays with its letter.
 pub fn is_alphanumeric(char: Char) -> Bool {
@@ -13,6 +13,12 @@ pub fn is_alphanumeric(char: Char) -> Bool {
 pub fn is_line_break(char: Char) -> Bool {
   char is '\n'..='\r' | '\u{85}' | '\u{2028}' | '\u{2029}'
 }
+
+pub fn is_bracket(char: Char) -> Bool { char is '[' | ']' }
+
+pub fn lowered(chars: [Char]) -> Text { text_of(chars).lower_ascii() }
+
+pub fn word_set(list: Str) -> Set<Text> { Set.of(list.words().map(word => "{word}")) }
 
 // Says whether the letters or digits at `first` and `last` are parts of one word.
 pub spec fn are_one_word(chars: [Char], first: Int, last: Int) -> Bool {

@@ -1,5 +1,3 @@
-import ./redline { text_of }
-
 fn words_in(text: Str) -> List<Text> {
   chars = text.char_list()
   find_words(chars).map(word => text_of(chars[word.start..word.end]))
