@@ -5,6 +5,7 @@ import unicode
 import ./numbers { is_measure, is_numeral, leading_sign }
 import ./pronounce { sound_key }
 import ./redline { text_of }
+import ./tally { Tally }
 import ./words { is_alphanumeric, is_bracket }
 
 pub fn has_silent_signs(number: [Char]) -> Bool {
@@ -65,15 +66,10 @@ fn keeps_its_signs(was: Figure, now: Figure) -> Bool {
 
 // Returns the figures whose digits are among the others', in order of those, and then the rest.
 fn shared_with(figures: [Figure], others: [Figure]) -> (List<Figure>, List<Figure>) {
-  var unused = Map<Text, Int>(), shared = List<Figure>(), rest = List<Figure>()
-  for other in others { unused.increment(other.digits) }
+  var unused = Tally.of(others, other => other.digits)
+  var shared = List<Figure>(), rest = List<Figure>()
   for figure in figures {
-    if edit unused.get(figure.digits) is some(count) and count > 0 {
-      count -= 1
-      shared.push(figure)
-    } else {
-      rest.push(figure)
-    }
+    if unused.cancel(figure.digits) { shared.push(figure) } else { rest.push(figure) }
   }
 
   (shared.sorted_by(figure => figure.digits[..]), rest)

@@ -2,6 +2,7 @@
 
 import ./pronounce { sound_key, sound_the_same }
 import ./redline { Span, text_of }
+import ./tally { Tally }
 import ./wording { Wording }
 
 // An old phrase and a new one, each as a range of its own version's terms.
@@ -135,17 +136,8 @@ fn in_order(was: [Span], now: [Span]) -> List<Pair> {
 
 // Returns the phrases that remain when each of `others` has canceled one that's written the same.
 fn left_over(own: Wording, phrases: [Span], other: Wording, others: [Span]) -> List<Span> {
-  var unused = Map<Text, Int>(), left = List<Span>()
-  for phrase in others { unused.increment(text_of(other.phrase_at(phrase))) }
-  for phrase in phrases {
-    if edit unused.get(text_of(own.phrase_at(phrase))) is some(count) and count > 0 {
-      count -= 1
-    } else {
-      left.push(phrase)
-    }
-  }
-
-  left
+  var unused = Tally.of(others, phrase => text_of(other.phrase_at(phrase)))
+  phrases.filter(phrase => not unused.cancel(text_of(own.phrase_at(phrase))))
 }
 
 // How a range of terms sounds. `offsets` says where each begins in `key`, and where the last ends.
