@@ -3,9 +3,11 @@
 part proofs/numbers
 
 import unicode
+import ./dollars { begins_american_dollars, links_american_dollars }
 import ./redline { Span }
 import ./words {
-  are_one_word, find_words, is_bracket, lowered, with_matching_parentheses, word_set,
+  are_one_word, find_words, is_bracket, is_gap, lowered, plain_words, with_matching_parentheses,
+  word_set,
 }
 
 // A word or a whole number, which is the least that's ever spoken.
@@ -252,19 +254,6 @@ fn is_affix(chars: [Char], word: Span, last_numeric: Span?) -> Bool {
     and scale_letters.has(lowered(chars[word.start..word.end]))
 }
 
-// Finds the "U.S" of "5 U.S. dollars", and the "United" of "($5 million) United States dollars".
-fn begins_american_dollars(chars: [Char], words: [Span], last_numeric: Span?) -> Bool {
-  left = last_numeric else return false
-  [first, ..] = words else return false
-  if chars[first.start] is not 'U' | 'u' or first.start < left.end { return false }
-  if not chars[left.end..first.start].all(char => is_gap(char) or char == ')') { return false }
-
-  words[1..].first_items(2).any(word => {
-    first_letters(chars[word.start..word.end]) is "dollar" | "dollars"
-      and plain_words(chars[first.start..word.start]) is "u.s." | "us" | "united states"
-  })
-}
-
 fn is_numeric(word: [Char]) -> Bool {
   word.any(is_numeral)
     or word
@@ -350,9 +339,6 @@ fn is_unit(char: Char) -> Bool {
   char is '%' | '‰' | '°' | '§' | '¶' or unicode.category(char) == :currency_symbol
 }
 
-// A tab or a line break isn't a gap, since it separates one number from the next.
-fn is_gap(char: Char) -> Bool { unicode.category(char) == :space_separator }
-
 // Says whether two numeric words that follow each other are parts of one number.
 fn are_linked(chars: [Char], left: Span, right: Span) -> Bool {
   // Both have taken a unit that stands between them.
@@ -367,25 +353,13 @@ fn are_linked(chars: [Char], left: Span, right: Span) -> Bool {
     "and" => not (first.any(is_numeral) and second.any(is_numeral))
     "," => scales.has(last_letters(first))
     "of" | "a" | "of a" | "a per" | "of a per" => is_fraction(first)
-    // These are the rest of "U.S." and "United States".
-    "." => lowered(first) == "u.s"
-    "states" => lowered(first) == "united"
-    else => links.has(link)
+    else => links.has(link) or links_american_dollars(chars, left, right)
   }
-}
-
-// Returns text in small letters, with one space for each gap within it.
-fn plain_words(chars: [Char]) -> Text {
-  chars.split_where(is_gap).filter(part => not part.is_empty()).map(lowered).join(" ")
 }
 
 fn is_fraction(word: [Char]) -> Bool {
   fractions.has(last_letters(word))
     or word.any(char => char is '/' | '\u{2044}' | '¼'..='¾' | '⅐'..='⅞')
-}
-
-fn first_letters(word: [Char]) -> Text {
-  lowered(word[..(word.find_where(char => not unicode.is_letter(char)) else word.size)])
 }
 
 fn last_letters(word: [Char]) -> Text {

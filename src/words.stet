@@ -14,9 +14,17 @@ pub fn is_line_break(char: Char) -> Bool {
   char is '\n'..='\r' | '\u{85}' | '\u{2028}' | '\u{2029}'
 }
 
+// A tab or a line break isn't a gap, since it separates one number from the next.
+pub fn is_gap(char: Char) -> Bool { unicode.category(char) == :space_separator }
+
 pub fn is_bracket(char: Char) -> Bool { char is '[' | ']' }
 
 pub fn lowered(chars: [Char]) -> Text { text_of(chars).lower_ascii() }
+
+// Returns text in small letters, with one space for each gap within it.
+pub fn plain_words(chars: [Char]) -> Text {
+  chars.split_where(is_gap).filter(part => not part.is_empty()).map(lowered).join(" ")
+}
 
 pub fn word_set(list: Str) -> Set<Text> { Set.of(list.words().map(word => "{word}")) }
 
