@@ -2,9 +2,10 @@
 // as in "2026 ($600)", but each has signs of its own.
 
 import unicode
-import ./numbers { is_measure, is_numeral, leading_sign }
+import ./numbers { is_measure, is_numeral }
 import ./pronounce { sound_key }
 import ./redline { text_of }
+import ./signs { is_short_sign, leading_sign }
 import ./tally { Tally }
 import ./words { is_alphanumeric, is_bracket }
 
@@ -43,10 +44,9 @@ pub fn words_ahead(number: [Char], is_enclosed: Bool) -> List<Text> {
     .map(figure => figure.words)
 }
 
-// Most numbers have none, and needn't be cut into figures.
-fn may_have_signs(number: [Char]) -> Bool {
-  number.any(char => char == '(' or not leading_sign([char]).is_empty())
-}
+// Most numbers have none, and needn't be cut into figures. A long sign isn't missed, since
+// `leading_sign` claims that each begins with a short one.
+fn may_have_signs(number: [Char]) -> Bool { number.any(char => char == '(' or is_short_sign(char)) }
 
 // A plus may also follow its figure, as in "65+".
 data Signs { leading: List<Char> = [], pluses: Int = 0 }

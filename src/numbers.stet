@@ -5,6 +5,7 @@ part proofs/numbers
 import unicode
 import ./dollars { begins_american_dollars, links_american_dollars }
 import ./redline { Span }
+import ./signs { leading_sign, sign_start }
 import ./words {
   are_one_word, find_words, is_bracket, is_gap, lowered, plain_words, with_matching_parentheses,
   word_set,
@@ -301,38 +302,7 @@ fn with_signs_and_units(chars: [Char], number: Span) -> Span {
 fn symbol_start(chars: [Char], last: Size, is_spaced: Bool) -> Size? {
   claim if result is some(start) { start <= last }
 
-  if is_unit(chars[last]) { return last }
-
-  for start in max(last - 2, 0)..=last {
-    if start + leading_sign(chars[start..]).size == last + 1 {
-      return if not is_spaced or is_lone_sign(chars, start) { start } else { none }
-    }
-  }
-
-  none
-}
-
-// Returns the sign that the text begins with, or nothing.
-pub fn leading_sign(chars: [Char]) -> [Char] {
-  match chars {
-    ['+', '/', '-' | '−' | '\u{2010}'..='–', ..] => chars[..3]
-    ['<' | '>', '=', ..] => chars[..2]
-    [char, ..] if is_sign(char) => chars[..1]
-    else => chars[..0]
-  }
-}
-
-fn is_sign(char: Char) -> Bool {
-  may_be_punctuation(char) or char is '−' | '+' | '±' | '#' | '<' | '>' | '≤' | '≥' | '~' | '≈'
-}
-
-fn may_be_punctuation(char: Char) -> Bool { char is '.' | '-' | '\u{2010}'..='–' }
-
-// Says whether the sign that begins at `at` is still one with a space after it. A dash, a full stop
-// and the end of "<name>" aren't.
-fn is_lone_sign(chars: [Char], at: Size) -> Bool {
-  not may_be_punctuation(chars[at])
-    and (at == 0 or chars[at - 1] == '(' or chars[at - 1].is_space())
+  if is_unit(chars[last]) { last } else { sign_start(chars, last, is_spaced) }
 }
 
 fn is_unit(char: Char) -> Bool {
