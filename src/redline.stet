@@ -56,6 +56,7 @@ pub fn reading(cells: [Cell], version: Version) -> List<Char> {
   claim result == version_text(cells, version)
 
   var chars = List<Char>()
+  chars.reserve(cells.size)
   for cell in cells {
     if cell.is_in(version) { chars.push(cell.char) }
   }
@@ -90,6 +91,7 @@ pub fn text_of(chars: [Char]) -> Text {
   claim result.char_list() == chars
 
   var text = ""
+  text.reserve(chars.size)
   for char in chars { text.push_char(char) }
   text
 }

@@ -31,9 +31,8 @@ pub fn find_soundalikes(
     return []
   }
 
-  terms = after.term_range(change)
-  first = noted.partition_point(pair => pair.now.start < terms.start)
-  end = noted.partition_point(pair => pair.now.start < terms.end)
+  first = noted.partition_point(pair => pair.now.start < core.all.now.start)
+  end = noted.partition_point(pair => pair.now.start < core.all.now.end)
   var pairs = without_lone_brackets(cells, before, after, change, noted[first..end])
   var found = Set<Soundalike>()
   if core.soundalike is some(alike) {
@@ -48,12 +47,14 @@ pub fn find_soundalikes(
   found.keys()
 }
 
-// A change's terms, less those that both forms begin or end with, which needn't be heard again.
-// `soundalike` is one note for all of them if one will do, as when "nil" becomes "-5".
-pub data Core { terms: Pair, soundalike: Soundalike? }
+// `terms` has `all` of a change's, less those that both forms begin or end with, which needn't be
+// heard again. `soundalike` is one note for those that are left if one will do, as when "nil"
+// becomes "-5".
+pub data Core { all: Pair, terms: Pair, soundalike: Soundalike? }
 
 pub fn Core.new(before: Wording, after: Wording, change: Span) -> Core {
-  var was = before.term_range(change), now = after.term_range(change)
+  all = Pair { was: before.term_range(change), now: after.term_range(change) }
+  var was = all.was, now = all.now
   while was.size() > 0
       and now.size() > 0
       and before.phrase([before.terms[was.start]]) == after.phrase([after.terms[now.start]]) {
@@ -69,7 +70,7 @@ pub fn Core.new(before: Wording, after: Wording, change: Span) -> Core {
   }
 
   terms = Pair { was, now }
-  Core { terms, soundalike: as_one_soundalike(before, after, change, terms) }
+  Core { all, terms, soundalike: as_one_soundalike(before, after, change, terms) }
 }
 
 fn as_one_soundalike(before: Wording, after: Wording, change: Span, core: Pair) -> Soundalike? {

@@ -16,7 +16,9 @@ pub type Wording {
 }
 
 pub fn Wording.new(cells: [Cell], version: Version) -> Wording {
-  var positions: List<Size> = [0]
+  var positions = List<Size>()
+  positions.reserve(cells.size + 1)
+  positions.push(0)
   for at, cell in cells {
     positions.push(positions[at] + if cell.is_in(version) { 1 } else { 0 })
   }
