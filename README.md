@@ -90,14 +90,44 @@ Bob inserted a sentence: Seller ships.
 
 ## Limits
 
-- That one rule for first names gets some wrong. "de Vries, Eve" is said as "de".
-- Names that only sound alike, such as Jon and John, are still shortened, since the text can't settle how a voice says them. So with first names, two people may be heard as one.
-- Whole sentences with different words are only read. When whole sentences replace others, and either passage has more than one, the runs can't say which new sentence answers which old one. So each is read as deleted or inserted. A note tells two apart if they differ only in punctuation, capitals, accents or spacing, and have no kept word between them, wherever the paste begins or ends. If a word differs too, the comma or the capital isn't pointed out. That includes sentences that were joined or split, as when a full stop becomes a semicolon: you hear where each ends, but the mark isn't named.
-- A replacement after "the U.S.", or whose label runs into a number, as in "(1) One party", is compared, since the text can't settle where it begins. So one passage is said to have become the other. The same goes for a label that follows a colon, as in "Taxes: (a)".
-- A word or a number isn't spelled out if it's retyped as one that sounds different, and a word isn't if it's only inserted or deleted. "lessor" to "Lessee" is announced, but its new capital isn't named, and nor is the point when "1,500" is retyped as "1.600".
-- Retyped text with as many numbers in each version has them matched by order, which can pair them wrongly. If "-1% for 2 years" is retyped as "3 years at 1%", you're told that -1% is now 3.
-- Parentheses after number words are taken to repeat them, as in "thirty (30)". So those of a loss aren't named when "first quarter ($600)" or "Euro (600)" is inserted or deleted, or when the words change along with them. They are named when a figure gains or loses them after unchanged words.
-- A loss written "(50)" is taken for a label, so its parentheses aren't named when it's inserted or deleted. That goes for one or two digits alone, and not for "($50)" or "(500)".
+Some of these are bugs, and others are things that the text alone can't settle. In the examples, `{-Ann:text}` is a run that Ann deleted, `{+Ann:text}` is one that she inserted, and the rest is kept.
+
+**Signs can go unnamed, or be named needlessly.**
+
+- A sign isn't named if it touches the word before it, as in "LTV<60%" and "USD-600". Nor is a loss that's padded, as in "$(600 )".
+- Parentheses after number words are taken to repeat them, as in "thirty (30)". So the loss isn't named when "first quarter ($600)", "Euro (600)" or "$5 million ($600,000)" is inserted or deleted, or when the words change along with it.
+- One or two digits alone in parentheses, as in "(50)", are taken for a label, so that loss isn't named when it's inserted or deleted. A year after a citation, as in "§ 78 (2018)", is noted as if it were a loss.
+
+**A word or a number can have the wrong edges, or the wrong partner.**
+
+- Some amounts aren't said whole, such as "2 and 1/2 percent", "One Hundred & Fifty", "one point oh five" and "5 bn. EUR". A kept line break or a call of `finish` also cuts a number.
+- A bracket or a parenthesis at a word's edge may be cut off or named oddly, as in "Seller[s]", "$5,000 [30 days]" and the placing words "clause (a".
+- A number takes in the number words beside it, so `Net income was {+Ann:-500 }dollars.` says that "dollars" changed.
+- Retyped text with as many numbers in each version has them matched by order. If "-1% for 2 years" is retyped as "3 years at 1%", you're told that -1% is now 3.
+
+**A difference that a voice hides can go without a note.** The change itself is still announced.
+
+- A word or a number isn't spelled out if it's retyped as one that sounds different, as with "lessor" to "Lessee" and "1,500" to "1.600". Nor is a word that's only inserted or deleted, or a homophone such as "principle" for "principal". Forms aren't compared across rounds.
+- When whole sentences replace others, and either passage has more than one, the runs can't say which answers which, so each is only read. A comma or a capital isn't pointed out if a word differs too, if sentences were joined or split, or if the other passage also has an exact copy.
+- A label counts as a part of its sentence, so `2.1 The {-Ann:buyer pays. We sign.}{+Ann:seller signs. The Buyer pays.}` gets no note on the capital.
+
+**A sentence can end in the wrong place.**
+
+- An unknown abbreviation ends one, so all that's heard of `{+Ann:Max. }$500 is refundable.` is "Max." In an inserted numbered list, "2." may be read as a sentence.
+- A replaced passage is said to have become the new one if it's unclear where it begins. That happens after "the U.S.", after a label that follows a colon, as in "Taxes: (a)", and where a label runs into a number, as in "(1) One party".
+- Inserted paragraphs aren't ready to be heard until kept text ends them, or `finish` is called.
+
+**An announcement can be unhelpful.**
+
+- Three words may not be enough to place a change, as in a repeated phrase or a row with empty cells. The cue's offsets still place it.
+- A mark with no name, such as a ticked box, is given by its Unicode number.
+- A word or a line break that's only encoded another way is said to have changed.
+
+**Authors can be confused by ear.**
+
+- The rule for first names gets some wrong. "de Vries, Eve" is said as "de", and "Dr Eve Park" as "Dr".
+- Two people may be heard as one if their names sound alike, as do "Legal" and "LEGAL", or the first names Jon and John. So may "Eve" and "Dr. Eve Park".
+- Once a second Ann has made an edit, nothing says which of the two the earlier "Ann" was.
 
 ## What's proved
 
@@ -134,8 +164,6 @@ Pausing and replaying, for the narrator that C++ calls:
 The proofs are about calls that return, and take the classing of characters as letters, digits and spaces as given. They stop at the C interface.
 
 ## What's only tested
-
-[REVIEWS.md](REVIEWS.md) has cases that these tests miss, and says which are still open.
 
 - That a reading has all of that version of the sentence.
 - That quoted forms are true of the two versions, that each part of a shared word is credited to its own author, and that numbers are whole among other changes and at cuts between sentences. [tests/truth.tests](tests/truth.tests) checks these on generated contracts.
