@@ -1,16 +1,12 @@
 # Spoken Tracked Changes
 
-A library for a C++ document reader. It takes runs of kept, inserted and deleted text, and gives back announcements that a blind listener can follow, pause and replay. The reader keeps the document and the voice.
+This library lets a blind attorney listen to a document's tracked changes. Tracked edits often split a word into scraps, which a screen reader announces one at a time. The library regroups them into announcements about whole words, numbers and sentences, which the listener can pause and replay.
 
-## Build it and try it
+It's written in Stet, for a document reader in C++ to call. The reader keeps the document and the voice. It pushes runs of kept, inserted and deleted text to a narrator, and takes back cues, each of which is one thing to say.
 
-    stet release spoken.stet --lib c -o out
-    c++ -std=c++17 -Iout -Icpp cpp/reader.cpp out/libspoken.a -pthread -o out/reader
-    out/reader
+## Announce a document's changes
 
-That's a small reader whose voice prints. Build your own program the same way.
-
-## Call it
+Save this program as example.cpp, in the project's top folder.
 
 ```cpp
 #include "spoken.hpp"
@@ -32,6 +28,16 @@ int main() {
 }
 ```
 
+Build the library and the program, and run it.
+
+```sh
+stet release spoken.stet --lib c -o out
+c++ -std=c++17 -Iout -Icpp example.cpp out/libspoken.a -pthread -o out/example
+out/example
+```
+
+It prints these three cues.
+
 ```text
 2 changes. The sentence now reads: Buyer shall pay $15,000 for packing or shipping.
 After “Buyer shall pay”, Ann changed “$1,000” to “$15,000”.
@@ -43,7 +49,7 @@ After “$15,000 for packing”, Bob deleted “comma”.
 - `replay(rewind)` cancels it too, and goes back to this utterance or sentence, the previous one, or the start.
 - A cue also has its authors and its place in the text, so the reader can move its cursor there.
 
-[cpp/spoken.hpp](cpp/spoken.hpp) has the whole interface, and [NOTES.md](NOTES.md) the rules for what's said.
+[cpp/spoken.hpp](cpp/spoken.hpp) has the whole interface, and [NOTES.md](NOTES.md) has the rules for what's said. [cpp/reader.cpp](cpp/reader.cpp) is a small reader with keys to pause and replay, which you can build in the same way.
 
 ## Follow a negotiation
 
@@ -131,7 +137,7 @@ Some of these are bugs, and others are things that the text alone can't settle. 
 
 ## What's proved
 
-From a push to the queue:
+These rules are proved of the path from a push to the queue of announcements.
 
 - A run is refused exactly if it isn't UTF-8, has a round out of range, or is deleted no later than it was inserted, and then it changes nothing.
 - A round's redline goes from the draft that the round received to the one that it left. Each changed sentence that's found is an exact excerpt of that redline, with the same authors. The rules below hold within each round.
@@ -139,12 +145,12 @@ From a push to the queue:
 - A sentence's announcements are queued in order, and unchanged but for the words that give the round.
 - An announcement lists exactly the people who edited the text that it covers. A sentence is read before and after only if one person made all of its changes, and never gets just one of those readings.
 
-Whole words and numbers:
+These are proved of whole words and numbers.
 
 - The text that an announcement covers never begins or ends inside a word, in either version, and no sentence is cut there. Here a word runs from one letter or digit to another with no space, em dash or ellipsis between them, so "1,500.00" is one. `finish` cuts the text wherever you call it.
 - Every digit is taken to be part of a number. The text that an announcement covers never begins or ends inside a number that was found in its sentence. That a number also takes in its signs, units and neighboring words is only tested.
 
-The words that are said:
+These are proved of the words that are said.
 
 - A change that was found to have a number, or to need a note about how it's written, gets its own description, unless its sentence is read as inserted or deleted whole. Which sentences are read that way is only tested.
 - A description has each word and number that was found in the old and new forms. Finding them, and which form is called old and which new, are only tested.
@@ -152,9 +158,9 @@ The words that are said:
 - Without first names, the full name is always chosen.
 - With first names, two authors are never given matching names, anywhere in a document, unless their full names match too. Names match if they differ only in capitals, accents, punctuation or spacing, and that comparison is only tested. "Jon" and "John" don't match, so a listener may hear those two as one.
 
-These rules leave out how a word, a sentence or a name is written out for the voice. So it's only tested that none is cut short there, and that the narrator uses the names that were chosen.
+Those rules leave out how a word, a sentence or a name is written out for the voice. So it's only tested that none is cut short there, and that the narrator uses the names that were chosen.
 
-Pausing and replaying, for the narrator that C++ calls:
+These are proved of pausing and replaying, for the narrator that C++ calls.
 
 - It never moves past an utterance until the voice reports that it's done, and is only `caught_up` when none is left.
 - One that's paused comes again on resuming, whatever the voice reports in between.
@@ -165,22 +171,14 @@ The proofs are about calls that return, and take the classing of characters as l
 
 ## What's only tested
 
-- That a reading has all of that version of the sentence.
-- That quoted forms are true of the two versions, that each part of a shared word is credited to its own author, and that numbers are whole among other changes and at cuts between sentences. [tests/truth.tests](tests/truth.tests) checks these on generated contracts.
-- That capitals, accents, punctuation, spacing, signs and square brackets can be heard, alone or beside other edits. See [tests/silent.tests](tests/silent.tests) and [tests/rules.tests](tests/rules.tests). No real voice has been tried.
-- That the signs of a number that's only inserted or deleted can be heard. [tests/signs.tests](tests/signs.tests) tries each sign in each kind of change.
-- That each figure's signs can be heard beside other figures. [tests/figures.tests](tests/figures.tests) tries every mix of signs on two or three.
-- Which numbers are matched in retyped text, and that none is said to have become two. See [tests/matching.tests](tests/matching.tests).
-- That words which only came or went aren't said to have become a space. See [tests/deletions.tests](tests/deletions.tests).
-- That a number has all of its signs, units and words. [tests/amounts.tests](tests/amounts.tests) tries them in combination.
-- Where sentences end, and that no one else's name is said.
-- That each sentence of a replaced clause is heard once, and paired with none. [tests/clauses.tests](tests/clauses.tests) checks this on generated clauses.
-- That a pasted sentence is told apart from one that sounds the same. [tests/pasted.tests](tests/pasted.tests) tries a dozen marks at every place in one, and [tests/silent.tests](tests/silent.tests) each way of pasting. [tests/partial.tests](tests/partial.tests) stops a paste at every character.
-- How histories are made and ordered, that one is ready as soon as every round has ended it, and the words that tell an earlier round from the newest. [tests/model.tests](tests/model.tests) compares generated negotiations with a slow model.
-- Which word is a first name, and when it gives way to the full one. Also that first names change nothing else in any cue, and hold none back. See [tests/names.tests](tests/names.tests), and the generated negotiations in [tests/model.tests](tests/model.tests).
-- That no text loses the narrator. [tests/symbols.tests](tests/symbols.tests) draws redlines of symbols and silent marks.
-- That a refusal gives the right reason.
-- That it makes no difference how the runs were cut.
-- The C++ class, its threads, a failure on one of them, and a 10 MB document, which takes a few seconds. [test/hosts.sh](test/hosts.sh) runs those.
+No real voice has been tried. `stet test --scripts` runs the tests below, and `stet prove` checks the proofs.
+
+- **What's said is true.** Tests on generated contracts check that readings and quoted forms match the two versions, that each part of a shared word is credited to its own author, and that no one else's name is said.
+- **Numbers are whole.** Tests try signs, units, brackets and number words in combination, and check which retyped numbers are matched, so that none is said to have become two.
+- **Nothing is left silent.** Tests check that capitals, accents, punctuation, spacing, signs and square brackets can be heard from a voice that skips marks. They try those alone, beside other edits and figures, and in pastes that stop at every character.
+- **Sentences end in the right places.** Tests also check that each sentence of a replaced clause is heard once, and is paired with none.
+- **Rounds and first names follow their rules.** [tests/model.tests](tests/model.tests) compares generated negotiations with a slow model, for how histories are made, ordered and worded, and when each is ready. It also checks which names are said, and that first names change nothing else.
+- **Any input is handled.** Tests check that odd symbols don't lose the narrator, that a refusal gives the right reason, and that it makes no difference how the runs were cut.
+- **The C++ class works.** [test/hosts.sh](test/hosts.sh) tries its threads, a failure on one of them, and a 10 MB document, which takes a few seconds.
 
 Indexes and sums are checked at run time. If such a check fails, the C++ class throws and that narrator is lost, but the reader carries on.
