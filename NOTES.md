@@ -28,7 +28,7 @@
   - A label, such as "(1)", "(a)(2)" or "(1) (2)", has only parentheses that each hold letters or up to two digits. It gets no note for coming or going, even after a figure, as in "5 (2)", but does if it replaces a single word.
 - **Replaced passages.** Where whole sentences are deleted and others are inserted right beside them, and either passage has more than one, each is read whole, in the order pushed. The passages may share their last full stop as kept text, which then isn't read, but any other kept text between sentences ends a passage. One may begin after a bullet, a label such as "2.1", "(a)" or an opening initial, or a kept colon and a space or a tab, unless it begins with a small letter. Its edge may also be a full stop before a digit, or that of "Exhibit A.", "Inc." or "p.m.". Sentences that replace others one for one are described as a change instead, and so is a replacement that begins or ends within a sentence.
 - **Pasted text.** A deleted sentence and an inserted one get a note if they sound the same, are written differently, and have no kept word or number between them. That holds in either order, with one author or several, and across `finish`.
-  - The note comes with the later copy, after any on its signs. It gives both forms of each difference, with the whole word or number that it's in, or those beside it, and names nobody.
+  - The note comes with the later copy, after any on its signs. It gives both forms of each difference, with the whole word or number that it's in, or those beside it. It names nobody, and doesn't say that one became the other.
   - Spaces and breaks at a sentence's ends don't count, nor does how an accent is encoded, and a shared last full stop belongs to both. The first earlier match is used, unless one is written exactly the same.
   - A paste that isn't read whole is cut into each version's sentences too. Copies that touch are completed by the kept text around them, up to any other edit, and others are taken as they are. Its note speaks of "the old text" and "the new text", and is left out if another note in that sentence spells out the same words, or if the paste has one sentence and only the marks between its words differ.
 - **Rounds.** In a round's redline, earlier rounds are accepted and later ones haven't happened, and every rule here applies to it. A cue has that round's authors alone. Its place counts all that was pushed, and runs from the first to the last character that it covers in that redline. A run with a bad round, name or text is refused even if it's empty.

@@ -36,7 +36,7 @@ c++ -std=c++17 -Iout -Icpp example.cpp out/libspoken.a -pthread -o out/example
 out/example
 ```
 
-It prints these three cues.
+The program prints these three cues.
 
 ```text
 2 changes. The sentence now reads: Buyer shall pay $15,000 for packing or shipping.
@@ -106,7 +106,7 @@ Some of these are bugs, and others are things that the text alone can't settle. 
 
 **A word or a number can have the wrong edges, or the wrong partner.**
 
-- Some amounts aren't said whole, such as "2 and 1/2 percent", "One Hundred & Fifty", "one point oh five" and "5 bn. EUR". A kept line break or a call of `finish` also cuts a number.
+- Some amounts aren't said whole, such as "2 and 1/2 percent", "One Hundred & Fifty", "one point oh five", "5 bn. EUR" and "5% U.S. dollars". A kept line break or a call of `finish` also cuts a number.
 - A bracket or a parenthesis at a word's edge may be cut off or named oddly, as in "Seller[s]", "$5,000 [30 days]" and the placing words "clause (a".
 - A number takes in the number words beside it, so `Net income was {+Ann:-500 }dollars.` says that "dollars" changed.
 - Retyped text with as many numbers in each version has them matched by order. If "-1% for 2 years" is retyped as "3 years at 1%", you're told that -1% is now 3.
@@ -173,7 +173,7 @@ The proofs are about calls that return, and take the classing of characters as l
 
 No real voice has been tried. `stet test --scripts` runs the tests below, and `stet prove` checks the proofs.
 
-- **What's said is true.** Tests on generated contracts check that readings and quoted forms match the two versions, that each part of a shared word is credited to its own author, and that no one else's name is said.
+- **What's said is true.** Tests on generated contracts check that readings and quoted forms match the two versions, that deleted words aren't said to have become a space, that each part of a shared word is credited to its own author, and that no one else's name is said.
 - **Numbers are whole.** Tests try signs, units, brackets and number words in combination, and check which retyped numbers are matched, so that none is said to have become two.
 - **Nothing is left silent.** Tests check that capitals, accents, punctuation, spacing, signs and square brackets can be heard from a voice that skips marks. They try those alone, beside other edits and figures, and in pastes that stop at every character.
 - **Sentences end in the right places.** Tests also check that each sentence of a replaced clause is heard once, and is paired with none.
